@@ -1,0 +1,43 @@
+// fingers --listen HOST:PORT [--data DIR]
+//
+// Keeps braille displays stocked with the lines around their readers' places. README.md has the
+// protocol. The variable READERS lists who may read, as in `ann:TOKEN,bo:TOKEN`.
+
+import cli
+import net
+import system
+import tasks
+import server/config
+import server/listener
+import server/saved_state
+import ./state { database }
+import ./talk
+
+data Options is cli.Cli {
+  listen: net.Address,  // where displays connect
+  data: cli.File?,      // the folder that keeps the readers' places (data by default)
+}
+
+fn serve(address: net.Address, readers: config.Tokens) {
+  has_listened = listener.serve(
+    address.host,
+    address.port,
+    talk.options,
+    port => Console.line("listening on {address.line_with_port(port)}"),
+    connection => talk.handle_connection(edit connection, readers),
+    talk.send_goodbye,
+  )
+  if not has_listened { tasks.quit(1) }
+}
+
+// The exit code is 2 for a bad setting, 3 if the data is in use, 4 if it's damaged, and 1 for any
+// other failure.
+fn main() {
+  system.private_file_modes()  // so that this machine's other users can't see who reads what
+  options = cli.read<Options>("fingers")
+  readers = config.tokens_from_env("READERS")
+  data: Path = options.data?.path() else "data"
+  with saved_state.Store = database.open_in(data) {
+    database.upkeep().run(() => serve(options.listen, readers))
+  }
+}

@@ -1,0 +1,33 @@
+// What the server remembers about each reader.
+import server/saved_state
+import server/store
+
+// One sign-in. A reader has one display at a time, so only their latest turn counts. The display
+// that they put down may still be connected, and its last messages may arrive late.
+pub type Turn { pub readonly reader: Text, number: Int }
+
+pub type State {
+  // A restart ends every connection, so this isn't saved, and signing in needs no room on the disk.
+  latest_turns: store.Table<Text, Int, store.Unsaved> = store.Table(),
+}
+
+pub State is store.Tables
+
+pub const database = saved_state.Database<State>.new()
+
+pub State is saved_state.Stored {
+  fn rules(_before: State, _after: State, edit _tx: saved_state.Tx) {}
+}
+
+pub fn State.begin_turn(edit self, reader: Str) -> Turn {
+  claim @is_latest(result) and result.reader == reader
+
+  // Every earlier turn of this reader's is over.
+  claim if (old @latest_turns).get(reader) is some(earlier) { result.number > earlier }
+
+  number = (@latest_turns.get(reader) else 0) + 1
+  @latest_turns.put(reader, number)
+  Turn { reader, number }
+}
+
+pub fn State.is_latest(self, turn: Turn) -> Bool { @latest_turns.get(turn.reader) == turn.number }

@@ -1,0 +1,69 @@
+// Handles one display's connection: it signs the reader in, and then answers each line.
+import net
+import server/auth_throttle
+import server/config
+import server/listener
+import server/rules
+import ./state { database, Turn }
+
+const max_line_size = 512
+
+pub const options: listener.Options = listener.Options {
+  idle_timeout: 10m,
+  request_read_timeout: 30s,
+  shutdown_timeout: 4s,
+  files_per_connection: 0,
+}
+
+// Why the server ends a connection. The display is sent BYE and this name.
+type Goodbye = bad | denied | busy | replaced | idle | stopping
+
+pub fn handle_connection(edit connection: listener.Connection, readers: config.Tokens) {
+  converse(edit connection, readers) catch Goodbye(reason) { connection.send(goodbye_line(reason)) }
+}
+
+fn converse(edit connection: listener.Connection, readers: config.Tokens) {
+  turn = sign_in(edit connection, readers)
+  connection.send("WELCOME {turn.reader}\n")
+  loop {
+    line = next_line(edit connection)
+    if not database.state().is_latest(turn) { fail Goodbye.replaced }
+    if line != "PING" { fail Goodbye.bad }
+    connection.send("PONG\n")
+  }
+}
+
+fn next_line(edit connection: listener.Connection) -> Text {
+  connection.mark_idle()  // A shutdown doesn't wait for a connection that is between requests.
+  connection.read_line(max_line_size).into_text() else fail Goodbye.bad
+}
+
+fn sign_in(edit connection: listener.Connection, readers: config.Tokens) -> Turn {
+  line = next_line(edit connection)
+  token = line.strip_prefix("HELLO ") else fail Goodbye.bad
+  reader = match auth_throttle.verify_token_text(connection.socket, token, readers) {
+    :valid(name) => name
+    :invalid => fail Goodbye.denied
+    :try_later => fail Goodbye.busy
+  }
+
+  database.change(rules.no_caller(), (state, _) => state.begin_turn(reader)) catch e {
+    Log.line("can't sign a reader in: {e}")
+    fail Goodbye.busy
+  }
+}
+
+fn goodbye_line(reason: Goodbye) -> Text { "BYE {reason.name}\n" }
+
+// The listener calls this whenever a connection ends, unless handle_connection returned normally.
+pub fn send_goodbye(socket: net.Conn, reason: listener.EndReason) {
+  goodbye: Goodbye = match reason {
+    :full => :busy
+    :idle => :idle
+    :draining => :stopping
+    :too_long => :bad
+    :stopped(_) | :closed | :aborted => return
+  }
+
+  _ = Net.write(socket, goodbye_line(goodbye))
+}
