@@ -1,4 +1,5 @@
 // What several files of tests share.
+import ./book { Book }
 import ./table { Table }
 
 pub const english_text: Str = embed "../sample/english.table"
@@ -15,3 +16,5 @@ pub fn braille(dots: [u8]) -> Text {
 
   text
 }
+
+pub fn book_of(text: Str) -> Book { book.from_text(english(), text) else panic("it has no words") }
