@@ -1,0 +1,169 @@
+// A book wrapped to one width. Its lines are numbered from 0.
+import ./book { Book, Cell, divides, piece_at, Place }
+
+const blank: u8 = 0
+const hyphen: u8 = 0b100100  // dots 3 and 6, which end a line whose word goes on in the next
+const paragraph_indent = 2
+
+pub type Width = Int where 1 <= it <= 255
+
+pub type Layout {
+  pub readonly book: Frozen<Book>,
+  pub readonly width: Width,
+  pub readonly starts: List<Size>,  // It ends with the position after the last line.
+}
+  // Each cell of the book is in exactly one line, and the lines are in order.
+  claim divides(@starts, @book.cells.size)
+  claim every number in 1..@starts.size {
+    can_be_a_line(@book.cells, @width, @starts[number - 1], @starts[number])
+  }
+
+// A line fits the display, doesn't end inside a sign, and doesn't hide the end of a paragraph.
+spec fn can_be_a_line(cells: [Cell], width: Int, from: Int, to: Int) -> Bool {
+  0 <= from < to <= cells.size
+    and cells[to - 1].next is not :same_sign
+    and every at in from..to - 1 { cells[at].next is not :new_paragraph }
+    and column(cells, from, to - 1) + (if cells[to - 1].next is :same_word { 2 } else { 1 })
+      <= width
+}
+
+// Where the cell at `position` is, in a line that starts at `from`.
+spec fn column(cells: [Cell], from: Int, position: Int) -> Int {
+  if not (0 <= from <= position <= cells.size) { return 0 }
+  begins_paragraph = from == 0 or cells[from - 1].next is :new_paragraph
+  blanks = cells[from..position].count(cell => cell.next is :new_word)
+  (if begins_paragraph { 2 } else { 0 }) + position - from + blanks
+}
+
+fn indent_at(cells: [Cell], from: Size) -> Size {
+  if from == 0 or cells[from - 1].next is :new_paragraph { paragraph_indent } else { 0 }
+}
+
+// The sign at this position doesn't fit in a line, and can't be split.
+pub data TooNarrow { position: Size }
+
+pub fn wrap(book: Frozen<Book>, width: Width) -> Layout fails TooNarrow {
+  claim if succeeds { identical(result.book, book) and result.width == width }
+
+  // A display is refused only for a sign that wouldn't fit between an indent and a hyphen.
+  claim if fails TooNarrow { position } { is_longer_than(book.cells, position, width - 3) }
+
+  var starts: List<Size> = [0], from: Size = 0
+  while from < book.cells.size {
+    from = line_end(book.cells, width, from) else fail TooNarrow { position: from }
+    starts.push(from)
+  }
+
+  Layout { book, width, starts }
+}
+
+spec fn is_longer_than(cells: [Cell], from: Int, size: Int) -> Bool {
+  0 <= from and every at in from..from + size { at < cells.size and cells[at].next is :same_sign }
+}
+
+// A line takes as many whole words as fit. A word that's too long for a line of its own is split
+// between two signs.
+fn line_end(cells: [Cell], width: Width, from: Size) -> Size? {
+  proved require from < cells.size and cells[cells.size - 1].next is :new_paragraph
+  claim if result is some(to) { can_be_a_line(cells, width, from, to) }
+  claim if result is none { is_longer_than(cells, from, width - 3) }
+
+  var used = indent_at(cells, from), word_end: Size? = none, sign_end: Size? = none
+  for at in from..cells.size {
+    invariant used == column(cells, from, at)
+    invariant every done in from..at { cells[done].next is not :new_paragraph }
+    invariant if word_end is some(to) { can_be_a_line(cells, width, from, to) }
+    invariant if sign_end is some(to) { can_be_a_line(cells, width, from, to) }
+    invariant if word_end is none and sign_end is none {
+      used <= at - from + 2 and is_longer_than(cells, from, min(at - from, width - 3))
+    }
+
+    used += 1
+    if used > width { break }
+    match cells[at].next {
+      :same_sign => {}
+      :same_word => if used < width { sign_end = at + 1 }
+      :new_word => {
+        word_end = at + 1
+        used += 1
+      }
+      :new_paragraph => return at + 1
+    }
+  }
+
+  word_end else sign_end
+}
+
+pub fn Layout.line_count(self) -> Size { @starts.size - 1 }
+
+pub spec fn Layout.is_in_line(self, position: Int, number: Int) -> Bool {
+  0 <= number < @starts.size - 1 and @starts[number] <= position < @starts[number + 1]
+}
+
+pub fn Layout.line_at(self, position: Size) -> Size {
+  proved require position < @book.cells.size
+  claim @is_in_line(position, result)
+
+  piece_at(@starts, position)
+}
+
+// ## What a display is sent
+
+// What a line ends with. `split` is the middle of a word.
+pub type Ending = split | word | paragraph | book
+
+// `to` is the place after the line's last cell.
+pub data Line { from: Place, to: Place, ending: Ending, dots: List<u8> }
+
+pub fn Layout.line(self, number: Size) -> Line {
+  proved require number < @line_count()
+  spec cells = @book.cells
+  spec first = @starts[number]
+  spec end = @starts[number + 1]
+
+  claim result.from == @book.place_at(first) and result.to == @book.place_at(end)
+  claim result.dots.size <= @width
+
+  // Apart from blanks and a hyphen, a line is exactly its part of the book.
+  claim result.dots.filter(dots => dots != 0)
+    == cells[first..end].map(cell => u8(cell.dots))
+      + if result.ending is :split { [hyphen] } else { [] }
+
+  // Each cell is in its column, so that words have one blank between them, and none inside.
+  claim every at in first..end {
+    result.dots.get(column(cells, first, at)) == u8(cells[at].dots)
+  }
+
+  // A line says that a paragraph or the book has ended exactly when it has.
+  claim (result.ending is :paragraph | :book) == (cells[end - 1].next is :new_paragraph)
+  claim (result.ending is :book) == (number == @line_count() - 1)
+  claim (result.ending is :split) == (cells[end - 1].next is :same_word)
+
+  from = @starts[number]
+  to = @starts[number + 1]
+  var dots = List.filled(indent_at(@book.cells, from), blank)
+  for at in from..to - 1 {
+    invariant dots.size == column(cells, from, at)
+    invariant every done in from..at { dots.get(column(cells, from, done)) == u8(cells[done].dots) }
+    invariant dots.filter(cell => cell != 0) == cells[from..at].map(cell => u8(cell.dots))
+
+    dots.push(@book.cells[at].dots)
+    if @book.cells[at].next is :new_word { dots.push(blank) }
+  }
+
+  dots.push(@book.cells[to - 1].dots)
+  ending: Ending = match @book.cells[to - 1].next {
+    :same_sign => panic("a line never ends inside a sign")
+    :same_word => :split
+    :new_word => :word
+    :new_paragraph => if to == @book.cells.size { :book } else { :paragraph }
+  }
+
+  if ending is :split { dots.push(hyphen) }
+  Line { from: @book.place_at(from), to: @book.place_at(to), ending, dots }
+}
+
+pub proof fn lines_join_up(layout: Layout, number: Size) {
+  require number + 1 < layout.line_count()
+  claim layout.line(number).to == layout.line(number + 1).from
+}

@@ -1,0 +1,55 @@
+import ./samples { book_of, braille }
+
+fn layout_of(text: Str, width: Width) -> Layout { wrap(Frozen.of(book_of(text)), width) }
+
+fn lines_of(text: Str, width: Width) -> List<Text> {
+  layout = layout_of(text, width)
+  List.filled_by(layout.line_count(), number => {
+    line = layout.line(number)
+    "{braille(line.dots).replace("\u{2800}", "_")} {line.ending.name}"
+  })
+}
+
+test "a line takes as many words as fit, and a paragraph is indented" {
+  expect lines_of("cab cab a cab cab\n\ncab", 9)
+    == ["__⠉⠁⠃_⠉⠁⠃ word", "⠁_⠉⠁⠃_⠉⠁⠃ paragraph", "__⠉⠁⠃ book"]
+  expect lines_of("cab cab a cab cab", 8) == ["__⠉⠁⠃ word", "⠉⠁⠃_⠁ word", "⠉⠁⠃_⠉⠁⠃ book"]
+}
+
+test "a word that's too long for a line is split between signs, with a hyphen" {
+  expect lines_of("a kindnesses", 5) == ["__⠁ word", "⠅⠔⠙⠤ split", "⠰⠎⠑⠎ book"]
+}
+
+test "a capital stays with its letter" {
+  expect lines_of("a aaBaa", 4) == ["__⠁ word", "⠁⠁⠤ split", "⠠⠃⠁⠁ book"]
+}
+
+test "a display that can't show a sign whole is refused" {
+  expect layout_of("a\n\nbraille", 4) fails TooNarrow { position: 1 }
+  expect lines_of("a\n\nbraille", 5) == ["__⠁ paragraph", "__⠃⠗⠇ book"]
+}
+
+type Word = a | the | kindness | understanding | braille | abracadabra | x42 | new_paragraph
+type Narrow = Int where 7 <= it <= 20
+
+test "a reader who joins the lines up gets the book's words" (words: List<Word>, width: Narrow) {
+  text = "a " + words.map(word => if word is :new_paragraph { "\n\n" } else { word.name }).join(" ")
+  var whole = ""
+  for line in lines_of(text, width) {
+    (cells, ending) = line.cut(' ')
+    expect cells.char_count() <= width
+    whole += match ending else "" {
+      "split" => cells.trim_suffix("⠤")
+      "word" => "{cells}_"
+      else => "{cells}\n"
+    }
+  }
+
+  paragraphs = text.split_text("\n\n").filter(paragraph => not paragraph.is_blank())
+  expect whole.lines().map(line => copy line) == paragraphs.map(paragraph => {
+    "__"
+      + paragraph.words()
+        .map(word => braille(book_of(word).cells.map(cell => u8(cell.dots))))
+        .join("_")
+  })
+}
