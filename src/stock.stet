@@ -1,0 +1,91 @@
+// The server's record of the lines that a display holds, or will hold once they arrive.
+//
+// The reader moves among those lines without waiting for the server, so they may reach a line just
+// as the server decides to discard it. So the server only *recalls* a line. The display answers
+// whether it dropped the line, and the slot stays taken until then.
+must only panic explicitly
+
+// One slot is for the line being read, and it takes another to fetch the next.
+pub type Capacity = Int where 2 <= it <= 1_000
+
+pub type Delivery = due | sent | confirmed
+pub data Slot { delivery: Delivery = :due, is_recalled: Bool = false }
+
+pub type Stock {
+  pub readonly capacity: Capacity,
+  pub readonly reading: Size,
+  pub readonly slots: Map<Size, Slot>,  // by line number
+}
+  claim @slots.size <= @capacity
+  claim @slots.has(@reading)
+
+pub fn Stock.new(capacity: Capacity, reading: Size) -> Stock {
+  var slots = Map<Size, Slot>()
+  slots[reading] = Slot {}
+  Stock { capacity, reading, slots }
+}
+
+pub fn Stock.is_confirmed(self, number: Size) -> Bool {
+  @slots.get(number) is some(slot) and slot.delivery is :confirmed
+}
+
+pub fn Stock.move_to(edit self, number: Size) {
+  proved require @is_confirmed(number)
+
+  @reading = number
+}
+
+// ## What the display reports
+
+pub fn Stock.confirm(edit self, number: Size) {
+  if edit @slots.get(number) is some(slot) { slot.delivery = :confirmed }
+}
+
+pub fn Stock.send_again(edit self, number: Size) {
+  if edit @slots.get(number) is some(slot) { slot.delivery = :due }
+}
+
+pub fn Stock.note_kept(edit self, number: Size) {
+  if edit @slots.get(number) is some(slot) { slot.is_recalled = false }
+}
+
+// A display that drops the line being read is at fault, and gets it back.
+pub fn Stock.note_dropped(edit self, number: Size) {
+  if not (@slots.get(number) is some(slot) and slot.is_recalled) { return }
+  if number == @reading { @slots[number] = Slot {} } else { @slots.swap_remove(number) }
+}
+
+// ## What the server asks
+
+// Returns the lines to recall, which are those that aren't in the plan and haven't been recalled.
+pub fn Stock.recall_all_but(edit self, plan: [Size]) -> List<Size> {
+  claim not result.has(@reading)
+
+  numbers = @slots.keys().filter(number => {
+    number != @reading and not plan.has(number) and @slots.get(number)?.is_recalled == false
+  })
+
+  for number in numbers {
+    if edit @slots.get(number) is some(slot) { slot.is_recalled = true }
+  }
+
+  numbers
+}
+
+// Gives the free slots to the first lines of the plan that lack one, and returns the lines to send.
+pub fn Stock.fill(edit self, plan: [Size]) -> List<Size> {
+  claim every number in result { @slots.has(number) and plan.has(number) }
+
+  var numbers = List<Size>()
+  for number in plan {
+    if not @slots.has(number) and @slots.size < @capacity { @slots[number] = Slot {} }
+
+    // A copy that was sent after a recall would arrive once the display had given up the slot.
+    if @slots.get(number) == Slot { delivery: :due, is_recalled: false } {
+      @slots[number] = Slot { delivery: :sent }
+      numbers.push(number)
+    }
+  }
+
+  numbers
+}
