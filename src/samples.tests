@@ -17,4 +17,6 @@ pub fn braille(dots: [u8]) -> Text {
   text
 }
 
-pub fn book_of(text: Str) -> Book { book.from_text(english(), text) else panic("it has no words") }
+pub fn book_of(text: Str) -> Book {
+  book.from_text(english(), text) else panic("it has no words")
+}

@@ -1,0 +1,61 @@
+// Chooses the lines that a display should hold. A reader who often goes back gets more behind them.
+import ./stock { Capacity }
+
+const moves_remembered = 16
+
+// Whether each of the reader's latest moves went back, oldest first.
+pub data Habit { went_back: List<Bool> = [] } where went_back.size <= moves_remembered
+
+pub fn Habit.note_move(edit self, from: Size, to: Size) {
+  if to == from { return }
+  @went_back = @went_back.last_items(moves_remembered - 1) + [to < from]
+}
+
+pub fn Habit.rereads(self) -> Size { @went_back.count(is_back => is_back) }
+
+// How many of the slots are for lines behind the reader. One is for their line, and the rest are
+// for lines ahead.
+fn slots_behind(capacity: Capacity, habit: Habit) -> Size {
+  // Whatever the habit, there's a line ahead, and one behind if there's room for both.
+  claim result <= capacity - 2
+  claim if capacity >= 3 { result >= 1 }
+
+  if capacity == 2 { return 0 }
+  1 + (capacity - 3) * habit.rereads() / moves_remembered
+}
+
+pub proof fn rereading_never_leaves_less_behind(capacity: Capacity, seldom: Habit, often: Habit) {
+  require seldom.rereads() <= often.rereads()
+  claim slots_behind(capacity, seldom) <= slots_behind(capacity, often)
+}
+
+// Returns the lines to hold, with the most urgent first. They surround `focus`, which is the line
+// being read unless the reader is waiting for another.
+pub fn plan(
+  reading: Size,
+  focus: Size,
+  line_count: Size,
+  capacity: Capacity,
+  habit: Habit,
+) -> List<Size> {
+  proved require reading < line_count and focus < line_count
+  claim result.has(reading) and result.has(focus)
+  claim result.size <= capacity
+  claim every number in result { number < line_count }
+
+  // Near either end of the book, the slots that one side can't use go to the other.
+  first = max(min(focus - slots_behind(capacity, habit), line_count - capacity), 0)
+  end = min(first + capacity, line_count)
+
+  var numbers: List<Size> = [focus]
+  numbers.push_unique(reading)
+  for distance in 1..capacity {
+    for number in [focus + distance, focus - distance] {
+      if first <= number < end and number != reading and numbers.size < capacity {
+        numbers.push(number)
+      }
+    }
+  }
+
+  numbers
+}
