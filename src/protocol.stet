@@ -1,0 +1,91 @@
+// The lines that a display and the server send each other. README.md explains them.
+import crc
+import ./book { Place }
+import ./layout { Line, Width }
+
+// ## From the display
+
+// The numbers are checked when the book is opened, so that the display can be told what's wrong.
+pub data Open { book: Text, width: Int, capacity: Int, place: Place? }
+
+// What a display says about one line.
+pub type Report = read(column: Size?) | got(check: u32) | again | dropped | kept
+
+pub type Request = ping | open(Open) | report(view: Int, number: Int, report: Report)
+
+pub fn parse(line: Str) -> Request? {
+  match line.words().list() {
+    ["PING"] => :ping
+    ["OPEN", book, width, capacity] => parse_open(book, width, capacity, none)
+    ["OPEN", book, width, capacity, place] =>
+      parse_open(book, width, capacity, try parse_place(place))
+    ["READ", view, number] => parse_report(view, number, :read(none))
+    ["READ", view, number, column] => parse_report(view, number, :read(try parse_size(column)))
+    ["GOT", view, number, check] =>
+      parse_report(view, number, :got(try u32.of(try check.parse_digits(16))))
+    ["AGAIN", view, number] => parse_report(view, number, :again)
+    ["DROPPED", view, number] => parse_report(view, number, :dropped)
+    ["KEPT", view, number] => parse_report(view, number, :kept)
+    else => none
+  }
+}
+
+fn parse_open(book: Str, width: Str, capacity: Str, place: Place?) -> Request? {
+  :open(Open { book, width: try width.to_int(), capacity: try capacity.to_int(), place })
+}
+
+fn parse_report(view: Str, number: Str, report: Report) -> Request? {
+  :report(try view.to_int(), try number.to_int(), report)
+}
+
+fn parse_place(text: Str) -> Place? {
+  (word, cell) = text.cut('.')
+  Place { word: try parse_size(word), cell: try parse_size(try cell) }
+}
+
+fn parse_size(text: Str) -> Size? { Size.of(try text.parse_digits(10)) }
+
+// ## To the display
+
+// Why a line isn't there. The display fills its row with these dots, so that the reader can't
+// take the gap for blank space.
+pub table Gap | dots: u8 {
+  waiting     | 0b111111
+  start       | 0b001001
+  end         | 0b100100
+}
+
+// What the server says about the lines of a view.
+pub type Notice = line(number: Size, line: Line) | drop(number: Size) | gap(number: Int, gap: Gap)
+
+pub fn notice_text(view: Int, width: Width, notice: Notice) -> Text {
+  match notice {
+    :line(number, line) =>
+      "{checked_text(view, number, line)} {check_of(view, number, line).hex(8)}\n"
+    :drop(number) => "DROP {view} {number}\n"
+    :gap(number, gap) =>
+      "GAP {view} {number} {gap.name} {braille_text(List.filled(width, gap.dots))}\n"
+  }
+}
+
+// The check covers a line's numbers too, so that right cells can't be filed under a wrong number.
+pub fn check_of(view: Int, number: Size, line: Line) -> u32 {
+  crc.crc32(0, checked_text(view, number, line))
+}
+
+fn checked_text(view: Int, number: Size, line: Line) -> Text {
+  span = "{place_text(line.from)} {place_text(line.to)}"
+  "LINE {view} {number} {span} {line.ending.name} {braille_text(line.dots)}"
+}
+
+pub fn place_text(place: Place) -> Text { "{place.word}.{place.cell}" }
+
+// Unicode has a character for each pattern of dots, including the blank.
+fn braille_text(cells: [u8]) -> Text {
+  var text = ""
+  for dots in cells {
+    text.push_char(Char.of(0x2800 + u32(dots)) else panic("it's in the block"))
+  }
+
+  text
+}
