@@ -107,6 +107,29 @@ pub fn Layout.line_at(self, position: Size) -> Size {
   piece_at(@starts, position)
 }
 
+// Where this position is in its line.
+pub fn Layout.column_of(self, position: Size) -> Size {
+  proved require position < @book.cells.size
+  claim result == column(@book.cells, @starts[@line_at(position)], position)
+
+  from = @starts[@line_at(position)]
+  blanks = @book.cells[from..position].count(cell => cell.next is :new_word)
+  indent_at(@book.cells, from) + position - from + blanks
+}
+
+// Returns the position under a finger. A blank belongs to the word before it, and an indent to the
+// word after it.
+pub fn Layout.position_at(self, number: Size, touched: Size) -> Size {
+  proved require number < @line_count()
+  claim @is_in_line(result, number)
+
+  for position in reverse @starts[number]..@starts[number + 1] {
+    if @column_of(position) <= touched { return position }
+  }
+
+  @starts[number]
+}
+
 // ## What a display is sent
 
 // What a line ends with. `split` is the middle of a word.

@@ -29,6 +29,12 @@ test "a display that can't show a sign whole is refused" {
   expect lines_of("a\n\nbraille", 5) == ["__⠁ paragraph", "__⠃⠗⠇ book"]
 }
 
+test "a column leads to the cell that's there, or to the nearest word" {
+  layout = layout_of("cab a cab", 8)  // Its first line is __⠉⠁⠃_⠁
+  expect List.filled_by(9, touched => layout.position_at(0, touched)) == [0, 0, 0, 1, 2, 2, 3, 3, 3]
+  expect List.filled_by(7, position => layout.column_of(position)) == [2, 3, 4, 6, 0, 1, 2]
+}
+
 type Word = a | the | kindness | understanding | braille | abracadabra | x42 | new_paragraph
 type Narrow = Int where 7 <= it <= 20
 

@@ -1,0 +1,155 @@
+// One book as it's open on one display: the reader's place, and the lines around it.
+import ./balance { Habit }
+import ./layout { Layout }
+import ./protocol { Gap, Notice, Report }
+import ./stock { Capacity, Stock }
+
+// A line that the reader has asked for, and where on it their finger is, if the display can tell.
+data Target { number: Size, column: Size? }
+
+pub type View {
+  pub readonly id: Int,  // Line numbers mean something only within one view.
+  pub readonly layout: Layout,
+  pub readonly position: Size,
+  pub readonly habit: Habit,
+  pub readonly stock: Stock,
+  awaited: Target? = none,
+}
+  // The line that has the reader's place always has a slot, since a Stock keeps one for `reading`.
+  claim @layout.is_in_line(@position, @stock.reading)
+  claim if @awaited is some(target) { target.number < @layout.line_count() }
+
+pub fn View.new(
+  id: Int,
+  take layout: Layout,
+  capacity: Capacity,
+  position: Size,
+  habit: Habit,
+) -> View {
+  proved require position < layout.book.cells.size
+
+  // The place isn't moved to the start of its line, or it would drift with each change of width.
+  claim result.position == position and identical(result.layout, layout)
+  claim result.stock.capacity == capacity
+
+  stock = Stock(capacity, layout.line_at(position))
+  View { id, layout, position, habit, stock }
+}
+
+// `arrived` means that the reader is on the line that they asked for.
+pub type Outcome = noted | arrived | gap(Gap)
+
+pub fn View.note(edit self, number: Int, report: Report) -> Outcome {
+  claim identical(@layout, old @layout) and @stock.capacity == old @stock.capacity
+
+  // A reader who asks for a line is either on it, or is told why not.
+  claim if report is :read(_) {
+    if number < 0 {
+      result == :gap(:start)
+    } else if number >= @layout.line_count() {
+      result == :gap(:end)
+    } else if (old @stock).is_confirmed(number) {
+      result == :arrived
+    } else {
+      result == :gap(:waiting)
+    }
+  }
+
+  // The place moves only to a line that the display has confirmed.
+  claim if result is :arrived {
+    @stock.reading == number and @stock.is_confirmed(@stock.reading)
+  } else {
+    @position == old @position
+  }
+
+  // Only the right check confirms a line.
+  claim every line: Size {
+    if @stock.is_confirmed(line) and not (old @stock).is_confirmed(line) {
+      line == number and report == :got(protocol.check_of(@id, line, @layout.line(line)))
+    }
+  }
+
+  if not (0 <= number < @layout.line_count()) {
+    if report is not :read(_) { return :noted }
+    @awaited = none
+    return :gap(if number < 0 { :start } else { :end })
+  }
+
+  match report {
+    :read(column) => return @ask_for(Target { number, column })
+    :got(check) => return @confirm(number, check)
+    :again => @stock.send_again(number)
+    :dropped => @stock.note_dropped(number)
+    :kept => @stock.note_kept(number)
+  }
+
+  :noted
+}
+
+fn View.ask_for(edit self, target: Target) -> Outcome {
+  proved require target.number < @layout.line_count()
+
+  if @stock.is_confirmed(target.number) { return @arrive_at(target) }
+
+  // It may have been sent, but too damaged for the display to ask for it by its number.
+  @stock.send_again(target.number)
+  @awaited = target
+  :gap(:waiting)
+}
+
+fn View.confirm(edit self, number: Size, check: u32) -> Outcome {
+  proved require number < @layout.line_count()
+
+  if check != protocol.check_of(@id, number, @layout.line(number)) {
+    @stock.send_again(number)
+    return :noted
+  }
+
+  @stock.confirm(number)
+  if @awaited is some(target) and target.number == number and @stock.is_confirmed(number) {
+    return @arrive_at(target)
+  }
+
+  :noted
+}
+
+fn View.arrive_at(edit self, target: Target) -> Outcome {
+  proved require target.number < @layout.line_count() and @stock.is_confirmed(target.number)
+
+  position = if target.column is some(column) {
+    @layout.position_at(target.number, column)
+  } else if target.number == @stock.reading {
+    @position
+  } else {
+    @layout.starts[target.number]
+  }
+
+  @habit.note_move(@stock.reading, target.number)
+  @stock.move_to(target.number)
+  @position = position
+  @awaited = none
+  :arrived
+}
+
+// Returns what to tell the display, to bring its lines closer to the plan.
+pub fn View.restock(edit self) -> List<Notice> {
+  claim @position == old @position and identical(@layout, old @layout)
+
+  // The display is never asked to drop the line that has the reader's place.
+  claim every notice in result {
+    if notice is :drop(number) { not @layout.is_in_line(@position, number) }
+  }
+
+  // Each line that's sent has a slot, and is the book's line of that number.
+  claim every notice in result {
+    if notice is :line(number, line) {
+      @stock.slots.has(number) and number < @layout.line_count() and line == @layout.line(number)
+    }
+  }
+
+  focus = @awaited?.number else @stock.reading
+  plan = balance.plan(@stock.reading, focus, @layout.line_count(), @stock.capacity, @habit)
+  var notices = @stock.recall_all_but(plan).map(number => Notice.drop(number))
+  for number in @stock.fill(plan) { notices.push(:line(number, @layout.line(number))) }
+  notices
+}

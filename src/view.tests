@@ -1,0 +1,78 @@
+import ./samples { book_of }
+
+// Each line has two words of three cells, so line n starts at position 6n. There are 20 lines.
+fn view_at(position: Size, capacity: Capacity) -> View {
+  book = Frozen.of(book_of("cab ".repeat(40)))
+  View(1, layout.wrap(book, 9), capacity, position, Habit {})
+}
+
+fn View.restocked(edit self) -> Text {
+  @restock()
+    .map(notice => match notice {
+      :line(number, _) => "+{number}"
+      :drop(number) => "-{number}"
+      :gap(number, _) => "?{number}"
+    })
+    .join(" ")
+}
+
+fn View.got(edit self, number: Size) -> Outcome {
+  @note(number, :got(protocol.check_of(@id, number, @layout.line(number))))
+}
+
+test "the stock moves along with the reader" {
+  var view = view_at(33, 3)
+  expect view.restocked() == "+5 +6 +4"
+  for number in 4..=6 { expect view.got(number) == :noted }
+
+  expect view.note(6, :read(none)) == :arrived and view.position == 36
+  expect view.restocked() == "-4"
+  expect view.note(4, :dropped) == :noted
+  expect view.restocked() == "+7"
+}
+
+test "the place within a line changes only when a finger marks another" {
+  var view = view_at(33, 3)
+  _ = view.restock()
+  _ = view.got(5)
+  expect view.note(5, :read(none)) == :arrived and view.position == 33
+  expect view.note(5, :read(1)) == :arrived and view.position == 31
+}
+
+test "a reader who jumps is told to wait, and keeps their line until the new one is confirmed" {
+  var view = view_at(33, 2)
+  expect view.restocked() == "+5 +6"
+  expect view.note(15, :read(4)) == :gap(:waiting)
+  expect view.restocked() == "-6"
+  _ = view.note(6, :dropped)
+  expect view.restocked() == "+15" and view.position == 33
+
+  expect view.got(15) == :arrived and view.position == 93
+  expect view.restocked() == "-5"
+}
+
+test "a reader who stops waiting isn't moved when the line arrives" {
+  var view = view_at(33, 3)
+  _ = view.restock()
+  _ = view.got(5)
+  expect view.note(6, :read(none)) == :gap(:waiting)
+  _ = view.note(each(5, -1), :read(none))
+  expect view.got(6) == :noted and view.position == 33
+}
+
+test "a damaged line is sent again, and isn't read until it's confirmed" {
+  var view = view_at(33, 3)
+  _ = view.restock()
+  expect view.note(6, each(Report.again, Report.got(0))) == :noted
+  expect view.restocked() == "+6"
+  expect view.note(6, :read(none)) == :gap(:waiting)
+  expect view.restocked() == "-4 +6"
+  expect view.got(6) == :arrived
+}
+
+test "each end of the book is signaled" {
+  var view = view_at(0, 3)
+  expect view.note(each(-1, Int.min_value()), :read(none)) == :gap(:start)
+  expect view.note(each(20, Int.max_value()), :read(none)) == :gap(:end)
+  expect view.note(20, :got(0)) == :noted
+}
