@@ -1,4 +1,4 @@
-// fingers --listen HOST:PORT [--data DIR]
+// fingers --listen HOST:PORT --table FILE --books DIR [--data DIR]
 //
 // Keeps braille displays stocked with the lines around their readers' places. README.md has the
 // protocol. The variable READERS lists who may read, as in `ann:TOKEN,bo:TOKEN`.
@@ -10,21 +10,24 @@ import tasks
 import server/config
 import server/listener
 import server/saved_state
+import ./library { Library }
 import ./state { database }
 import ./talk
 
 data Options is cli.Cli {
   listen: net.Address,  // where displays connect
+  table: cli.File,      // the braille signs and contractions
+  books: cli.File,      // the folder of books, each a NAME.txt in UTF-8
   data: cli.File?,      // the folder that keeps the readers' places (data by default)
 }
 
-fn serve(address: net.Address, readers: config.Tokens) {
+fn serve(address: net.Address, readers: config.Tokens, books: Library) {
   has_listened = listener.serve(
     address.host,
     address.port,
     talk.options,
     port => Console.line("listening on {address.line_with_port(port)}"),
-    connection => talk.handle_connection(edit connection, readers),
+    connection => talk.handle_connection(edit connection, readers, books),
     talk.send_goodbye,
   )
   if not has_listened { tasks.quit(1) }
@@ -36,8 +39,9 @@ fn main() {
   system.private_file_modes()  // so that this machine's other users can't see who reads what
   options = cli.read<Options>("fingers")
   readers = config.tokens_from_env("READERS")
+  books = library.load(options.table.path(), options.books.path())
   data: Path = options.data?.path() else "data"
   with saved_state.Store = database.open_in(data) {
-    database.upkeep().run(() => serve(options.listen, readers))
+    database.upkeep().run(() => serve(options.listen, readers, books))
   }
 }

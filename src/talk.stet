@@ -4,6 +4,9 @@ import server/auth_throttle
 import server/config
 import server/listener
 import server/rules
+import ./library { Library }
+import ./protocol
+import ./session { Session }
 import ./state { database, Turn }
 
 const max_line_size = 512
@@ -13,23 +16,31 @@ pub const options: listener.Options = listener.Options {
   request_read_timeout: 30s,
   shutdown_timeout: 4s,
   files_per_connection: 0,
+  memory_per_connection: 4 << 20,  // enough for the lines of a very long novel
 }
 
 // Why the server ends a connection. The display is sent BYE and this name.
 type Goodbye = bad | denied | busy | replaced | idle | stopping
 
-pub fn handle_connection(edit connection: listener.Connection, readers: config.Tokens) {
-  converse(edit connection, readers) catch Goodbye(reason) { connection.send(goodbye_line(reason)) }
+pub fn handle_connection(
+  edit connection: listener.Connection,
+  readers: config.Tokens,
+  books: Library,
+) {
+  converse(edit connection, readers, books) catch Goodbye(reason) {
+    connection.send(goodbye_line(reason))
+  }
 }
 
-fn converse(edit connection: listener.Connection, readers: config.Tokens) {
+fn converse(edit connection: listener.Connection, readers: config.Tokens, books: Library) {
   turn = sign_in(edit connection, readers)
   connection.send("WELCOME {turn.reader}\n")
+  var answering = Session(turn, books)
   loop {
     line = next_line(edit connection)
     if not database.state().is_latest(turn) { fail Goodbye.replaced }
-    if line != "PING" { fail Goodbye.bad }
-    connection.send("PONG\n")
+    request = protocol.parse(line) else fail Goodbye.bad
+    answering.answer(edit connection, request)
   }
 }
 

@@ -3,7 +3,9 @@
 set -e
 trap 'kill "$pid" 2> /dev/null || true' EXIT
 
-READERS=ann:ann-0123456789abcdef "$PROGRAM" --listen "127.0.0.1:$PORT" > ready &
+mkdir books
+printf 'indicator %s 6\n' capital number letter unknown > table
+READERS=ann:ann-0123456789abcdef "$PROGRAM" --listen "127.0.0.1:$PORT" --table table --books books > ready &
 pid=$!
 for _ in $(seq 300); do [ -s ready ] || sleep 0.1; done
 
