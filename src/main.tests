@@ -1,6 +1,9 @@
 // These tests run the real main on a simulated network, disk and clock.
+import io
 import tasks
-import server/scenarios { send_sigterm, wait, write_bytes }
+import server/scenarios {
+  close, power_loss, send_sigterm, set_disk_fault, start, wait, write_bytes,
+}
 import ./samples
 
 with scenarios
@@ -130,8 +133,8 @@ test "opening a book sends the reader's line, and the lines around it" {
   with_server(() => {
     sign_in("desk")
     expect send("desk", "OPEN short 6 3").replace("\u{2800}", "_") == """
-      OPENED 1 4
-      AT 1 0 2 0.0
+      OPENED 1 4 new
+      AT 1 0 2 0.0 saved
       LINE 1 0 0.0 1.0 word __⠠⠮ 273ba4ae
       LINE 1 1 1.0 2.0 paragraph ⠢⠙⠲ 20944c13
       LINE 1 2 2.0 3.0 word __⠠⠁ 25508855
@@ -144,8 +147,8 @@ test "a reader is told of each line that isn't there" {
     sign_in("desk")
     _ = settle("desk", "OPEN cabs 9 3")
     expect settle("desk", "READ 1 -1") == "GAP 1 -1 start ⠉⠉⠉⠉⠉⠉⠉⠉⠉"
-    expect settle("desk", "READ 1 1") == "AT 1 1 0 2.0"
-    expect settle("desk", "READ 1 19 5") == "GAP 1 19 waiting ⠿⠿⠿⠿⠿⠿⠿⠿⠿\nAT 1 19 5 39.1"
+    expect settle("desk", "READ 1 1") == "AT 1 1 0 2.0 saved"
+    expect settle("desk", "READ 1 19 5") == "GAP 1 19 waiting ⠿⠿⠿⠿⠿⠿⠿⠿⠿\nAT 1 19 5 39.1 saved"
     expect settle("desk", "READ 1 20") == "GAP 1 20 end ⠤⠤⠤⠤⠤⠤⠤⠤⠤"
   })
 }
@@ -153,7 +156,7 @@ test "a reader is told of each line that isn't there" {
 test "a book that can't be opened leaves the display with the one it had" {
   with_server(() => {
     sign_in("desk")
-    expect settle("desk", "OPEN cabs 9 3 7.1") == "OPENED 1 20\nAT 1 3 5 7.1"
+    expect settle("desk", "OPEN cabs 9 3 7.1") == "OPENED 1 20 new\nAT 1 3 5 7.1 saved"
     for name in ["nothing", "empty", "latin", "cover.png", "../books/cabs"] {
       expect send("desk", "OPEN {name} 9 3") == "REFUSED book"
     }
@@ -168,7 +171,7 @@ test "a book that can't be opened leaves the display with the one it had" {
 
     expect send("desk", "OPEN cabs 9 3 40.0") == "REFUSED place"
     expect send("desk", "OPEN short 3 3") == "REFUSED narrow"
-    expect settle("desk", "READ 1 4") == "AT 1 4 0 8.0"
+    expect settle("desk", "READ 1 4") == "AT 1 4 0 8.0 saved"
   })
 }
 
@@ -198,4 +201,134 @@ test "the server doesn't start with a table that it can't use" {
       }
     },
   )
+}
+
+// ## Keeping the place
+
+// Signs ann in, and has her mark the second cell of word 15 in "cabs".
+fn read_to_word_15(connection: Str) {
+  sign_in(connection)
+  _ = settle(connection, "OPEN cabs 9 3")
+  expect settle(connection, "READ 1 7 5").ends_with("AT 1 7 5 15.1 saved")
+}
+
+// Signs ann in on a new display, and returns the place where "cabs" opens.
+fn resumed_place(connection: Str) -> Text {
+  sign_in(connection)
+  settle(connection, "OPEN cabs 20 3").words().get(8) else "none"
+}
+
+test "the place survives a dropped connection, a power failure and other widths" {
+  with_server(() => {
+    read_to_word_15("desk")
+    close("desk")
+    power_loss()
+    start([])
+
+    sign_in("pocket")
+    expect settle("pocket", "OPEN cabs 20 8") == "OPENED 1 9 resumed\nAT 1 3 5 15.1 saved"
+    expect settle("pocket", "READ 1 3") == "AT 1 3 5 15.1 saved"
+    expect settle("pocket", "OPEN cabs 5 2") == "OPENED 2 40 resumed\nAT 2 15 1 15.1 saved"
+    expect settle("pocket", "OPEN cabs 9 3") == "OPENED 3 20 resumed\nAT 3 7 5 15.1 saved"
+  })
+}
+
+test "each reader has their own place in each book" {
+  with_server(() => {
+    read_to_word_15("desk")
+    expect settle("desk", "OPEN short 9 3 2.0") == "OPENED 2 3 new\nAT 2 1 2 2.0 saved"
+    sign_in("other", bo)
+    expect settle("other", "OPEN cabs 9 3 30.0") == "OPENED 1 20 new\nAT 1 15 0 30.0 saved"
+    expect resumed_place("pocket") == "15.1"
+  })
+}
+
+test "a display that was read while it was disconnected can say where it got to" {
+  with_server(() => {
+    read_to_word_15("desk")
+    sign_in("desk-again")
+    expect settle("desk-again", "OPEN cabs 9 3 16.0") == "OPENED 1 20 resumed\nAT 1 8 0 16.0 saved"
+    expect resumed_place("pocket") == "16.0"
+  })
+}
+
+test "a line that the display never confirmed isn't skipped" {
+  with_server(() => {
+    read_to_word_15("desk")
+    expect send("desk", "READ 1 12").starts_with("GAP 1 12 waiting")
+    expect resumed_place("pocket") == "15.1"
+  })
+}
+
+test "the next display is stocked for how the reader has been reading" {
+  with_server(() => {
+    read_to_word_15("desk")
+    for number in reverse 0..=16 { _ = settle("desk", "READ 1 {number + 3}") }
+    sign_in("pocket")
+    numbers = send("pocket", "OPEN cabs 9 5").lines()[2..].map(line => line.words().get(2) else "")
+    expect numbers.join(" ") == "3 4 2 1 0"
+  })
+}
+
+test "a full disk doesn't stop the reader, who is told that their place isn't saved" {
+  with_server(() => {
+    read_to_word_15("desk")
+    set_disk_fault(:full)
+    expect resumed_place("pocket") == "15.1"
+    expect settle("pocket", "READ 1 4") == "AT 1 4 0 19.0 unsaved"
+    expect settle("pocket", "OPEN cabs 9 3") == "OPENED 2 20 resumed\nAT 2 9 4 19.0 unsaved"
+
+    set_disk_fault(:ok)
+    wait(10s)
+    expect settle("pocket", "READ 2 9") == "AT 2 9 4 19.0 saved"
+  })
+}
+
+test "a display that has been put down can't move the place behind the new one's back" {
+  with_server(() => {
+    read_to_word_15("desk")
+    (reply, place) = simulate(only: [], () => {
+      tasks.all(() => settle("desk", "READ 1 8"), () => resumed_place("pocket"))
+    })
+
+    expect place == if reply.contains("AT 1 8 0 16.0 saved") { "16.0" } else { "15.1" }
+    expect resumed_place("later") == place
+  })
+}
+
+test "whatever fails, a place that was called saved is kept" {
+  with_server(() => {
+    read_to_word_15("desk")
+    reply = simulate(() => send("desk", "READ 1 8"))
+    place = resumed_place("pocket")
+    expect place == "16.0" or (place == "15.1" and not reply.contains(" saved"))
+  })
+}
+
+// Restarts the server with a file changed, and returns what ann is told when she opens "cabs".
+fn reopen_after_saving(file: Path, text: Str) -> Text {
+  send_sigterm()
+  io.save(file, text)
+  start([])
+  close("desk")
+  sign_in("desk")
+  settle("desk", "OPEN cabs 9 3")
+}
+
+test "a reader is told if the book has changed, and has their place back if it's restored" {
+  with_server(() => {
+    read_to_word_15("desk")
+    expect reopen_after_saving("books/cabs.txt", "a cab")
+      == "OPENED 1 1 changed\nAT 1 0 4 1.0 saved"
+    expect reopen_after_saving("books/cabs.txt", "cab ".repeat(40))
+      == "OPENED 1 20 resumed\nAT 1 7 5 15.1 saved"
+  })
+}
+
+test "a reader keeps their word when the table changes" {
+  with_server(() => {
+    read_to_word_15("desk")
+    expect reopen_after_saving("english.table", "{samples.english_text}word cab 14")
+      == "OPENED 1 9 resumed\nAT 1 3 2 15.0 saved"
+  })
 }

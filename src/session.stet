@@ -1,18 +1,28 @@
 // Answers the requests of a display whose reader has signed in.
 import cores
 import server/listener
+import server/rules
 import ./balance { Habit }
 import ./book { Book }
+import ./bookmark { Bookmark }
 import ./layout { Layout, Width }
 import ./library { Library }
 import ./protocol { Open, Report, Request }
-import ./state { Turn }
+import ./state { database, Turn }
 import ./stock { Capacity }
 import ./view { View }
 
-pub type Session { turn: Turn, books: read Library, view: View? = none }
+pub type Session {
+  turn: Turn,
+  books: read Library,
+  view: View? = none,
+  book_name: Text = "",  // the book that the view shows
+}
 
 pub fn Session.new(turn: Turn, books: Library) -> Session { Session { turn, books } }
+
+// The reader has signed in on another display.
+pub data Replaced {}
 
 // Why a book wasn't opened. The display is sent REFUSED and this name, and keeps the view it had.
 type Refusal = book | width | slots | place | narrow | busy
@@ -31,17 +41,33 @@ fn Session.open(edit self, edit connection: listener.Connection, open: Open) {
   book = @books.get(open.book) else fail Refusal.book
   width = Width.of(open.width) else fail Refusal.width
   capacity = Capacity.of(open.capacity) else fail Refusal.slots
+
+  // If the disk has been failing, the open view is further on than what's saved.
+  saved = database.state().bookmark(@turn, open.book)
+  latest = if @view is some(current) and @book_name == open.book {
+    Bookmark.of(current)
+  } else {
+    copy saved
+  }
+
   position = if open.place is some(place) {
     book.position_of(place) else fail Refusal.place
   } else {
-    0
+    bookmark.position_in(book, latest)
   }
 
   id = (@view?.id else 0) + 1
-  var opened = View(id, wrap(book, width), capacity, position, Habit {})
-  connection.send("OPENED {id} {opened.layout.line_count()}\n{at_text(opened)}")
+  var opened = View(id, wrap(book, width), capacity, position, latest?.habit else Habit {})
+  status = bookmark.status(book, latest)
+  connection.send("OPENED {id} {opened.layout.line_count()} {status.name}\n")
+
+  // Opening a changed book doesn't replace its bookmark, in case the change is a mistake.
+  is_saved =
+    (open.place is none and latest == saved) or save(edit connection, @turn, open.book, opened)
+  connection.send(at_text(opened, is_saved))
   connection.send(restock_text(edit opened))
   @view = opened
+  @book_name = open.book
 }
 
 // A long book takes a while, so this leaves the core free for other readers.
@@ -65,7 +91,26 @@ fn Session.report(
   }
 
   connection.send(restock_text(edit current))
-  if outcome is :arrived { connection.send(at_text(current)) }
+  if outcome is :arrived {
+    is_saved = save(edit connection, @turn, @book_name, current)
+    connection.send(at_text(current, is_saved))
+  }
+}
+
+// Returns whether the place is known to be on the disk. A failing disk doesn't stop the reader.
+fn save(edit connection: listener.Connection, turn: Turn, book_name: Str, current: View) -> Bool {
+  connection.flush()  // Lines don't wait for the disk.
+  latest = Bookmark.of(current)
+  is_latest_turn = database.change(
+    rules.no_caller(),
+    (state, _) => state.save_bookmark(turn, book_name, latest),
+  ) catch e {
+    Log.line("can't save a place: {e}")
+    return false
+  }
+
+  if not is_latest_turn { fail Replaced {} }
+  true
 }
 
 fn restock_text(edit current: View) -> Text {
@@ -73,8 +118,9 @@ fn restock_text(edit current: View) -> Text {
   notices.map(notice => protocol.notice_text(current.id, current.layout.width, notice)).join("")
 }
 
-fn at_text(current: View) -> Text {
+fn at_text(current: View, is_saved: Bool) -> Text {
   column = current.layout.column_of(current.position)
   place = protocol.place_text(current.layout.book.place_at(current.position))
-  "AT {current.id} {current.stock.reading} {column} {place}\n"
+  safety = if is_saved { "saved" } else { "unsaved" }
+  "AT {current.id} {current.stock.reading} {column} {place} {safety}\n"
 }

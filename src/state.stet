@@ -1,6 +1,7 @@
 // What the server remembers about each reader.
 import server/saved_state
 import server/store
+import ./bookmark { Bookmark }
 
 // One sign-in. A reader has one display at a time, so only their latest turn counts. The display
 // that they put down may still be connected, and its last messages may arrive late.
@@ -9,6 +10,7 @@ pub type Turn { pub readonly reader: Text, number: Int }
 pub type State {
   // A restart ends every connection, so this isn't saved, and signing in needs no room on the disk.
   latest_turns: store.Table<Text, Int, store.Unsaved> = store.Table(),
+  bookmarks: store.Table<(Text, Text), Bookmark> = store.Table(),  // by reader and book
 }
 
 pub State is store.Tables
@@ -31,3 +33,24 @@ pub fn State.begin_turn(edit self, reader: Str) -> Turn {
 }
 
 pub fn State.is_latest(self, turn: Turn) -> Bool { @latest_turns.get(turn.reader) == turn.number }
+
+pub fn State.bookmark(self, turn: Turn, book: Str) -> Bookmark? {
+  @bookmarks.get((turn.reader, book))
+}
+
+// Returns false if the reader has since signed in on another display.
+pub fn State.save_bookmark(edit self, turn: Turn, book: Str, bookmark: Bookmark) -> Bool {
+  claim result == (old self).is_latest(turn)
+  claim @bookmark(turn, book) == if result { bookmark } else { (old self).bookmark(turn, book) }
+
+  // No other reader's place moves, and nor does this reader's place in another book.
+  claim every reader: Text, other: Text {
+    if reader != turn.reader or other != book {
+      @bookmarks.get((reader, other)) == (old @bookmarks).get((reader, other))
+    }
+  }
+
+  if not @is_latest(turn) { return false }
+  @bookmarks.put((turn.reader, book), bookmark)
+  true
+}

@@ -6,7 +6,7 @@ import server/listener
 import server/rules
 import ./library { Library }
 import ./protocol
-import ./session { Session }
+import ./session { Replaced, Session }
 import ./state { database, Turn }
 
 const max_line_size = 512
@@ -40,7 +40,7 @@ fn converse(edit connection: listener.Connection, readers: config.Tokens, books:
     line = next_line(edit connection)
     if not database.state().is_latest(turn) { fail Goodbye.replaced }
     request = protocol.parse(line) else fail Goodbye.bad
-    answering.answer(edit connection, request)
+    answering.answer(edit connection, request) catch Replaced(_) { fail Goodbye.replaced }
   }
 }
 

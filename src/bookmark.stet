@@ -1,0 +1,41 @@
+// What's kept of a reader's way through one book. Nothing in it depends on a display.
+import ./balance { Habit }
+import ./book { Book, Place }
+import ./layout { Layout }
+import ./stock { Capacity }
+import ./view { View }
+
+pub data Bookmark { place: Place, edition: u32, habit: Habit }
+
+pub fn Bookmark.of(current: View) -> Bookmark {
+  book = current.layout.book
+  Bookmark { place: book.place_at(current.position), edition: book.edition, habit: current.habit }
+}
+
+// `changed` means that the book's text isn't what it was, so the place may be another word.
+pub type Status = new | resumed | changed
+
+pub fn status(book: Book, bookmark: Bookmark?) -> Status {
+  saved = bookmark else return :new
+  if saved.edition == book.edition { :resumed } else { :changed }
+}
+
+// A book that has become too short for its bookmark opens at its last word.
+pub fn position_in(book: Book, bookmark: Bookmark?) -> Size {
+  claim result < book.cells.size
+
+  saved = bookmark else return 0
+  book.position_of(saved.place) else book.word_starts[book.word_count() - 1]
+}
+
+// A bookmark from one display opens on any other at the same cell, and on the line that has it.
+pub proof fn any_display_resumes_exactly(before: View, id: Int, layout: Layout, slots: Capacity) {
+  require identical(layout.book, before.layout.book)
+
+  spec saved = Bookmark.of(before)
+  spec after = View(id, layout, slots, position_in(layout.book, saved), saved.habit)
+
+  claim status(layout.book, saved) == :resumed
+  claim after.position == before.position
+  claim layout.is_in_line(before.position, after.stock.reading)
+}
