@@ -1,0 +1,141 @@
+// Checks the built server with large books, many readers and real sockets. It's run in an empty
+// folder, with the program's path in PROGRAM and a free port in PORT.
+import crc
+import exec
+import io
+import net
+import settings
+import tasks
+import server/listener
+
+const table_text: Str = embed "../sample/english.table"
+const passage: Str = embed "../sample/books/alice.txt"
+const reader_count = 50
+
+fn token(reader: Int) -> Text { "token-of-reader-{reader}" }
+
+fn start_server(port: net.Port) -> exec.Child {
+  program = Env.get("PROGRAM") else panic("PROGRAM isn't set")
+  arguments = ["--listen", "127.0.0.1:{port}", "--table", "table", "--books", "books"]
+  readers = List.filled_by(reader_count, reader => "reader{reader}:{token(reader)}").join(",")
+  options = exec.Start {
+    output: :pipe,
+    error: :inherit,
+    env: [exec.Variable { name: "READERS", value: readers }],
+  }
+
+  :started(server) =
+    exec.start(exec.any_program(program, arguments), options) else panic("the server didn't start")
+  if Exec.stream(server, :output)?.next() is none { panic("the server didn't start") }
+  server
+}
+
+data HeldLine { from: Text, to: Text, ending: Text, cells: Text }
+
+unique type Display {
+  link: listener.Connection,
+  width: Int,
+  slots: Int,
+  held: Map<Int, HeldLine> = Map(),
+  current: Int = 0,
+  place: Text = "",
+}
+
+fn Display.open(socket: net.Conn, reader: Int, book: Str, width: Int, slots: Int) -> Display {
+  var display = Display { link: listener.wrap_outgoing(socket.id(), 60s), width, slots }
+  display.request("HELLO {token(reader)}\nOPEN {book} {width} {slots}")
+  display
+}
+
+// Sends the request, and answers the server until it has said where the reader is and the display
+// holds that line.
+fn Display.request(edit self, request: Str) {
+  @link.send("{request}\n")
+  var has_arrived = false
+  while not (has_arrived and @held.has(@current)) {
+    message = @link.read_line(2_000).utf8_lossy()
+    match message.words().list() {
+      ["WELCOME", _] | ["OPENED", "1", _, "new" | "resumed"] | ["GAP", "1", _, "waiting", _] => {}
+      ["AT", "1", number, _, place, "saved"] => {
+        @current = line_number(number)
+        @place = place
+        has_arrived = true
+      }
+      ["LINE", "1", number, from, to, ending, cells, check] => {
+        if crc.crc32(0, message.cut_last(' ').0).hex(8) != check { panic("a wrong check") }
+        if cells.char_count() > @width { panic("a line is too wide") }
+        @held[line_number(number)] = HeldLine { from, to, ending, cells }
+        if @held.size > @slots { panic("too many lines") }
+        @link.send("GOT 1 {number} {check}\n")
+      }
+      ["DROP", "1", number] => {
+        @held.swap_remove(line_number(number))
+        @link.send("DROPPED 1 {number}\n")
+      }
+      else => panic("the server said {message}")
+    }
+  }
+}
+
+fn line_number(text: Str) -> Int { text.to_int() else panic("not a number") }
+
+// Reads a book from start to end, and returns its words.
+fn read_through(port: net.Port, reader: Int) -> List<Text> {
+  socket = net.connect("127.0.0.1", port)
+  var display = Display.open(socket, reader, "short", 8 + reader, 2 + reader % 7)
+  var text = "", next_place = "0.0"
+  loop {
+    line = copy (display.held.get(display.current) else panic("the line being read is gone"))
+    if line.from != next_place { panic("two lines don't join up") }
+    next_place = line.to
+    text += if line.ending == "split" { line.cells.trim_suffix("⠤") } else { "{line.cells} " }
+    if line.ending == "book" {
+      return text.replace("\u{2800}", " ").words().map(word => copy word)
+    }
+
+    display.request("READ 1 {display.current + 1}")
+  }
+}
+
+fn timed<E>(what: Str, work: fn() fails E) {
+  since = Clock.monotonic()
+  work()
+  Console.print("{what}: {(Clock.monotonic() - since).ms()} ms")
+}
+
+fn main() {
+  port = settings.port("PORT") else panic("PORT isn't set")
+  io.save("table", table_text)
+  io.make_folders("books")
+  io.save("books/short.txt", passage)
+  io.save("books/long.txt", "{passage}\n".repeat(20_000))  // over three times War and Peace
+  io.save("books/unbroken.txt", "kindness".repeat(200_000))
+
+  first_server = start_server(port)
+  timed("{reader_count} readers read a book at once", () => {
+    readings = tasks.map_index(reader_count, reader => read_through(port, reader))
+    if readings[0].size != passage.words().count() { panic("a word is missing or repeated") }
+    if readings.any(words => words != readings[0]) { panic("two widths give different words") }
+  })
+
+  var places = List<Text>()
+  timed("the largest and smallest displays jump far into large books", () => {
+    for (book, width, slots) in [("long", 255, 1_000), ("unbroken", 5, 2)] {
+      socket = net.connect("127.0.0.1", port)
+      var display = Display.open(socket, 0, book, width, slots)
+      display.request("READ 1 39000 30")
+      places.push(display.place)
+    }
+  })
+
+  _ = exec.stop(first_server, :kill, 10s)
+  second_server = start_server(port)
+  timed("they resume after a kill", () => {
+    for at, book in ["long", "unbroken"] {
+      socket = net.connect("127.0.0.1", port)
+      if Display.open(socket, 0, book, 7, 1_000).place != places[at] { panic("the place moved") }
+    }
+  })
+
+  if exec.stop(second_server, :term, 10s) is not :exited(0) { panic("it didn't stop cleanly") }
+}
