@@ -61,8 +61,9 @@ pub fn Stock.note_dropped(edit self, number: Size) {
 pub fn Stock.recall_all_but(edit self, plan: [Size]) -> List<Size> {
   claim not result.has(@reading)
 
+  planned = Set.of(plan)
   numbers = @slots.keys().filter(number => {
-    number != @reading and not plan.has(number) and @slots.get(number)?.is_recalled == false
+    number != @reading and not planned.has(number) and @slots.get(number)?.is_recalled == false
   })
 
   for number in numbers {
