@@ -4,6 +4,7 @@
 - SPEC.md names no protocol, table format or display. This program defines a protocol and a table format of its own, so a real display needs a small driver.
 - "Checked" is taken to mean that each line carries a checksum, and counts as held only once the display has confirmed it.
 - SPEC.md doesn't say who may read. What someone reads is private, and a stranger could move their place, so each reader signs in with a token.
+- If a book's text is edited, "the same word" may no longer exist. The reader is warned, and the server doesn't search for it.
 
 ## Rules that must always hold
 1. The lines that my display has confirmed join up, with no word missing or repeated.
@@ -13,3 +14,18 @@
 5. When I come back, even on a display of another width, I'm at the same word.
 6. My display is never sent more lines than it has room for, or a line that's wider than it is.
 7. Nobody else can move my place, and nor can a display that I've put down.
+
+## Other rules
+- A paragraph is indented by two cells. A word is split only if it's too long for a line of its own, and then its line ends with dots 3 and 6.
+- An indicator stays on the same line as its sign.
+- A character that the table lacks is shown as the `unknown` sign, and is never left out.
+- A word that's all capitals gets the capital indicator twice. In any other, a contraction isn't used where it would hide a capital.
+- A word with a digit in it isn't contracted, and a letter after a digit gets the letter indicator.
+- Letters that would be read as another word's contraction are spelled out, with the letter indicator if that isn't enough.
+- Of two rows that are as long, the earlier one is used.
+- The balance follows the reader's last 16 moves in that book, on any display. There's always a slot for a line ahead, and one for a line behind if the display has three.
+- Moving to a line with no column puts the place at its first cell. Asking again for the same line leaves the place alone.
+- A changed book opens at the same word number, or at its last word if it's now shorter. Its old bookmark is kept until the display sends `READ`, names a place or opens it again.
+- After a change of table, a reader keeps their word.
+- A display that has been replaced is told when it next sends anything.
+- A book that's empty, isn't UTF-8 or has a space in its name is logged and left out. A bad table stops the server from starting.
