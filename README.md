@@ -71,6 +71,5 @@ These hold for every book, width and order of messages, of calls that return.
 - **The line being read keeps its slot,** and the server never asks to drop it. It never counts more slots as taken than the display has, and each line that it sends has one.
 - **A bookmark opens at the same cell** at any width, if the book and the table are the same.
 - **Saving a place** changes no other reader's or book's, and is refused unless it comes from the reader's latest sign-in.
-- More rereading never means fewer slots for lines behind the reader.
 
-The rest is only tested. That includes reading the table, translating (and so that every word is there, and where each sign ends), filling lines with as many words as fit, the protocol's text, and the code that connects the proved parts to the socket and the store. It also includes tokens, that a place called `saved` survives a crash, and that a display which follows the protocol ends up full and never overflows, however messages cross. No real display has been tried.
+The rest is only tested. That includes reading the table, translating (and so that every word is there, and where each sign ends), filling lines with as many words as fit, choosing the lines ahead and behind, the protocol's text, and the code that connects the proved parts to the socket and the store. It also includes tokens, that a place called `saved` survives a crash, and that a display which follows the protocol ends up full and never overflows, however messages cross. No real display has been tried.

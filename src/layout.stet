@@ -72,7 +72,11 @@ fn line_end(cells: [Cell], width: Width, from: Size) -> Size? {
   for at in from..cells.size {
     invariant used == column(cells, from, at)
     invariant every done in from..at { cells[done].next is not :new_paragraph }
+
+    // The line could end after the last word that fits.
     invariant if word_end is some(to) { can_be_a_line(cells, width, from, to) }
+
+    // Or it could end after the last sign that leaves room for a hyphen.
     invariant if sign_end is some(to) { can_be_a_line(cells, width, from, to) }
     invariant if word_end is none and sign_end is none {
       used <= at - from + 2 and is_longer_than(cells, from, min(at - from, width - 3))

@@ -60,6 +60,7 @@ pub fn Stock.note_dropped(edit self, number: Size) {
 // Returns the lines to recall, which are those that aren't in the plan and haven't been recalled.
 pub fn Stock.recall_all_but(edit self, plan: [Size]) -> List<Size> {
   claim not result.has(@reading)
+  claim every line: Size { @is_confirmed(line) == (old self).is_confirmed(line) }
 
   planned = Set.of(plan)
   numbers = @slots.keys().filter(number => {
@@ -76,6 +77,7 @@ pub fn Stock.recall_all_but(edit self, plan: [Size]) -> List<Size> {
 // Gives the free slots to the first lines of the plan that lack one, and returns the lines to send.
 pub fn Stock.fill(edit self, plan: [Size]) -> List<Size> {
   claim every number in result { @slots.has(number) and plan.has(number) }
+  claim every line: Size { @is_confirmed(line) == (old self).is_confirmed(line) }
 
   var numbers = List<Size>()
   for number in plan {

@@ -31,6 +31,7 @@ pub fn View.new(
   // The place isn't moved to the start of its line, or it would drift with each change of width.
   claim result.position == position and identical(result.layout, layout)
   claim result.stock.capacity == capacity
+  claim every line: Size { not result.stock.is_confirmed(line) }
 
   stock = Stock(capacity, layout.line_at(position))
   View { id, layout, position, habit, stock }
@@ -134,6 +135,9 @@ fn View.arrive_at(edit self, target: Target) -> Outcome {
 // Returns what to tell the display, to bring its lines closer to the plan.
 pub fn View.restock(edit self) -> List<Notice> {
   claim @position == old @position and identical(@layout, old @layout)
+
+  // Sending a line doesn't confirm it.
+  claim every line: Size { @stock.is_confirmed(line) == (old @stock).is_confirmed(line) }
 
   // The display is never asked to drop the line that has the reader's place.
   claim every notice in result {
