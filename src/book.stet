@@ -46,7 +46,7 @@ pub fn piece_at(starts: [Size], position: Size) -> Size {
 // has no words.
 pub fn from_text(table: Table, text: Str) -> Book? {
   var cells = List<Cell>()
-  for line in text.trim_prefix("\u{feff}").lines() {
+  for line in text.lines() {
     words = unicode.words(line)
     if words.is_empty() { end_with(edit cells, :new_paragraph) }
     for word in words {

@@ -22,6 +22,10 @@ test "a text with no words isn't a book" {
   expect from_text(english(), each("", " \n\n", "\u{feff}")) is none
 }
 
+test "only the first character can be a byte-order mark" {
+  expect book_of("\u{feff}\u{feff}").shown() == "⠿+⠿¶"
+}
+
 test "a book has every word of its text, in order" (pieces: List<(Text, Bool)>) {
   sample = english()
   text = pieces.map(((piece, is_last)) => piece + if is_last { "\n\n" } else { " " }).join("")

@@ -35,7 +35,5 @@ pub fn load(table_file: Path, folder: Path) -> Library {
 
 fn load_table(file: Path) -> Table {
   text = io.read_text(file) catch e { fail config.exit_error(2, "can't read the table: {e}") }
-  table.parse(text.trim_prefix("\u{feff}")) catch e {
-    fail config.exit_error(2, "the table is wrong: {e}")
-  }
+  table.parse(text) catch e { fail config.exit_error(2, "the table is wrong: {e}") }
 }
