@@ -328,7 +328,7 @@ test "a reader is told if the book has changed, and has their place back if it's
 test "a reader keeps their word when the table changes" {
   with_server(() => {
     read_to_word_15("desk")
-    expect reopen_after_saving("english.table", "{samples.english_text}word cab 14")
+    expect reopen_after_saving("english.table", "{samples.english_text}word cab 1246")
       == "OPENED 1 9 resumed\nAT 1 3 2 15.0 saved"
   })
 }

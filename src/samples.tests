@@ -1,6 +1,6 @@
 // What several files of tests share.
 import ./book { Book }
-import ./table { Table }
+import ./table { Table, Usage }
 
 pub const english_text: Str = embed "../sample/english.table"
 
@@ -19,4 +19,61 @@ pub fn braille(dots: [u8]) -> Text {
 
 pub fn book_of(text: Str) -> Book {
   book.from_text(english(), text) else panic("it has no words")
+}
+
+// ## Generated tables and words
+
+// With so few characters, a generated row often applies to a generated word.
+pub table Symbol | char: Char | lower: Char {
+  a              | 'a'        | 'a'
+  b              | 'b'        | 'b'
+  capital_a      | 'A'        | 'a'
+  capital_b      | 'B'        | 'b'
+  digit          | '1'        | '1'
+  apostrophe     | '\''       | '\''
+  dash           | '—'        | '—'
+}
+
+pub type Symbols = List<Symbol> where 1 <= it.size <= 8
+pub type RowSymbols = List<Symbol> where 1 <= it.size <= 3
+pub type FewDots = u8 where 1 <= it <= 3
+pub type RowDots = List<FewDots> where 1 <= it.size <= 3
+pub data DrawnRow { usage: Usage, symbols: RowSymbols, dots: RowDots }
+
+pub fn DrawnRow.print(self) -> List<Char> { @symbols.map(symbol => symbol.lower) }
+
+pub fn text_of(symbols: [Symbol]) -> Text { symbols.map(symbol => "{symbol.char}").join("") }
+
+// The indicators of every generated table. No row has these cells.
+pub const capital: List<u8> = [0b1000]
+pub const number: List<u8> = [0b1_0000]
+pub const letter: List<u8> = [0b10_0000, 0b10_0000]
+pub const unknown: List<u8> = [0b100_0000, 0b100_0000]
+
+// Writes the rows as an operator would, and reads them. A table can't repeat a row, so only the
+// first of each is written.
+pub fn table_of(rows: [DrawnRow]) -> Table {
+  var lines: List<Text> = [
+    "indicator capital 4",
+    "indicator number 5",
+    "indicator letter 6-6",
+    "indicator unknown 7-7",
+  ]
+
+  for row in without_repeats(rows) {
+    print = row.print().map(char => "{char}").join("")
+    dots = row.dots.map(cell => ["1", "2", "12"][cell - 1]).join("-")
+    lines.push("{row.usage.name} {print} {dots}")
+  }
+
+  table.parse(lines.join("\n")) catch e { panic("a generated table is bad") }
+}
+
+pub fn without_repeats(rows: [DrawnRow]) -> List<DrawnRow> {
+  var seen = Set<(Usage, List<Char>)>(), firsts = List<DrawnRow>()
+  for row in rows {
+    if seen.add((row.usage, row.print())) { firsts.push(row) }
+  }
+
+  firsts
 }

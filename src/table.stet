@@ -28,7 +28,7 @@ pub data Indicators { capital: Sign, number: Sign, letter: Sign, unknown: Sign }
 pub type Table {
   pub readonly indicators: Indicators,
   rows_by_initial: Map<Char, List<Row>>,  // Each list has its longest print first.
-  words_by_sign: Map<List<Dots>, Letters>,
+  words_by_sign: Map<List<Dots>, List<Letters>>,
 }
 
 // Returns the row with the longest print of those that begin with `initial` and pass the test. Of
@@ -39,7 +39,7 @@ pub fn Table.longest_row(self, initial: Char, test: fn(Row) -> Bool) -> read Row
 
 // Whether these cells, standing alone, are the contraction for a word other than `print`.
 pub fn Table.reads_as_another_word(self, cells: [Dots], print: [Char]) -> Bool {
-  @words_by_sign.get(cells) is some(word) and word != print
+  @words_by_sign.get(cells) is some(words) and words.any(word => word != print)
 }
 
 // ## The file
@@ -72,10 +72,10 @@ pub fn parse(text: Str) -> Table fails Error {
     draft.add_line(line) catch fault { fail Error.at_line(index + 1, fault) }
   }
 
-  var rows_by_initial = Map<Char, List<Row>>(), words_by_sign = Map<List<Dots>, Letters>()
+  var rows_by_initial = Map<Char, List<Row>>(), words_by_sign = Map<List<Dots>, List<Letters>>()
   for row in draft.rows.values().sorted_by(row => -row.print.size) {
     rows_by_initial.get_or_insert(row.print[0], []).push(row)
-    if row.usage is :word { words_by_sign[row.sign] = row.print }
+    if row.usage is :word { words_by_sign.get_or_insert(row.sign, []).push(row.print) }
   }
 
   indicators = Indicators {

@@ -1,4 +1,4 @@
-import ./samples { braille, english }
+import ./samples { braille, DrawnRow, english, Symbol, Symbols }
 
 // Shows where each sign ends.
 fn signs(word: Str) -> Text {
@@ -51,6 +51,11 @@ test "letters aren't taken for the word that they're short for" {
   expect signs("sh") == "⠎|⠓" and signs("shall") == "⠩"
 }
 
+test "a sign that the table gives to two words is used for neither" {
+  shared = table.parse("{samples.english_text}word bat 12")
+  expect ["but", "bat"].map(word => translate_word(shared, word).size) == [3, 3]
+}
+
 test "an accent may be its own character, and one that the table lacks is marked" {
   expect signs("cafe\u{301}") == signs("café")
   expect signs("a☃") == "⠁|⠿⠿"
@@ -73,4 +78,116 @@ test "two different words never get the same cells" {
       }
     }
   }
+}
+
+// ## A plain version
+// It's written from README.md and NOTES.md, and shares no code with the translation or the table.
+
+fn is_letter(symbol: Symbol) -> Bool { symbol.lower is 'a' | 'b' }
+fn is_capital(symbol: Symbol) -> Bool { symbol is :capital_a | :capital_b }
+
+fn plain_runs(word: [Symbol]) -> List<List<Symbol>> {
+  var runs = List<List<Symbol>>(), was_punctuation: Bool? = none
+  for at, symbol in word {
+    is_between_letters =
+      0 < at < word.size - 1 and is_letter(word[at - 1]) and is_letter(word[at + 1])
+    is_punctuation = symbol is :dash or (symbol is :apostrophe and not is_between_letters)
+    if was_punctuation != is_punctuation { runs.push([]) }
+    runs[runs.size - 1].push(symbol)
+    was_punctuation = is_punctuation
+  }
+
+  runs
+}
+
+fn is_in_capitals(run: [Symbol]) -> Bool {
+  run.count(is_capital) >= 2 and not run.any(symbol => symbol is :a | :b | :digit)
+}
+
+fn is_usable(row: DrawnRow, run: [Symbol], at: Size) -> Bool {
+  covered = run[at..].first_items(row.symbols.size)
+  if covered.map(symbol => symbol.lower) != row.print() { return false }
+  if covered.size > 1 and run.has(:digit) { return false }
+  if covered[1..].any(is_capital) and not is_in_capitals(run) { return false }
+
+  is_last = at + covered.size == run.size
+  match row.usage {
+    :anywhere => true
+    :word => at == 0 and is_last
+    :start => at == 0 and not is_last
+    :middle => at > 0 and not is_last
+    :end => at > 0 and is_last
+    :later => at > 0
+  }
+}
+
+// Returns where each sign's print begins, and its cells without indicators.
+fn plain_cover(rows: [DrawnRow], run: [Symbol]) -> List<(Size, List<u8>)> {
+  var cover = List<(Size, List<u8>)>(), at = 0
+  while at < run.size {
+    var size = 0, cells = samples.unknown
+    for row in rows {
+      if row.symbols.size > size and is_usable(row, run, at) {
+        size = row.symbols.size
+        cells = row.dots.map(dots => u8(dots))
+      }
+    }
+
+    cover.push((at, cells))
+    at += max(size, 1)
+  }
+
+  cover
+}
+
+fn is_another_word(rows: [DrawnRow], run: [Symbol], cover: [(Size, List<u8>)]) -> Bool {
+  cells = cover.flat_map(((_, sign)) => copy sign)
+  is_letter(run[0]) and rows.any(row => {
+    row.usage is :word
+      and row.dots.map(dots => u8(dots)) == cells
+      and row.print() != run.map(symbol => symbol.lower)
+  })
+}
+
+fn plain_signs(rows: [DrawnRow], run: [Symbol]) -> List<List<u8>> {
+  var cover = plain_cover(rows, run)
+  if is_another_word(rows, run, cover) {
+    cover = plain_cover(rows.filter(row => row.symbols.size == 1), run)
+  }
+
+  var signs = List<List<u8>>()
+  for (at, sign) in cover {
+    var cells = List<u8>()
+    follows_digit = at > 0 and run[at - 1] is :digit
+    if run[at] is :digit and not follows_digit { cells += samples.number }
+    if run[at] is not :digit and follows_digit { cells += samples.letter }
+    if at == 0 and is_another_word(rows, run, cover) { cells += samples.letter }
+    if at == 0 and is_in_capitals(run) { cells += samples.capital + samples.capital }
+    if is_capital(run[at]) and not is_in_capitals(run) { cells += samples.capital }
+    signs.push(cells + sign)
+  }
+
+  signs
+}
+
+fn expect_plain_signs(rows: [DrawnRow], words: [Symbols]) {
+  drawn = samples.table_of(rows)
+  written = samples.without_repeats(rows)
+  for word in words {
+    found = translate_word(drawn, samples.text_of(word)).map(sign => sign.map(dots => u8(dots)))
+    expect found == plain_runs(word).flat_map(run => plain_signs(written, run))
+  }
+}
+
+test "with any table, a word gets the plain version's signs" (
+  rows: List<DrawnRow>,
+  words: List<Symbols>,
+) {
+  // Each row's own print is tried too, alone and at each place in a word.
+  prints = rows.flat_map(row => {
+    print = List<Symbol>() + row.symbols
+    [print, print + [:a], [Symbol.capital_b] + print, [Symbol.a] + print + print].map(Symbols)
+  })
+
+  expect_plain_signs(rows, words + prints)
 }
