@@ -50,7 +50,7 @@ pub fn from_text(table: Table, text: Str) -> Book? {
     words = unicode.words(line)
     if words.is_empty() { end_with(edit cells, :new_paragraph) }
     for word in words {
-      for sign in translate_word(table, word) { add_sign(edit cells, sign) }
+      for piece in translate_word(table, word) { add_sign(edit cells, piece.cells) }
       end_with(edit cells, :new_word)
     }
   }

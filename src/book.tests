@@ -38,7 +38,8 @@ test "a book has every word of its text, in order" (pieces: List<(Text, Bool)>) 
   expect book.word_count() == words.size
   for at, word in words {
     cells = book.cells[book.word_starts[at]..book.word_starts[at + 1]]
-    expect cells.map(cell => cell.dots) == translate_word(sample, word).flat_map(sign => copy sign)
+    expect cells.map(cell => cell.dots)
+      == translate_word(sample, word).flat_map(piece => copy piece.cells)
   }
 }
 

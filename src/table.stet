@@ -31,6 +31,8 @@ pub type Table {
   words_by_sign: Map<List<Dots>, List<Letters>>,
 }
 
+pub spec fn Table.rows_for(self, initial: Char) -> [Row] { @rows_by_initial.get(initial) else [] }
+
 // Returns the row with the longest print of those that begin with `initial` and pass the test. Of
 // two that are as long, it's the one that comes first in the file.
 pub fn Table.longest_row(self, initial: Char, test: fn(Row) -> Bool) -> read Row? {

@@ -1,23 +1,69 @@
 // Turns a word of print into braille signs. An indicator is joined to the sign that it comes
 // before, so that a line can't end between the two.
 import unicode
-import ./table { allows, Dots, Row, Sign, Table }
+import ./table { allows, Dots, Indicators, Row, Sign, Table }
 
-// A row of the table, or the unknown sign, and where its print begins in the run.
-data Match { at: Size, sign: Sign }
+// Cells that a line mustn't end inside, and the print that they stand for, in lower case.
+pub data Piece { cells: Sign, print: ProofOnly<List<Char>> }
 
 // `word` is what lies between two spaces, so it includes its punctuation.
-pub fn translate_word(table: Table, word: Str) -> List<Sign> {
+pub fn translate_word(table: Table, word: Str) -> List<Piece> {
+  // No print is left out, repeated or moved.
+  claim result.flat_map(piece => piece.print) == lower_case(unicode.nfc(word).char_list())
+
+  // A piece is the whole of one sign for its print, after any indicators.
+  claim every piece in result { stands_for(table, piece.cells, piece.print) }
+
   chars = unicode.nfc(word).char_list()
-  var signs = List<Sign>(), from = 0
-  for to in 1..=chars.size {
+  lower = lower_case(chars)
+  var pieces = List<Piece>(), from = 0
+  for at in 0..chars.size {
+    invariant from <= at and (from < chars.size) == (at < chars.size)
+    invariant pieces.flat_map(piece => piece.print) == lower[..from]
+    invariant every piece in pieces { stands_for(table, piece.cells, piece.print) }
+
+    to = at + 1
     if to == chars.size or is_alphanumeric_at(chars, to) != is_alphanumeric_at(chars, from) {
-      signs.append(translate_run(table, chars[from..to]))
+      pieces.append(translate_run(table, chars[from..to], lower[from..to]))
       from = to
     }
   }
 
-  signs
+  pieces
+}
+
+pub spec fn stands_for(table: Table, cells: [Dots], print: [Char]) -> Bool {
+  any at in 0..cells.size {
+    are_indicators(table.indicators, cells[..at]) and is_sign_for(table, cells[at..], print)
+  }
+}
+
+// There's at most one indicator for a number or a letter, and then at most two for capitals.
+spec fn are_indicators(signs: Indicators, cells: [Dots]) -> Bool {
+  are_capitals(signs, cells)
+    or (signs.number.is_prefix_of(cells) and are_capitals(signs, cells[signs.number.size..]))
+    or (signs.letter.is_prefix_of(cells) and are_capitals(signs, cells[signs.letter.size..]))
+}
+
+spec fn are_capitals(signs: Indicators, cells: [Dots]) -> Bool {
+  cells.size == 0 or cells == signs.capital or cells == signs.capital + signs.capital
+}
+
+// The unknown sign stands for one character, and never for one that has an `anywhere` row.
+spec fn is_sign_for(table: Table, sign: [Dots], print: [Char]) -> Bool {
+  initial = print.first() else return false
+  rows = table.rows_for(initial)
+  (any row in rows { row.print == print and row.sign == sign })
+    or (sign == table.indicators.unknown
+      and print.size == 1
+      and every row in rows { row.print != print or row.usage is not :anywhere })
+}
+
+fn lower_case(chars: [Char]) -> List<Char> {
+  claim result.size == chars.size
+  claim every at, char in chars { result[at] == unicode.lower_char(char) }
+
+  chars.map(char => unicode.lower_char(char))
 }
 
 // An apostrophe between two letters counts, so that the t of "don't" isn't taken for a word.
@@ -30,8 +76,10 @@ fn is_alphanumeric_at(chars: [Char], at: Size) -> Bool {
 }
 
 // A run is all letters and digits, or all punctuation. A row's usage is judged against the run.
-fn translate_run(table: Table, run: [Char]) -> List<Sign> {
-  lower = run.map(char => unicode.lower_char(char))
+fn translate_run(table: Table, run: [Char], lower: [Char]) -> List<Piece> {
+  claim result.flat_map(piece => piece.print) == lower
+  claim every piece in result { stands_for(table, piece.cells, piece.print) }
+
   has_digit = run.any(char => char.is_digit())
   is_all_capitals = not has_digit
     and run.count(char => unicode.is_upper(char)) >= 2
@@ -48,7 +96,12 @@ fn translate_run(table: Table, run: [Char]) -> List<Sign> {
   needs_letter_indicator = is_misread(table, lower, matches)
 
   indicators = table.indicators
-  matches.map(Match { at, sign } => {
+  var pieces = List<Piece>()
+  for done, Match { at, sign, print } in matches {
+    invariant pieces.flat_map(piece => piece.print)
+      == matches[..done].flat_map(found => found.print)
+    invariant every piece in pieces { stands_for(table, piece.cells, piece.print) }
+
     var cells = List<Dots>()
     follows_digit = at > 0 and run[at - 1].is_digit()
     if run[at].is_digit() {
@@ -59,15 +112,24 @@ fn translate_run(table: Table, run: [Char]) -> List<Sign> {
 
     if is_all_capitals {
       if at == 0 {
-        for _ in 0..2 { cells.extend(indicators.capital) }
+        cells.extend(indicators.capital)
+        cells.extend(indicators.capital)
       }
     } else if run[at] != lower[at] {
       cells.extend(indicators.capital)
     }
 
-    Sign(cells + sign)
-  })
+    prove are_indicators(indicators, cells)
+    prove (cells + sign)[..cells.size] == cells and (cells + sign)[cells.size..] == sign
+    prove stands_for(table, cells + sign, print)
+    pieces.push(Piece { cells: Sign(cells + sign), print })
+  }
+
+  pieces
 }
+
+// A row of the table, or the unknown sign, and where its print begins in the run.
+data Match { at: Size, sign: Sign, print: ProofOnly<List<Char>> }
 
 fn is_misread(table: Table, run: [Char], matches: [Match]) -> Bool {
   unicode.is_letter(run[0])
@@ -77,14 +139,22 @@ fn is_misread(table: Table, run: [Char], matches: [Match]) -> Bool {
 // Covers the run from left to right, taking the longest row that applies each time. A character
 // that has no row gets the unknown sign, so that nothing goes missing silently.
 fn match_rows(table: Table, run: [Char], may_contract: fn(Int, Int) -> Bool) -> List<Match> {
+  claim result.flat_map(found => found.print) == run
+  claim every found in result { is_sign_for(table, found.sign, found.print) }
+
   var matches = List<Match>(), at = 0
   while at < run.size {
+    invariant at <= run.size and matches.flat_map(found => found.print) == run[..at]
+    invariant every found in matches { is_sign_for(table, found.sign, found.print) }
+
     row = table.longest_row(run[at], row => {
       applies(row, run, at) and (row.print.size == 1 or may_contract(at, at + row.print.size))
     })
 
-    matches.push(Match { at, sign: row?.sign else table.indicators.unknown })
-    at += row?.print.size else 1
+    end = at + (row?.print.size else 1)
+    sign = row?.sign else table.indicators.unknown
+    matches.push(Match { at, sign, print: proof_only(run[at..end]) })
+    at = end
   }
 
   matches

@@ -2,7 +2,7 @@ import ./samples { braille, DrawnRow, english, Symbol, Symbols }
 
 // Shows where each sign ends.
 fn signs(word: Str) -> Text {
-  translate_word(english(), word).map(sign => braille(sign.map(dots => u8(dots)))).join("|")
+  translate_word(english(), word).map(piece => braille(piece.cells.map(dots => u8(dots)))).join("|")
 }
 
 test "the longest contraction wins" {
@@ -73,7 +73,7 @@ test "two different words never get the same cells" {
     for second in parts {
       for third in parts {
         word = "{first}{second}{third}"
-        cells = translate_word(sample, word).flat_map(sign => copy sign)
+        cells = translate_word(sample, word).flat_map(piece => copy piece.cells)
         expect words_by_cells.get_or_insert(cells, word) == word
       }
     }
@@ -174,7 +174,8 @@ fn expect_plain_signs(rows: [DrawnRow], words: [Symbols]) {
   drawn = samples.table_of(rows)
   written = samples.without_repeats(rows)
   for word in words {
-    found = translate_word(drawn, samples.text_of(word)).map(sign => sign.map(dots => u8(dots)))
+    found =
+      translate_word(drawn, samples.text_of(word)).map(piece => piece.cells.map(dots => u8(dots)))
     expect found == plain_runs(word).flat_map(run => plain_signs(written, run))
   }
 }
