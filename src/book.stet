@@ -2,7 +2,7 @@
 import crc
 import unicode
 import ./table { Dots, Sign, Table }
-import ./translate { translate_word }
+import ./translate { Piece, translate_word }
 
 // What comes after a cell.
 pub type Next = same_sign | same_word | new_word | new_paragraph
@@ -21,6 +21,16 @@ pub type Book {
 }
   claim @cells.size > 0 and @cells[@cells.size - 1].next is :new_paragraph
   claim divides(@word_starts, @cells.size)
+  claim every word in 1..@word_starts.size {
+    is_one_word(@cells, @word_starts[word - 1], @word_starts[word])
+  }
+
+// A word ends after the last of these cells, and after no other.
+pub spec fn is_one_word(cells: [Cell], from: Int, to: Int) -> Bool {
+  0 <= from < to <= cells.size and every at in from..to {
+    (cells[at].next is :new_word | :new_paragraph) == (at == to - 1)
+  }
+}
 
 // Whether these starts divide the positions before `size` into pieces, with none left out, none in
 // two pieces and no piece empty.
@@ -45,33 +55,123 @@ pub fn piece_at(starts: [Size], position: Size) -> Size {
 // A blank line ends a paragraph, and any other white space ends a word. Returns none if the text
 // has no words.
 pub fn from_text(table: Table, text: Str) -> Book? {
-  var cells = List<Cell>()
-  for line in text.lines() {
-    words = unicode.words(line)
-    if words.is_empty() { end_with(edit cells, :new_paragraph) }
-    for word in words {
-      for piece in translate_word(table, word) { add_sign(edit cells, piece.cells) }
-      end_with(edit cells, :new_word)
+  spec words = words_in(text.lines())
+  claim (result is none) == (words.size == 0)
+
+  // The book's word of each number is the text's, with each of its pieces marked as one sign.
+  claim if result is some(book) {
+    book.word_count() == words.size and has_words(book.cells, book.word_starts, table, words)
+  }
+
+  // A paragraph ends at each blank line, and nowhere else before the end of the book.
+  claim if result is some(book) {
+    every number in 1..words.size {
+      (book.cells[book.word_starts[number] - 1].next is :new_paragraph)
+        == has_blank_line_after(text.lines(), text.lines().size, number)
     }
   }
 
-  Book.of(cells, crc.crc32(0, text))
-}
+  var cells = List<Cell>(), word_starts: List<Size> = [0]
+  lines = text.lines()
+  for line_number, line in lines {
+    invariant has_words(cells, word_starts, table, words_in(lines[..line_number]))
+    invariant has_paragraphs(cells, word_starts, lines, line_number)
 
-pub fn Book.of(take cells: List<Cell>, edition: u32) -> Book? {
-  if cells.is_empty() { return none }
-  end_with(edit cells, :new_paragraph)
+    line_words = unicode.words(line)
+    if line_words.is_empty() {
+      end_with(edit cells, :new_paragraph)
+      prove words_in(lines[..line_number + 1]) == words_in(lines[..line_number])
+      prove has_blank_line_after(lines, line_number + 1, word_starts.size - 1)
+      continue
+    }
 
-  var word_starts: List<Size> = [0]
-  for position in 1..cells.size {
-    if cells[position - 1].next is :new_word | :new_paragraph { word_starts.push(position) }
+    for at, word in line_words {
+      invariant has_words(
+        cells,
+        word_starts,
+        table,
+        words_in(lines[..line_number]) + line_words[..at],
+      )
+      invariant has_paragraphs(cells, word_starts, lines, line_number)
+
+      add_word(edit cells, translate_word(table, word))
+      word_starts.push(cells.size)
+    }
   }
 
-  word_starts.push(cells.size)
-  Book { cells, word_starts, edition }
+  if cells.is_empty() { return none }
+  end_with(edit cells, :new_paragraph)
+  Book { cells, word_starts, edition: crc.crc32(0, text) }
+}
+
+spec fn words_in(lines: [Str]) -> [Str] { lines.flat_map(line => unicode.words(line)) }
+
+// Whether one of the first `line_count` lines is blank, and has just `word_count` words before it.
+spec fn has_blank_line_after(lines: [Str], line_count: Int, word_count: Int) -> Bool {
+  any at in 0..min(line_count, lines.size) {
+    words_in(lines[..at]).size == word_count and words_in(lines[..at + 1]).size == word_count
+  }
+}
+
+spec fn has_paragraphs(cells: [Cell], starts: [Int], lines: [Str], line_count: Int) -> Bool {
+  (every at in 0..min(line_count, lines.size) { words_in(lines[..at]).size < starts.size })
+    and every number in 1..starts.size {
+      (cells.get(starts[number] - 1)?.next == :new_paragraph)
+        == has_blank_line_after(lines, line_count, number)
+    }
+}
+
+spec fn has_words(cells: [Cell], starts: [Int], table: Table, words: [Str]) -> Bool {
+  starts.size == words.size + 1
+    and starts[0] == 0
+    and starts[words.size] == cells.size
+    and divides(starts, cells.size) == (words.size > 0)
+    and every number, word in words {
+      word.size <= Size.max_items()
+        and translate_word(table, word) returns _
+        and is_one_word(cells, starts[number], starts[number + 1])
+        and spells(cells, starts[number], starts[number + 1], translate_word(table, word))
+    }
+}
+
+// These cells are the pieces' dots, and only a piece's last cell ends a sign.
+spec fn spells(cells: [Cell], from: Int, to: Int, pieces: [Piece]) -> Bool {
+  wanted = pieces.flat_map(piece => as_one_sign(piece.cells))
+  0 <= from and to == from + wanted.size and to <= cells.size and every at in from..to {
+    cells[at].dots == wanted[at - from].dots
+      and (cells[at].next is :same_sign) == (wanted[at - from].next is :same_sign)
+  }
+}
+
+spec fn as_one_sign(sign: [Dots]) -> [Cell] {
+  range_list(0, sign.size).map(at => Cell {
+    dots: sign[at],
+    next: if at == sign.size - 1 { :same_word } else { :same_sign },
+  })
+}
+
+fn add_word(edit cells: List<Cell>, pieces: [Piece]) {
+  require not pieces.is_empty()
+  claim (old cells).is_prefix_of(cells)
+  claim is_one_word(cells, (old cells).size, cells.size) and cells[cells.size - 1].next is :new_word
+  claim spells(cells, (old cells).size, cells.size, pieces)
+
+  for done, piece in pieces {
+    invariant cells == old cells + pieces[..done].flat_map(each => as_one_sign(each.cells))
+    invariant every at in (old cells).size..cells.size { cells[at].next is :same_sign | :same_word }
+    invariant if done > 0 {
+      cells.size > (old cells).size and cells[cells.size - 1].next is :same_word
+    }
+
+    add_sign(edit cells, piece.cells)
+  }
+
+  end_with(edit cells, :new_word)
 }
 
 fn add_sign(edit cells: List<Cell>, sign: Sign) {
+  claim cells == old cells + as_one_sign(sign)
+
   for dots in sign { cells.push(Cell { dots, next: :same_sign }) }
   end_with(edit cells, :same_word)
 }
@@ -85,6 +185,8 @@ pub fn Book.word_count(self) -> Size { @word_starts.size - 1 }
 // The position after the last cell is the start of a word that's one past the last.
 pub fn Book.place_at(self, position: Size) -> Place {
   require position <= @cells.size
+  claim result.word <= @word_count() and @word_starts[result.word] + result.cell == position
+  claim result.word == @word_count() or position < @word_starts[result.word + 1]
 
   word = piece_at(@word_starts, position)
   Place { word, cell: position - @word_starts[word] }

@@ -1,4 +1,4 @@
-import ./samples { book_of, braille, english }
+import ./samples { book_of, braille, DrawnRow, english, Symbols }
 
 fn Book.shown(self) -> Text {
   @cells
@@ -41,6 +41,44 @@ test "a book has every word of its text, in order" (pieces: List<(Text, Bool)>) 
     expect cells.map(cell => cell.dots)
       == translate_word(sample, word).flat_map(piece => copy piece.cells)
   }
+}
+
+table Separator      | text: Str          | next: Next {
+  space              | " "                | :new_word
+  wide_spaces        | "\t\u{a0}\u{2003}" | :new_word
+  line_break         | "\n"               | :new_word
+  padded_line_break  | " \r\n "           | :new_word
+  blank_line         | "\n\n"             | :new_paragraph
+  padded_blank_lines | "\r\n\u{a0}\r\n\n" | :new_paragraph
+}
+
+// The proofs take the library's word for where a text's lines and words end, and this doesn't.
+test "with any table, a book marks each sign, word and paragraph of its text" (
+  rows: List<DrawnRow>,
+  first_word: Symbols,
+  rest: List<(Separator, Symbols)>,
+  margin: Separator,
+) {
+  drawn = samples.table_of(rows)
+  words = ([first_word] + rest.map(pair => copy pair.1)).map(word => samples.text_of(word))
+  var text = "{margin.text}", wanted = List<(Place, Cell)>()
+  for word_number, word in words {
+    separator = rest.get(word_number)?.0
+    text += word + (separator else margin).text
+    var cell = 0
+    for piece in translate_word(drawn, word) {
+      for at, dots in piece.cells {
+        next: Next = if at + 1 < piece.cells.size { :same_sign } else { :same_word }
+        wanted.push((Place { word: word_number, cell }, Cell { dots, next }))
+        cell += 1
+      }
+    }
+
+    wanted[wanted.size - 1].1.next = separator?.next else :new_paragraph
+  }
+
+  book = from_text(drawn, text) else panic("it has a word")
+  expect List.filled_by(book.cells.size, at => (book.place_at(at), book.cells[at])) == wanted
 }
 
 test "a place counts words, and cells within the word" {
