@@ -1,5 +1,5 @@
 // A book wrapped to one width. Its lines are numbered from 0.
-import ./book { Book, Cell, divides, piece_at, Place }
+import ./book { Book, Cell, divides, is_one_word, piece_at, Place }
 
 const blank: u8 = 0
 const hyphen: u8 = 0b100100  // dots 3 and 6, which end a line whose word goes on in the next
@@ -17,6 +17,9 @@ pub type Layout {
   claim every number in 1..@starts.size {
     can_be_a_line(@book.cells, @width, @starts[number - 1], @starts[number])
   }
+  claim every number in 1..@starts.size {
+    is_full(@book.cells, @width, @starts[number - 1], @starts[number])
+  }
 
 // A line fits the display, doesn't end inside a sign, and doesn't hide the end of a paragraph.
 spec fn can_be_a_line(cells: [Cell], width: Int, from: Int, to: Int) -> Bool {
@@ -25,6 +28,18 @@ spec fn can_be_a_line(cells: [Cell], width: Int, from: Int, to: Int) -> Bool {
     and every at in from..to - 1 { cells[at].next is not :new_paragraph }
     and column(cells, from, to - 1) + (if cells[to - 1].next is :same_word { 2 } else { 1 })
       <= width
+}
+
+// Unless its paragraph has ended, a line has no room to finish another word. If it ends inside a
+// word, it has no other.
+spec fn is_full(cells: [Cell], width: Int, from: Int, to: Int) -> Bool {
+  if not (0 <= from < to <= cells.size) { return false }
+  if cells[to - 1].next is :new_paragraph { return true }
+  every at in from..cells.size {
+    if cells[at].next is :new_word | :new_paragraph {
+      if at < to { cells[to - 1].next is :new_word } else { column(cells, from, at) >= width }
+    }
+  }
 }
 
 // Where the cell at `position` is, in a line that starts at `from`.
@@ -66,6 +81,7 @@ spec fn is_longer_than(cells: [Cell], from: Int, size: Int) -> Bool {
 fn line_end(cells: [Cell], width: Width, from: Size) -> Size? {
   proved require from < cells.size and cells[cells.size - 1].next is :new_paragraph
   claim if result is some(to) { can_be_a_line(cells, width, from, to) }
+  claim if result is some(to) { is_full(cells, width, from, to) }
   claim if result is none { is_longer_than(cells, from, width - 3) }
 
   var used = indent_at(cells, from), word_end: Size? = none, sign_end: Size? = none
@@ -76,6 +92,10 @@ fn line_end(cells: [Cell], width: Width, from: Size) -> Size? {
     // The line could end after the last word that fits.
     invariant if word_end is some(to) { can_be_a_line(cells, width, from, to) }
 
+    invariant if word_end is some(to) { to <= at and cells[to - 1].next is :new_word }
+    invariant if sign_end is some(to) { to <= at }
+    invariant every done in (word_end else from)..at { cells[done].next is not :new_word }
+
     // Or it could end after the last sign that leaves room for a hyphen.
     invariant if sign_end is some(to) { can_be_a_line(cells, width, from, to) }
     invariant if word_end is none and sign_end is none {
@@ -83,7 +103,11 @@ fn line_end(cells: [Cell], width: Width, from: Size) -> Size? {
     }
 
     used += 1
-    if used > width { break }
+    if used > width {
+      proof columns_rise(cells, from, at)
+      break
+    }
+
     match cells[at].next {
       :same_sign => {}
       :same_word => if used < width { sign_end = at + 1 }
@@ -96,6 +120,38 @@ fn line_end(cells: [Cell], width: Width, from: Size) -> Size? {
   }
 
   word_end else sign_end
+}
+
+proof fn columns_rise(cells: [Cell], from: Int, position: Int) {
+  require 0 <= from <= position <= cells.size
+  claim every later in position + 1..=cells.size {
+    column(cells, from, later) > column(cells, from, position)
+  }
+}
+
+// The first word of a paragraph has to fit after the indent.
+pub proof fn only_a_word_longer_than_a_line_is_split(layout: Layout, number: Size) {
+  require number < layout.line_count()
+
+  spec book = layout.book
+  spec word = book.place_at(layout.starts[number + 1] - 1).word
+  spec start = book.word_starts[word]
+  spec indent = if start == 0 or book.cells[start - 1].next is :new_paragraph { 2 } else { 0 }
+  claim if layout.line(number).ending is :split {
+    indent + book.word_starts[word + 1] - start > layout.width
+  }
+
+  from = layout.starts[number]
+  to = layout.starts[number + 1]
+  last = book.word_starts[word + 1] - 1
+  if book.cells[to - 1].next is :same_word {
+    prove is_full(book.cells, layout.width, from, to)
+    prove is_one_word(book.cells, start, last + 1)
+    prove if word > 0 { is_one_word(book.cells, book.word_starts[word - 1], start) }
+    prove start <= from and to <= last
+    prove column(book.cells, from, last) >= layout.width
+    prove book.cells[from..last].count(cell => cell.next is :new_word) == 0
+  }
 }
 
 pub fn Layout.line_count(self) -> Size { @starts.size - 1 }
@@ -125,9 +181,20 @@ pub fn Layout.column_of(self, position: Size) -> Size {
 // word after it.
 pub fn Layout.position_at(self, number: Size, touched: Size) -> Size {
   proved require number < @line_count()
+  spec first = @starts[number]
   claim @is_in_line(result, number)
 
+  // It's the last cell that isn't to the right of the finger, or else the line's first.
+  claim result == first or column(@book.cells, first, result) <= touched
+  claim every later in result + 1..@starts[number + 1] {
+    column(@book.cells, first, later) > touched
+  }
+
   for position in reverse @starts[number]..@starts[number + 1] {
+    invariant every later in position..@starts[number + 1] {
+      column(@book.cells, first, later) > touched
+    }
+
     if @column_of(position) <= touched { return position }
   }
 
@@ -193,4 +260,17 @@ pub fn Layout.line(self, number: Size) -> Line {
 pub proof fn lines_join_up(layout: Layout, number: Size) {
   require number + 1 < layout.line_count()
   claim layout.line(number).to == layout.line(number + 1).from
+}
+
+// Each cell of the book is shown in the column that's reported for it, and a finger on that column
+// marks that very cell.
+pub proof fn a_finger_marks_the_cell_under_it(layout: Layout, position: Size) {
+  require position < layout.book.cells.size
+
+  spec number = layout.line_at(position)
+  spec shown_in = layout.column_of(position)
+  claim layout.line(number).dots.get(shown_in) == u8(layout.book.cells[position].dots)
+  claim layout.position_at(number, shown_in) == position
+
+  columns_rise(layout.book.cells, layout.starts[number], position)
 }

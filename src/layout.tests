@@ -20,6 +20,11 @@ test "a word that's too long for a line is split between signs, with a hyphen" {
   expect lines_of("a kindnesses", 5) == ["__⠁ word", "⠅⠔⠙⠤ split", "⠰⠎⠑⠎ book"]
 }
 
+test "a word that just fits a line is split only if it begins a paragraph" {
+  expect lines_of("a cabal", 5) == ["__⠁ word", "⠉⠁⠃⠁⠇ book"]
+  expect lines_of("cabal", 5) == ["__⠉⠁⠤ split", "⠃⠁⠇ book"]
+}
+
 test "a capital stays with its letter" {
   expect lines_of("a aaBaa", 4) == ["__⠁ word", "⠁⠁⠤ split", "⠠⠃⠁⠁ book"]
 }
