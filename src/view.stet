@@ -30,7 +30,8 @@ pub fn View.new(
 
   // The place isn't moved to the start of its line, or it would drift with each change of width.
   claim result.position == position and identical(result.layout, layout)
-  claim result.stock.capacity == capacity
+  claim result.id == id and result.habit == habit and result.stock.capacity == capacity
+  claim result.awaited is none
   claim every line: Size { not result.stock.is_confirmed(line) }
 
   stock = Stock(capacity, layout.line_at(position))
@@ -42,6 +43,7 @@ pub type Outcome = noted | arrived | gap(Gap)
 
 pub fn View.note(edit self, number: Int, report: Report) -> Outcome {
   claim identical(@layout, old @layout) and @stock.capacity == old @stock.capacity
+  claim @id == old @id
 
   // A reader who asks for a line is either on it, or is told why not.
   claim if report is :read(_) {
@@ -61,6 +63,28 @@ pub fn View.note(edit self, number: Int, report: Report) -> Outcome {
     @stock.reading == number and @stock.is_confirmed(@stock.reading)
   } else {
     @position == old @position
+  }
+
+  // It moves only to what the reader last asked for, and there to the cell under their finger.
+  spec asked = if report is :read(column) { column } else { (old @awaited)?.column }
+  claim if result is :arrived {
+    (report is :read(_) or (old @awaited)?.number == number)
+      and @position == match asked {
+        some(column) => @layout.position_at(number, column)
+        none => if number == old @stock.reading { old @position } else { @layout.starts[number] }
+      }
+  }
+
+  // A request waits until the reader arrives, or asks for something else.
+  claim match (report, result) {
+    (:read(column), :gap(:waiting)) => @awaited == Target { number, column }
+    (:read(_), _) | (_, :arrived) => @awaited is none
+    else => @awaited == old @awaited
+  }
+
+  // The right check for the awaited line ends the wait, if that line has a slot.
+  claim if (old @awaited)?.number == number and (old @stock).slots.has(number) {
+    if report == :got(protocol.check_of(@id, number, @layout.line(number))) { result == :arrived }
   }
 
   // Only the right check confirms a line.
@@ -135,6 +159,8 @@ fn View.arrive_at(edit self, target: Target) -> Outcome {
 // Returns what to tell the display, to bring its lines closer to the plan.
 pub fn View.restock(edit self) -> List<Notice> {
   claim @position == old @position and identical(@layout, old @layout)
+  claim @id == old @id and @habit == old @habit and @awaited == old @awaited
+  claim @stock.capacity == old @stock.capacity
 
   // Sending a line doesn't confirm it.
   claim every line: Size { @stock.is_confirmed(line) == (old @stock).is_confirmed(line) }
