@@ -61,7 +61,7 @@ Each message is a line of UTF-8, with spaces between its fields. Lines, columns,
 A display has three duties of its own:
 - It moves at once to a line that it holds, and sends `READ`. For any other, it sends `READ` and shows a row of ⠿, and never a blank one, until it has confirmed that line. Until then, the line being read is still the old one.
 - It shows that row too if the reader runs out of lines while it's disconnected.
-- If the reader moved while it was disconnected, it passes their line's `from` to `OPEN`.
+- When it reconnects, if the reader has made a move that no `AT` has called `saved`, it passes their place to `OPEN`. That's their line's `from`, or the cell under their finger, which it finds by counting on from there. The move may have been made while it was disconnected, or lost with the connection.
 
 ## What's proved
 These hold for every book, width and order of messages, of calls that return.

@@ -4,6 +4,7 @@ import tasks
 import server/scenarios {
   close, power_loss, send_sigterm, set_disk_fault, start, wait, write_bytes,
 }
+import ./device { Device, Model, Step }
 import ./samples
 
 with scenarios
@@ -25,6 +26,7 @@ fn with_server(scenario: fn()) {
     files: [
       ("english.table", samples.english_text),
       ("books/cabs.txt", "cab ".repeat(40)),
+      ("books/mixed.txt", device.text),
       ("books/short.txt", "The end.\n\nA kindness."),
       ("books/empty.txt", " "),
       ("books/latin.txt", [0xe9]),
@@ -330,5 +332,85 @@ test "a reader keeps their word when the table changes" {
     read_to_word_15("desk")
     expect reopen_after_saving("english.table", "{samples.english_text}word cab 1246")
       == "OPENED 1 9 resumed\nAT 1 3 2 15.0 saved"
+  })
+}
+
+// ## Messages that cross a change of width or a reconnection
+
+type Steps = List<Step> where it.size <= 40
+
+test "in any order of events, the reader keeps their place" (model: Model, steps: Steps) {
+  with_server(() => {
+    var display = Device(ann, model)
+    for step in [Step.all_is_quiet] + steps + [:all_is_quiet] { display.step(step) }
+  })
+}
+
+test "so they do in every short race with a change of view" {
+  set_time_limit(120s)
+  move = each(Step.forward, Step.jump(9, 4))
+  change = each(Step.resize(:tiny), Step.reconnect, Step.pick_up(:large))
+  steps: List<Step> = [:back, :server_runs, :display_runs, :old_message_arrives]
+  with_server(() => {
+    var display = Device(ann, :small)
+    for choices in 0..steps.size.pow(3) {
+      for step in [Step.resize(:small), :all_is_quiet, :jump(4, 3), :all_is_quiet, move] {
+        display.step(step)
+      }
+
+      for at in 0..3 {
+        display.step(steps[choices / steps.size.pow(at) % steps.size])
+        if at == 0 { display.step(change) }
+      }
+
+      for step in [Step.all_is_quiet, :old_message_arrives, :all_is_quiet] { display.step(step) }
+    }
+  })
+}
+
+test "a change of width on the old display can't move the place behind the new one's back" {
+  with_server(() => {
+    read_to_word_15("desk")
+    (reply, place) = simulate(only: [], () => {
+      tasks.all(() => send("desk", "OPEN cabs 20 3 30.1"), () => resumed_place("pocket"))
+    })
+
+    expect place == if reply.contains(" 30.1 saved") { "30.1" } else { "15.1" }
+    expect resumed_place("later") == place
+  })
+}
+
+test "whatever fails during a move and a change of width, a place that was called saved is kept" {
+  with_server(() => {
+    read_to_word_15("desk")
+    reply = simulate(() => send("desk", "READ 1 8\nOPEN cabs 20 3"))
+    power_loss()
+    start([])
+    place = resumed_place("pocket")
+    expect reply.lines().all(line => not line.starts_with("AT") or line.contains(" 16.0 "))
+    expect place == "16.0" or (place == "15.1" and not reply.contains(" saved"))
+  })
+}
+
+test "a new display waits for a place that's still being saved" {
+  with_server(() => {
+    read_to_word_15("desk")
+    set_disk_fault(:slow(2s))
+    expect not write_bytes("desk", "READ 1 8\n", 500ms).contains("AT")
+    close("desk")
+    expect resumed_place("pocket") == "16.0"
+  })
+}
+
+test "a display that was put down stays replaced through a failing disk" {
+  with_server(() => {
+    read_to_word_15("desk")
+    expect resumed_place("pocket") == "15.1"
+    set_disk_fault(each(scenarios.DiskFault.error, :full))
+    expect settle("pocket", "READ 1 4") == "AT 1 4 0 19.0 unsaved"
+    set_disk_fault(:ok)
+    wait(10s)
+    expect send("desk", "READ 1 8") == "BYE replaced"
+    expect settle("pocket", "READ 1 4") == "AT 1 4 0 19.0 saved"
   })
 }

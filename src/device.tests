@@ -1,0 +1,261 @@
+// A display that follows README.md, for main.tests to run against the real server. Its messages
+// and the server's wait in queues, so they cross changes of width, reconnections and crashes.
+import server/scenarios { power_loss, start, write_bytes }
+import ./book { Book, Place }
+import ./samples
+
+pub const text = "The day of kindness.\n\nUnderstanding abracadabra, said Alice in 1865, but go on."
+
+pub table Model | width: Int | slots: Int {
+  tiny          | 7          | 2
+  small         | 9          | 3
+  large         | 16         | 4
+}
+
+pub type Column = Int where 0 <= it <= 16
+pub type LineNumber = Int where -1 <= it <= 13
+
+pub type Step =
+  | forward
+  | back
+  | jump(LineNumber, Column)
+  | touch(Column)
+  | resize(Model)
+  | ask_for_too_narrow
+  | reconnect
+  | pick_up(Model)
+  | server_crashes
+  | server_runs
+  | old_message_arrives
+  | display_runs
+  | line_is_damaged
+  | all_is_quiet
+
+// `places` has the place that each column marks.
+data HeldLine { from: Place, to: Place, places: List<Place> }
+
+// One connection, and the messages that are on their way along it.
+data Link { number: Int, to_server: Deque<Text> = Deque(), to_display: Deque<Text> = Deque() }
+
+pub type Device {
+  hello: Text,
+  book: Book,
+  link: Link = Link { number: 0 },
+  old_link: Link? = none,
+
+  // What the server has said so far, whether or not the display has heard it.
+  signed_in_link: Int = -1,
+  server_place: Place = Place { word: 0, cell: 0 },
+
+  // What the display knows.
+  model: Model = :tiny,
+  models_asked_for: Deque<Model> = Deque(),
+  view: Int = 0,
+  line_count: Int = 0,
+  held: Map<Int, HeldLine> = Map(),
+  current: Int? = none,  // It's none until the view's first AT.
+  wanted: Int = 0,
+  wanted_column: Int? = none,
+  finger: Place? = none,     // where the reader is, going only by what they've felt
+  resume_at: Place? = none,  // where the views that were asked for have to open
+}
+
+pub fn Device.new(hello: Str, model: Model) -> Device {
+  var device = Device { hello, book: samples.book_of(text) }
+  device.connect(model, none)
+  device
+}
+
+pub fn Device.step(edit self, step: Step) {
+  match step {
+    :forward => @go_to(@wanted + 1, none)
+    :back => @go_to(@wanted - 1, none)
+    :jump(number, column) => @go_to(number, column)
+    :touch(column) => @go_to(@wanted, column)
+    :resize(model) => @open(model, "")
+    :ask_for_too_narrow => @link.to_server.push_back("OPEN mixed 3 2")
+    :reconnect => @connect(@model, @finger)
+    :pick_up(model) => @connect(model, none)
+    :server_crashes => {
+      power_loss()
+      start([])
+      @signed_in_link = -1
+      @connect(@model, none)
+    }
+    :server_runs => @run_server()
+    :old_message_arrives => @deliver_old_message()
+    :display_runs => @run_display(is_damaged: false)
+    :line_is_damaged => @run_display(is_damaged: true)
+    :all_is_quiet => @check_at_rest()
+  }
+}
+
+// ## The reader
+
+fn Device.connect(edit self, model: Model, place: Place?) {
+  ended = replace(edit @link, Link { number: @link.number + 1 })
+  if ended.number == @signed_in_link { @old_link = ended }
+  if @signed_in_link == -1 { @old_link = none }
+
+  @models_asked_for.clear()
+  @current = none
+  @finger = place
+  @link.to_server.push_back(@hello)
+  @open(model, if place is some(known) { " {known.word}.{known.cell}" } else { "" })
+}
+
+// A move that's made after this is in a view that's ending, and doesn't count.
+fn Device.open(edit self, model: Model, place: Str) {
+  if @models_asked_for.is_empty() { @resume_at = @finger }
+  @models_asked_for.push_back(model)
+  @link.to_server.push_back("OPEN mixed {model.width} {model.slots}{place}")
+}
+
+fn Device.go_to(edit self, number: Int, column: Int?) {
+  if @current is none { return }
+  @wanted = number
+  @wanted_column = column
+  @link.to_server.push_back("READ {@view} {number} {column.map(at => "{at}") else ""}")
+  @show_wanted_line()
+}
+
+fn Device.show_wanted_line(edit self) {
+  line = @held.get(@wanted) else return
+  if @wanted_column is some(column) {
+    @finger = line.places[min(column, line.places.size - 1)]
+  } else if @current != @wanted {
+    @finger = line.from
+  }
+
+  @current = @wanted
+}
+
+// ## The server's end
+
+fn Device.run_server(edit self) {
+  message = @link.to_server.pop_front() else return
+  replies = @deliver(@link.number, message)
+  if message == @hello { @signed_in_link = @link.number }
+  expect replies.last() == "PONG"
+  for reply in replies[..replies.size - 1] { @link.to_display.push_back(reply) }
+}
+
+fn Device.deliver_old_message(edit self) {
+  edit link = @old_link else return
+  message = link.to_server.pop_front() else return
+  number = link.number
+  replies = @deliver(number, message)
+  if number != @signed_in_link {
+    expect replies == ["BYE replaced"]
+    @old_link = none
+  }
+}
+
+// The PING marks the end of the replies, since some messages have none.
+fn Device.deliver(edit self, link: Int, message: Str) -> List<Text> {
+  answer = write_bytes("link-{link}", "{message}\nPING\n", 10s).bytes().utf8_lossy()
+  for reply in answer.lines() {
+    ["AT", _, _, _, place, safety] = reply.words().list() else continue
+    expect safety == "saved"
+    match message.words().list() {
+      ["OPEN", _, _, _] => expect parse_place(place) == @server_place
+      ["OPEN", _, _, _, named] => expect place == named
+      else => {}
+    }
+
+    @server_place = parse_place(place)
+  }
+
+  answer.lines().map(reply => copy reply)
+}
+
+// ## The display's end
+
+fn Device.run_display(edit self, is_damaged: Bool) {
+  message = @link.to_display.pop_front() else return
+  match message.words().list() {
+    ["WELCOME", _] | ["REFUSED", "narrow"] | ["STALE", _] | ["GAP", _, _, _, _] => {}
+    ["OPENED", view, line_count, "new" | "resumed"] => {
+      @model = @models_asked_for.pop_front() else panic("no view was asked for")
+      @view = parse_int(view)
+      @line_count = parse_int(line_count)
+      @held.clear()
+      @current = none
+      @finger = @resume_at
+    }
+    ["AT", _, number, _, place, _] => if @current is none {
+      if @finger is some(finger) { expect parse_place(place) == finger }
+      @finger = parse_place(place)
+      @wanted = parse_int(number)
+      @wanted_column = none
+      @current = @wanted
+    }
+    ["LINE", view, number, from, to, ending, cells, check] => {
+      expect parse_int(view) == @view
+      if is_damaged {
+        if not @held.has(parse_int(number)) { @link.to_server.push_back("AGAIN {view} {number}") }
+        return
+      }
+
+      @held[parse_int(number)] = @read_line(parse_place(from), parse_place(to), ending, cells)
+      expect @held.size <= @model.slots and cells.char_count() <= @model.width
+      @link.to_server.push_back("GOT {view} {number} {check}")
+      @show_wanted_line()
+    }
+    ["DROP", view, number] => if @current == parse_int(number) {
+      @link.to_server.push_back("KEPT {view} {number}")
+    } else {
+      @held.swap_remove(parse_int(number))
+      @link.to_server.push_back("DROPPED {view} {number}")
+    }
+    else => panic("the server said {message}")
+  }
+}
+
+// Feels along a line, counting words by the blanks, and expects the book's cell at each place.
+fn Device.read_line(self, from: Place, to: Place, ending: Str, cells: Str) -> HeldLine {
+  var places = List<Place>(), next = from
+  for cell in (if ending == "split" { cells.trim_suffix("⠤") } else { cells }).chars {
+    if cell == '\u{2800}' {
+      places.push(places.last() else from)
+      if next != from { next = Place { word: next.word + 1, cell: 0 } }
+      continue
+    }
+
+    dots = @book.cells[@book.word_starts[next.word] + next.cell].dots
+    expect "{cell}" == samples.braille([dots])
+    places.push(next)
+    next.cell += 1
+  }
+
+  expect to == if ending == "split" { next } else { Place { word: next.word + 1, cell: 0 } }
+  HeldLine { from, to, places }
+}
+
+// Once nothing is on its way, the server has the reader's place, and the display is full of lines
+// that join up around it.
+fn Device.check_at_rest(edit self) {
+  for _ in 0..10_000 {
+    if @link.to_server.is_empty() and @link.to_display.is_empty() { break }
+    @run_server()
+    @run_display(is_damaged: false)
+  }
+
+  expect @link.to_server.is_empty() and @link.to_display.is_empty()
+  expect @finger == @server_place
+  if 0 <= @wanted < @line_count { expect @current == @wanted }
+  expect @current is some(number) and @held.get(number)?.places.has(@server_place) == true
+
+  numbers = @held.keys().sorted()
+  expect numbers.size == min(@model.slots, @line_count)
+  for at in 1..numbers.size {
+    expect @held.get(numbers[at])?.from == @held.get(numbers[at - 1])?.to
+  }
+}
+
+fn parse_int(digits: Str) -> Int { digits.to_int() else panic("not a number") }
+
+fn parse_place(place: Str) -> Place {
+  (word, cell) = place.cut('.')
+  Place { word: parse_int(word), cell: parse_int(cell else "") }
+}
