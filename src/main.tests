@@ -286,6 +286,20 @@ test "a full disk doesn't stop the reader, who is told that their place isn't sa
   })
 }
 
+test "a place isn't called saved while a failed write may have replaced it" {
+  with_server(() => {
+    read_to_word_15("desk")
+    set_disk_fault(:error)
+    expect settle("desk", "READ 1 7 0") == "AT 1 7 0 14.0 unsaved"
+    expect settle("desk", "READ 1 7 5") == "AT 1 7 5 15.1 unsaved"
+    expect settle("desk", "OPEN cabs 20 3") == "OPENED 2 9 resumed\nAT 2 3 5 15.1 unsaved"
+
+    set_disk_fault(:ok)
+    wait(10s)
+    expect settle("desk", "OPEN cabs 9 3") == "OPENED 3 20 resumed\nAT 3 7 5 15.1 saved"
+  })
+}
+
 test "a display that has been put down can't move the place behind the new one's back" {
   with_server(() => {
     read_to_word_15("desk")

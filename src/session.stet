@@ -62,8 +62,9 @@ fn Session.open(edit self, edit connection: listener.Connection, open: Open) {
   connection.send("OPENED {id} {opened.layout.line_count()} {status.name}\n")
 
   // Opening a changed book doesn't replace its bookmark, in case the change is a mistake.
-  is_saved =
-    (open.place is none and latest == saved) or save(edit connection, @turn, open.book, opened)
+  // The store is asked even then, since only it knows whether a failed write is still in doubt.
+  kept = if open.place is none and latest == saved { saved } else { Bookmark.of(opened) }
+  is_saved = save(edit connection, @turn, open.book, kept)
   connection.send(at_text(opened, is_saved))
   connection.send(restock_text(edit opened))
   @view = opened
@@ -92,15 +93,19 @@ fn Session.report(
 
   connection.send(restock_text(edit current))
   if outcome is :arrived {
-    is_saved = save(edit connection, @turn, @book_name, current)
+    is_saved = save(edit connection, @turn, @book_name, Bookmark.of(current))
     connection.send(at_text(current, is_saved))
   }
 }
 
 // Returns whether the place is known to be on the disk. A failing disk doesn't stop the reader.
-fn save(edit connection: listener.Connection, turn: Turn, book_name: Str, current: View) -> Bool {
+fn save(
+  edit connection: listener.Connection,
+  turn: Turn,
+  book_name: Str,
+  latest: Bookmark?,
+) -> Bool {
   connection.flush()  // Lines don't wait for the disk.
-  latest = Bookmark.of(current)
   is_latest_turn = database.change(
     rules.no_caller(),
     (state, _) => state.save_bookmark(turn, book_name, latest),

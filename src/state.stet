@@ -38,8 +38,9 @@ pub fn State.bookmark(self, turn: Turn, book: Str) -> Bookmark? {
   @bookmarks.get((turn.reader, book))
 }
 
-// Returns false if the reader has since signed in on another display.
-pub fn State.save_bookmark(edit self, turn: Turn, book: Str, bookmark: Bookmark) -> Bool {
+// Returns false if the reader has since signed in on another display. A bookmark that's the same as
+// before isn't written, so it needs no room on the disk.
+pub fn State.save_bookmark(edit self, turn: Turn, book: Str, bookmark: Bookmark?) -> Bool {
   claim result == (old self).is_latest(turn)
   claim @bookmark(turn, book) == if result { bookmark } else { (old self).bookmark(turn, book) }
 
@@ -51,6 +52,11 @@ pub fn State.save_bookmark(edit self, turn: Turn, book: Str, bookmark: Bookmark)
   }
 
   if not @is_latest(turn) { return false }
-  @bookmarks.put((turn.reader, book), bookmark)
+  if @bookmark(turn, book) == bookmark { return true }
+  match bookmark {
+    some(latest) => @bookmarks.put((turn.reader, book), latest)
+    none => @bookmarks.remove((turn.reader, book))
+  }
+
   true
 }
