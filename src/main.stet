@@ -11,6 +11,7 @@ import server/config
 import server/listener
 import server/saved_state
 import ./library { Library }
+import ./places
 import ./state { database }
 import ./talk
 
@@ -20,6 +21,16 @@ data Options is cli.Cli {
   books: cli.File,      // the folder of books, each a NAME.txt in UTF-8
   data: cli.File?,      // the folder that keeps the readers' places (data by default)
 }
+
+// Whatever is added to the server, it can reach the readers' places only through places.stet.
+claim never uses saved_state.Store except [
+  places.sign_in,
+  places.is_latest,
+  places.find,
+  places.save,
+  saved_state.Database.open_in,
+  saved_state.Database.attend,  // the store's own upkeep
+]
 
 fn serve(address: net.Address, readers: config.Tokens, books: Library) {
   has_listened = listener.serve(

@@ -1,14 +1,14 @@
 // Answers the requests of a display whose reader has signed in.
 import cores
 import server/listener
-import server/rules
 import ./balance { Habit }
 import ./book { Book }
 import ./bookmark { Bookmark }
 import ./layout { Layout, Width }
 import ./library { Library }
+import ./places
 import ./protocol { Open, Report, Request }
-import ./state { database, Turn }
+import ./state { Turn }
 import ./stock { Capacity }
 import ./view { View }
 
@@ -43,7 +43,7 @@ fn Session.open(edit self, edit connection: listener.Connection, open: Open) {
   capacity = Capacity.of(open.capacity) else fail Refusal.slots
 
   // If the disk has been failing, the open view is further on than what's saved.
-  saved = database.state().bookmark(@turn, open.book)
+  saved = places.find(@turn, open.book)
   latest = if @view is some(current) and @book_name == open.book {
     Bookmark.of(current)
   } else {
@@ -106,10 +106,7 @@ fn save(
   latest: Bookmark?,
 ) -> Bool {
   connection.flush()  // Lines don't wait for the disk.
-  is_latest_turn = database.change(
-    rules.no_caller(),
-    (state, _) => state.save_bookmark(turn, book_name, latest),
-  ) catch e {
+  is_latest_turn = places.save(turn, book_name, latest) catch e {
     Log.line("can't save a place: {e}")
     return false
   }

@@ -18,7 +18,18 @@ pub State is store.Tables
 pub const database = saved_state.Database<State>.new()
 
 pub State is saved_state.Stored {
-  fn rules(_before: State, _after: State, edit _tx: saved_state.Tx) {}
+  fn rules(before: State, after: State, edit tx: saved_state.Tx) {
+    // If a turn's number were used again, a display that was put down would count once more.
+    turns_only_advance = after.latest_turns.all_changes(
+      before.latest_turns,
+      (_, earlier, later) => {
+        later is some(number) and (earlier is none or earlier is some(last) and last <= number)
+      },
+    )
+
+    kept = tx.keeps_rule("a turn that's over never comes back", turns_only_advance)
+    proved require kept
+  }
 }
 
 pub fn State.begin_turn(edit self, reader: Str) -> Turn {

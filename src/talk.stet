@@ -3,11 +3,11 @@ import net
 import server/auth_throttle
 import server/config
 import server/listener
-import server/rules
 import ./library { Library }
+import ./places
 import ./protocol
 import ./session { Replaced, Session }
-import ./state { database, Turn }
+import ./state { Turn }
 
 const max_line_size = 512
 
@@ -27,6 +27,18 @@ pub fn handle_connection(
   readers: config.Tokens,
   books: Library,
 ) {
+  // A turn begins only for the reader whose token was given.
+  claim before places.sign_in(reader) {
+    any auth_throttle.verify_token_text(_, _, tokens) returned answer {
+      identical(tokens, readers) and answer is :valid(name) and name == reader
+    }
+  }
+
+  // The connection reads and saves places only in that turn.
+  claim before places.find(turn, _) { places.sign_in returned turn }
+  claim before places.save(turn, _, _) { places.sign_in returned turn }
+  claim before places.is_latest(turn) { places.sign_in returned turn }
+
   converse(edit connection, readers, books) catch Goodbye(reason) {
     connection.send(goodbye_line(reason))
   }
@@ -38,7 +50,7 @@ fn converse(edit connection: listener.Connection, readers: config.Tokens, books:
   var answering = Session(turn, books)
   loop {
     line = next_line(edit connection)
-    if not database.state().is_latest(turn) { fail Goodbye.replaced }
+    if not places.is_latest(turn) { fail Goodbye.replaced }
     request = protocol.parse(line) else fail Goodbye.bad
     answering.answer(edit connection, request) catch Replaced(_) { fail Goodbye.replaced }
   }
@@ -58,7 +70,7 @@ fn sign_in(edit connection: listener.Connection, readers: config.Tokens) -> Turn
     :try_later => fail Goodbye.busy
   }
 
-  database.change(rules.no_caller(), (state, _) => state.begin_turn(reader)) catch e {
+  places.sign_in(reader) catch e {
     Log.line("can't sign a reader in: {e}")
     fail Goodbye.busy
   }
