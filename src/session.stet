@@ -18,6 +18,9 @@ pub type Session {
   view: View? = none,
   book_name: Text = "",  // the book that the view shows
 }
+  claim if @view is some(current) {
+    @books.get(@book_name) is some(book) and identical(current.layout.book, book)
+  }
 
 pub fn Session.new(turn: Turn, books: Library) -> Session { Session { turn, books } }
 
@@ -28,6 +31,13 @@ pub data Replaced {}
 type Refusal = book | width | slots | place | narrow | busy
 
 pub fn Session.answer(edit self, edit connection: listener.Connection, request: Request) {
+  claim @turn == old @turn
+
+  // Each of these two has claims about what it saves and tells, and nothing gets round them.
+  claim never uses places.save except [Session.open, Session.report]
+  claim never uses at_text except [Session.open, Session.report]
+  claim places.save.calls.size <= 1
+
   match request {
     :ping => connection.send("PONG\n")
     :open(open) => @open(edit connection, open) catch Refusal(reason) {
@@ -38,6 +48,42 @@ pub fn Session.answer(edit self, edit connection: listener.Connection, request: 
 }
 
 fn Session.open(edit self, edit connection: listener.Connection, open: Open) {
+  claim @turn == old @turn
+
+  // The display gets the book and the size that it asked for, or else keeps the view that it had.
+  claim if succeeds {
+    @view is some(opened)
+      and @book_name == open.book
+      and opened.layout.width == open.width
+      and opened.stock.capacity == open.capacity
+      and opened.id > ((old @view)?.id else 0)
+  }
+
+  claim if fails { identical(@view, old @view) and @book_name == old @book_name }
+  claim if fails Refusal(_) { places.save never called }
+
+  // It opens at the place that the display named, or else at the very cell that it was showing, or
+  // else at this reader's bookmark for this book.
+  claim if succeeds and @view is some(opened) {
+    if open.place is some(place) {
+      opened.layout.book.position_of(place) == opened.position
+    } else if old @view is some(shown) and old @book_name == open.book {
+      opened.position == shown.position
+    } else {
+      any places.find(turn, name) returned saved {
+        turn == @turn
+          and name == open.book
+          and opened.position == bookmark.position_in(opened.layout.book, saved)
+      }
+    }
+  }
+
+  // What's saved is the place that's shown, and it's saved before the display is told so.
+  claim before at_text(shown, is_saved) { is_stored(old @turn, open.book, shown, is_saved) }
+  claim if succeeds and @view is some(opened) {
+    any at_text(shown, _) returned _ { shown.position == opened.position }
+  }
+
   book = @books.get(open.book) else fail Refusal.book
   width = Width.of(open.width) else fail Refusal.width
   capacity = Capacity.of(open.capacity) else fail Refusal.slots
@@ -73,6 +119,8 @@ fn Session.open(edit self, edit connection: listener.Connection, open: Open) {
 
 // A long book takes a while, so this leaves the core free for other readers.
 fn wrap(book: Frozen<Book>, width: Width) -> Layout fails Refusal {
+  claim if succeeds { identical(result.book, book) and result.width == width }
+
   wrapped = cores.compute(() => layout.wrap(book, width)) catch _ { fail Refusal.narrow }
   wrapped else fail Refusal.busy
 }
@@ -84,6 +132,17 @@ fn Session.report(
   number: Int,
   report: Report,
 ) {
+  claim @turn == old @turn and @book_name == old @book_name
+
+  // A report about another view changes nothing.
+  claim if (old @view)?.id != view_id { identical(@view, old @view) and places.save never called }
+
+  // Whenever the place moves, it's saved, and then the display is told.
+  claim before at_text(shown, is_saved) { is_stored(old @turn, old @book_name, shown, is_saved) }
+  claim if succeeds and @view?.position != (old @view)?.position {
+    any at_text(shown, _) returned _ { shown.position == @view?.position }
+  }
+
   if @view?.id != view_id { return connection.send("STALE {view_id}\n") }
   edit current = @view else panic("it has an id")
   outcome = current.note(number, report)
@@ -98,6 +157,16 @@ fn Session.report(
   }
 }
 
+// The store was last asked to keep a bookmark that opens this book at the view's very cell, and
+// `is_saved` is whether it did.
+spec fn is_stored(turn: Turn, book_name: Str, shown: View, is_saved: Bool) -> Bool {
+  last save(_, by, name, kept) returned answer
+    and by == turn
+    and name == book_name
+    and bookmark.position_in(shown.layout.book, kept) == shown.position
+    and is_saved == answer
+}
+
 // Returns whether the place is known to be on the disk. A failing disk doesn't stop the reader.
 fn save(
   edit connection: listener.Connection,
@@ -105,6 +174,11 @@ fn save(
   book_name: Str,
   latest: Bookmark?,
 ) -> Bool {
+  claim before places.save(by, name, kept) { by == turn and name == book_name and kept == latest }
+  claim if succeeds {
+    if result { places.save returned true } else { places.save failed _ }
+  }
+
   connection.flush()  // Lines don't wait for the disk.
   is_latest_turn = places.save(turn, book_name, latest) catch e {
     Log.line("can't save a place: {e}")
@@ -121,6 +195,8 @@ fn restock_text(edit current: View) -> Text {
 }
 
 fn at_text(current: View, is_saved: Bool) -> Text {
+  claim result.ends_with(if is_saved { " saved\n" } else { " unsaved\n" })
+
   column = current.layout.column_of(current.position)
   place = protocol.place_text(current.layout.book.place_at(current.position))
   safety = if is_saved { "saved" } else { "unsaved" }
