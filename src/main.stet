@@ -23,6 +23,7 @@ data Options is cli.Cli {
 }
 
 // Whatever is added to the server, it can reach the readers' places only through places.stet.
+// A function that's added to this list needs a case in privacy.stet.
 claim never uses saved_state.Store except [
   places.sign_in,
   places.is_latest,

@@ -12,17 +12,19 @@ with scenarios
 const ann = "HELLO ann-0123456789abcdef"
 const bo = "HELLO bo-0123456789abcdef"
 
+const settings: List<Text> = [
+  "READERS=ann:ann-0123456789abcdef,bo:bo-0123456789abcdef",
+  "--listen",
+  "127.0.0.1:8090",
+  "--table=english.table",
+  "--books=books",
+]
+
 // In "cabs" at a width of 9, line n has words 2n and 2n + 1. There are 20 such lines.
 fn with_server(scenario: fn()) {
   scenarios.run(
     main,
-    settings: [
-      "READERS=ann:ann-0123456789abcdef,bo:bo-0123456789abcdef",
-      "--listen",
-      "127.0.0.1:8090",
-      "--table=english.table",
-      "--books=books",
-    ],
+    settings: settings,
     files: [
       ("english.table", samples.english_text),
       ("books/cabs.txt", "cab ".repeat(40)),
@@ -107,24 +109,30 @@ test "a display is told when it has been silent too long, or the server stops" {
 
 // ## Reading
 
-// Sends a line, and confirms each line and each drop that follows, as a display does. Returns the
-// server's other messages.
-fn settle(connection: Str, line: Str) -> Text {
-  var to_send = "{line}", others = List<Text>()
+// Sends a line, and confirms each line and each drop that follows, as a display does. Returns all
+// of the server's messages.
+fn exchange(connection: Str, line: Str) -> List<Text> {
+  var to_send = "{line}", messages = List<Text>()
   while not to_send.is_empty() {
     var answers = List<Text>()
     for message in send(connection, to_send).lines() {
+      messages.push(message)
       match message.words().list() {
         ["LINE", view, number, _, _, _, _, check] => answers.push("GOT {view} {number} {check}")
         ["DROP", view, number] => answers.push("DROPPED {view} {number}")
-        else => others.push(message)
+        else => {}
       }
     }
 
     to_send = answers.join("\n")
   }
 
-  others.join("\n")
+  messages
+}
+
+// Like `exchange`, but it leaves out the messages that were answered.
+fn settle(connection: Str, line: Str) -> Text {
+  exchange(connection, line).filter(message => message.cut(' ').0 is not "LINE" | "DROP").join("\n")
 }
 
 fn sign_in(connection: Str, hello: Str = ann) {
@@ -347,6 +355,67 @@ test "a reader keeps their word when the table changes" {
     expect reopen_after_saving("english.table", "{samples.english_text}word cab 1246")
       == "OPENED 1 9 resumed\nAT 1 3 2 15.0 saved"
   })
+}
+
+// ## Privacy
+
+type Reader = ann | bo
+type Title = cabs | short | nothing
+type FewWords = Int where 0 <= it <= 5
+
+type Action =
+  | sign_in
+  | open(Title, Model)
+  | open_at(Title, FewWords)
+  | read(view: FewWords, line: FewWords)
+
+type Actions = List<(Reader, Action)> where it.size <= 24
+
+// Returns all that the reader is sent, including the lines, which they confirm.
+fn act(connection: Str, reader: Reader, action: Action) -> Text {
+  line = match action {
+    :sign_in => if reader is :ann { ann } else { bo }
+    :open(title, model) => "OPEN {title.name} {model.width} {model.slots}"
+    :open_at(title, word) => "OPEN {title.name} 9 3 {word}.0"
+    :read(view, number) => "READ {view} {number}"
+  }
+
+  exchange(connection, line).join("\n")
+}
+
+// Plays the actions on a new store, and returns all that bo is sent. At the end he opens each book,
+// before and after a restart.
+fn all_that_bo_hears(actions: [(Reader, Action)], data: Str) -> List<Text> {
+  signing_in = [(Reader.ann, Action.sign_in), (:bo, :sign_in)]
+  looking_around = Title.all.map(title => (Reader.bo, Action.open(title, :small)))
+  var heard = List<Text>(), sign_ins = Map<Reader, Int>()
+  for script in [actions + looking_around, looking_around] {
+    start(settings + ["--data={data}"])
+    for (reader, action) in signing_in + script {
+      if action is :sign_in { sign_ins.increment(reader) }
+      reply = act("{data}-{reader.name}-{sign_ins.get(reader) else 0}", reader, action)
+      if reader is :bo { heard.push(reply) }
+    }
+  }
+
+  heard
+}
+
+fn expect_ann_is_hidden(actions: [(Reader, Action)]) {
+  with_server(() => {
+    alone = all_that_bo_hears(actions.filter(((reader, _)) => reader is :bo), "alone")
+    expect all_that_bo_hears(actions, "together") == alone
+    expect alone[0] == "WELCOME bo" and alone.any(reply => reply.contains(" saved"))
+  })
+}
+
+test "nothing that bo is sent depends on what ann has done" (actions: Actions) {
+  expect_ann_is_hidden(actions)
+}
+
+test "nor does it when they take turns in the same book" {
+  visit = [Action.open(:cabs, :small), :read(1, 5), :read(1, 4), :open_at(:short, 2), :sign_in]
+  expect_ann_is_hidden(visit.flat_map(action => [(Reader.ann, action), (:bo, action)]))
 }
 
 // ## Messages that cross a change of width or a reconnection

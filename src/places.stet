@@ -10,7 +10,11 @@ pub fn sign_in(reader: Str) -> Turn {
     any State.begin_turn(_, name) returned turn { name == reader and turn == result }
   }
 
-  database.change(rules.no_caller(), (state, _) => state.begin_turn(reader))
+  database.change(rules.no_caller(), (state, _) => {
+    claim succeeds  // A refusal could give away another reader's places.
+
+    state.begin_turn(reader)
+  })
 }
 
 pub fn is_latest(turn: Turn) -> Bool {
@@ -36,5 +40,9 @@ pub fn save(turn: Turn, book: Str, bookmark: Bookmark?) -> Bool {
     State.save_bookmark returned result and saved_state.Database<State>.change<Bool> returned result
   }
 
-  database.change(rules.no_caller(), (state, _) => state.save_bookmark(turn, book, bookmark))
+  database.change(rules.no_caller(), (state, _) => {
+    claim succeeds
+
+    state.save_bookmark(turn, book, bookmark)
+  })
 }

@@ -1,4 +1,6 @@
 // What the server remembers about each reader.
+part privacy
+
 import server/saved_state
 import server/store
 import ./bookmark { Bookmark }
