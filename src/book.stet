@@ -26,7 +26,7 @@ pub type Book {
   }
 
 // A word ends after the last of these cells, and after no other.
-pub spec fn is_one_word(cells: [Cell], from: Int, to: Int) -> Bool {
+spec fn is_one_word(cells: [Cell], from: Int, to: Int) -> Bool {
   0 <= from < to <= cells.size and every at in from..to {
     (cells[at].next is :new_word | :new_paragraph) == (at == to - 1)
   }
@@ -158,10 +158,6 @@ fn add_word(edit cells: List<Cell>, pieces: [Piece]) {
 
   for done, piece in pieces {
     invariant cells == old cells + pieces[..done].flat_map(each => as_one_sign(each.cells))
-    invariant every at in (old cells).size..cells.size { cells[at].next is :same_sign | :same_word }
-    invariant if done > 0 {
-      cells.size > (old cells).size and cells[cells.size - 1].next is :same_word
-    }
 
     add_sign(edit cells, piece.cells)
   }

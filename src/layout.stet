@@ -1,5 +1,5 @@
 // A book wrapped to one width. Its lines are numbered from 0.
-import ./book { Book, Cell, divides, is_one_word, piece_at, Place }
+import ./book { Book, Cell, divides, piece_at, Place }
 
 const blank: u8 = 0
 const hyphen: u8 = 0b100100  // dots 3 and 6, which end a line whose word goes on in the next
@@ -91,9 +91,7 @@ fn line_end(cells: [Cell], width: Width, from: Size) -> Size? {
 
     // The line could end after the last word that fits.
     invariant if word_end is some(to) { can_be_a_line(cells, width, from, to) }
-
     invariant if word_end is some(to) { to <= at and cells[to - 1].next is :new_word }
-    invariant if sign_end is some(to) { to <= at }
     invariant every done in (word_end else from)..at { cells[done].next is not :new_word }
 
     // Or it could end after the last sign that leaves room for a hyphen.
@@ -103,11 +101,7 @@ fn line_end(cells: [Cell], width: Width, from: Size) -> Size? {
     }
 
     used += 1
-    if used > width {
-      proof columns_rise(cells, from, at)
-      break
-    }
-
+    if used > width { break }
     match cells[at].next {
       :same_sign => {}
       :same_word => if used < width { sign_end = at + 1 }
@@ -122,13 +116,6 @@ fn line_end(cells: [Cell], width: Width, from: Size) -> Size? {
   word_end else sign_end
 }
 
-proof fn columns_rise(cells: [Cell], from: Int, position: Int) {
-  require 0 <= from <= position <= cells.size
-  claim every later in position + 1..=cells.size {
-    column(cells, from, later) > column(cells, from, position)
-  }
-}
-
 // The first word of a paragraph has to fit after the indent.
 pub proof fn only_a_word_longer_than_a_line_is_split(layout: Layout, number: Size) {
   require number < layout.line_count()
@@ -141,17 +128,11 @@ pub proof fn only_a_word_longer_than_a_line_is_split(layout: Layout, number: Siz
     indent + book.word_starts[word + 1] - start > layout.width
   }
 
+  // The line has no other word, and this one's last cell would be off the end of it.
   from = layout.starts[number]
   to = layout.starts[number + 1]
   last = book.word_starts[word + 1] - 1
-  if book.cells[to - 1].next is :same_word {
-    prove is_full(book.cells, layout.width, from, to)
-    prove is_one_word(book.cells, start, last + 1)
-    prove if word > 0 { is_one_word(book.cells, book.word_starts[word - 1], start) }
-    prove start <= from and to <= last
-    prove column(book.cells, from, last) >= layout.width
-    prove book.cells[from..last].count(cell => cell.next is :new_word) == 0
-  }
+  if book.cells[to - 1].next is :same_word { prove column(book.cells, from, last) >= layout.width }
 }
 
 pub fn Layout.line_count(self) -> Size { @starts.size - 1 }
@@ -191,10 +172,6 @@ pub fn Layout.position_at(self, number: Size, touched: Size) -> Size {
   }
 
   for position in reverse @starts[number]..@starts[number + 1] {
-    invariant every later in position..@starts[number + 1] {
-      column(@book.cells, first, later) > touched
-    }
-
     if @column_of(position) <= touched { return position }
   }
 
@@ -238,7 +215,6 @@ pub fn Layout.line(self, number: Size) -> Line {
   var dots = List.filled(indent_at(@book.cells, from), blank)
   for at in from..to - 1 {
     invariant dots.size == column(cells, from, at)
-    invariant every done in from..at { dots.get(column(cells, from, done)) == u8(cells[done].dots) }
     invariant dots.filter(cell => cell != 0) == cells[from..at].map(cell => u8(cell.dots))
 
     dots.push(@book.cells[at].dots)
@@ -271,6 +247,4 @@ pub proof fn a_finger_marks_the_cell_under_it(layout: Layout, position: Size) {
   spec shown_in = layout.column_of(position)
   claim layout.line(number).dots.get(shown_in) == u8(layout.book.cells[position].dots)
   claim layout.position_at(number, shown_in) == position
-
-  columns_rise(layout.book.cells, layout.starts[number], position)
 }

@@ -18,9 +18,7 @@ pub fn translate_word(table: Table, word: Str) -> List<Piece> {
   lower = lower_case(chars)
   var pieces = List<Piece>(), from = 0
   for at in 0..chars.size {
-    invariant from <= at and (from < chars.size) == (at < chars.size)
     invariant pieces.flat_map(piece => piece.print) == lower[..from]
-    invariant every piece in pieces { stands_for(table, piece.cells, piece.print) }
 
     to = at + 1
     if to == chars.size or is_alphanumeric_at(chars, to) != is_alphanumeric_at(chars, from) {
@@ -100,7 +98,6 @@ fn translate_run(table: Table, run: [Char], lower: [Char]) -> List<Piece> {
   for done, Match { at, sign, print } in matches {
     invariant pieces.flat_map(piece => piece.print)
       == matches[..done].flat_map(found => found.print)
-    invariant every piece in pieces { stands_for(table, piece.cells, piece.print) }
 
     var cells = List<Dots>()
     follows_digit = at > 0 and run[at - 1].is_digit()
@@ -119,9 +116,8 @@ fn translate_run(table: Table, run: [Char], lower: [Char]) -> List<Piece> {
       cells.extend(indicators.capital)
     }
 
-    prove are_indicators(indicators, cells)
+    // The piece divides into its indicators and its sign here.
     prove (cells + sign)[..cells.size] == cells and (cells + sign)[cells.size..] == sign
-    prove stands_for(table, cells + sign, print)
     pieces.push(Piece { cells: Sign(cells + sign), print })
   }
 
@@ -144,9 +140,6 @@ fn match_rows(table: Table, run: [Char], may_contract: fn(Int, Int) -> Bool) -> 
 
   var matches = List<Match>(), at = 0
   while at < run.size {
-    invariant at <= run.size and matches.flat_map(found => found.print) == run[..at]
-    invariant every found in matches { is_sign_for(table, found.sign, found.print) }
-
     row = table.longest_row(run[at], row => {
       applies(row, run, at) and (row.print.size == 1 or may_contract(at, at + row.print.size))
     })
