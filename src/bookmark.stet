@@ -23,6 +23,10 @@ pub fn status(book: Book, bookmark: Bookmark?) -> Status {
 // A book that has become too short for its bookmark opens at its last word.
 pub fn position_in(book: Book, bookmark: Bookmark?) -> Size {
   claim result < book.cells.size
+  claim match bookmark {
+    some(saved) => book.place_at(result).word == min(saved.place.word, book.word_count() - 1)
+    none => result == 0
+  }
 
   saved = bookmark else return 0
   book.position_of(saved.place) else book.word_starts[book.word_count() - 1]

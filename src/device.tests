@@ -183,7 +183,12 @@ fn Device.run_display(edit self, is_damaged: Bool) {
       @current = none
       @finger = @resume_at
     }
-    ["AT", _, number, _, place, _] => if @current is none {
+    ["AT", _, number, column, place, _] => {
+      if @held.get(parse_int(number)) is some(line) {
+        expect line.places.get(parse_int(column)) == parse_place(place)
+      }
+
+      if @current is not none { return }
       if @finger is some(finger) { expect parse_place(place) == finger }
       @finger = parse_place(place)
       @wanted = parse_int(number)
