@@ -32,8 +32,8 @@ spec fn is_one_word(cells: [Cell], from: Int, to: Int) -> Bool {
   }
 }
 
-// Whether these starts divide the positions before `size` into pieces, with none left out, none in
-// two pieces and no piece empty.
+// Whether these starts divide the positions before `size` into spans, with none left out, none in
+// two spans and no span empty.
 pub spec fn divides(starts: [Int], size: Int) -> Bool {
   starts.size >= 2
     and starts[0] == 0
@@ -43,8 +43,8 @@ pub spec fn divides(starts: [Int], size: Int) -> Bool {
     }
 }
 
-// Returns the index of the piece that has this position.
-pub fn piece_at(starts: [Size], position: Size) -> Size {
+// Returns the index of the span that has this position.
+pub fn span_at(starts: [Size], position: Size) -> Size {
   proved require starts.size >= 2 and divides(starts, starts[starts.size - 1])
   claim result < starts.size and starts[result] <= position
   claim result + 1 == starts.size or position < starts[result + 1]
@@ -80,6 +80,8 @@ pub fn from_text(table: Table, text: Str) -> Book? {
     line_words = unicode.words(line)
     if line_words.is_empty() {
       end_with(edit cells, :new_paragraph)
+
+      // This line is the blank one that the mark stands for.
       prove words_in(lines[..line_number + 1]) == words_in(lines[..line_number])
       prove has_blank_line_after(lines, line_number + 1, word_starts.size - 1)
       continue
@@ -113,6 +115,7 @@ spec fn has_blank_line_after(lines: [Str], line_count: Int, word_count: Int) -> 
   }
 }
 
+// The words so far end paragraphs just where the first `line_count` lines say.
 spec fn has_paragraphs(cells: [Cell], starts: [Int], lines: [Str], line_count: Int) -> Bool {
   (every at in 0..min(line_count, lines.size) { words_in(lines[..at]).size < starts.size })
     and every number in 1..starts.size {
@@ -121,6 +124,7 @@ spec fn has_paragraphs(cells: [Cell], starts: [Int], lines: [Str], line_count: I
     }
 }
 
+// The starts divide the cells into one span for each word, which is that word's translation.
 spec fn has_words(cells: [Cell], starts: [Int], table: Table, words: [Str]) -> Bool {
   starts.size == words.size + 1
     and starts[0] == 0
@@ -184,7 +188,7 @@ pub fn Book.place_at(self, position: Size) -> Place {
   claim result.word <= @word_count() and @word_starts[result.word] + result.cell == position
   claim result.word == @word_count() or position < @word_starts[result.word + 1]
 
-  word = piece_at(@word_starts, position)
+  word = span_at(@word_starts, position)
   Place { word, cell: position - @word_starts[word] }
 }
 

@@ -1,5 +1,5 @@
 // A book wrapped to one width. Its lines are numbered from 0.
-import ./book { Book, Cell, divides, piece_at, Place }
+import ./book { Book, Cell, divides, span_at, Place }
 
 const blank: u8 = 0
 const hyphen: u8 = 0b100100  // dots 3 and 6, which end a line whose word goes on in the next
@@ -145,7 +145,7 @@ pub fn Layout.line_at(self, position: Size) -> Size {
   proved require position < @book.cells.size
   claim @is_in_line(position, result)
 
-  piece_at(@starts, position)
+  span_at(@starts, position)
 }
 
 // Where this position is in its line.
