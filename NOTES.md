@@ -14,19 +14,23 @@
 5. When I come back, even on a display of another width, I'm at the same word.
 6. My display is never sent more lines than it has room for, or a line that's wider than it is.
 7. Nobody else can move my place, and nor can a display that I've put down.
+8. Nothing that another reader is sent depends on what I read, or where I am in it.
+9. If I'm told that my place is saved, it's where I come back to, whatever fails.
 
 ## Other rules
-- A paragraph is indented by two cells. A word is split only if it's too long for a line of its own, and then its line ends with dots 3 and 6.
+- A paragraph is indented by two cells. A word is split only if it's too long for a line of its own, counting the indent if it begins a paragraph, and then its line ends with dots 3 and 6.
 - An indicator stays on the same line as its sign.
 - A character that the table lacks is shown as the `unknown` sign, and is never left out.
+- For contractions and capitals, punctuation ends a word, as in "1st-rate", but an apostrophe between two letters doesn't. For lines and places, only white space does.
 - A word that's all capitals gets the capital indicator twice. In any other, a contraction isn't used where it would hide a capital.
 - A word with a digit in it isn't contracted, and a letter after a digit gets the letter indicator.
-- Letters that would be read as another word's contraction are spelled out, with the letter indicator if that isn't enough.
+- Letters that would be read as another word's contraction are spelled out, with the letter indicator if that isn't enough. So a sign that the table gives to two whole words is used for neither.
 - Of two rows that are as long, the earlier one is used.
 - The balance follows the reader's last 16 moves in that book, on any display. There's always a slot for a line ahead, and one for a line behind if the display has three.
 - Moving to a line with no column puts the place at its first cell. Asking again for the same line leaves the place alone.
 - A change of width keeps the place that the reader had when it was asked for. A move in the old view that's made after that doesn't count, and nor does one to a line that wasn't yet confirmed.
 - A changed book opens at the same word number, or at its last word if it's now shorter. Its old bookmark is kept until the display sends `READ`, names a place or opens it again.
 - After a change of table, a reader keeps their word.
+- While the disk is full, a reader can sign in and read, and a new place is `unsaved`. After a failed sync, every place is `unsaved` and a sign-in gets `BYE busy`, until the disk works again.
 - A display that has been replaced is told when it next sends anything.
 - A book that's empty, isn't UTF-8 or has a space in its name is logged and left out. A bad table stops the server from starting.

@@ -64,12 +64,30 @@ A display has three duties of its own:
 - When it reconnects, if the reader has made a move that no `AT` has called `saved`, it passes their place to `OPEN`. That's their line's `from`, or the cell under their finger, which it finds by counting on from there. The move may have been made while it was disconnected, or lost with the connection.
 
 ## What's proved
-These hold for every book, width and order of messages, of calls that return.
-- **Lines join up.** Each cell of the translated book is in exactly one line, in order, with one blank between words. A line fits the display, and says that a paragraph or the book has ended exactly when it has.
-- **No line ends inside a sign** of the translated book. A width is refused as narrow only if some sign is longer than the width less three.
-- **A gap is signaled.** Asking for a line gives that line if it's confirmed, and otherwise the right kind of gap. Only the right check confirms a line, and within a view the place moves only to a confirmed line.
-- **The line being read keeps its slot,** and the server never asks to drop it. It never counts more slots as taken than the display has, and each line that it sends has one.
-- **A bookmark opens at the same cell** at any width, if the book and the table are the same.
-- **Saving a place** changes no other reader's or book's, and is refused unless it comes from the reader's latest sign-in.
+These hold for every text, table, width and order of messages, of calls that return. The proofs take Stet's libraries at their word, above all on where a text's lines and words end, on Unicode's accents and lower case, on whose a token is, and on what the store has saved.
 
-The rest is only tested. That includes reading the table, translating (and so that every word is there, and where each sign ends), filling lines with as many words as fit, choosing the lines ahead and behind, the protocol's text, and the code that connects the proved parts to the socket and the store. It also includes tokens, that a place called `saved` survives a crash, and that a display which follows the protocol ends up full and never overflows, however messages cross. No real display has been tried.
+**The book**
+- **No print is left out or repeated.** A word's signs stand for all of its characters, once each and in order. Each sign is the whole of a table's row for just that print, or else the unknown sign, for one character that has no `anywhere` row. Reading the table's file, choosing among the rows that match and choosing the indicators are only tested.
+- **The book has the text's words,** and a place's word number counts them, whatever the table. Its paragraphs end just at the text's blank lines, and at its end. That no word translates to nothing is checked for each word as the book is loaded.
+- **A contraction is never split.** Each sign is marked in the book as one, together with its indicators, and no line ends inside one. A width is refused as narrow only if some sign is longer than the width less three.
+
+**The lines**
+- **Lines join up.** Each cell of the book is in exactly one line, in order, with one blank between words. A line fits the display, and says that a paragraph or the book has ended exactly when it has.
+- **A line takes as many words as fit.** A word is split only if it's too long for a line of its own, counting the indent if it begins a paragraph. How much of a split word goes on each line is only tested.
+- **A column marks the cell under the finger,** even if the line had to be waited for. On a blank or a hyphen it marks the cell before, and on an indent the cell after.
+- **A gap is signaled.** Asking for a line gives that line if it's confirmed, and otherwise the right kind of gap. Only the right check confirms a line, and within a view the place moves only to a confirmed line that the reader last asked for. Sending the `GAP` is only tested.
+- **The line being read keeps its slot,** and the server never asks to drop it. It never counts more slots as taken than the display has, and each line that it sends has one.
+
+**The place**
+- **A book opens where it should:** at the place that the display names, or else at the very cell that the open view of that book was on, or else at the reader's bookmark for it. A refusal saves nothing and keeps the old view, and so does a message about another view.
+- **A bookmark opens at the same cell** at any width, if the book and the table are the same. Otherwise it opens at the same word number, or at the last word if there's no such word.
+- **Each move is sent to the store before its `AT` is written.** That ends in `saved` only if the store has accepted a bookmark, for this reader and book, that opens at that very cell. The rest of the `AT`'s text is only tested, and so is that the store keeps its word through crashes and power failures.
+- **Nobody else can move it.** A connection reads and saves only the places of the reader whose token it gave. A save changes no other reader's or book's place, and is refused unless it comes from the reader's latest sign-in. An earlier sign-in never counts again, which the store also checks at each change.
+- **It's private.** A connection can ask the store only four things, and no answer depends on another reader's places or sign-ins (src/privacy.stet). That whole replies don't is tested, by comparing one reader's with and without another reader. Neither covers how long a reply takes, or a disk or memory that's full or failing, which all readers share.
+
+## What's only tested
+- Translation is compared with a plain version, on generated tables and words.
+- A display that follows the protocol ends up full, never overflows and agrees with the server about the place, however messages cross each other, a change of width, a reconnection or a crash.
+- Examples cover the choice of lines ahead and behind, loading the books, the protocol's text, the `changed` warning, and that a valid request isn't refused.
+
+No real display has been tried.
