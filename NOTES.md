@@ -15,7 +15,7 @@
 6. My display is never sent more lines than it has room for, or a line that's wider than it is.
 7. Nobody else can move my place, and nor can a display that I've put down.
 8. Nothing that another reader is sent depends on what I read, or where I am in it.
-9. If I'm told that my place is saved, it's where I come back to, whatever fails.
+9. If I'm told that my place is saved, it's kept until I move again, whatever fails.
 
 ## Other rules
 - A paragraph is indented by two cells. A word is split only if it's too long for a line of its own, counting the indent if it begins a paragraph, and then its line ends with dots 3 and 6.
