@@ -37,15 +37,19 @@ data HeldLine { from: Place, to: Place, places: List<Place> }
 // One connection, and the messages that are on their way along it.
 data Link { number: Int, to_server: Deque<Text> = Deque(), to_display: Deque<Text> = Deque() }
 
+// What a display remembers while it's disconnected.
+data Memory { model: Model, finger: Place? }
+
 pub type Device {
   hello: Text,
   book: Book,
   link: Link = Link { number: 0 },
   old_link: Link? = none,
+  put_down: Memory? = none,  // the display that the reader had before this one
 
   // What the server has said so far, whether or not the display has heard it.
   signed_in_link: Int = -1,
-  server_place: Place = Place { word: 0, cell: 0 },
+  pub readonly server_place: Place = Place { word: 0, cell: 0 },
 
   // What the display knows.
   model: Model = :tiny,
@@ -75,7 +79,10 @@ pub fn Device.step(edit self, step: Step) {
     :resize(model) => @open(model, "")
     :ask_for_too_narrow => @link.to_server.push_back("OPEN mixed 3 2")
     :reconnect => @connect(@model, @finger)
-    :pick_up(model) => @connect(model, none)
+    :pick_up(model) => {
+      @put_down = @memory()
+      @connect(model, none)
+    }
     :server_crashes => {
       power_loss()
       start([])
@@ -91,6 +98,14 @@ pub fn Device.step(edit self, step: Step) {
 }
 
 // ## The reader
+
+fn Device.memory(self) -> Memory { Memory { model: @model, finger: @finger } }
+
+pub fn Device.swap_displays(edit self) {
+  memory = @put_down.take() else return
+  @put_down = @memory()
+  @connect(memory.model, memory.finger)
+}
 
 fn Device.connect(edit self, model: Model, place: Place?) {
   ended = replace(edit @link, Link { number: @link.number + 1 })

@@ -451,6 +451,21 @@ test "so they do in every short race with a change of view" {
   })
 }
 
+test "a display that was put down with an unsaved move doesn't undo what was read on another" {
+  with_server(() => {
+    var display = Device(ann, :small)
+    for step in [Step.all_is_quiet, :forward, :pick_up(:large), :all_is_quiet] {
+      display.step(step)
+    }
+
+    for step in [Step.jump(4, 0), :all_is_quiet] { display.step(step) }
+    reached = display.server_place
+    display.swap_displays()
+    display.step(:all_is_quiet)
+    expect display.server_place == reached
+  })
+}
+
 test "a change of width on the old display can't move the place behind the new one's back" {
   with_server(() => {
     read_to_word_15("desk")
