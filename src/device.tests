@@ -24,6 +24,7 @@ pub type Step =
   | ask_for_too_narrow
   | reconnect
   | pick_up(Model)
+  | swap_displays
   | server_crashes
   | server_runs
   | old_message_arrives
@@ -35,10 +36,15 @@ pub type Step =
 data HeldLine { from: Place, to: Place, places: List<Place> }
 
 // One connection, and the messages that are on their way along it.
-data Link { number: Int, to_server: Deque<Text> = Deque(), to_display: Deque<Text> = Deque() }
+data Link {
+  number: Int,
+  visited: Set<Size> = Set(),  // each word that the reader has ever been at on this link's display
+  to_server: Deque<Text> = Deque(),
+  to_display: Deque<Text> = Deque(),
+}
 
 // What a display remembers while it's disconnected.
-data Memory { model: Model, finger: Place? }
+data Memory { model: Model, finger: Place? = none, visited: Set<Size> = Set() }
 
 pub type Device {
   hello: Text,
@@ -66,7 +72,7 @@ pub type Device {
 
 pub fn Device.new(hello: Str, model: Model) -> Device {
   var device = Device { hello, book: samples.book_of(text) }
-  device.connect(model, none)
+  device.connect(Memory { model })
   device
 }
 
@@ -78,16 +84,17 @@ pub fn Device.step(edit self, step: Step) {
     :touch(column) => @go_to(@wanted, column)
     :resize(model) => @open(model, "")
     :ask_for_too_narrow => @link.to_server.push_back("OPEN mixed 3 2")
-    :reconnect => @connect(@model, @finger)
+    :reconnect => @connect(@memory())
     :pick_up(model) => {
       @put_down = @memory()
-      @connect(model, none)
+      @connect(Memory { model })
     }
+    :swap_displays => @swap_displays()
     :server_crashes => {
       power_loss()
       start([])
       @signed_in_link = -1
-      @connect(@model, none)
+      @connect(Memory { model: @model })
     }
     :server_runs => @run_server()
     :old_message_arrives => @deliver_old_message()
@@ -99,24 +106,26 @@ pub fn Device.step(edit self, step: Step) {
 
 // ## The reader
 
-fn Device.memory(self) -> Memory { Memory { model: @model, finger: @finger } }
-
-pub fn Device.swap_displays(edit self) {
-  memory = @put_down.take() else return
-  @put_down = @memory()
-  @connect(memory.model, memory.finger)
+fn Device.memory(self) -> Memory {
+  Memory { model: @model, finger: @finger, visited: @link.visited }
 }
 
-fn Device.connect(edit self, model: Model, place: Place?) {
-  ended = replace(edit @link, Link { number: @link.number + 1 })
+fn Device.swap_displays(edit self) {
+  memory = @put_down.take() else return
+  @put_down = @memory()
+  @connect(memory)
+}
+
+fn Device.connect(edit self, memory: Memory) {
+  ended = replace(edit @link, Link { number: @link.number + 1, visited: memory.visited })
   if ended.number == @signed_in_link { @old_link = ended }
   if @signed_in_link == -1 { @old_link = none }
 
   @models_asked_for.clear()
   @current = none
-  @finger = place
+  @finger = memory.finger
   @link.to_server.push_back(@hello)
-  @open(model, if place is some(known) { " {known.word}.{known.cell}" } else { "" })
+  @open(memory.model, if memory.finger is some(known) { " {known.word}.{known.cell}" } else { "" })
 }
 
 // A move that's made after this is in a view that's ending, and doesn't count.
@@ -137,19 +146,24 @@ fn Device.go_to(edit self, number: Int, column: Int?) {
 fn Device.show_wanted_line(edit self) {
   line = @held.get(@wanted) else return
   if @wanted_column is some(column) {
-    @finger = line.places[min(column, line.places.size - 1)]
+    @feel(line.places[min(column, line.places.size - 1)])
   } else if @current != @wanted {
-    @finger = line.from
+    @feel(line.from)
   }
 
   @current = @wanted
+}
+
+fn Device.feel(edit self, place: Place) {
+  @finger = place
+  @link.visited.add(place.word)
 }
 
 // ## The server's end
 
 fn Device.run_server(edit self) {
   message = @link.to_server.pop_front() else return
-  replies = @deliver(@link.number, message)
+  replies = @deliver(@link, message)
   if message == @hello { @signed_in_link = @link.number }
   expect replies.last() == "PONG"
   for reply in replies[..replies.size - 1] { @link.to_display.push_back(reply) }
@@ -159,7 +173,7 @@ fn Device.deliver_old_message(edit self) {
   edit link = @old_link else return
   message = link.to_server.pop_front() else return
   number = link.number
-  replies = @deliver(number, message)
+  replies = @deliver(copy link, message)
   if number != @signed_in_link {
     expect replies == ["BYE replaced"]
     @old_link = none
@@ -167,14 +181,19 @@ fn Device.deliver_old_message(edit self) {
 }
 
 // The PING marks the end of the replies, since some messages have none.
-fn Device.deliver(edit self, link: Int, message: Str) -> List<Text> {
-  answer = write_bytes("link-{link}", "{message}\nPING\n", 10s).bytes().utf8_lossy()
+fn Device.deliver(edit self, link: Link, message: Str) -> List<Text> {
+  answer = write_bytes("link-{link.number}", "{message}\nPING\n", 10s).bytes().utf8_lossy()
   for reply in answer.lines() {
     ["AT", _, _, _, place, safety] = reply.words().list() else continue
     expect safety == "saved"
     match message.words().list() {
       ["OPEN", _, _, _] => expect parse_place(place) == @server_place
-      ["OPEN", _, _, _, named] => expect place == named
+      ["OPEN", _, _, _, named] => {
+        expect place == named
+
+        // Catching up never takes the reader from a word that they reached only on another display.
+        expect link.visited.has(@server_place.word)
+      }
       else => {}
     }
 
@@ -205,7 +224,7 @@ fn Device.run_display(edit self, is_damaged: Bool) {
 
       if @current is not none { return }
       if @finger is some(finger) { expect parse_place(place) == finger }
-      @finger = parse_place(place)
+      @feel(parse_place(place))
       @wanted = parse_int(number)
       @wanted_column = none
       @current = @wanted

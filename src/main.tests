@@ -460,8 +460,7 @@ test "a display that was put down with an unsaved move doesn't undo what was rea
 
     for step in [Step.jump(4, 0), :all_is_quiet] { display.step(step) }
     reached = display.server_place
-    display.swap_displays()
-    display.step(:all_is_quiet)
+    for step in [Step.swap_displays, :all_is_quiet] { display.step(step) }
     expect display.server_place == reached
   })
 }
