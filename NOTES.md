@@ -5,6 +5,7 @@
 - "Checked" is taken to mean that each line carries a checksum, and counts as held only once the display has confirmed it.
 - SPEC.md doesn't say who may read. What someone reads is private, and a stranger could move their place, so each reader signs in with a token.
 - If a book's text is edited, "the same word" may no longer exist. The reader is warned, and the server doesn't search for it.
+- Only a display can tell whether the place that it names is out of date, so rule 7 depends on its catching up as README.md says. If the reader has moved on two displays, the one that reached the server wins, unless it stopped at a word that the other has passed through. The server could enforce this if `OPEN` carried a ticket from the earlier view.
 
 ## Rules that must always hold
 1. The lines that my display has confirmed join up, with no word missing or repeated.

@@ -44,7 +44,13 @@ data Link {
 }
 
 // What a display remembers while it's disconnected.
-data Memory { model: Model, finger: Place? = none, visited: Set<Size> = Set() }
+data Memory {
+  model: Model,
+  finger: Place? = none,
+  trail: List<Place> = [],
+  visited: Set<Size> = Set(),
+  link_number: Int = 0,
+}
 
 pub type Device {
   hello: Text,
@@ -55,6 +61,7 @@ pub type Device {
 
   // What the server has said so far, whether or not the display has heard it.
   signed_in_link: Int = -1,
+  last_link_to_move: Int = 0,
   pub readonly server_place: Place = Place { word: 0, cell: 0 },
 
   // What the display knows.
@@ -66,8 +73,10 @@ pub type Device {
   current: Int? = none,  // It's none until the view's first AT.
   wanted: Int = 0,
   wanted_column: Int? = none,
-  finger: Place? = none,     // where the reader is, going only by what they've felt
-  resume_at: Place? = none,  // where the views that were asked for have to open
+  finger: Place? = none,      // where the reader is, going only by what they've felt
+  resume_at: Place? = none,   // where the views that were asked for have to open
+  trail: List<Place> = [],    // the last place that was called saved, and each move since
+  returning: Memory? = none,  // It's kept from a reconnection until the server gives its place.
 }
 
 pub fn Device.new(hello: Str, model: Model) -> Device {
@@ -107,7 +116,13 @@ pub fn Device.step(edit self, step: Step) {
 // ## The reader
 
 fn Device.memory(self) -> Memory {
-  Memory { model: @model, finger: @finger, visited: @link.visited }
+  @returning else Memory {
+    model: @model,
+    finger: @finger,
+    trail: @trail,
+    visited: @link.visited,
+    link_number: @link.number,
+  }
 }
 
 fn Device.swap_displays(edit self) {
@@ -123,9 +138,27 @@ fn Device.connect(edit self, memory: Memory) {
 
   @models_asked_for.clear()
   @current = none
-  @finger = memory.finger
+  @finger = none
+  @trail.clear()
+  @returning = if memory.finger is none { none } else { memory }
   @link.to_server.push_back(@hello)
-  @open(memory.model, if memory.finger is some(known) { " {known.word}.{known.cell}" } else { "" })
+  @open(memory.model, "")
+}
+
+// Names the reader's place, if the server's is only an earlier one from this display. Returns
+// whether it did.
+fn Device.catch_up(edit self, memory: Memory, opened_at: Place) -> Bool {
+  finger = memory.finger else panic("it had a place")
+  if memory.trail.size > 1 and memory.trail.any(place => place.word == opened_at.word) {
+    @finger = finger
+    @trail = memory.trail
+    @open(@model, " {finger.word}.{finger.cell}")
+    return true
+  }
+
+  // No move is lost, unless the reader has since moved on another display.
+  if @last_link_to_move <= memory.link_number { expect opened_at == finger }
+  false
 }
 
 // A move that's made after this is in a view that's ending, and doesn't count.
@@ -144,6 +177,7 @@ fn Device.go_to(edit self, number: Int, column: Int?) {
 }
 
 fn Device.show_wanted_line(edit self) {
+  if @current is none { return }
   line = @held.get(@wanted) else return
   if @wanted_column is some(column) {
     @feel(line.places[min(column, line.places.size - 1)])
@@ -156,6 +190,7 @@ fn Device.show_wanted_line(edit self) {
 
 fn Device.feel(edit self, place: Place) {
   @finger = place
+  if @trail.last() != place { @trail.push(place) }
   @link.visited.add(place.word)
 }
 
@@ -197,6 +232,7 @@ fn Device.deliver(edit self, link: Link, message: Str) -> List<Text> {
       else => {}
     }
 
+    if parse_place(place) != @server_place { @last_link_to_move = link.number }
     @server_place = parse_place(place)
   }
 
@@ -222,7 +258,10 @@ fn Device.run_display(edit self, is_damaged: Bool) {
         expect line.places.get(parse_int(column)) == parse_place(place)
       }
 
+      @trail.remove_range(0, @trail.find(parse_place(place)) else 0)
       if @current is not none { return }
+      if @returning is not none and not @models_asked_for.is_empty() { return }
+      if @returning.take() is some(memory) and @catch_up(memory, parse_place(place)) { return }
       if @finger is some(finger) { expect parse_place(place) == finger }
       @feel(parse_place(place))
       @wanted = parse_int(number)
