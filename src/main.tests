@@ -349,6 +349,16 @@ test "a reader is told if the book has changed, and has their place back if it's
   })
 }
 
+test "a reader who hasn't moved in a book that was cut short has their place back" {
+  with_server(() => {
+    read_to_word_15("desk")
+    _ = reopen_after_saving("books/cabs.txt", "a cab")
+    _ = settle("desk", each("OPEN cabs 20 3", "READ 1 1\nREAD 1 0"))
+    expect reopen_after_saving("books/cabs.txt", "cab ".repeat(40))
+      == "OPENED 1 20 resumed\nAT 1 7 5 15.1 saved"
+  })
+}
+
 test "a reader keeps their word when the table changes" {
   with_server(() => {
     read_to_word_15("desk")
