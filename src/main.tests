@@ -367,6 +367,89 @@ test "a reader keeps their word when the table changes" {
   })
 }
 
+// ## Books that are edited
+
+table Edition | word_count: Size {
+  first       | 40
+  cut_short   | 4
+  extended    | 50
+}
+
+type EarlyWord = Int where 0 <= it <= 3
+
+type Event =
+  | restart_with(Edition)
+  | reconnect
+  | resize(Model)
+  | visit_another_book
+  | feel_the_start_and_return
+  | move_to_another_line
+  | name_a_place(EarlyWord)
+
+type Events = List<Event> where it.size <= 12
+
+// What ann has been shown of "cabs", and the text and word that she last chose for herself.
+type Reading {
+  edition: Edition = :first,
+  view_and_line: (Text, Text) = ("", ""),
+  chosen: (Edition, Int),
+}
+
+// Returns the word that the reply's AT names.
+fn Reading.note_at(edit self, reply: Str) -> Int {
+  [.., "AT", view, line, _, place, "saved"] = reply.words().list() else panic("it said {reply}")
+  @view_and_line = (view, line)
+  place.cut('.').0.to_int() else panic("not a number")
+}
+
+// Whatever else has happened, the book opens at the word that she chose, and she's warned just if
+// she chose it in another text.
+fn Reading.open(edit self, width: Int, named: Int? = none) {
+  reply = settle("desk", "OPEN cabs {width} 3 {named.map(word => "{word}.0") else ""}")
+  expect reply.words().get(3) == if @chosen.0 == @edition { "resumed" } else { "changed" }
+  if named is some(word) { @chosen = (@edition, word) }
+  expect @note_at(reply) == min(@chosen.1, @edition.word_count - 1)
+}
+
+fn Reading.reconnect(edit self) {
+  close("desk")
+  sign_in("desk")
+  @open(9)
+}
+
+fn Reading.follow(edit self, event: Event) {
+  (view, line) = @view_and_line
+  match event {
+    :restart_with(edition) => {
+      send_sigterm()
+      io.save("books/cabs.txt", "cab ".repeat(edition.word_count))
+      start([])
+      @edition = edition
+      @reconnect()
+    }
+    :reconnect => @reconnect()
+    :resize(model) => @open(model.width)
+    :visit_another_book => {
+      _ = settle("desk", "OPEN short 9 3")
+      @open(9)
+    }
+    :feel_the_start_and_return => _ = settle("desk", "READ {view} -1\nREAD {view} {line}")
+    :move_to_another_line => {
+      reply = settle("desk", "READ {view} {if line == "0" { 1 } else { 0 }}")
+      @chosen = (@edition, @note_at(reply))
+    }
+    :name_a_place(word) => @open(9, word)
+  }
+}
+
+test "however a book is edited, only the reader replaces their place" (events: Events) {
+  with_server(() => {
+    read_to_word_15("desk")
+    var reading = Reading { chosen: (:first, 15) }
+    for event in [Event.reconnect] + events + [:restart_with(:first)] { reading.follow(event) }
+  })
+}
+
 // ## Privacy
 
 type Reader = ann | bo
