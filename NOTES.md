@@ -30,7 +30,7 @@
 - The balance follows the reader's last 16 moves in that book, on any display. There's always a slot for a line ahead, and one for a line behind if the display has three.
 - Moving to a line with no column puts the place at its first cell. Asking again for the same line leaves the place alone.
 - A change of width keeps the place that the reader had when it was asked for. A move in the old view that's made after that doesn't count, and nor does one to a line that wasn't yet confirmed.
-- A changed book opens at the same word number, or at its last word if it's now shorter. Its old bookmark is kept until the display sends `READ`, names a place or opens it again.
+- A changed book opens at the same word number, or at its last word if it's now shorter. Its old bookmark is kept, and each opening says `changed`, until the reader moves to another cell or the display names a place.
 - After a change of table, a reader keeps their word.
 - While the disk is full, a reader can sign in and read, and a new place is `unsaved`. After a failed sync, every place is `unsaved` and a sign-in gets `BYE busy`, until the disk works again.
 - A display that has been replaced is told when it next sends anything.

@@ -17,9 +17,15 @@ pub type Session {
   books: read Library,
   view: View? = none,
   book_name: Text = "",  // the book that the view shows
+
+  // The reader's bookmark in that book. It's ahead of the store's if the disk has been failing. It
+  // can't be worked out from the view, since it may be for another edition.
+  bookmark: Bookmark? = none,
 }
   claim if @view is some(current) {
-    @books.get(@book_name) is some(book) and identical(current.layout.book, book)
+    @books.get(@book_name) is some(book)
+      and identical(current.layout.book, book)
+      and bookmark.position_in(book, @bookmark) == current.position
   }
 
 pub fn Session.new(turn: Turn, books: Library) -> Session { Session { turn, books } }
@@ -59,7 +65,10 @@ fn Session.open(edit self, edit connection: listener.Connection, open: Open) {
       and opened.id > ((old @view)?.id else 0)
   }
 
-  claim if fails { identical(@view, old @view) and @book_name == old @book_name }
+  claim if fails {
+    identical(@view, old @view) and @book_name == old @book_name and @bookmark == old @bookmark
+  }
+
   claim if fails Refusal(_) { places.save never called }
 
   // It opens at the place that the display named, or else at the very cell that it was showing, or
@@ -88,12 +97,10 @@ fn Session.open(edit self, edit connection: listener.Connection, open: Open) {
   width = Width.of(open.width) else fail Refusal.width
   capacity = Capacity.of(open.capacity) else fail Refusal.slots
 
-  // If the disk has been failing, the open view is further on than what's saved.
-  saved = places.find(@turn, open.book)
-  latest = if @view is some(current) and @book_name == open.book {
-    Bookmark.of(current)
+  latest = if @view is not none and @book_name == open.book {
+    copy @bookmark
   } else {
-    copy saved
+    places.find(@turn, open.book)
   }
 
   position = if open.place is some(place) {
@@ -109,12 +116,13 @@ fn Session.open(edit self, edit connection: listener.Connection, open: Open) {
 
   // Opening a changed book doesn't replace its bookmark, in case the change is a mistake.
   // The store is asked even then, since only it knows whether a failed write is still in doubt.
-  kept = if open.place is none and latest == saved { saved } else { Bookmark.of(opened) }
+  kept = if open.place is none { latest } else { Bookmark.of(opened) }
   is_saved = save(edit connection, @turn, open.book, kept)
   connection.send(at_text(opened, is_saved))
   connection.send(restock_text(edit opened))
   @view = opened
   @book_name = open.book
+  @bookmark = kept
 }
 
 // A long book takes a while, so this leaves the core free for other readers.
@@ -145,14 +153,16 @@ fn Session.report(
 
   if @view?.id != view_id { return connection.send("STALE {view_id}\n") }
   edit current = @view else panic("it has an id")
+  position_before = current.position
   outcome = current.note(number, report)
+  if current.position != position_before { @bookmark = Bookmark.of(current) }
   if outcome is :gap(gap) {
     connection.send(protocol.notice_text(view_id, current.layout.width, :gap(number, gap)))
   }
 
   connection.send(restock_text(edit current))
   if outcome is :arrived {
-    is_saved = save(edit connection, @turn, @book_name, Bookmark.of(current))
+    is_saved = save(edit connection, @turn, @book_name, @bookmark)
     connection.send(at_text(current, is_saved))
   }
 }
