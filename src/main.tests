@@ -359,6 +359,15 @@ test "a reader who hasn't moved in a book that was cut short has their place bac
   })
 }
 
+test "a reader is told of a change even if all their moves were made while disconnected" {
+  with_server(() => {
+    sign_in("desk")
+    expect settle("desk", "OPEN cabs 9 20") == "OPENED 1 20 new\nAT 1 0 2 0.0 saved"
+    expect reopen_after_saving("books/cabs.txt", "cab ".repeat(50))
+      == "OPENED 1 25 changed\nAT 1 0 2 0.0 saved"
+  })
+}
+
 test "a reader keeps their word when the table changes" {
   with_server(() => {
     read_to_word_15("desk")
