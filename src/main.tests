@@ -401,7 +401,7 @@ type Events = List<Event> where it.size <= 12
 type Reading {
   edition: Edition = :first,
   view_and_line: (Text, Text) = ("", ""),
-  chosen: (Edition, Int),
+  chosen: (Edition, Int)? = none,  // Her first opening chooses the first word.
 }
 
 // Returns the word that the reply's AT names.
@@ -415,9 +415,14 @@ fn Reading.note_at(edit self, reply: Str) -> Int {
 // she chose it in another text.
 fn Reading.open(edit self, width: Int, named: Int? = none) {
   reply = settle("desk", "OPEN cabs {width} 3 {named.map(word => "{word}.0") else ""}")
-  expect reply.words().get(3) == if @chosen.0 == @edition { "resumed" } else { "changed" }
-  if named is some(word) { @chosen = (@edition, word) }
-  expect @note_at(reply) == min(@chosen.1, @edition.word_count - 1)
+  expect reply.words().get(3) == match @chosen {
+    some((edition, _)) => if edition == @edition { "resumed" } else { "changed" }
+    none => "new"
+  }
+
+  chosen = named.map(word => (@edition, word)) else @chosen else (@edition, 0)
+  expect @note_at(reply) == min(chosen.1, @edition.word_count - 1)
+  @chosen = chosen
 }
 
 fn Reading.reconnect(edit self) {
@@ -453,9 +458,10 @@ fn Reading.follow(edit self, event: Event) {
 
 test "however a book is edited, only the reader replaces their place" (events: Events) {
   with_server(() => {
-    read_to_word_15("desk")
-    var reading = Reading { chosen: (:first, 15) }
-    for event in [Event.reconnect] + events + [:restart_with(:first)] { reading.follow(event) }
+    sign_in("desk")
+    var reading = Reading {}
+    reading.open(9, each(none, 15))
+    for event in events + [:restart_with(:first)] { reading.follow(event) }
   })
 }
 
