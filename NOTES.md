@@ -32,6 +32,7 @@
 - A change of width keeps the place that the reader had when it was asked for. A move in the old view that's made after that doesn't count, and nor does one to a line that wasn't yet confirmed.
 - A changed book opens at the same word number, or at its last word if it's now shorter. Its old bookmark is kept, and each opening says `changed`, until the reader moves to another cell or the display names a place.
 - After a change of table, a reader keeps their word.
-- While the disk is full, a reader can sign in and read, and a new place is `unsaved`. After a failed sync, every place is `unsaved` and a sign-in gets `BYE busy`, until the disk works again.
+- A book is `new` only the first time that a reader opens it, which gives them a bookmark.
+- While the disk is full, a reader can sign in and read, and a new place or book is `unsaved`. After a failed sync, every place is `unsaved` and a sign-in gets `BYE busy`, until the disk works again.
 - A display that has been replaced is told when it next sends anything.
 - A book that's empty, isn't UTF-8 or has a space in its name is logged and left out. A bad table stops the server from starting.

@@ -63,7 +63,7 @@ A display has three duties of its own:
 - It shows that row too if the reader runs out of lines while it's disconnected.
 - When it reconnects, or comes back from another book, it opens the book with no place, and then catches up if it has to.
 
-**Catching up.** The reader may have made moves that no `AT` has called `saved`, while they were disconnected, as the connection dropped or while the disk was failing. So the display remembers the last word that was called `saved`, and each that they've moved to since. If the book opens at one of those, it sends `OPEN` again with their place. That's their line's `from`, or the cell under their finger, which it finds by counting on from there. If the book opens at any other word, they've read on with another display, and it leaves them there.
+**Catching up.** The reader may have made moves that no `AT` has called `saved`, while they were disconnected, as the connection dropped or while the disk was failing. So the display remembers the last word that was called `saved`, or else the one where the book opened, and each that they've moved to since. If the book opens at one of those, it sends `OPEN` again with their place. That's their line's `from`, or the cell under their finger, which it finds by counting on from there. If the book opens at any other word, they've read on with another display, and it leaves them there.
 
 ## What's proved
 These hold for every text, table, width and order of messages, of calls that return. The proofs take Stet's libraries at their word, above all on where a text's lines and words end, on Unicode's accents and lower case, on whose a token is, and on what the store has saved.

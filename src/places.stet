@@ -31,7 +31,7 @@ pub fn find(turn: Turn, book: Str) -> Bookmark? {
 
 // Returns true once the bookmark is on the disk, or false if the turn is over. If it fails, the
 // bookmark may or may not have been saved.
-pub fn save(turn: Turn, book: Str, bookmark: Bookmark?) -> Bool {
+pub fn save(turn: Turn, book: Str, bookmark: Bookmark) -> Bool {
   claim before State.save_bookmark(_, by, name, saved) {
     by == turn and name == book and saved == bookmark
   }

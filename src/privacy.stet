@@ -7,7 +7,7 @@
 part of state
 
 // All that a connection can ask of the store, with a case for each function of places.stet.
-pub type Call = sign_in(Text) | is_latest(Turn) | find(Turn, Text) | save(Turn, Text, Bookmark?)
+pub type Call = sign_in(Text) | is_latest(Turn) | find(Turn, Text) | save(Turn, Text, Bookmark)
 
 type Answer = turn(Turn) | yes_or_no(Bool) | bookmark(Bookmark?)
 

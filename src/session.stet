@@ -25,6 +25,7 @@ pub type Session {
   claim if @view is some(current) {
     @books.get(@book_name) is some(book)
       and identical(current.layout.book, book)
+      and @bookmark is not none
       and bookmark.position_in(book, @bookmark) == current.position
   }
 
@@ -87,6 +88,17 @@ fn Session.open(edit self, edit connection: listener.Connection, open: Open) {
     }
   }
 
+  // Unless the display names a place, a bookmark that the reader already has is left as it is.
+  claim before save(_, _, _, kept) {
+    if open.place is none {
+      if old @view is not none and old @book_name == open.book {
+        old @bookmark == kept
+      } else {
+        any places.find(_, _) returned saved { saved is none or saved == kept }
+      }
+    }
+  }
+
   // What's saved is the place that's shown, and it's saved before the display is told so.
   claim before at_text(shown, is_saved) { is_stored(old @turn, open.book, shown, is_saved) }
   claim if succeeds and @view is some(opened) {
@@ -116,7 +128,7 @@ fn Session.open(edit self, edit connection: listener.Connection, open: Open) {
 
   // Opening a changed book doesn't replace its bookmark, in case the change is a mistake.
   // The store is asked even then, since only it knows whether a failed write is still in doubt.
-  kept = if open.place is none { latest } else { Bookmark.of(opened) }
+  kept = if open.place is none and latest is some(mark) { copy mark } else { Bookmark.of(opened) }
   is_saved = save(edit connection, @turn, open.book, kept)
   connection.send(at_text(opened, is_saved))
   connection.send(restock_text(edit opened))
@@ -145,6 +157,11 @@ fn Session.report(
   // A report about another view changes nothing.
   claim if (old @view)?.id != view_id { identical(@view, old @view) and places.save never called }
 
+  // The bookmark is replaced only by a move.
+  claim if @view?.position == (old @view)?.position {
+    @bookmark == old @bookmark and every save(_, _, _, kept) returned _ { old @bookmark == kept }
+  }
+
   // Whenever the place moves, it's saved, and then the display is told.
   claim before at_text(shown, is_saved) { is_stored(old @turn, old @book_name, shown, is_saved) }
   claim if succeeds and @view?.position != (old @view)?.position {
@@ -162,7 +179,8 @@ fn Session.report(
 
   connection.send(restock_text(edit current))
   if outcome is :arrived {
-    is_saved = save(edit connection, @turn, @book_name, @bookmark)
+    kept = @bookmark else panic("an open book has one")
+    is_saved = save(edit connection, @turn, @book_name, kept)
     connection.send(at_text(current, is_saved))
   }
 }
@@ -182,7 +200,7 @@ fn save(
   edit connection: listener.Connection,
   turn: Turn,
   book_name: Str,
-  latest: Bookmark?,
+  latest: Bookmark,
 ) -> Bool {
   claim before places.save(by, name, kept) { by == turn and name == book_name and kept == latest }
   claim if succeeds {

@@ -53,7 +53,7 @@ pub fn State.bookmark(self, turn: Turn, book: Str) -> Bookmark? {
 
 // Returns false if the reader has since signed in on another display. A bookmark that's the same as
 // before isn't written, so it needs no room on the disk.
-pub fn State.save_bookmark(edit self, turn: Turn, book: Str, bookmark: Bookmark?) -> Bool {
+pub fn State.save_bookmark(edit self, turn: Turn, book: Str, bookmark: Bookmark) -> Bool {
   claim result == (old self).is_latest(turn)
   claim @bookmark(turn, book) == if result { bookmark } else { (old self).bookmark(turn, book) }
 
@@ -65,11 +65,6 @@ pub fn State.save_bookmark(edit self, turn: Turn, book: Str, bookmark: Bookmark?
   }
 
   if not @is_latest(turn) { return false }
-  if @bookmark(turn, book) == bookmark { return true }
-  match bookmark {
-    some(latest) => @bookmarks.put((turn.reader, book), latest)
-    none => @bookmarks.remove((turn.reader, book))
-  }
-
+  if @bookmark(turn, book) != bookmark { @bookmarks.put((turn.reader, book), bookmark) }
   true
 }
