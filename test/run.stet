@@ -14,14 +14,17 @@ const reader_count = 50
 
 fn token(reader: Int) -> Text { "token-of-reader-{reader}" }
 
-fn start_server(port: net.Port) -> exec.Child {
+fn start_server(port: net.Port, memory: Str = "2G") -> exec.Child {
   program = Env.get("PROGRAM") else panic("PROGRAM isn't set")
   arguments = ["--listen", "127.0.0.1:{port}", "--table", "table", "--books", "books"]
   readers = List.filled_by(reader_count, reader => "reader{reader}:{token(reader)}").join(",")
   options = exec.Start {
     output: :pipe,
     error: :inherit,
-    env: [exec.Variable { name: "READERS", value: readers }],
+    env: [
+      exec.Variable { name: "READERS", value: readers },
+      exec.Variable { name: "STET_MEMORY", value: memory },
+    ],
   }
 
   :started(server) =
@@ -97,6 +100,20 @@ fn read_through(port: net.Port, reader: Int) -> List<Text> {
   }
 }
 
+// Each connection is left open and silent, as the server sees one whose network has gone.
+fn reconnect(port: net.Port, times: Int) {
+  var abandoned = List<net.Conn>()
+  for _ in 0..times {
+    socket = net.connect("127.0.0.1", port)
+    _ = Display.open(socket, 0, "short", 20, 4)
+    abandoned.push(socket)
+  }
+
+  socket = net.connect("127.0.0.1", port)
+  _ = Display.open(socket, 1, "short", 20, 4)
+  Console.print("another reader got in after {abandoned.size} reconnections")
+}
+
 fn timed<E>(what: Str, work: fn() fails E) {
   since = Clock.monotonic()
   work()
@@ -129,7 +146,7 @@ fn main() {
   })
 
   _ = exec.stop(first_server, :kill, 10s)
-  second_server = start_server(port)
+  second_server = start_server(port, "256M")  // That's room for about 30 connections.
   timed("they resume after a kill", () => {
     for at, book in ["long", "unbroken"] {
       socket = net.connect("127.0.0.1", port)
@@ -137,5 +154,6 @@ fn main() {
     }
   })
 
+  timed("a display on a bad network keeps reconnecting", () => reconnect(port, 100))
   if exec.stop(second_server, :term, 10s) is not :exited(0) { panic("it didn't stop cleanly") }
 }
