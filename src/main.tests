@@ -526,6 +526,26 @@ test "nor does it when they take turns in the same book" {
   expect_ann_is_hidden(visit.flat_map(action => [(Reader.ann, action), (:bo, action)]))
 }
 
+// ## What one reader can hold
+
+test "whatever readers do, the server keeps just each one's latest connection" (actions: Actions) {
+  with_server(() => {
+    var sign_ins = Map<Reader, Int>()
+    for (reader, action) in [(Reader.ann, Action.sign_in), (:bo, :sign_in)] + actions {
+      if action is :sign_in { sign_ins.increment(reader) }
+      _ = act("{reader.name}-{sign_ins.get(reader) else 0}", reader, action)
+    }
+
+    for reader, latest in sign_ins {
+      for number in 1..=latest {
+        heard = write_bytes("{reader.name}-{number}", "", 1s)
+        expect heard.is_closed() == (number < latest)
+        expect heard.bytes() == if number < latest { "BYE replaced\n" } else { "" }
+      }
+    }
+  })
+}
+
 // ## Messages that cross a change of width or a reconnection
 
 type Steps = List<Step> where it.size <= 40
