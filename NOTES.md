@@ -34,5 +34,5 @@
 - After a change of table, a reader keeps their word.
 - A book is `new` only the first time that a reader opens it, which gives them a bookmark.
 - While the disk is full, a reader can sign in and read, and a new place or book is `unsaved`. After a failed sync, every place is `unsaved` and a sign-in gets `BYE busy`, until the disk works again.
-- A display that has been replaced is told when it next sends anything.
+- A display that has been replaced is told at once, and disconnected.
 - A book that's empty, isn't UTF-8 or has a space in its name is logged and left out. A bad table stops the server from starting.

@@ -56,7 +56,7 @@ Each message is a line of UTF-8, with spaces between its fields. Lines, columns,
 | `DROP view line` | Discard this line, unless it's the one being read. Its slot isn't used again until the display answers. |
 | `GAP view line reason cells` | The line isn't there: it's before the `start`, after the `end`, or `waiting` to be confirmed, when `AT` will follow. Show these cells, unless the line has arrived meanwhile. |
 | `STALE view` | That view isn't open, so the message was ignored. |
-| `BYE reason` | The connection is over: `bad`, `denied`, `busy`, `idle`, `stopping`, or `replaced` by the reader's newer display. |
+| `BYE reason` | The connection is over: `bad`, `denied`, `busy`, `idle`, `stopping`, or `replaced` by the reader's newer display. After `replaced`, reconnect only when the reader asks, or two displays will keep displacing each other. |
 
 A display has three duties of its own:
 - It moves at once to a line that it holds, and sends `READ`. For any other, it sends `READ` and shows a row of ⠿, and never a blank one, until it has confirmed that line. Until then, the line being read is still the old one.

@@ -27,6 +27,7 @@ data Options is cli.Cli {
 claim never uses saved_state.Store except [
   places.sign_in,
   places.is_latest,
+  places.watch_turn,  // It only says when to ask `is_latest` again.
   places.find,
   places.save,
   saved_state.Database.open_in,

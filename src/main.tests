@@ -89,9 +89,14 @@ test "a reader's new display replaces their old one, and nobody else's" {
 
 test "of the displays that sign in at once, just one is kept" {
   with_server(() => {
-    simulate(only: [], () => { _ = tasks.map_index(3, i => send("desk-{i}", ann)) })
-    replies = List.filled_by(3, i => send("desk-{i}", "PING"))
-    expect replies.sorted() == ["BYE replaced", "BYE replaced", "PONG"]
+    greetings = simulate(only: [], () => tasks.map_index(3, i => send("desk-{i}", ann)))
+    heard = List.filled_by(3, i => {
+      if greetings[i] != "WELCOME ann" { return copy greetings[i] }
+      "{greetings[i]}\n{send("desk-{i}", "PING")}"
+    })
+
+    expect heard.sorted()
+      == ["BYE replaced", "BYE replaced", "PONG"].map(last => "WELCOME ann\n{last}")
   })
 }
 

@@ -23,6 +23,11 @@ pub fn is_latest(turn: Turn) -> Bool {
   database.state().is_latest(turn)
 }
 
+// The watch is due once `is_latest` may have become false.
+pub fn watch_turn(turn: Turn) -> saved_state.Watch {
+  database.watch(state => not state.is_latest(turn))
+}
+
 pub fn find(turn: Turn, book: Str) -> Bookmark? {
   claim any saved_state.Database<State>.state(_) returned now { result == now.bookmark(turn, book) }
 

@@ -38,6 +38,7 @@ pub fn handle_connection(
   claim before places.find(turn, _) { places.sign_in returned turn }
   claim before places.save(turn, _, _) { places.sign_in returned turn }
   claim before places.is_latest(turn) { places.sign_in returned turn }
+  claim before places.watch_turn(turn) { places.sign_in returned turn }
 
   converse(edit connection, readers, books) catch Goodbye(reason) {
     connection.send(goodbye_line(reason))
@@ -49,20 +50,29 @@ fn converse(edit connection: listener.Connection, readers: config.Tokens, books:
   connection.send("WELCOME {turn.reader}\n")
   var answering = Session(turn, books)
   loop {
-    line = next_line(edit connection)
+    line = next_line_in(edit connection, turn)
     if not places.is_latest(turn) { fail Goodbye.replaced }
-    request = protocol.parse(line) else fail Goodbye.bad
+    text = (line else continue).utf8() else fail Goodbye.bad
+    request = protocol.parse(text) else fail Goodbye.bad
     answering.answer(edit connection, request) catch Replaced(_) { fail Goodbye.replaced }
   }
 }
 
-fn next_line(edit connection: listener.Connection) -> Text {
+// Returns none if the turn may be over. A connection that a display has lost stays silent, and
+// would otherwise keep its room in the listener from other readers.
+fn next_line_in(edit connection: listener.Connection, turn: Turn) -> List<u8>? {
+  turn_end = places.watch_turn(turn) catch e {
+    Log.line("can't watch a reader's turn: {e}")
+    fail Goodbye.busy
+  }
+
   connection.mark_idle()  // A shutdown doesn't wait for a connection that is between requests.
-  connection.read_line(max_line_size).into_text() else fail Goodbye.bad
+  connection.read_line_or(max_line_size, turn_end.key, () => turn_end.is_due())
 }
 
 fn sign_in(edit connection: listener.Connection, readers: config.Tokens) -> Turn {
-  line = next_line(edit connection)
+  connection.mark_idle()
+  line = connection.read_line(max_line_size).into_text() else fail Goodbye.bad
   token = line.strip_prefix("HELLO ") else fail Goodbye.bad
   reader = match auth_throttle.verify_token_text(connection.socket, token, readers) {
     :valid(name) => name
