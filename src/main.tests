@@ -30,6 +30,7 @@ fn with_server(scenario: fn()) {
       ("books/cabs.txt", "cab ".repeat(40)),
       ("books/mixed.txt", device.text),
       ("books/short.txt", "The end.\n\nA kindness."),
+      ("books/ruled.txt", "{"-".repeat(70)}\n\nThe end."),
       ("books/empty.txt", " "),
       ("books/latin.txt", [0xe9]),
       ("books/two words.txt", "a"),
@@ -165,6 +166,14 @@ test "a reader is told of each line that isn't there" {
     expect settle("desk", "READ 1 1") == "AT 1 1 0 2.0 saved"
     expect settle("desk", "READ 1 19 5") == "GAP 1 19 waiting ⠿⠿⠿⠿⠿⠿⠿⠿⠿\nAT 1 19 5 39.1 saved"
     expect settle("desk", "READ 1 20") == "GAP 1 20 end ⠤⠤⠤⠤⠤⠤⠤⠤⠤"
+  })
+}
+
+test "a row of dashes in a book doesn't feel like the end of the book" {
+  with_server(() => {
+    sign_in("desk")
+    dashes = exchange("desk", "OPEN ruled 20 2")[3].words().list()[6]
+    expect settle("desk", "READ 1 99").words().last() != dashes
   })
 }
 
