@@ -1,7 +1,7 @@
 // The lines that a display and the server send each other. README.md explains them.
 import crc
 import ./book { Place }
-import ./layout { Line, Width }
+import ./layout { Layout, Line, Width }
 
 // ## From the display
 
@@ -55,6 +55,25 @@ pub table Gap | dots: u8 {
   end         | 0b100100
 }
 
+fn Gap.row(self, width: Width) -> List<u8> {
+  claim result.size == width
+
+  List.filled(width, @dots)
+}
+
+// A display fills out a short line with blanks.
+pub proof fn no_line_feels_like_a_gap(layout: Layout, number: Size, gap: Gap) {
+  require number < layout.line_count()
+
+  spec line = layout.line(number).dots
+  spec row = gap.row(layout.width)
+  claim any column in 0..layout.width { row[column] != (line.get(column) else 0) }
+
+  // Nor does a gap feel like blank space, or like another kind of gap.
+  claim any dots in row { dots != 0 }
+  claim every other: Gap { other == gap or other.row(layout.width) != row }
+}
+
 // What the server says about the lines of a view.
 pub type Notice = line(number: Size, line: Line) | drop(number: Size) | gap(number: Int, gap: Gap)
 
@@ -63,8 +82,7 @@ pub fn notice_text(view: Int, width: Width, notice: Notice) -> Text {
     :line(number, line) =>
       "{checked_text(view, number, line)} {check_of(view, number, line).hex(8)}\n"
     :drop(number) => "DROP {view} {number}\n"
-    :gap(number, gap) =>
-      "GAP {view} {number} {gap.name} {braille_text(List.filled(width, gap.dots))}\n"
+    :gap(number, gap) => "GAP {view} {number} {gap.name} {braille_text(gap.row(width))}\n"
   }
 }
 
