@@ -54,12 +54,12 @@ Each message is a line of UTF-8, with spaces between its fields. Lines, columns,
 | `AT view line column place safety` | This is the reader's place. It's `saved`, or `unsaved` if the disk has failed. |
 | `LINE view line from to ending cells check` | Store this line. Its `to` is the next line's `from`. It ends a `word`, a `paragraph` or the `book`, or is a `split` word. The cells are Unicode braille. The check is the CRC-32, in hex, of all that comes before the last space. |
 | `DROP view line` | Discard this line, unless it's the one being read. Its slot isn't used again until the display answers. |
-| `GAP view line reason cells` | The line isn't there: it's before the `start`, after the `end`, or `waiting` to be confirmed, when `AT` will follow. Show these cells, unless the line has arrived meanwhile. |
+| `GAP view line reason cells` | The line isn't there: it's before the `start`, after the `end`, or `waiting` to be confirmed, when `AT` will follow. Show these cells, unless the line has arrived or the reader has moved on meanwhile. They're one blank, and then two signs and two blanks in turn: `⠀⠿⠿⠀⠀⠿⠿⠀` for `waiting`, with ⠉ for `start` and ⠤ for `end`. |
 | `STALE view` | That view isn't open, so the message was ignored. |
 | `BYE reason` | The connection is over: `bad`, `denied`, `busy`, `idle`, `stopping`, or `replaced` by the reader's newer display. After `replaced`, reconnect only when the reader asks, or two displays will keep displacing each other. |
 
 A display has three duties of its own:
-- It moves at once to a line that it holds, and sends `READ`. For any other, it sends `READ` and shows a row of ⠿, and never a blank one, until it has confirmed that line. Until then, the line being read is still the old one.
+- It moves at once to a line that it holds, and sends `READ`. For any other, it sends `READ` and shows the `waiting` row, and never a blank one, until it has confirmed that line. Until then, the line being read is still the old one.
 - It shows that row too if the reader runs out of lines while it's disconnected.
 - When it reconnects, or comes back from another book, it opens the book with no place, and then catches up if it has to.
 

@@ -205,6 +205,9 @@ pub fn Layout.line(self, number: Size) -> Line {
     result.dots.get(column(cells, first, at)) == u8(cells[at].dots)
   }
 
+  // An indent is blank.
+  claim every at in 0..column(cells, first, first) { result.dots.get(at) == 0 }
+
   // A line says that a paragraph or the book has ended exactly when it has.
   claim (result.ending is :paragraph | :book) == (cells[end - 1].next is :new_paragraph)
   claim (result.ending is :book) == (number == @line_count() - 1)

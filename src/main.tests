@@ -158,14 +158,16 @@ test "opening a book sends the reader's line, and the lines around it" {
   })
 }
 
+fn feel(line: Str) -> Text { settle("desk", line).replace("\u{2800}", "_") }
+
 test "a reader is told of each line that isn't there" {
   with_server(() => {
     sign_in("desk")
     _ = settle("desk", "OPEN cabs 9 3")
-    expect settle("desk", "READ 1 -1") == "GAP 1 -1 start ⠉⠉⠉⠉⠉⠉⠉⠉⠉"
+    expect feel("READ 1 -1") == "GAP 1 -1 start _⠉⠉__⠉⠉__"
     expect settle("desk", "READ 1 1") == "AT 1 1 0 2.0 saved"
-    expect settle("desk", "READ 1 19 5") == "GAP 1 19 waiting ⠿⠿⠿⠿⠿⠿⠿⠿⠿\nAT 1 19 5 39.1 saved"
-    expect settle("desk", "READ 1 20") == "GAP 1 20 end ⠤⠤⠤⠤⠤⠤⠤⠤⠤"
+    expect feel("READ 1 19 5") == "GAP 1 19 waiting _⠿⠿__⠿⠿__\nAT 1 19 5 39.1 saved"
+    expect feel("READ 1 20") == "GAP 1 20 end _⠤⠤__⠤⠤__"
   })
 }
 

@@ -47,18 +47,18 @@ fn parse_size(text: Str) -> Size? { Size.of(try text.parse_digits(10)) }
 
 // ## To the display
 
-// Why a line isn't there. The display fills its row with these dots, so that the reader can't
-// take the gap for blank space.
+// Why a line isn't there. The display shows a row of these dots, so that the reader can't take the
+// gap for blank space.
 pub table Gap | dots: u8 {
   waiting     | 0b111111
   start       | 0b001001
   end         | 0b100100
 }
 
+// A book can have any run of signs, so it's the blanks that set a gap apart, as in _⠿⠿__⠿⠿_. No
+// line begins with just one, or has two between its words.
 fn Gap.row(self, width: Width) -> List<u8> {
-  claim result.size == width
-
-  List.filled(width, @dots)
+  List.filled_by(width, column => if column % 4 is 1 | 2 { @dots } else { 0 })
 }
 
 // A display fills out a short line with blanks.

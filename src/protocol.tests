@@ -43,6 +43,6 @@ test "a line ends with the CRC-32 of all that comes before it" {
 }
 
 expect notice_text(2, 4, :drop(7)) == "DROP 2 7\n"
-expect notice_text(2, 4, :gap(7, :waiting)) == "GAP 2 7 waiting ⠿⠿⠿⠿\n"
-expect notice_text(2, 4, :gap(-1, :start)) == "GAP 2 -1 start ⠉⠉⠉⠉\n"
-expect notice_text(2, 4, :gap(9, :end)) == "GAP 2 9 end ⠤⠤⠤⠤\n"
+expect notice_text(2, 4, :gap(7, :waiting)) == "GAP 2 7 waiting \u{2800}⠿⠿\u{2800}\n"
+expect notice_text(2, 4, :gap(-1, :start)) == "GAP 2 -1 start \u{2800}⠉⠉\u{2800}\n"
+expect notice_text(2, 4, :gap(9, :end)) == "GAP 2 9 end \u{2800}⠤⠤\u{2800}\n"
