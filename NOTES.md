@@ -6,10 +6,17 @@
 - SPEC.md doesn't say who may read. What someone reads is private, and a stranger could move their place, so each reader signs in with a token.
 - If a book's text is edited, "the same word" may no longer exist. The reader is warned, and the server doesn't search for it.
 - Only a display can tell whether the place that it names is out of date, so rule 7 depends on its catching up as README.md says. If the reader has moved on two displays, the one that reached the server wins, unless it stopped at a word that the other has passed through. The server could enforce this if `OPEN` carried a ticket from the earlier view.
+- Should the server remember an `unsaved` place, and try it again? It's saved only at that display's next `READ` or `OPEN`, so another display opens at the older place even after the disk has recovered.
+- Should a reader be able to read while the disk is broken or slow? After a failed sync nobody can sign in, and while a save is slow that display gets no more lines. Otherwise, sign-ins and saves would have to go on apart from the disk.
+- Is everyone with a token trusted? One who opens many connections and reads nothing from them can fill the server, and shut the others out until a minute after they stop. Nothing limits what one reader holds.
+- Should the balance react sooner on a very small display? With four slots it gives a second to lines behind only after 16 moves back in a row, and with five after 8 of the last 16.
+- How close to Unified English Braille must it be? The rules for indicators are simpler, and a table can't change them. So "1.a" has no letter indicator and could be read as "1.1", and the comma of "hello,world" is the sign for "ea".
+- Should books be tidied as they're read? A soft hyphen is shown as the `unknown` sign, and a no-break space ends a word. Only LF or CR LF ends a line, so a file that uses a bare CR or U+2029 is one long paragraph.
+- Must the narrowest displays work? The indent takes two cells, so one or two are always refused, and ordinary text needs five or more with the sample table.
 
 ## Rules that must always hold
 1. The lines that my display has confirmed join up, with no word missing or repeated.
-2. If I ask for a line that isn't there, I'm told so. A gap never feels like the end of a paragraph.
+2. If I ask for a line that isn't there, I'm told so. A gap never feels like the end of a paragraph, and no line feels like a gap.
 3. A contraction is never split between two lines.
 4. The line that I'm reading is never discarded to make room for another.
 5. When I come back, even on a display of another width, I'm at the same word.

@@ -66,7 +66,7 @@ A display has three duties of its own:
 **Catching up.** The reader may have made moves that no `AT` has called `saved`, while they were disconnected, as the connection dropped or while the disk was failing. So the display remembers the last word that was called `saved`, or else the one where the book opened, and each that they've moved to since. If the book opens at one of those, it sends `OPEN` again with their place. That's their line's `from`, or the cell under their finger, which it finds by counting on from there. If the book opens at any other word, they've read on with another display, and it leaves them there.
 
 ## What's proved
-These hold for every text, table, width and order of messages, of calls that return. The proofs take Stet's libraries at their word, above all on where a text's lines and words end, on Unicode's accents and lower case, on whose a token is, and on what the store has saved.
+These hold for every text, table, width and order of messages, of calls that return. The proofs take Stet's libraries at their word, above all on where a text's lines and words end, on Unicode's accents and lower case, on whose a token is, and on what the store has saved. They limit what the server does, so that it acts on each request, and sends any lines at all, is only tested.
 
 **The book**
 - **No print is left out or repeated.** A word's signs stand for all of its characters, once each and in order. Each sign is the whole of a table's row for just that print, or else the unknown sign, for one character that has no `anywhere` row. Reading the table's file, choosing among the rows that match and choosing the indicators are only tested.
@@ -78,18 +78,22 @@ These hold for every text, table, width and order of messages, of calls that ret
 - **A line takes as many words as fit.** A word is split only if it's too long for a line of its own, counting the indent if it begins a paragraph. How much of a split word goes on each line is only tested.
 - **A column marks the cell under the finger,** even if the line had to be waited for. On a blank or a hyphen it marks the cell before, and on an indent the cell after.
 - **A gap is signaled.** Asking for a line gives that line if it's confirmed, and otherwise the right kind of gap. Only the right check confirms a line, and within a view the place moves only to a confirmed line that the reader last asked for. Sending the `GAP` is only tested.
-- **The line being read keeps its slot,** and the server never asks to drop it. It never counts more slots as taken than the display has, and each line that it sends has one.
+- **A gap can't be taken for text.** Its row differs from every line of every book, from a blank row and from the other gaps' rows.
+- **The line being read keeps its slot,** and the server never asks to drop it. That's the line that it last heard of, so if a `DROP` crosses a move, it's up to the display to answer `KEPT`. The server never counts more slots as taken than the display has, and each line that it sends has one.
 
 **The place**
 - **A book opens where it should:** at the place that the display names, or else at the very cell that the open view of that book was on, or else at the reader's bookmark for it. A refusal saves nothing and keeps the old view, and so does a message about another view.
 - **A bookmark opens at the same cell** at any width, if the book and the table are the same. Otherwise it opens at the same word number, or at the last word if there's no such word.
+- **Only the reader replaces a bookmark,** by moving to another cell or naming a place. Reconnecting or changing width leaves it as it is, even if the book has changed.
 - **Each move is sent to the store before its `AT` is written.** That ends in `saved` only if the store has accepted a bookmark, for this reader and book, that opens at that very cell. The rest of the `AT`'s text is only tested, and so is that the store keeps its word through crashes and power failures.
-- **Nobody else can move it.** A connection reads and saves only the places of the reader whose token it gave. A save changes no other reader's or book's place, and is refused unless it comes from the reader's latest sign-in. An earlier sign-in never counts again, which the store also checks at each change.
-- **It's private.** A connection can ask the store only four things, and no answer depends on another reader's places or sign-ins (src/privacy.stet). That whole replies don't is tested, by comparing one reader's with and without another reader. Neither covers how long a reply takes, or a disk or memory that's full or failing, which all readers share.
+- **Nobody else can move it.** A connection reads and saves only the places of the reader whose token it gave. A save changes no other reader's or book's place, and is refused unless it comes from the reader's latest sign-in. An earlier sign-in never counts again, which the store also checks at each change. A display that signs in again is the latest, and any place that it names is believed.
+- **It's private.** A connection can ask the store only four things, and wait for its sign-in to be replaced. No answer depends on another reader's places or sign-ins (src/privacy.stet). That whole replies don't is tested, by comparing one reader's with and without another reader. Neither covers how long a reply takes, or a disk or memory that's full or failing, which all readers share.
 
 ## What's only tested
 - Translation is compared with a plain version, on generated tables and words.
-- A display that follows the protocol ends up full, never overflows and agrees with the server about the place, however messages cross each other, a change of width, a reconnection or a crash.
-- Examples cover the choice of lines ahead and behind, loading the books, the protocol's text, the `changed` warning, and that a valid request isn't refused.
+- A display that follows the protocol ends up full, never overflows and agrees with the server about the place, however messages cross each other, a change of width, a reconnection or a crash. Going back to an earlier display doesn't undo what was read on another.
+- Through generated edits of a book, it opens at the word that the reader last chose, and says `changed` just if they chose it in another text.
+- A connection that's been replaced is ended, so a display that keeps reconnecting doesn't shut other readers out.
+- Examples cover the choice of lines ahead and behind, loading the books, the protocol's text, and that a valid request isn't refused.
 
 No real display has been tried.
