@@ -2,7 +2,7 @@
 import io
 import tasks
 import server/scenarios {
-  close, power_loss, send_sigterm, set_disk_fault, start, wait, write_bytes,
+  close, kill, power_loss, send_sigterm, set_disk_fault, start, wait, write_bytes,
 }
 import ./device { Device, Model, Step }
 import ./samples
@@ -389,6 +389,59 @@ test "a reader keeps their word when the table changes" {
     read_to_word_15("desk")
     expect reopen_after_saving("english.table", "{samples.english_text}word cab 1246")
       == "OPENED 1 9 resumed\nAT 1 3 2 15.0 saved"
+  })
+}
+
+// ## A full disk
+
+// Signs ann in on a new display, and returns what she's told when she opens "cabs".
+fn open_on(connection: Str) -> Text {
+  sign_in(connection)
+  settle(connection, "OPEN cabs 9 3")
+}
+
+// Ann is saved at word 4, reads on to word 30 once the disk is full, and picks up "pocket".
+fn read_on_a_full_disk() {
+  _ = open_on("desk")
+  expect settle("desk", "READ 1 2").ends_with("AT 1 2 0 4.0 saved")
+  set_disk_fault(:full)
+  expect settle("desk", "READ 1 15").ends_with("AT 1 15 0 30.0 unsaved")
+  expect open_on("pocket") == "OPENED 1 20 resumed\nAT 1 15 0 30.0 unsaved"
+}
+
+fn open_after_a_kill() -> Text {
+  kill()
+  start([])
+  open_on("later")
+}
+
+test "another display opens at a place that the disk had no room for" {
+  with_server(() => {
+    read_on_a_full_disk()
+    sign_in("other", bo)
+    expect settle("other", "OPEN cabs 9 3") == "OPENED 1 20 new\nAT 1 0 2 0.0 unsaved"
+    expect open_after_a_kill() == "OPENED 1 20 resumed\nAT 1 2 0 4.0 saved"
+  })
+}
+
+test "that place is stored once there's room, with no display connected" {
+  with_server(() => {
+    read_on_a_full_disk()
+    close("pocket")
+    wait(each(0s, 1h))
+    set_disk_fault(:ok)
+    wait(30s)
+    expect open_after_a_kill() == "OPENED 1 20 resumed\nAT 1 15 0 30.0 saved"
+  })
+}
+
+test "it doesn't replace a place that the reader has moved to since" {
+  with_server(() => {
+    read_on_a_full_disk()
+    set_disk_fault(:ok)
+    _ = settle("pocket", "READ 1 3")
+    wait(30s)
+    expect open_after_a_kill() == "OPENED 1 20 resumed\nAT 1 3 0 6.0 saved"
   })
 }
 
