@@ -20,7 +20,7 @@ const settings: List<Text> = [
   "--books=books",
 ]
 
-// In "cabs" at a width of 9, line n has words 2n and 2n + 1. There are 20 such lines.
+// In "cabs" and "dabs" at a width of 9, line n has words 2n and 2n + 1. There are 20 such lines.
 fn with_server(scenario: fn()) {
   scenarios.run(
     main,
@@ -28,6 +28,7 @@ fn with_server(scenario: fn()) {
     files: [
       ("english.table", samples.english_text),
       ("books/cabs.txt", "cab ".repeat(40)),
+      ("books/dabs.txt", "dab ".repeat(40)),
       ("books/mixed.txt", device.text),
       ("books/short.txt", "The end.\n\nA kindness."),
       ("books/ruled.txt", "{"-".repeat(70)}\n\nThe end."),
@@ -286,13 +287,17 @@ test "a line that the display never confirmed isn't skipped" {
   })
 }
 
+// The numbers of the lines in the reply to an OPEN.
+fn numbers_sent(reply: Str) -> Text {
+  reply.lines()[2..].map(line => line.words().get(2) else "").join(" ")
+}
+
 test "the next display is stocked for how the reader has been reading" {
   with_server(() => {
     read_to_word_15("desk")
     for number in reverse 0..=16 { _ = settle("desk", "READ 1 {number + 3}") }
     sign_in("pocket")
-    numbers = send("pocket", "OPEN cabs 9 5").lines()[2..].map(line => line.words().get(2) else "")
-    expect numbers.join(" ") == "3 4 2 1 0"
+    expect numbers_sent(send("pocket", "OPEN cabs 9 5")) == "3 4 2 1 0"
   })
 }
 
@@ -442,6 +447,142 @@ test "it doesn't replace a place that the reader has moved to since" {
     _ = settle("pocket", "READ 1 3")
     wait(30s)
     expect open_after_a_kill() == "OPENED 1 20 resumed\nAT 1 3 0 6.0 saved"
+  })
+}
+
+test "the next display is stocked for how the reader was reading on a full disk" {
+  with_server(() => {
+    read_on_a_full_disk()
+    for number in reverse 3..=19 { _ = settle("pocket", "READ 1 {number}") }
+    sign_in("later")
+    expect numbers_sent(send("later", "OPEN cabs 9 5")) == "3 4 2 1 0"
+  })
+}
+
+test "readers who change displays at once on a full disk each keep their place" {
+  with_server(() => {
+    set_disk_fault(:full)
+    simulate(only: [], () => {
+      _ = tasks.map([ann, bo], hello => {
+        for line in 0..3 {
+          connection = "{hello}-{line}"
+          sign_in(connection, hello)
+          expect line_and_safety(settle(connection, "OPEN cabs 9 3")) == (line, false)
+          expect line_and_safety(settle(connection, "READ 1 {line + 1}")) == (line + 1, false)
+        }
+      })
+    })
+  })
+}
+
+type Volume = cabs | dabs
+type EarlyLine = Int where 0 <= it <= 3
+
+type DiskEvent =
+  | disk_fills
+  | disk_gets_room
+  | half_a_minute_passes
+  | power_fails
+  | pick_up(Reader, Volume)
+  | open(Reader, Volume)
+  | move(Reader, EarlyLine)
+
+type DiskEvents = List<DiskEvent> where it.size <= 16
+
+// The line that a reader last moved to in one book, and those that a crash may leave them on.
+data Progress { line: Int = 0, after_a_crash: List<Int> = [0] }
+
+// A reader's connection, and what's open on it.
+data Seat { connection: Text, view: Int, volume: Volume }
+
+type Household {
+  is_disk_full: Bool = false,
+  sign_ins: Int = 0,
+  seats: Map<Reader, Seat> = Map(),
+  progress: Map<(Reader, Volume), Progress> = Map(),
+}
+
+// Returns the line that the reply's AT names, and whether it's called saved.
+fn line_and_safety(reply: Str) -> (Int, Bool) {
+  [.., "AT", _, line, _, _, safety] = reply.words().list() else panic("it said {reply}")
+  (line.to_int() else panic("not a number"), safety == "saved")
+}
+
+fn Household.expect_latest_place(edit self, reader: Reader, volume: Volume, reply: Str) {
+  edit known = @progress.get_or_insert((reader, volume), Progress {})
+  (line, is_saved) = line_and_safety(reply)
+  expect line == known.line
+  if not @is_disk_full { known.after_a_crash.push(line) }
+  if is_saved {
+    expect known.after_a_crash.has(line)
+    known.after_a_crash = [line]
+  }
+}
+
+fn Household.pick_up(edit self, reader: Reader) {
+  @sign_ins += 1
+  @seats[reader] = Seat { connection: "display-{@sign_ins}", view: 0, volume: :cabs }
+  sign_in("display-{@sign_ins}", if reader is :ann { ann } else { bo })
+}
+
+fn Household.open(edit self, reader: Reader, volume: Volume) -> Text {
+  edit seat = @seats.get(reader) else panic("they've signed in")
+  seat.view += 1
+  seat.volume = volume
+  settle(seat.connection, "OPEN {volume.name} 9 4")
+}
+
+fn Household.restart(edit self) {
+  start([])
+  for reader in Reader.all {
+    @pick_up(reader)
+    for volume in Volume.all {
+      (line, _) = line_and_safety(@open(reader, volume))
+      expect (@progress.get((reader, volume)) else Progress {}).after_a_crash.has(line)
+      @progress[(reader, volume)] = Progress { line, after_a_crash: [line] }
+    }
+  }
+}
+
+fn Household.follow(edit self, event: DiskEvent) {
+  match event {
+    :disk_fills => {
+      set_disk_fault(:full, optional: true)
+      @is_disk_full = true
+    }
+    :disk_gets_room => {
+      set_disk_fault(:ok)
+      @is_disk_full = false
+      for _, edit known in @progress { known.after_a_crash.push(known.line) }
+    }
+    :half_a_minute_passes => {
+      wait(30s)
+      if @is_disk_full { return }
+      for _, edit known in @progress { known.after_a_crash = [known.line] }
+    }
+    :power_fails => {
+      power_loss()
+      @restart()
+    }
+    :pick_up(reader, volume) => {
+      @pick_up(reader)
+      @follow(:open(reader, volume))
+    }
+    :open(reader, volume) => @expect_latest_place(reader, volume, @open(reader, volume))
+    :move(reader, line) => {
+      Seat { connection, view, volume } = copy (@seats.get(reader) else panic("they've signed in"))
+      @progress.get_or_insert((reader, volume), Progress {}).line = line
+      @expect_latest_place(reader, volume, settle(connection, "READ {view} {line}"))
+    }
+  }
+}
+
+test "however the disk fills and empties, only a crash takes a reader back" (events: DiskEvents) {
+  with_server(() => {
+    var household = Household {}
+    household.restart()
+    ending = [DiskEvent.disk_gets_room, :half_a_minute_passes, :power_fails]
+    for event in [DiskEvent.disk_fills] + events + ending { household.follow(event) }
   })
 }
 
