@@ -6,7 +6,6 @@
 - SPEC.md doesn't say who may read. What someone reads is private, and a stranger could move their place, so each reader signs in with a token.
 - If a book's text is edited, "the same word" may no longer exist. The reader is warned, and the server doesn't search for it.
 - Only a display can tell whether the place that it names is out of date, so rule 7 depends on its catching up as README.md says. If the reader has moved on two displays, the one that reached the server wins, unless it stopped at a word that the other has passed through. The server could enforce this if `OPEN` carried a ticket from the earlier view.
-- Should the server remember an `unsaved` place, and try it again? It's saved only at that display's next `READ` or `OPEN`, so another display opens at the older place even after the disk has recovered.
 - Should a reader be able to read while the disk is broken or slow? After a failed sync nobody can sign in, and while a save is slow that display gets no more lines. Otherwise, sign-ins and saves would have to go on apart from the disk.
 - Is everyone with a token trusted? One who opens many connections and reads nothing from them can fill the server, and shut the others out until a minute after they stop. Nothing limits what one reader holds.
 - Should the balance react sooner on a very small display? With four slots it gives a second to lines behind only after 16 moves back in a row, and with five after 8 of the last 16.
@@ -24,6 +23,7 @@
 7. Nobody else can move my place, and nor can a display that I've put down.
 8. Nothing that another reader is sent depends on what I read, or where I am in it.
 9. If I'm told that my place is saved, it's kept until I move again, whatever fails.
+10. While the server runs, a full disk never sends me back to an older place.
 
 ## Other rules
 - A paragraph is indented by two cells. A word is split only if it's too long for a line of its own, counting the indent if it begins a paragraph, and then its line ends with dots 3 and 6.
@@ -40,6 +40,7 @@
 - A changed book opens at the same word number, or at its last word if it's now shorter. Its old bookmark is kept, and each opening says `changed`, until the reader moves to another cell or the display names a place.
 - After a change of table, a reader keeps their word.
 - A book is `new` only the first time that a reader opens it, which gives them a bookmark.
-- While the disk is full, a reader can sign in and read, and a new place or book is `unsaved`. After a failed sync, every place is `unsaved` and a sign-in gets `BYE busy`, until the disk works again.
+- While the disk is full or failing, a reader can sign in and read, and a new place or book is `unsaved`. Any display of theirs opens there, with their latest balance.
+- An `unsaved` place is stored within 30 seconds of there being room, even with no display connected, and is tried once more when the server is stopped. An older place never replaces a newer one.
 - A display that has been replaced is told at once, and disconnected.
 - A book that's empty, isn't UTF-8 or has a space in its name is logged and left out. A bad table stops the server from starting.

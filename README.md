@@ -51,7 +51,7 @@ Each message is a line of UTF-8, with spaces between its fields. Lines, columns,
 |-|-|
 | `OPENED view lines status` | Discard the old view. The status is `new`, `resumed` or `changed`, which warns that the book's text isn't what it was, so the place may be another word. |
 | `REFUSED reason` | Keep the old view. The reason is `book`, `width`, `slots`, `place`, `busy` or `narrow`, when a sign wouldn't fit in a line. |
-| `AT view line column place safety` | This is the reader's place. It's `saved`, or `unsaved` if the disk has failed. |
+| `AT view line column place safety` | This is the reader's place. It's `saved`, or `unsaved` if the disk is full or has failed. The server then keeps it in memory until it can be saved, so only a restart can lose it. |
 | `LINE view line from to ending cells check` | Store this line. Its `to` is the next line's `from`. It ends a `word`, a `paragraph` or the `book`, or is a `split` word. The cells are Unicode braille. The check is the CRC-32, in hex, of all that comes before the last space. |
 | `DROP view line` | Discard this line, unless it's the one being read. Its slot isn't used again until the display answers. |
 | `GAP view line reason cells` | The line isn't there: it's before the `start`, after the `end`, or `waiting` to be confirmed, when `AT` will follow. Show these cells, unless the line has arrived or the reader has moved on meanwhile. They're one blank, and then two signs and two blanks in turn: `⠀⠿⠿⠀⠀⠿⠿⠀` for `waiting`, with ⠉ for `start` and ⠤ for `end`. |
@@ -85,14 +85,16 @@ These hold for every text, table, width and order of messages, of calls that ret
 - **A book opens where it should:** at the place that the display names, or else at the very cell that the open view of that book was on, or else at the reader's bookmark for it. A refusal saves nothing and keeps the old view, and so does a message about another view.
 - **A bookmark opens at the same cell** at any width, if the book and the table are the same. Otherwise it opens at the same word number, or at the last word if there's no such word.
 - **Only the reader replaces a bookmark,** by moving to another cell or naming a place. Reconnecting or changing width leaves it as it is, even if the book has changed.
-- **Each move is sent to the store before its `AT` is written.** That ends in `saved` only if the store has accepted a bookmark, for this reader and book, that opens at that very cell. The rest of the `AT`'s text is only tested, and so is that the store keeps its word through crashes and power failures.
-- **Nobody else can move it.** A connection reads and saves only the places of the reader whose token it gave. A save changes no other reader's or book's place, and is refused unless it comes from the reader's latest sign-in. An earlier sign-in never counts again, which the store also checks at each change. A display that signs in again is the latest, and any place that it names is believed.
-- **It's private.** A connection can ask the store only four things, and wait for its sign-in to be replaced. No answer depends on another reader's places or sign-ins (src/privacy.stet). That whole replies don't is tested, by comparing one reader's with and without another reader. Neither covers how long a reply takes, or a disk or memory that's full or failing, which all readers share.
+- **Each move is sent to the store before its `AT` is written.** That ends in `saved` only if the store has accepted a bookmark, for this reader and book, that opens at that very cell, or a later one from the reader's next display. The rest of the `AT`'s text is only tested, and so is that the store keeps its word through crashes and power failures.
+- **An older place never replaces a newer one.** Each of a reader's bookmarks is numbered after their last, and saving one stores it unless a later one has been stored. A place that can't be saved is kept in memory, is found before the store's, and is forgotten only after it has been saved. That it's tried again is only tested.
+- **Nobody else can move it.** A connection reads and saves only the places of the reader whose token it gave. A save changes no other reader's or book's place, and is refused unless it comes from the reader's latest sign-in. An earlier sign-in never counts again. A display that signs in again is the latest, and any place that it names is believed.
+- **It's private.** A connection reaches what the server remembers through only four functions, and can wait for its sign-in to be replaced. No answer that those get depends on another reader's places or sign-ins (src/privacy.stet). That whole replies don't is tested, by comparing one reader's with and without another reader. Neither covers how long a reply takes, or a disk or memory that's full or failing, which all readers share.
 
 ## What's only tested
 - Translation is compared with a plain version, on generated tables and words.
 - A display that follows the protocol ends up full, never overflows and agrees with the server about the place, however messages cross each other, a change of width, a reconnection or a crash. Going back to an earlier display doesn't undo what was read on another.
 - Through generated edits of a book, it opens at the word that the reader last chose, and says `changed` just if they chose it in another text.
+- However the disk fills and empties, each opening is at the reader's last move. A crash takes them back no further than the last place that was called `saved`, and not at all once there's been room for 30 seconds.
 - A connection that's been replaced is ended, so a display that keeps reconnecting doesn't shut other readers out.
 - Examples cover the choice of lines ahead and behind, loading the books, the protocol's text, and that a valid request isn't refused.
 

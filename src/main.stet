@@ -12,7 +12,7 @@ import server/listener
 import server/saved_state
 import ./library { Library }
 import ./places
-import ./state { database }
+import ./state { database, Memory, Recent }
 import ./talk
 
 data Options is cli.Cli {
@@ -23,13 +23,19 @@ data Options is cli.Cli {
 }
 
 // Whatever is added to the server, it can reach the readers' places only through places.stet.
-// A function that's added to this list needs a case in privacy.stet.
-claim never uses saved_state.Store except [
+// Whatever a function in these lists asks for needs a case in privacy.stet.
+claim never uses Memory except [
   places.sign_in,
   places.is_latest,
-  places.watch_turn,  // It only says when to ask `is_latest` again.
   places.find,
   places.save,
+  places.save_the_rest,
+]
+
+claim never uses saved_state.Store except [
+  places.find,
+  places.save,
+  places.save_the_rest,
   saved_state.Database.open_in,
   saved_state.Database.attend,  // the store's own upkeep
 ]
@@ -42,8 +48,10 @@ fn serve(address: net.Address, readers: config.Tokens, books: Library) {
     port => Console.line("listening on {address.line_with_port(port)}"),
     connection => talk.handle_connection(edit connection, readers, books),
     talk.send_goodbye,
+    background: places.keep_saving,
   )
   if not has_listened { tasks.quit(1) }
+  places.save_the_rest()  // An operator who has just made room may restart the server at once.
 }
 
 // The exit code is 2 for a bad setting, 3 if the data is in use, 4 if it's damaged, and 1 for any
@@ -54,7 +62,7 @@ fn main() {
   readers = config.tokens_from_env("READERS")
   books = library.load(options.table.path(), options.books.path())
   data: Path = options.data?.path() else "data"
-  with saved_state.Store = database.open_in(data) {
+  with saved_state.Store = database.open_in(data), Memory = Recent() {
     database.upkeep().run(() => serve(options.listen, readers, books))
   }
 }

@@ -3,6 +3,7 @@ import io
 import tasks
 import server/scenarios {
   close, kill, power_loss, send_sigterm, set_disk_fault, start, wait, write_bytes,
+  write_bytes_until,
 }
 import ./device { Device, Model, Step }
 import ./samples
@@ -406,10 +407,10 @@ fn open_on(connection: Str) -> Text {
 }
 
 // Ann is saved at word 4, reads on to word 30 once the disk is full, and picks up "pocket".
-fn read_on_a_full_disk() {
+fn read_on_a_full_disk(fault: scenarios.DiskFault = :full) {
   _ = open_on("desk")
   expect settle("desk", "READ 1 2").ends_with("AT 1 2 0 4.0 saved")
-  set_disk_fault(:full)
+  set_disk_fault(fault)
   expect settle("desk", "READ 1 15").ends_with("AT 1 15 0 30.0 unsaved")
   expect open_on("pocket") == "OPENED 1 20 resumed\nAT 1 15 0 30.0 unsaved"
 }
@@ -431,12 +432,22 @@ test "another display opens at a place that the disk had no room for" {
 
 test "that place is stored once there's room, with no display connected" {
   with_server(() => {
-    read_on_a_full_disk()
+    read_on_a_full_disk(each(scenarios.DiskFault.full, :error))
     close("pocket")
     wait(each(0s, 1h))
     set_disk_fault(:ok)
     wait(30s)
     expect open_after_a_kill() == "OPENED 1 20 resumed\nAT 1 15 0 30.0 saved"
+  })
+}
+
+test "it's stored too if the server is stopped as soon as there's room" {
+  with_server(() => {
+    read_on_a_full_disk()
+    set_disk_fault(:ok)
+    send_sigterm()
+    start([])
+    expect open_on("later") == "OPENED 1 20 resumed\nAT 1 15 0 30.0 saved"
   })
 }
 
@@ -833,7 +844,9 @@ test "a new display waits for a place that's still being saved" {
     set_disk_fault(:slow(2s))
     expect not write_bytes("desk", "READ 1 8\n", 500ms).contains("AT")
     close("desk")
-    expect resumed_place("pocket") == "16.0"
+    sign_in("pocket")
+    reply = write_bytes_until("pocket", "OPEN cabs 20 3\n", 10s, so_far => so_far.contains("AT"))
+    expect reply.bytes().starts_with("OPENED 1 9 resumed\nAT 1 3 8 16.0 saved\n")
   })
 }
 

@@ -1,53 +1,98 @@
-// The only code that reaches the store once it's open, as main.stet claims. Each function gives the
-// answer of one of State's methods, and nothing else from the store.
+// The only code that reaches what the server remembers, as main.stet claims. A reader's place in a
+// book is the one in Memory until it has been saved, and then the one in the store.
+import tasks
 import server/rules
 import server/saved_state
 import ./bookmark { Bookmark }
-import ./state { database, State, Turn }
+import ./state { database, Mark, Memory, State, Turn }
+
+const retry_interval = 5s
 
 pub fn sign_in(reader: Str) -> Turn {
+  claim any Memory.begin_turn(name) returned turn { name == reader and turn == result }
+
+  Memory.begin_turn(reader)
+}
+
+pub fn is_latest(turn: Turn) -> Bool {
+  claim Memory.is_latest(turn) returned result
+
+  Memory.is_latest(turn)
+}
+
+pub fn find(turn: Turn, book: Str) -> Bookmark? {
+  claim any Memory.unsaved_in(by, name) returned unsaved {
+    by == turn
+      and name == book
+      and if unsaved is not none {
+        result == unsaved
+      } else {
+        any saved_state.Database<State>.state(_) returned now { result == now.bookmark(turn, book) }
+      }
+  }
+
+  Memory.unsaved_in(turn, book) else database.state().bookmark(turn, book)
+}
+
+// Returns true once the bookmark is on the disk, or false if the turn is over. If it fails, the
+// bookmark is still the reader's place, and `keep_saving` tries it again.
+pub fn save(turn: Turn, book: Str, bookmark: Bookmark) -> Bool {
+  claim before Memory.note(by, name, noted) { by == turn and name == book and noted == bookmark }
+  claim before save_marks(marks) {
+    any Memory.note(_, _, _) returned some(mark) { marks == [mark] }
+  }
+
+  claim if succeeds and result {
+    save_marks returned _ or is_on_disk(turn, book, bookmark) returned true
+  }
+
+  claim if fails { Memory.note returned some(_) }
+
+  if is_on_disk(turn, book, bookmark) { return is_latest(turn) }
+  mark = Memory.note(turn, book, bookmark) else return false
+  save_marks([mark])
+  true
+}
+
+// A write that's under way, or that failed and may yet replace the bookmark, has a mark in Memory.
+fn is_on_disk(turn: Turn, book: Str, bookmark: Bookmark) -> Bool {
+  claim if result {
+    Memory.unsaved_in(turn, book) returned none
+      and any saved_state.Database<State>.state(_) returned now {
+        now.bookmark(turn, book) == bookmark
+      }
+  }
+
+  Memory.unsaved_in(turn, book) is none and database.state().bookmark(turn, book) == bookmark
+}
+
+fn save_marks(marks: [Mark]) {
+  // A place leaves Memory only once the store has it.
+  claim before Memory.forget(mark) {
+    marks.has(mark) and saved_state.Database<State>.change<()> returned _
+  }
+
+  claim if succeeds { saved_state.Database<State>.change<()> returned _ }
   claim if succeeds {
-    any State.begin_turn(_, name) returned turn { name == reader and turn == result }
+    every mark in marks { State.save_mark(_, mark) returned _ }
   }
 
   database.change(rules.no_caller(), (state, _) => {
     claim succeeds  // A refusal could give away another reader's places.
 
-    state.begin_turn(reader)
+    for mark in marks { state.save_mark(mark) }
   })
+
+  for mark in marks { Memory.forget(mark) }
 }
 
-pub fn is_latest(turn: Turn) -> Bool {
-  claim any saved_state.Database<State>.state(_) returned now { result == now.is_latest(turn) }
-
-  database.state().is_latest(turn)
+// Saves the places that the disk had no room for, once it has.
+pub fn keep_saving() {
+  while tasks.sleep(retry_interval) is :woke { save_the_rest() }
 }
 
-// The watch is due once `is_latest` may have become false.
-pub fn watch_turn(turn: Turn) -> saved_state.Watch {
-  database.watch(state => not state.is_latest(turn))
-}
-
-pub fn find(turn: Turn, book: Str) -> Bookmark? {
-  claim any saved_state.Database<State>.state(_) returned now { result == now.bookmark(turn, book) }
-
-  database.state().bookmark(turn, book)
-}
-
-// Returns true once the bookmark is on the disk, or false if the turn is over. If it fails, the
-// bookmark may or may not have been saved.
-pub fn save(turn: Turn, book: Str, bookmark: Bookmark) -> Bool {
-  claim before State.save_bookmark(_, by, name, saved) {
-    by == turn and name == book and saved == bookmark
-  }
-
-  claim if succeeds {
-    State.save_bookmark returned result and saved_state.Database<State>.change<Bool> returned result
-  }
-
-  database.change(rules.no_caller(), (state, _) => {
-    claim succeeds
-
-    state.save_bookmark(turn, book, bookmark)
-  })
+pub fn save_the_rest() {
+  marks = Memory.all_unsaved()
+  if marks.is_empty() { return }
+  save_marks(marks) catch e { Log.line("still can't save every place: {e}") }
 }

@@ -1,43 +1,63 @@
-// Proves that the store tells one reader's connections nothing about another reader. Nothing calls
-// this code.
+// Proves that what the server remembers tells one reader's connections nothing about another
+// reader. Nothing calls this code.
 //
-// Take two runs of the server in which a reader makes the same calls, and the others do whatever
-// they like. The two states start out alike for that reader, and the two functions below show that
-// they stay so, and give that reader the same answers.
+// Take two runs of the server in which the same calls are made for a reader, and the others do
+// whatever they like. The two states start out alike for that reader, and the two functions below
+// show that they stay so, and give that reader the same answers.
 part of state
 
-// All that a connection can ask of the store, with a case for each function of places.stet.
-pub type Call = sign_in(Text) | is_latest(Turn) | find(Turn, Text) | save(Turn, Text, Bookmark)
+pub type Server { recent: Recent, state: State }
 
-type Answer = turn(Turn) | yes_or_no(Bool) | bookmark(Bookmark?)
+// All that places.stet asks of Memory and the store for a reader. It also lists the unsaved marks,
+// but only in order to save and forget each.
+pub type Call =
+  | begin_turn(Text)
+  | is_latest(Turn)
+  | unsaved_in(Turn, Text)
+  | note(Turn, Text, Bookmark)
+  | forget(Mark)
+  | bookmark(Turn, Text)
+  | save_mark(Mark)
+
+type Answer = turn(Turn) | yes_or_no(Bool) | bookmark(Bookmark?) | mark(Mark?) | done
 
 fn reader_of(call: Call) -> Text {
   match call {
-    :sign_in(reader) => reader
-    :is_latest(turn) | :find(turn, _) | :save(turn, _, _) => turn.reader
+    :begin_turn(reader) => reader
+    :is_latest(turn) | :unsaved_in(turn, _) | :note(turn, _, _) | :bookmark(turn, _) => turn.reader
+    :forget(mark) | :save_mark(mark) => mark.reader
   }
 }
 
 // It can't fail, since a refusal could give something away too.
-fn answer(edit state: State, call: Call) -> Answer fails nothing {
+fn answer(edit server: Server, call: Call) -> Answer fails nothing {
   match call {
-    :sign_in(reader) => :turn(state.begin_turn(reader))
-    :is_latest(turn) => :yes_or_no(state.is_latest(turn))
-    :find(turn, book) => :bookmark(state.bookmark(turn, book))
-    :save(turn, book, bookmark) => :yes_or_no(state.save_bookmark(turn, book, bookmark))
+    :begin_turn(reader) => return :turn(server.recent.begin_turn(reader))
+    :is_latest(turn) => return :yes_or_no(server.recent.is_latest(turn))
+    :unsaved_in(turn, book) => return :bookmark(server.recent.unsaved_in(turn, book))
+    :note(turn, book, bookmark) => return :mark(server.recent.note(turn, book, bookmark))
+    :bookmark(turn, book) => return :bookmark(server.state.bookmark(turn, book))
+    :forget(mark) => server.recent.forget(mark)
+    :save_mark(mark) => server.state.save_mark(mark)
   }
+
+  :done
 }
 
 // Everyone else's rows may differ in any way.
-spec fn are_alike_for(reader: Str, a: State, b: State) -> Bool {
-  a.latest_turns.row(reader) == b.latest_turns.row(reader) and every book: Text {
-    a.bookmarks.row((reader, book)) == b.bookmarks.row((reader, book))
-  }
+spec fn are_alike_for(reader: Str, a: Server, b: Server) -> Bool {
+  a.recent.latest_turns.get(reader) == b.recent.latest_turns.get(reader)
+    and a.recent.marks_made.get(reader) == b.recent.marks_made.get(reader)
+    and every book: Text {
+      a.recent.unsaved.get((reader, book)) == b.recent.unsaved.get((reader, book))
+        and a.state.bookmarks.row((reader, book)) == b.state.bookmarks.row((reader, book))
+        and a.state.mark_numbers.row((reader, book)) == b.state.mark_numbers.row((reader, book))
+    }
 }
 
 pub fn answers_depend_only_on_own_rows(
-  edit a: State,
-  edit b: State,
+  edit a: Server,
+  edit b: Server,
   call: Call,
 ) -> ProofOnly<Bool> {
   claim result
@@ -47,10 +67,10 @@ pub fn answers_depend_only_on_own_rows(
   proof_only(if were_alike { is_same_answer and are_alike_for(reader_of(call), a, b) })
 }
 
-pub fn others_leave_my_rows_alone(edit state: State, me: Str, call: Call) -> ProofOnly<Bool> {
+pub fn others_leave_my_rows_alone(edit server: Server, me: Str, call: Call) -> ProofOnly<Bool> {
   claim result
 
-  spec before = state
-  _ = answer(edit state, call)
-  proof_only(if reader_of(call) != me { are_alike_for(me, before, state) })
+  spec before = server
+  _ = answer(edit server, call)
+  proof_only(if reader_of(call) != me { are_alike_for(me, before, server) })
 }

@@ -18,8 +18,8 @@ pub type Session {
   view: View? = none,
   book_name: Text = "",  // the book that the view shows
 
-  // The reader's bookmark in that book. It's ahead of the store's if the disk has been failing. It
-  // can't be worked out from the view, since it may be for another edition.
+  // The reader's bookmark in that book. It can't be worked out from the view, since it may be for
+  // another edition.
   bookmark: Bookmark? = none,
 }
   claim if @view is some(current) {
@@ -127,7 +127,7 @@ fn Session.open(edit self, edit connection: listener.Connection, open: Open) {
   connection.send("OPENED {id} {opened.layout.line_count()} {status.name}\n")
 
   // Opening a changed book doesn't replace its bookmark, in case the change is a mistake.
-  // The store is asked even then, since only it knows whether a failed write is still in doubt.
+  // It's saved even then, since it may not have reached the disk.
   kept = if open.place is none and latest is some(mark) { copy mark } else { Bookmark.of(opened) }
   is_saved = save(edit connection, @turn, open.book, kept)
   connection.send(at_text(opened, is_saved))

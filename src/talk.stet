@@ -38,7 +38,6 @@ pub fn handle_connection(
   claim before places.find(turn, _) { places.sign_in returned turn }
   claim before places.save(turn, _, _) { places.sign_in returned turn }
   claim before places.is_latest(turn) { places.sign_in returned turn }
-  claim before places.watch_turn(turn) { places.sign_in returned turn }
 
   converse(edit connection, readers, books) catch Goodbye(reason) {
     connection.send(goodbye_line(reason))
@@ -58,16 +57,11 @@ fn converse(edit connection: listener.Connection, readers: config.Tokens, books:
   }
 }
 
-// Returns none if the turn may be over. A connection that a display has lost stays silent, and
+// Returns none if the turn is over. A connection that a display has lost stays silent, and
 // would otherwise keep its room in the listener from other readers.
 fn next_line_in(edit connection: listener.Connection, turn: Turn) -> List<u8>? {
-  turn_end = places.watch_turn(turn) catch e {
-    Log.line("can't watch a reader's turn: {e}")
-    fail Goodbye.busy
-  }
-
   connection.mark_idle()  // A shutdown doesn't wait for a connection that is between requests.
-  connection.read_line_or(max_line_size, turn_end.key, () => turn_end.is_due())
+  connection.read_line_or(max_line_size, turn.end(), () => not places.is_latest(turn))
 }
 
 fn sign_in(edit connection: listener.Connection, readers: config.Tokens) -> Turn {
@@ -80,10 +74,7 @@ fn sign_in(edit connection: listener.Connection, readers: config.Tokens) -> Turn
     :try_later => fail Goodbye.busy
   }
 
-  places.sign_in(reader) catch e {
-    Log.line("can't sign a reader in: {e}")
-    fail Goodbye.busy
-  }
+  places.sign_in(reader)
 }
 
 fn goodbye_line(reason: Goodbye) -> Text { "BYE {reason.name}\n" }
