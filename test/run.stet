@@ -5,6 +5,7 @@ import exec
 import io
 import net
 import settings
+import sockets { Sockets }
 import tasks
 import server/listener
 
@@ -114,6 +115,23 @@ fn reconnect(port: net.Port, times: Int) {
   Console.print("another reader got in after {abandoned.size} reconnections")
 }
 
+// Each display asks for far more lines than its connection can hold, and reads none of them.
+fn get_stuck(port: net.Port, times: Int) {
+  var stuck = List<net.Conn>()
+  for _ in 0..times {
+    _ = tasks.sleep(333ms)
+    :ok(socket) = Sockets.open(:ipv4) else panic("there's no socket")
+    _ = Sockets.set_option(socket, :receive_buffer, :number(4_096))
+    if Sockets.connect(socket, "127.0.0.1", port) is not :connected { panic("it can't connect") }
+    _ = Net.write(socket, "HELLO {token(0)}\n{"OPEN big 255 1000\n".repeat(12)}")
+    stuck.push(socket)
+  }
+
+  socket = net.connect("127.0.0.1", port)
+  _ = Display.open(socket, 1, "short", 20, 4)
+  Console.print("another reader got in after {stuck.size} displays got stuck")
+}
+
 fn timed<E>(what: Str, work: fn() fails E) {
   since = Clock.monotonic()
   work()
@@ -126,6 +144,7 @@ fn main() {
   io.make_folders("books")
   io.save("books/short.txt", passage)
   io.save("books/long.txt", "{passage}\n".repeat(20_000))  // over three times War and Peace
+  io.save("books/big.txt", "cab ".repeat(200_000))
   io.save("books/unbroken.txt", "kindness".repeat(200_000))
 
   first_server = start_server(port)
@@ -155,5 +174,6 @@ fn main() {
   })
 
   timed("a display on a bad network keeps reconnecting", () => reconnect(port, 100))
+  timed("one reader's displays keep getting stuck", () => get_stuck(port, 45))
   if exec.stop(second_server, :term, 10s) is not :exited(0) { panic("it didn't stop cleanly") }
 }
