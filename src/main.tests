@@ -1,5 +1,7 @@
 // These tests run the real main on a simulated network, disk and clock.
+import fake_net { Network }
 import io
+import net
 import tasks
 import server/scenarios {
   close, kill, power_loss, send_sigterm, set_disk_fault, start, wait, write_bytes,
@@ -30,6 +32,7 @@ fn with_server(scenario: fn()) {
       ("english.table", samples.english_text),
       ("books/cabs.txt", "cab ".repeat(40)),
       ("books/dabs.txt", "dab ".repeat(40)),
+      ("books/long.txt", "cab ".repeat(2_000)),
       ("books/mixed.txt", device.text),
       ("books/short.txt", "The end.\n\nA kindness."),
       ("books/ruled.txt", "{"-".repeat(70)}\n\nThe end."),
@@ -764,6 +767,47 @@ test "whatever readers do, the server keeps just each one's latest connection" (
         expect heard.bytes() == if number < latest { "BYE replaced\n" } else { "" }
       }
     }
+  })
+}
+
+// What a display may have sent before it was put down.
+table Remark | text: Str {
+  ping       | "PING\n"
+  open_small | "OPEN cabs 9 3\n"
+  open_large | "OPEN long 255 1000\n"  // It's answered with about 25 KB.
+  move       | "READ 1 1\n"
+  nonsense   | "DANCE\n"
+  half_line  | "PI"
+  long_line  | "{"x".repeat(600)}\n"
+}
+
+type Remarks = List<Remark> where it.size <= 6
+type Backlog = Int where 0 <= it <= 4
+
+// What it does from then on. It never reads.
+type Manner = silent | chattering | half_closed
+
+test "whatever a replaced display does, its connection is gone in two seconds" (
+  backlog: Backlog,
+  remarks: Remarks,
+  manner: Manner,
+) {
+  with_server(() => {
+    socket = net.connect("127.0.0.1", scenarios.port)
+    sent = List.filled(backlog, Remark.open_large) + remarks
+    expect Net.write(socket, "{ann}\n{sent.map(remark => remark.text).join("")}") == :sent
+    if manner is :half_closed { Net.shutdown(socket) }
+    wait(10ms)
+
+    replacement = net.connect("127.0.0.1", scenarios.port)
+    expect Net.write(replacement, "{ann}\n") == :sent
+    for _ in 0..20 {
+      if manner is :chattering { _ = Net.write(socket, "PING\n") }
+      wait(100ms)
+    }
+
+    expect Network.open(Int(fake_net.Side.server)) == 1
+    expect Net.write(replacement, "PING\n") == :sent
   })
 }
 
