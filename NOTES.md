@@ -7,7 +7,6 @@
 - If a book's text is edited, "the same word" may no longer exist. The reader is warned, and the server doesn't search for it.
 - Only a display can tell whether the place that it names is out of date, so rule 7 depends on its catching up as README.md says. If the reader has moved on two displays, the one that reached the server wins, unless it stopped at a word that the other has passed through. The server could enforce this if `OPEN` carried a ticket from the earlier view.
 - Should a reader be able to read while the disk is broken or slow? After a failed sync nobody can sign in, and while a save is slow that display gets no more lines. Otherwise, sign-ins and saves would have to go on apart from the disk.
-- Is everyone with a token trusted? One who opens many connections and reads nothing from them can fill the server, and shut the others out until a minute after they stop. Nothing limits what one reader holds.
 - Should the balance react sooner on a very small display? With four slots it gives a second to lines behind only after 16 moves back in a row, and with five after 8 of the last 16.
 - How close to Unified English Braille must it be? The rules for indicators are simpler, and a table can't change them. So "1.a" has no letter indicator and could be read as "1.1", and the comma of "hello,world" is the sign for "ea".
 - Should books be tidied as they're read? A soft hyphen is shown as the `unknown` sign, and a no-break space ends a word. Only LF or CR LF ends a line, so a file that uses a bare CR or U+2029 is one long paragraph.
@@ -24,6 +23,7 @@
 8. Nothing that another reader is sent depends on what I read, or where I am in it.
 9. If I'm told that my place is saved, it's kept until I move again, whatever fails.
 10. While the server runs, a full disk never sends me back to an older place.
+11. The displays that I've put down can't keep another reader out.
 
 ## Other rules
 - A paragraph is indented by two cells. A word is split only if it's too long for a line of its own, counting the indent if it begins a paragraph, and then its line ends with dots 3 and 6.
@@ -42,5 +42,5 @@
 - A book is `new` only the first time that a reader opens it, which gives them a bookmark.
 - While the disk is full or failing, a reader can sign in and read, and a new place or book is `unsaved`. Any display of theirs opens there, with their latest balance.
 - An `unsaved` place is stored within 30 seconds of there being room, even with no display connected, and is tried once more when the server is stopped. An older place never replaces a newer one.
-- A display that has been replaced is told at once, and disconnected.
+- A display that has been replaced is told at once, and its connection gives up its room within two seconds. If it's reading nothing, or waiting for a slow save, it may miss its `BYE replaced`.
 - A book that's empty, isn't UTF-8 or has a space in its name is logged and left out. A bad table stops the server from starting.

@@ -56,7 +56,7 @@ Each message is a line of UTF-8, with spaces between its fields. Lines, columns,
 | `DROP view line` | Discard this line, unless it's the one being read. Its slot isn't used again until the display answers. |
 | `GAP view line reason cells` | The line isn't there: it's before the `start`, after the `end`, or `waiting` to be confirmed, when `AT` will follow. Show these cells, unless the line has arrived or the reader has moved on meanwhile. They're one blank, and then two signs and two blanks in turn: `⠀⠿⠿⠀⠀⠿⠿⠀` for `waiting`, with ⠉ for `start` and ⠤ for `end`. |
 | `STALE view` | That view isn't open, so the message was ignored. |
-| `BYE reason` | The connection is over: `bad`, `denied`, `busy`, `idle`, `stopping`, or `replaced` by the reader's newer display. After `replaced`, reconnect only when the reader asks, or two displays will keep displacing each other. |
+| `BYE reason` | The connection is over: `bad`, `denied`, `busy`, `idle`, `stopping`, or `replaced` by the reader's newer display. After `replaced`, reconnect only when the reader asks, or two displays will keep displacing each other. A display that's over a second behind with its replies is disconnected without it. |
 
 A display has three duties of its own:
 - It moves at once to a line that it holds, and sends `READ`. For any other, it sends `READ` and shows the `waiting` row, and never a blank one, until it has confirmed that line. Until then, the line being read is still the old one.
@@ -95,7 +95,7 @@ These hold for every text, table, width and order of messages, of calls that ret
 - A display that follows the protocol ends up full, never overflows and agrees with the server about the place, however messages cross each other, a change of width, a reconnection or a crash. Going back to an earlier display doesn't undo what was read on another.
 - Through generated edits of a book, it opens at the word that the reader last chose, and says `changed` just if they chose it in another text.
 - However the disk fills and empties, each opening is at the reader's last move. A crash takes them back no further than the last place that was called `saved`, and not at all once there's been room for 30 seconds.
-- A connection that's been replaced is ended, so a display that keeps reconnecting doesn't shut other readers out.
+- A connection that's been replaced is gone within two seconds, even if it reads nothing or keeps sending. So displays that keep reconnecting or get stuck don't shut other readers out.
 - Examples cover the choice of lines ahead and behind, loading the books, the protocol's text, and that a valid request isn't refused.
 
 No real display has been tried.

@@ -1,5 +1,6 @@
 // Handles one display's connection: it signs the reader in, and then answers each line.
 import net
+import tasks
 import server/auth_throttle
 import server/config
 import server/listener
@@ -10,6 +11,10 @@ import ./session { Replaced, Session }
 import ./state { Turn }
 
 const max_line_size = 512
+
+// How long a connection that has been replaced has to take its last replies. The listener may then
+// spend half a second on closing it, and its room has to be free within two.
+const parting_time = 1s
 
 pub const options: listener.Options = listener.Options {
   idle_timeout: 10m,
@@ -39,17 +44,38 @@ pub fn handle_connection(
   claim before places.save(turn, _, _) { places.sign_in returned turn }
   claim before places.is_latest(turn) { places.sign_in returned turn }
 
-  converse(edit connection, readers, books) catch Goodbye(reason) {
-    connection.send(goodbye_line(reason))
+  turn = sign_in(edit connection, readers) catch Goodbye(reason) {
+    return connection.send(goodbye_line(reason))
   }
+
+  // A display that reads nothing can hold up any write, so they all happen inside this.
+  tasks.cancel_when(
+    () => converse(edit connection, turn, books) catch Goodbye(reason) {
+      hang_up(edit connection, reason)
+    },
+    () => {
+      _ = turn.end().wait_until(forever, () => not places.is_latest(turn))
+      _ = tasks.sleep(parting_time)
+    },
+  )
 }
 
-fn converse(edit connection: listener.Connection, readers: config.Tokens, books: Library) {
-  turn = sign_in(edit connection, readers)
+// If the handler just returned, the listener would keep the connection for as long as eight seconds
+// while the display was still sending.
+fn hang_up(edit connection: listener.Connection, reason: Goodbye) {
+  connection.send(goodbye_line(reason))
+  connection.flush()
+  connection.mark_idle()
+  fail listener.EndReason.closed
+}
+
+fn converse(edit connection: listener.Connection, turn: Turn, books: Library) {
+  claim before places.save(by, _, _) { by == turn }
+
   connection.send("WELCOME {turn.reader}\n")
   var answering = Session(turn, books)
   loop {
-    line = next_line_in(edit connection, turn)
+    line = next_line_in(edit connection, turn) catch :too_long { fail Goodbye.bad }
     if not places.is_latest(turn) { fail Goodbye.replaced }
     text = (line else continue).utf8() else fail Goodbye.bad
     request = protocol.parse(text) else fail Goodbye.bad
