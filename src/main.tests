@@ -305,6 +305,38 @@ test "the next display is stocked for how the reader has been reading" {
   })
 }
 
+// Moves to each line in turn, and returns the lines that the display has once it has settled.
+fn lines_held_after(slots: Int, moves: [Int]) -> List<Int> {
+  var held = Set<Int>()
+  with_server(() => {
+    sign_in("desk")
+    for request in ["OPEN cabs 9 {slots}"] + moves.map(line => "READ 1 {line}") {
+      for message in exchange("desk", request) {
+        [kind, _, field, ..] = message.words().list() else continue
+        number = field.to_int() else panic("not a number")
+        if kind == "LINE" { held.add(number) }
+        if kind == "DROP" { held.swap_remove(number) }
+      }
+    }
+  })
+
+  held.keys().sorted()
+}
+
+test "a small display gets more lines behind a reader who goes back" {
+  to_line_5: List<Int> = [10, 9, 8, 7, 6, 5]
+  for (slots, at_line_5, at_line_4) in [(2, 5, 4), (3, 4, 3), (4, 4, 2), (5, 3, 2)] {
+    expect lines_held_after(slots, to_line_5) == List.filled_by(slots, at => at_line_5 + at)
+    expect lines_held_after(slots, to_line_5 + [4]) == List.filled_by(slots, at => at_line_4 + at)
+  }
+}
+
+test "so it does for one who keeps going three lines on and two back" {
+  moves = [3, 4, 5].flat_map(from => [1, 2, 3, 2, 1].map(step => from + step))
+  expect lines_held_after(4, moves) == [4, 5, 6, 7]
+  expect lines_held_after(5, moves) == [4, 5, 6, 7, 8]
+}
+
 test "a full disk doesn't stop the reader, who is told that their place isn't saved" {
   with_server(() => {
     read_to_word_15("desk")
