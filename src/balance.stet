@@ -20,6 +20,12 @@ fn slots_behind(capacity: Capacity, habit: Habit) -> Size {
   claim result <= capacity - 2
   claim if capacity >= 3 { result >= 1 }
 
+  // Within those limits, the lines behind get at least the share of the spare slots that going back
+  // has of the moves, and not a whole slot more.
+  spec share = (capacity - 1) * habit.rereads()
+  claim result == capacity - 2 or result * 16 >= share
+  claim result <= 1 or (result - 1) * 16 < share
+
   if capacity == 2 { return 0 }
   1 + (capacity - 3) * habit.rereads() / moves_remembered
 }
