@@ -7,7 +7,6 @@
 - If a book's text is edited, "the same word" may no longer exist. The reader is warned, and the server doesn't search for it.
 - Only a display can tell whether the place that it names is out of date, so rule 7 depends on its catching up as README.md says. If the reader has moved on two displays, the one that reached the server wins, unless it stopped at a word that the other has passed through. The server could enforce this if `OPEN` carried a ticket from the earlier view.
 - Should a reader be able to read while the disk is broken or slow? After a failed sync nobody can sign in, and while a save is slow that display gets no more lines. Otherwise, sign-ins and saves would have to go on apart from the disk.
-- Should the balance react sooner on a very small display? With four slots it gives a second to lines behind only after 16 moves back in a row, and with five after 8 of the last 16.
 - How close to Unified English Braille must it be? The rules for indicators are simpler, and a table can't change them. So "1.a" has no letter indicator and could be read as "1.1", and the comma of "hello,world" is the sign for "ea".
 - Should books be tidied as they're read? A soft hyphen is shown as the `unknown` sign, and a no-break space ends a word. Only LF or CR LF ends a line, so a file that uses a bare CR or U+2029 is one long paragraph.
 - Must the narrowest displays work? The indent takes two cells, so one or two are always refused, and ordinary text needs five or more with the sample table.
@@ -34,7 +33,7 @@
 - A word with a digit in it isn't contracted, and a letter after a digit gets the letter indicator.
 - Letters that would be read as another word's contraction are spelled out, with the letter indicator if that isn't enough. So a sign that the table gives to two whole words is used for neither.
 - Of two rows that are as long, the earlier one is used.
-- The balance follows the reader's last 16 moves in that book, on any display. There's always a slot for a line ahead, and one for a line behind if the display has three.
+- The balance follows the reader's last 16 moves in that book, on any display. The slots for lines behind are the slots less one, times how many of those moves went back, divided by 16 and rounded up. It's 16 even if there have been fewer moves. There's always a slot for a line ahead, and one for a line behind if the display has three. Near either end of the book, the spare slots go to the other side.
 - Moving to a line with no column puts the place at its first cell. Asking again for the same line leaves the place alone.
 - A change of width keeps the place that the reader had when it was asked for. A move in the old view that's made after that doesn't count, and nor does one to a line that wasn't yet confirmed.
 - A changed book opens at the same word number, or at its last word if it's now shorter. Its old bookmark is kept, and each opening says `changed`, until the reader moves to another cell or the display names a place.

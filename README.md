@@ -79,6 +79,7 @@ These hold for every text, table, width and order of messages, of calls that ret
 - **A column marks the cell under the finger,** even if the line had to be waited for. On a blank or a hyphen it marks the cell before, and on an indent the cell after.
 - **A gap is signaled.** Asking for a line gives that line if it's confirmed, and otherwise the right kind of gap. Only the right check confirms a line, and within a view the place moves only to a confirmed line that the reader last asked for. Sending the `GAP` is only tested.
 - **A gap can't be taken for text.** Its row differs from every line of every book, from a blank row and from the other gaps' rows.
+- **The slots for lines behind follow rereading,** by the rule in NOTES.md, and always leave one for a line ahead. Counting the moves back, and choosing the lines for those slots, are only tested.
 - **The line being read keeps its slot,** and the server never asks to drop it. That's the line that it last heard of, so if a `DROP` crosses a move, it's up to the display to answer `KEPT`. The server never counts more slots as taken than the display has, and each line that it sends has one.
 
 **The place**

@@ -27,7 +27,7 @@ fn slots_behind(capacity: Capacity, habit: Habit) -> Size {
   claim result <= 1 or (result - 1) * 16 < share
 
   if capacity == 2 { return 0 }
-  1 + (capacity - 3) * habit.rereads() / moves_remembered
+  ((capacity - 1) * habit.rereads()).ceil_div(moves_remembered).clamp(1, capacity - 2)
 }
 
 pub proof fn rereading_never_leaves_less_behind(capacity: Capacity, seldom: Habit, often: Habit) {
