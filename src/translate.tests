@@ -45,6 +45,14 @@ test "digits and letters can't be taken for each other" {
   expect signs("4th") == "⠼⠙|⠰⠞|⠓"
 }
 
+test "nor can they if full stops or commas come between" {
+  expect signs("1.a") == "⠼⠁|⠲|⠰⠁" and signs("1,a") == "⠼⠁|⠂|⠰⠁"
+  expect signs("1.and") == "⠼⠁|⠲|⠰⠁|⠝|⠙" and signs("1.,.but") == "⠼⠁|⠲|⠂|⠲|⠰⠃|⠥|⠞"
+  expect signs("3.B") == "⠼⠉|⠲|⠰⠠⠃"
+  expect signs("1.5") == "⠼⠁|⠲|⠼⠑"
+  expect signs("1-and") == "⠼⠁|⠤|⠯" and signs("1.a.and") == "⠼⠁|⠲|⠰⠁|⠲|⠯"
+}
+
 test "letters aren't taken for the word that they're short for" {
   expect signs("B") == "⠰⠠⠃"
   expect signs("ab") == "⠰⠁|⠃" and signs("about") == "⠁⠃"
