@@ -32,6 +32,8 @@ pub table Symbol | char: Char | lower: Char {
   digit          | '1'        | '1'
   apostrophe     | '\''       | '\''
   dash           | '—'        | '—'
+  full_stop      | '.'        | '.'
+  comma          | ','        | ','
 }
 
 pub type Symbols = List<Symbol> where 1 <= it.size <= 8

@@ -88,6 +88,29 @@ test "two different words never get the same cells" {
   }
 }
 
+// Reads the cells as a person does. After the number indicator, a to j are digits, and a full stop
+// or a comma doesn't end the number.
+fn digits_felt(word: Str) -> Text {
+  var digits = "", is_in_number = false
+  for cell in signs(word).replace("|", "").chars {
+    if is_in_number and "⠚⠁⠃⠉⠙⠑⠋⠛⠓⠊".char_list().find(cell) is some(digit) {
+      digits.add_int(digit)
+    } else if cell is not '⠲' | '⠂' {
+      is_in_number = cell == '⠼'
+    }
+  }
+
+  digits
+}
+
+type Fragment = Int where 0 <= it < fragments.size
+const fragments: List<Text> = ["1", "0", ".", ",", "-", "'", "a", "b", "J", "but", "dis", "ea"]
+
+test "a reader feels just the digits that are in print" (parts: List<Fragment>) {
+  word = parts.map(part => copy fragments[part]).join("")
+  expect digits_felt(word).char_list() == word.char_list().filter(char => char.is_digit())
+}
+
 // ## A plain version
 // It's written from README.md and NOTES.md, and shares no code with the translation or the table.
 
@@ -99,7 +122,8 @@ fn plain_runs(word: [Symbol]) -> List<List<Symbol>> {
   for at, symbol in word {
     is_between_letters =
       0 < at < word.size - 1 and is_letter(word[at - 1]) and is_letter(word[at + 1])
-    is_punctuation = symbol is :dash or (symbol is :apostrophe and not is_between_letters)
+    is_punctuation =
+      symbol is :dash | :full_stop | :comma or (symbol is :apostrophe and not is_between_letters)
     if was_punctuation != is_punctuation { runs.push([]) }
     runs[runs.size - 1].push(symbol)
     was_punctuation = is_punctuation
@@ -178,13 +202,33 @@ fn plain_signs(rows: [DrawnRow], run: [Symbol]) -> List<List<u8>> {
   signs
 }
 
+fn plain_word(rows: [DrawnRow], word: [Symbol]) -> List<List<u8>> {
+  runs = plain_runs(word)
+  var signs = List<List<u8>>()
+  for at, run in runs {
+    follows_number = at >= 2
+      and is_letter(run[0])
+      and runs[at - 1].all(symbol => symbol is :full_stop | :comma)
+      and runs[at - 2].last() == :digit
+
+    // Those letters are written as they would be straight after the digit.
+    if follows_number {
+      signs.extend(plain_signs(rows, [Symbol.digit] + run)[1..])
+    } else {
+      signs.extend(plain_signs(rows, run))
+    }
+  }
+
+  signs
+}
+
 fn expect_plain_signs(rows: [DrawnRow], words: [Symbols]) {
   drawn = samples.table_of(rows)
   written = samples.without_repeats(rows)
   for word in words {
     found =
       translate_word(drawn, samples.text_of(word)).map(piece => piece.cells.map(dots => u8(dots)))
-    expect found == plain_runs(word).flat_map(run => plain_signs(written, run))
+    expect found == plain_word(written, word)
   }
 }
 
@@ -192,10 +236,13 @@ test "with any table, a word gets the plain version's signs" (
   rows: List<DrawnRow>,
   words: List<Symbols>,
 ) {
-  // Each row's own print is tried too, alone and at each place in a word.
+  // Each row's own print is tried too, alone, at each place in a word and after a number.
   prints = rows.flat_map(row => {
     print = List<Symbol>() + row.symbols
-    [print, print + [:a], [Symbol.capital_b] + print, [Symbol.a] + print + print].map(Symbols)
+    numbered = [Symbol.digit, :full_stop] + print
+    [print, print + [:a], [Symbol.capital_b] + print, [Symbol.a] + print + print, numbered].map(
+      Symbols
+    )
   })
 
   expect_plain_signs(rows, words + prints)
