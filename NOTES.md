@@ -7,7 +7,7 @@
 - If a book's text is edited, "the same word" may no longer exist. The reader is warned, and the server doesn't search for it.
 - Only a display can tell whether the place that it names is out of date, so rule 7 depends on its catching up as README.md says. If the reader has moved on two displays, the one that reached the server wins, unless it stopped at a word that the other has passed through. The server could enforce this if `OPEN` carried a ticket from the earlier view.
 - Should a reader be able to read while the disk is broken or slow? After a failed sync nobody can sign in, and while a save is slow that display gets no more lines. Otherwise, sign-ins and saves would have to go on apart from the disk.
-- How close to Unified English Braille must it be? The rules for indicators are simpler, and a table can't change them. So "1.a" has no letter indicator and could be read as "1.1", and the comma of "hello,world" is the sign for "ea".
+- How close to Unified English Braille must it be? The rules for indicators are simpler, and a table can't change them. So the comma of "hello,world" is the sign for "ea".
 - Should books be tidied as they're read? A soft hyphen is shown as the `unknown` sign, and a no-break space ends a word. Only LF or CR LF ends a line, so a file that uses a bare CR or U+2029 is one long paragraph.
 - Must the narrowest displays work? The indent takes two cells, so one or two are always refused, and ordinary text needs five or more with the sample table.
 
@@ -29,8 +29,8 @@
 - An indicator stays on the same line as its sign.
 - A character that the table lacks is shown as the `unknown` sign, and is never left out.
 - For contractions and capitals, punctuation ends a word, as in "1st-rate", but an apostrophe between two letters doesn't. For lines and places, only white space does.
-- A word that's all capitals gets the capital indicator twice. In any other, a contraction isn't used where it would hide a capital.
-- A word with a digit in it isn't contracted, and a letter after a digit gets the letter indicator.
+- A word that's all capitals, with no digit, gets the capital indicator twice. In any other, a contraction isn't used where it would hide a capital.
+- A word with a digit in it isn't contracted, and a letter after a digit gets the letter indicator. Letters that follow a digit with only full stops or commas between are written just as if they came straight after it, so each capital of "1.AB" has its own indicator.
 - Letters that would be read as another word's contraction are spelled out, with the letter indicator if that isn't enough. So a sign that the table gives to two whole words is used for neither.
 - Of two rows that are as long, the earlier one is used.
 - The balance follows the reader's last 16 moves in that book, on any display. The slots for lines behind are the slots less one, times how many of those moves went back, divided by 16 and rounded up. It's 16 even if there have been fewer moves. There's always a slot for a line ahead, and one for a line behind if the display has three. Near either end of the book, the spare slots go to the other side.

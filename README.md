@@ -92,7 +92,7 @@ These hold for every text, table, width and order of messages, of calls that ret
 - **It's private.** A connection reaches what the server remembers through only four functions, and can wait for its sign-in to be replaced. No answer that those get depends on another reader's places or sign-ins (src/privacy.stet). That whole replies don't is tested, by comparing one reader's with and without another reader. Neither covers how long a reply takes, or a disk or memory that's full or failing, which all readers share.
 
 ## What's only tested
-- Translation is compared with a plain version, on generated tables and words.
+- Translation is compared with a plain version, on generated tables and words. With the sample table, the digits that a reader feels are just those in print.
 - A display that follows the protocol ends up full, never overflows and agrees with the server about the place, however messages cross each other, a change of width, a reconnection or a crash. Going back to an earlier display doesn't undo what was read on another.
 - Through generated edits of a book, it opens at the word that the reader last chose, and says `changed` just if they chose it in another text.
 - However the disk fills and empties, each opening is at the reader's last move. A crash takes them back no further than the last place that was called `saved`, and not at all once there's been room for 30 seconds.

@@ -22,7 +22,8 @@ pub fn translate_word(table: Table, word: Str) -> List<Piece> {
 
     to = at + 1
     if to == chars.size or is_alphanumeric_at(chars, to) != is_alphanumeric_at(chars, from) {
-      pieces.append(translate_run(table, chars[from..to], lower[from..to]))
+      follows_number = unicode.is_letter(chars[from]) and ends_in_number(chars[..from])
+      pieces.append(translate_run(table, chars[from..to], lower[from..to], follows_number))
       from = to
     }
   }
@@ -73,25 +74,34 @@ fn is_alphanumeric_at(chars: [Char], at: Size) -> Bool {
     and unicode.is_letter(chars[at + 1])
 }
 
-// A run is all letters and digits, or all punctuation. A row's usage is judged against the run.
-fn translate_run(table: Table, run: [Char], lower: [Char]) -> List<Piece> {
+// In braille a number goes on through full stops and commas, so an a after them would be read as 1.
+fn ends_in_number(chars: [Char]) -> Bool {
+  chars.last_where(char => char is not '.' | ',') is some(char) and char.is_digit()
+}
+
+// A run is all letters and digits, or all punctuation. A row's usage is judged against the run. One
+// that follows a number is translated as if it began with a digit.
+fn translate_run(table: Table, run: [Char], lower: [Char], follows_number: Bool) -> List<Piece> {
   claim result.flat_map(piece => piece.print) == lower
   claim every piece in result { stands_for(table, piece.cells, piece.print) }
 
-  has_digit = run.any(char => char.is_digit())
+  has_digit = follows_number or run.any(char => char.is_digit())
   is_all_capitals = not has_digit
     and run.count(char => unicode.is_upper(char)) >= 2
     and not run.any(char => unicode.is_lower(char))
 
   // A contraction can show a capital only on its first letter.
-  var matches = match_rows(table, lower, (from, to) => {
+  var matches = match_rows(table, lower, follows_number, (from, to) => {
     not has_digit and (is_all_capitals or run[from + 1..to] == lower[from + 1..to])
   })
 
   // "sh" mustn't be read as "shall", so it's spelled out. If that isn't enough, as for "b" and
   // "but", it gets the letter indicator.
-  if is_misread(table, lower, matches) { matches = match_rows(table, lower, (_, _) => false) }
-  needs_letter_indicator = is_misread(table, lower, matches)
+  if is_misread(table, lower, matches) {
+    matches = match_rows(table, lower, follows_number, (_, _) => false)
+  }
+
+  needs_letter_indicator = follows_number or is_misread(table, lower, matches)
 
   indicators = table.indicators
   var pieces = List<Piece>()
@@ -134,14 +144,21 @@ fn is_misread(table: Table, run: [Char], matches: [Match]) -> Bool {
 
 // Covers the run from left to right, taking the longest row that applies each time. A character
 // that has no row gets the unknown sign, so that nothing goes missing silently.
-fn match_rows(table: Table, run: [Char], may_contract: fn(Int, Int) -> Bool) -> List<Match> {
+fn match_rows(
+  table: Table,
+  run: [Char],
+  follows_number: Bool,
+  may_contract: fn(Int, Int) -> Bool,
+) -> List<Match> {
   claim result.flat_map(found => found.print) == run
   claim every found in result { is_sign_for(table, found.sign, found.print) }
 
   var matches = List<Match>(), at = 0
   while at < run.size {
+    is_at_start = at == 0 and not follows_number
     row = table.longest_row(run[at], row => {
-      applies(row, run, at) and (row.print.size == 1 or may_contract(at, at + row.print.size))
+      applies(row, run, at, is_at_start)
+        and (row.print.size == 1 or may_contract(at, at + row.print.size))
     })
 
     end = at + (row?.print.size else 1)
@@ -153,7 +170,7 @@ fn match_rows(table: Table, run: [Char], may_contract: fn(Int, Int) -> Bool) -> 
   matches
 }
 
-fn applies(row: Row, run: [Char], at: Size) -> Bool {
+fn applies(row: Row, run: [Char], at: Size, is_at_start: Bool) -> Bool {
   end = at + row.print.size
-  end <= run.size and run[at..end] == row.print and allows(row.usage, at == 0, end == run.size)
+  end <= run.size and run[at..end] == row.print and allows(row.usage, is_at_start, end == run.size)
 }

@@ -48,7 +48,7 @@ test "digits and letters can't be taken for each other" {
 test "nor can they if full stops or commas come between" {
   expect signs("1.a") == "⠼⠁|⠲|⠰⠁" and signs("1,a") == "⠼⠁|⠂|⠰⠁"
   expect signs("1.and") == "⠼⠁|⠲|⠰⠁|⠝|⠙" and signs("1.,.but") == "⠼⠁|⠲|⠂|⠲|⠰⠃|⠥|⠞"
-  expect signs("3.B") == "⠼⠉|⠲|⠰⠠⠃"
+  expect signs("3.B") == "⠼⠉|⠲|⠰⠠⠃" and signs("3.AB") == "⠼⠉|⠲|⠰⠠⠁|⠠⠃"
   expect signs("1.5") == "⠼⠁|⠲|⠼⠑"
   expect signs("1-and") == "⠼⠁|⠤|⠯" and signs("1.a.and") == "⠼⠁|⠲|⠰⠁|⠲|⠯"
 }
