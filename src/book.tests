@@ -26,6 +26,8 @@ test "only the first character can be a byte-order mark" {
   expect book_of("\u{feff}\u{feff}").shown() == "⠿+⠿¶"
 }
 
+expect book_of("a \u{ad} cab").shown() == "⠁ ⠿+⠿ ⠉⠁⠃¶"
+
 test "a book has every word of its text, in order" (pieces: List<(Text, Bool)>) {
   sample = english()
   text = pieces.map(((piece, is_last)) => piece + if is_last { "\n\n" } else { " " }).join("")

@@ -69,6 +69,13 @@ test "an accent may be its own character, and one that the table lacks is marked
   expect signs("a☃") == "⠁|⠿⠿"
 }
 
+test "a soft hyphen isn't felt, unless its word has nothing else" {
+  expect signs("won\u{ad}der\u{ad}ful") == "⠺|⠕|⠝|⠙|⠻|⠋|⠥|⠇"
+  expect signs("sis\u{ad}ter") == "⠎|⠊|⠌|⠻"
+  expect signs("cafe\u{ad}\u{301}") == signs("café")
+  expect signs("\u{ad}") == "⠿⠿" and signs("\u{ad}\u{ad}") == "⠿⠿|⠿⠿"
+}
+
 test "every word has a sign" (word: Text) {
   expect translate_word(english(), word).is_empty() == word.is_empty()
 }
