@@ -76,6 +76,20 @@ test "a soft hyphen isn't felt, unless its word has nothing else" {
   expect signs("\u{ad}") == "⠿⠿" and signs("\u{ad}\u{ad}") == "⠿⠿|⠿⠿"
 }
 
+test "with any table, soft hyphens make no difference to a word" (
+  rows: List<DrawnRow>,
+  parts: List<Symbols>,
+  ending: Text,
+) {
+  drawn = samples.table_of(rows)
+  texts = parts.map(part => samples.text_of(part)) + [ending.replace("\u{ad}", "")]
+  if texts.join("").is_empty() { return }
+  margin = each("", "\u{ad}")
+  hyphenated = margin + texts.join(each("\u{ad}", "\u{ad}\u{ad}")) + margin
+  expect translate_word(drawn, hyphenated).map(piece => copy piece.cells)
+    == translate_word(drawn, texts.join("")).map(piece => copy piece.cells)
+}
+
 test "every word has a sign" (word: Text) {
   expect translate_word(english(), word).is_empty() == word.is_empty()
 }
