@@ -8,7 +8,7 @@
 - Only a display can tell whether the place that it names is out of date, so rule 7 depends on its catching up as README.md says. If the reader has moved on two displays, the one that reached the server wins, unless it stopped at a word that the other has passed through. The server could enforce this if `OPEN` carried a ticket from the earlier view.
 - Should a reader be able to read while the disk is broken or slow? After a failed sync nobody can sign in, and while a save is slow that display gets no more lines. Otherwise, sign-ins and saves would have to go on apart from the disk.
 - How close to Unified English Braille must it be? The rules for indicators are simpler, and a table can't change them. So the comma of "hello,world" is the sign for "ea".
-- Should books be tidied as they're read? A soft hyphen is shown as the `unknown` sign, and a no-break space ends a word. Only LF or CR LF ends a line, so a file that uses a bare CR or U+2029 is one long paragraph.
+- Should books be tidied as they're read? A no-break space ends a word. Only LF or CR LF ends a line, so a file that uses a bare CR or U+2029 is one long paragraph.
 - Must the narrowest displays work? The indent takes two cells, so one or two are always refused, and ordinary text needs five or more with the sample table.
 
 ## Rules that must always hold
@@ -23,11 +23,13 @@
 9. If I'm told that my place is saved, it's kept until I move again, whatever fails.
 10. While the server runs, a full disk never sends me back to an older place.
 11. The displays that I've put down can't keep another reader out.
+12. No character that can be seen in print is left out of my lines.
 
 ## Other rules
 - A paragraph is indented by two cells. A word is split only if it's too long for a line of its own, counting the indent if it begins a paragraph, and then its line ends with dots 3 and 6.
 - An indicator stays on the same line as its sign.
 - A character that the table lacks is shown as the `unknown` sign, and is never left out.
+- A word is translated as if its soft hyphens (U+00AD) weren't there, unless it has nothing else.
 - For contractions and capitals, punctuation ends a word, as in "1st-rate", but an apostrophe between two letters doesn't. For lines and places, only white space does.
 - A word that's all capitals, with no digit, gets the capital indicator twice. In any other, a contraction isn't used where it would hide a capital.
 - A word with a digit in it isn't contracted, and a letter after a digit gets the letter indicator. Letters that follow a digit with only full stops or commas between are written just as if they came straight after it, so each capital of "1.AB" has its own indicator.

@@ -69,7 +69,7 @@ A display has three duties of its own:
 These hold for every text, table, width and order of messages, of calls that return. The proofs take Stet's libraries at their word, above all on where a text's lines and words end, on Unicode's accents and lower case, on whose a token is, and on what the store has saved. They limit what the server does, so that it acts on each request, and sends any lines at all, is only tested.
 
 **The book**
-- **No print is left out or repeated.** A word's signs stand for all of its characters, once each and in order. Each sign is the whole of a table's row for just that print, or else the unknown sign, for one character that has no `anywhere` row. Reading the table's file, choosing among the rows that match and choosing the indicators are only tested.
+- **No print is left out or repeated.** A word's signs stand for all of its characters, once each and in order, apart from soft hyphens in a word that has anything else. Each sign is the whole of a table's row for just that print, or else the unknown sign, for one character that has no `anywhere` row. Reading the table's file, choosing among the rows that match and choosing the indicators are only tested.
 - **The book has the text's words,** and a place's word number counts them, whatever the table. Its paragraphs end just at the text's blank lines, and at its end. That no word translates to nothing is checked for each word as the book is loaded.
 - **A contraction is never split.** Each sign is marked in the book as one, together with its indicators, and no line ends inside one. A width is refused as narrow only if some sign is longer than the width less three.
 

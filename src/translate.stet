@@ -3,18 +3,24 @@
 import unicode
 import ./table { allows, Dots, Indicators, Row, Sign, Table }
 
+const soft_hyphen = "\u{ad}"
+
 // Cells that a line mustn't end inside, and the print that they stand for, in lower case.
 pub data Piece { cells: Sign, print: ProofOnly<List<Char>> }
 
 // `word` is what lies between two spaces, so it includes its punctuation.
 pub fn translate_word(table: Table, word: Str) -> List<Piece> {
-  // No print is left out, repeated or moved.
-  claim result.flat_map(piece => piece.print) == lower_case(unicode.nfc(word).char_list())
+  // No print is left out, repeated or moved, apart from the soft hyphens among other characters.
+  spec visible = word.replace("\u{ad}", "")
+  claim result.flat_map(piece => piece.print)
+    == lower_case(unicode.nfc(if visible.is_empty() { word } else { visible }).char_list())
 
   // A piece is the whole of one sign for its print, after any indicators.
   claim every piece in result { stands_for(table, piece.cells, piece.print) }
 
-  chars = unicode.nfc(word).char_list()
+  // A word of nothing else keeps its soft hyphens, since it has a number and so needs a cell.
+  unhyphenated = word.replace(soft_hyphen, "")
+  chars = unicode.nfc(if unhyphenated.is_empty() { word } else { unhyphenated }).char_list()
   lower = lower_case(chars)
   var pieces = List<Piece>(), from = 0
   for at in 0..chars.size {
