@@ -184,6 +184,23 @@ test "a row of dashes in a book doesn't feel like the end of the book" {
   })
 }
 
+test "a lone CR ends a line of the text, and U+2029 ends a paragraph" {
+  two_paragraphs = "paragraph __⠕⠝⠑, book __⠞⠺⠕_⠹⠗⠑⠑"
+  (text, wanted) = each(
+    ("one\r\rtwo\rthree", two_paragraphs),
+    ("one\u{2029}two three", two_paragraphs),
+    ("one\r\ntwo\r\nthree", "book __⠕⠝⠑_⠞⠺⠕_⠹⠗⠑⠑"),
+  )
+
+  with_server(() => {
+    io.save("books/one.txt", text)
+    start([])
+    sign_in("desk")
+    reply = send("desk", "OPEN one 40 3").replace("\u{2800}", "_")
+    expect reply.lines()[2..].map(line => line.words().list()[5..7].join(" ")).join(", ") == wanted
+  })
+}
+
 test "a book that can't be opened leaves the display with the one it had" {
   with_server(() => {
     sign_in("desk")
