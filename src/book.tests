@@ -45,13 +45,30 @@ test "a book has every word of its text, in order" (pieces: List<(Text, Bool)>) 
   }
 }
 
-table Separator      | text: Str          | next: Next {
-  space              | " "                | :new_word
-  wide_spaces        | "\t\u{a0}\u{2003}" | :new_word
-  line_break         | "\n"               | :new_word
-  padded_line_break  | " \r\n "           | :new_word
-  blank_line         | "\n\n"             | :new_paragraph
-  padded_blank_lines | "\r\n\u{a0}\r\n\n" | :new_paragraph
+table Space           | text: Str  | line_ends: Int {
+  space               | " "        | 0
+  tab                 | "\t"       | 0
+  no_break_space      | "\u{a0}"   | 0
+  em_space            | "\u{2003}" | 0
+  line_separator      | "\u{2028}" | 0
+  lf                  | "\n"       | 1
+  cr                  | "\r"       | 1
+  cr_lf               | "\r\n"     | 1
+  paragraph_separator | "\u{2029}" | 2
+}
+
+type Separator = List<Space> where 1 <= it.size <= 4
+
+fn written(separator: [Space]) -> Text { separator.map(space => space.text).join("") }
+
+// It takes two line ends to make a blank line, and a CR with an LF straight after it is just one.
+fn next_after(separator: [Space]) -> Next {
+  var line_ends = separator.sum(space => space.line_ends)
+  for at in 1..separator.size {
+    if separator[at - 1] is :cr and separator[at] is :lf { line_ends -= 1 }
+  }
+
+  if line_ends >= 2 { :new_paragraph } else { :new_word }
 }
 
 // The proofs take the library's word for where a text's lines and words end, and this doesn't.
@@ -63,10 +80,10 @@ test "with any table, a book marks each sign, word and paragraph of its text" (
 ) {
   drawn = samples.table_of(rows)
   words = ([first_word] + rest.map(pair => copy pair.1)).map(word => samples.text_of(word))
-  var text = "{margin.text}", wanted = List<(Place, Cell)>()
+  var text = written(margin), wanted = List<(Place, Cell)>()
   for word_number, word in words {
     separator = rest.get(word_number)?.0
-    text += word + (separator else margin).text
+    text += word + written(separator else margin)
     var cell = 0
     for piece in translate_word(drawn, word) {
       for at, dots in piece.cells {
@@ -76,11 +93,14 @@ test "with any table, a book marks each sign, word and paragraph of its text" (
       }
     }
 
-    wanted[wanted.size - 1].1.next = separator?.next else :new_paragraph
+    wanted[wanted.size - 1].1.next = separator.map(spaces => next_after(spaces)) else :new_paragraph
   }
 
   book = from_text(drawn, text) else panic("it has a word")
   expect List.filled_by(book.cells.size, at => (book.place_at(at), book.cells[at])) == wanted
+
+  // Bookmarks that are already saved have this checksum, of the text just as it's written.
+  expect book.edition == crc.crc32(0, text)
 }
 
 test "a place counts words, and cells within the word" {
