@@ -8,7 +8,7 @@
 - Only a display can tell whether the place that it names is out of date, so rule 7 depends on its catching up as README.md says. If the reader has moved on two displays, the one that reached the server wins, unless it stopped at a word that the other has passed through. The server could enforce this if `OPEN` carried a ticket from the earlier view.
 - Should a reader be able to read while the disk is broken or slow? After a failed sync nobody can sign in, and while a save is slow that display gets no more lines. Otherwise, sign-ins and saves would have to go on apart from the disk.
 - How close to Unified English Braille must it be? The rules for indicators are simpler, and a table can't change them. So the comma of "hello,world" is the sign for "ea".
-- Should books be tidied as they're read? A no-break space ends a word. Only LF or CR LF ends a line, so a file that uses a bare CR or U+2029 is one long paragraph.
+- Should books be tidied as they're read? A no-break space ends a word.
 - Must the narrowest displays work? The indent takes two cells, so one or two are always refused, and ordinary text needs five or more with the sample table.
 
 ## Rules that must always hold

@@ -30,7 +30,7 @@ That confirms line 1, marks the word "get" on it, and changes to 40 cells, where
     …
 
 ## Books and the table
-Each NAME.txt in the folder is a book, in UTF-8, with a blank line between paragraphs. They're read at startup, which takes about a second for each 10 MB, and three times their size in memory.
+Each NAME.txt in the folder is a book, in UTF-8, with a blank line or U+2029 between paragraphs. A line ends with LF, CR LF or a lone CR. They're read at startup, which takes about a second for each 10 MB, and three times their size in memory.
 
 A row of the table is a usage, some lower-case print and its dots, as in `later ness 56-234`. A line that begins with # is a comment. The usage says where in a word the row applies: `anywhere`, `word` (the whole word), `start`, `middle`, `end` or `later` (anywhere but the start). The longest row that applies is used. Four more rows are required, which are `indicator capital`, `number`, `letter` and `unknown`, each with its dots. The sample has only the commonest signs of Unified English Braille.
 
@@ -70,7 +70,7 @@ These hold for every text, table, width and order of messages, of calls that ret
 
 **The book**
 - **No print is left out or repeated.** A word's signs stand for all of its characters, once each and in order, apart from soft hyphens in a word that has anything else. Each sign is the whole of a table's row for just that print, or else the unknown sign, for one character that has no `anywhere` row. Reading the table's file, choosing among the rows that match and choosing the indicators are only tested.
-- **The book has the text's words,** and a place's word number counts them, whatever the table. Its paragraphs end just at the text's blank lines, and at its end. That no word translates to nothing is checked for each word as the book is loaded.
+- **The book has the text's words,** and a place's word number counts them, whatever the table. Its paragraphs end just at the text's blank lines, and at its end. Turning CR and U+2029 into line ends beforehand is only tested. That no word translates to nothing is checked for each word as the book is loaded.
 - **A contraction is never split.** Each sign is marked in the book as one, together with its indicators, and no line ends inside one. A width is refused as narrow only if some sign is longer than the width less three.
 
 **The lines**

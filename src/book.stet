@@ -55,7 +55,8 @@ pub fn span_at(starts: [Size], position: Size) -> Size {
 // A blank line ends a paragraph, and any other white space ends a word. Returns none if the text
 // has no words.
 pub fn from_text(table: Table, text: Str) -> Book? {
-  spec words = words_in(text.lines())
+  spec text_lines = with_lf_line_ends(text).lines()
+  spec words = words_in(text_lines)
   claim (result is none) == (words.size == 0)
 
   // The book's word of each number is the text's, with each of its pieces marked as one sign.
@@ -67,12 +68,13 @@ pub fn from_text(table: Table, text: Str) -> Book? {
   claim if result is some(book) {
     every number in 1..words.size {
       (book.cells[book.word_starts[number] - 1].next is :new_paragraph)
-        == has_blank_line_after(text.lines(), text.lines().size, number)
+        == has_blank_line_after(text_lines, text_lines.size, number)
     }
   }
 
   var cells = List<Cell>(), word_starts: List<Size> = [0]
-  lines = text.lines()
+  lf_text = with_lf_line_ends(text)
+  lines = lf_text.lines()
   for line_number, line in lines {
     invariant has_words(cells, word_starts, table, words_in(lines[..line_number]))
     invariant has_paragraphs(cells, word_starts, lines, line_number)
@@ -104,6 +106,11 @@ pub fn from_text(table: Table, text: Str) -> Book? {
   if cells.is_empty() { return none }
   end_with(edit cells, :new_paragraph)
   Book { cells, word_starts, edition: crc.crc32(0, text) }
+}
+
+// A line may also end with CR LF or a lone CR, and a paragraph separator counts as a blank line.
+fn with_lf_line_ends(text: Str) -> Text {
+  text.replace("\r\n", "\n").replace("\r", "\n").replace("\u{2029}", "\n\n")
 }
 
 spec fn words_in(lines: [Str]) -> [Str] { lines.flat_map(line => unicode.words(line)) }
