@@ -66,11 +66,11 @@ A display has three duties of its own:
 **Catching up.** The reader may have made moves that no `AT` has called `saved`, while they were disconnected, as the connection dropped or while the disk was failing. So the display remembers the last word that was called `saved`, or else the one where the book opened, and each that they've moved to since. If the book opens at one of those, it sends `OPEN` again with their place. That's their line's `from`, or the cell under their finger, which it finds by counting on from there. If the book opens at any other word, they've read on with another display, and it leaves them there.
 
 ## What's proved
-These hold for every text, table, width and order of messages, of calls that return. The proofs take Stet's libraries at their word, above all on where a text's lines and words end, on Unicode's accents and lower case, on whose a token is, and on what the store has saved. They limit what the server does, so that it acts on each request, and sends any lines at all, is only tested.
+These hold for every text, table, width and order of messages, of calls that return. The proofs take Stet's libraries at their word, above all on where a line's words end, on Unicode's accents and lower case, on whose a token is, and on what the store has saved. They limit what the server does, so that it acts on each request, and sends any lines at all, is only tested.
 
 **The book**
 - **No print is left out or repeated.** A word's signs stand for all of its characters, once each and in order, apart from soft hyphens in a word that has anything else. Each sign is the whole of a table's row for just that print, or else the unknown sign, for one character that has no `anywhere` row. Reading the table's file, choosing among the rows that match and choosing the indicators are only tested.
-- **The book has the text's words,** and a place's word number counts them, whatever the table. Its paragraphs end just at the text's blank lines, and at its end. Turning CR and U+2029 into line ends beforehand is only tested. That no word translates to nothing is checked for each word as the book is loaded.
+- **The book has the text's words,** and a place's word number counts them, whatever the table. Its paragraphs end just at the text's blank lines, and at its end. Dividing the text into lines is only tested. That no word translates to nothing is checked for each word as the book is loaded.
 - **A contraction is never split.** Each sign is marked in the book as one, together with its indicators, and no line ends inside one. A width is refused as narrow only if some sign is longer than the width less three.
 
 **The lines**

@@ -55,7 +55,7 @@ pub fn span_at(starts: [Size], position: Size) -> Size {
 // A blank line ends a paragraph, and any other white space ends a word. Returns none if the text
 // has no words.
 pub fn from_text(table: Table, text: Str) -> Book? {
-  spec text_lines = with_lf_line_ends(text).lines()
+  spec text_lines = lines_of(text)
   spec words = words_in(text_lines)
   claim (result is none) == (words.size == 0)
 
@@ -73,8 +73,7 @@ pub fn from_text(table: Table, text: Str) -> Book? {
   }
 
   var cells = List<Cell>(), word_starts: List<Size> = [0]
-  lf_text = with_lf_line_ends(text)
-  lines = lf_text.lines()
+  lines = lines_of(text)
   for line_number, line in lines {
     invariant has_words(cells, word_starts, table, words_in(lines[..line_number]))
     invariant has_paragraphs(cells, word_starts, lines, line_number)
@@ -108,9 +107,19 @@ pub fn from_text(table: Table, text: Str) -> Book? {
   Book { cells, word_starts, edition: crc.crc32(0, text) }
 }
 
-// A line may also end with CR LF or a lone CR, and a paragraph separator counts as a blank line.
-fn with_lf_line_ends(text: Str) -> Text {
-  text.replace("\r\n", "\n").replace("\r", "\n").replace("\u{2029}", "\n\n")
+// A line ends with LF, CR LF or a lone CR, and a paragraph separator counts as a blank line.
+fn lines_of(text: Str) -> List<Str> {
+  var lines = List<Str>()
+  for up_to_lf in text.lines() {
+    for line in up_to_lf.split('\r') {
+      for at, part in line.split_text("\u{2029}") {
+        if at > 0 { lines.push("") }
+        lines.push(part)
+      }
+    }
+  }
+
+  lines
 }
 
 spec fn words_in(lines: [Str]) -> [Str] { lines.flat_map(line => unicode.words(line)) }
