@@ -1,15 +1,8 @@
 # Notes
 
 ## Open questions
-- SPEC.md names no protocol, table format or display. This program defines a protocol and a table format of its own, so a real display needs a small driver.
-- "Checked" is taken to mean that each line carries a checksum, and counts as held only once the display has confirmed it.
-- SPEC.md doesn't say who may read. What someone reads is private, and a stranger could move their place, so each reader signs in with a token.
-- If a book's text is edited, "the same word" may no longer exist. The reader is warned, and the server doesn't search for it.
-- Only a display can tell whether the place that it names is out of date, so rule 7 depends on its catching up as README.md says. If the reader has moved on two displays, the one that reached the server wins, unless it stopped at a word that the other has passed through. The server could enforce this if `OPEN` carried a ticket from the earlier view.
-- Should a reader be able to read while the disk is broken or slow? After a failed sync nobody can sign in, and while a save is slow that display gets no more lines. Otherwise, sign-ins and saves would have to go on apart from the disk.
-- How close to Unified English Braille must it be? The rules for indicators are simpler, and a table can't change them. So the comma of "hello,world" is the sign for "ea".
-- Should books be tidied as they're read? A no-break space ends a word.
-- Must the narrowest displays work? The indent takes two cells, so one or two are always refused, and ordinary text needs five or more with the sample table.
+- Should "1.AB" have the capital indicator twice at its start, as "AB" does? It's written like "1AB", with one before each letter, since letters after a number's full stop are treated like those straight after a digit.
+- What should a display do if it's disconnected with no `BYE`? It can't tell that it was replaced, so if it reconnects by itself, it displaces the reader's newer display once.
 
 ## Rules that must always hold
 1. The lines that my display has confirmed join up, with no word missing or repeated.
@@ -32,7 +25,7 @@
 - A word is translated as if its soft hyphens (U+00AD) weren't there, unless it has nothing else.
 - For contractions and capitals, punctuation ends a word, as in "1st-rate", but an apostrophe between two letters doesn't. For lines and places, only white space does.
 - A word that's all capitals, with no digit, gets the capital indicator twice. In any other, a contraction isn't used where it would hide a capital.
-- A word with a digit in it isn't contracted, and a letter after a digit gets the letter indicator. Letters that follow a digit with only full stops or commas between are written just as if they came straight after it, so each capital of "1.AB" has its own indicator.
+- A word with a digit in it isn't contracted, and a letter after a digit gets the letter indicator. Letters that follow a digit with only full stops or commas between are written just as if they came straight after it.
 - Letters that would be read as another word's contraction are spelled out, with the letter indicator if that isn't enough. So a sign that the table gives to two whole words is used for neither.
 - Of two rows that are as long, the earlier one is used.
 - The balance follows the reader's last 16 moves in that book, on any display. The slots for lines behind are the slots less one, times how many of those moves went back, divided by 16 and rounded up. It's 16 even if there have been fewer moves. There's always a slot for a line ahead, and one for a line behind if the display has three. Near either end of the book, the spare slots go to the other side.

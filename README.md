@@ -65,6 +65,16 @@ A display has three duties of its own:
 
 **Catching up.** The reader may have made moves that no `AT` has called `saved`, while they were disconnected, as the connection dropped or while the disk was failing. So the display remembers the last word that was called `saved`, or else the one where the book opened, and each that they've moved to since. If the book opens at one of those, it sends `OPEN` again with their place. That's their line's `from`, or the cell under their finger, which it finds by counting on from there. If the book opens at any other word, they've read on with another display, and it leaves them there.
 
+## Limits
+- **The protocol and the table's format are this program's own,** so a real display needs a small driver. A line is *checked* in that it carries a checksum, and counts as held only once the display has confirmed it. Each reader needs a token, and anyone who has it can read as them.
+- **An edited book may not have the same word.** The reader is warned with `changed`, and the server doesn't search for it.
+- **`OPEN` carries no ticket,** so the server believes any place that a display names, and catching up is the display's duty. If the reader has moved on two displays, the one that reached the server wins, unless it stopped at a word that the other has passed through.
+- **A failed sync** leaves each new place `unsaved` until the disk works again. While a save is slow, that display gets no more lines.
+- **A width that's too narrow for a sign is refused.** The indent takes two cells, so one or two are always refused, and ordinary text needs five or more with the sample table.
+- **A no-break space ends a word,** as any white space does.
+- **The indicators are simpler than Unified English Braille's,** and a table can't change their rules. So the comma of "hello,world" feels like the sign for "ea".
+- **A connection that's been replaced can keep its room for up to two seconds.** With 256 MB there's room for about 30, so that many stuck displays in one burst get others `BYE busy` for that long.
+
 ## What's proved
 These hold for every text, table, width and order of messages, of calls that return. The proofs take Stet's libraries at their word, above all on where a line's words end, on Unicode's accents and lower case, on whose a token is, and on what the store has saved. They limit what the server does, so that it acts on each request, and sends any lines at all, is only tested.
 

@@ -71,7 +71,7 @@ fn next_after(separator: [Space]) -> Next {
   if line_ends >= 2 { :new_paragraph } else { :new_word }
 }
 
-// The proofs take the library's word for where a text's lines and words end, and this doesn't.
+// The proofs take the library's word for where a line's words end, and don't cover `lines_of`.
 test "with any table, a book marks each sign, word and paragraph of its text" (
   rows: List<DrawnRow>,
   first_word: Symbols,

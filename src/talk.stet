@@ -83,8 +83,7 @@ fn converse(edit connection: listener.Connection, turn: Turn, books: Library) {
   }
 }
 
-// Returns none if the turn is over. A connection that a display has lost stays silent, and
-// would otherwise keep its room in the listener from other readers.
+// Returns none if the turn is over, so that a silent display is told at once.
 fn next_line_in(edit connection: listener.Connection, turn: Turn) -> List<u8>? {
   connection.mark_idle()  // A shutdown doesn't wait for a connection that is between requests.
   connection.read_line_or(max_line_size, turn.end(), () => not places.is_latest(turn))
