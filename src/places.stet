@@ -46,6 +46,7 @@ pub fn save(turn: Turn, book: Str, bookmark: Bookmark) -> Bool {
     save_marks returned _ or is_on_disk(turn, book, bookmark) returned true
   }
 
+  claim if succeeds and not result { Memory.note returned none or is_latest(turn) returned false }
   claim if fails { Memory.note returned some(_) }
 
   if is_on_disk(turn, book, bookmark) { return is_latest(turn) }

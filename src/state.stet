@@ -48,6 +48,7 @@ pub fn Turn.end(self) -> tasks.Notify { turn_begun.derive_from_text(@reader) }
 
 pub fn Recent.begin_turn(edit self, reader: Str) -> Turn {
   claim @is_latest(result) and result.reader == reader
+  claim identical(@unsaved, old @unsaved)
 
   // Every earlier turn of this reader's is over.
   claim if (old @latest_turns).get(reader) is some(earlier) { result.number > earlier }
