@@ -1,6 +1,7 @@
 # Notes
 
 ## Open questions
+- Is 35 seconds soon enough to store an `unsaved` place, if the server was itself started on a full disk? Stet's store then waits up to about 32 seconds between its own tries, and can't be hurried. Otherwise it takes about one.
 - Should "1.AB" have the capital indicator twice at its start, as "AB" does? It's written like "1AB", with one before each letter, since letters after a number's full stop are treated like those straight after a digit.
 - What should a display do if it's disconnected with no `BYE`? It can't tell that it was replaced, so if it reconnects by itself, it displaces the reader's newer display once.
 
@@ -35,6 +36,6 @@
 - After a change of table, a reader keeps their word.
 - A book is `new` only the first time that a reader opens it, which gives them a bookmark.
 - While the disk is full or failing, a reader can sign in and read, and a new place or book is `unsaved`. Any display of theirs opens there, with their latest balance.
-- An `unsaved` place is stored within 30 seconds of there being room, even with no display connected, and is tried once more when the server is stopped. An older place never replaces a newer one.
+- An `unsaved` place is stored within 30 seconds of there being room (35 if the server was started on a full disk), even with no display connected, and is tried once more when the server is stopped. An older place never replaces a newer one.
 - A display that has been replaced is told at once, and its connection gives up its room within two seconds. If it's reading nothing, or waiting for a slow save, it may miss its `BYE replaced`.
 - A book that's empty, isn't UTF-8 or has a space in its name is logged and left out. A bad table stops the server from starting.

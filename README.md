@@ -105,7 +105,7 @@ These hold for every text, table, width and order of messages, of calls that ret
 - Translation is compared with a plain version, on generated tables and words. With the sample table, the digits that a reader feels are just those in print.
 - A display that follows the protocol ends up full, never overflows and agrees with the server about the place, however messages cross each other, a change of width, a reconnection or a crash. Going back to an earlier display doesn't undo what was read on another.
 - Through generated edits of a book, it opens at the word that the reader last chose, and says `changed` just if they chose it in another text.
-- However the disk fills and empties, each opening is at the reader's last move. A crash takes them back no further than the last place that was called `saved`, and not at all once there's been room for 30 seconds.
+- However the disk fills and empties, each opening is at the reader's last move. A crash takes them back no further than the last place that was called `saved`, and not at all once there's been room for 30 seconds, or 35 if the server was started on a full disk.
 - A connection that's been replaced is gone within two seconds, even if it reads nothing or keeps sending. So displays that keep reconnecting or get stuck don't shut other readers out.
 - Examples cover the choice of lines ahead and behind, loading the books, the protocol's text, and that a valid request isn't refused.
 

@@ -51,7 +51,9 @@ fn serve(address: net.Address, readers: config.Tokens, books: Library) {
     background: places.keep_saving,
   )
   if not has_listened { tasks.quit(1) }
-  places.save_the_rest()  // An operator who has just made room may restart the server at once.
+
+  // An operator who has just made room may restart the server at once.
+  places.save_the_rest() catch e { Log.line("stopping with places that can't be saved: {e}") }
 }
 
 // The exit code is 2 for a bad setting, 3 if the data is in use, 4 if it's damaged, and 1 for any

@@ -46,8 +46,13 @@ fn with_server(scenario: fn()) {
 }
 
 // Sends a line on the named connection, which stays open, and returns the lines that come back.
+// The disk may hold up the AT that follows an OPENED, so a pause there doesn't end the reply.
 fn send(connection: Str, line: Str) -> Text {
-  write_bytes(connection, "{line}\n", 10s).bytes().utf8_lossy().trim_end()
+  reply = write_bytes_until(connection, "{line}\n", 10s, so_far => {
+    so_far.bytes().lines().last() is some(latest) and not latest.starts_with("OPENED")
+  })
+
+  reply.bytes().utf8_lossy().trim_end()
 }
 
 fn receive(connection: Str) -> Text { write_bytes(connection, "", 1s).bytes().utf8_lossy() }
@@ -493,6 +498,23 @@ test "that place is stored once there's room, with no display connected" {
   })
 }
 
+// A store that was opened on a full disk takes no change until it has copied its rows, and waits
+// as long as 32 seconds between its tries at that.
+const wait_after_a_full_start = 35s
+
+test "so is one in a server that was started on a full disk" {
+  with_server(() => {
+    read_on_a_full_disk()
+    _ = open_after_a_kill()
+    expect settle("later", "READ 1 9").ends_with("AT 1 9 0 18.0 unsaved")
+    close("later")
+    wait(each(1s, 40s, 100s, 5m, 1h))
+    set_disk_fault(:ok)
+    wait(wait_after_a_full_start)
+    expect open_after_a_kill() == "OPENED 1 20 resumed\nAT 1 9 0 18.0 saved"
+  })
+}
+
 test "it's stored too if the server is stopped as soon as there's room" {
   with_server(() => {
     read_on_a_full_disk()
@@ -560,6 +582,7 @@ data Seat { connection: Text, view: Int, volume: Volume }
 
 type Household {
   is_disk_full: Bool = false,
+  was_started_full: Bool = false,
   sign_ins: Int = 0,
   seats: Map<Reader, Seat> = Map(),
   progress: Map<(Reader, Volume), Progress> = Map(),
@@ -597,6 +620,7 @@ fn Household.open(edit self, reader: Reader, volume: Volume) -> Text {
 
 fn Household.restart(edit self) {
   start([])
+  @was_started_full = @is_disk_full
   for reader in Reader.all {
     @pick_up(reader)
     for volume in Volume.all {
@@ -619,7 +643,7 @@ fn Household.follow(edit self, event: DiskEvent) {
       for _, edit known in @progress { known.after_a_crash.push(known.line) }
     }
     :half_a_minute_passes => {
-      wait(30s)
+      wait(if @was_started_full { wait_after_a_full_start } else { 30s })
       if @is_disk_full { return }
       for _, edit known in @progress { known.after_a_crash = [known.line] }
     }
@@ -938,8 +962,7 @@ test "a new display waits for a place that's still being saved" {
     expect not write_bytes("desk", "READ 1 8\n", 500ms).contains("AT")
     close("desk")
     sign_in("pocket")
-    reply = write_bytes_until("pocket", "OPEN cabs 20 3\n", 10s, so_far => so_far.contains("AT"))
-    expect reply.bytes().starts_with("OPENED 1 9 resumed\nAT 1 3 8 16.0 saved\n")
+    expect settle("pocket", "OPEN cabs 20 3") == "OPENED 1 9 resumed\nAT 1 3 8 16.0 saved"
   })
 }
 

@@ -6,7 +6,7 @@ import server/saved_state
 import ./bookmark { Bookmark }
 import ./state { database, Mark, Memory, State, Turn }
 
-const retry_interval = 5s
+const retry_interval = 1s
 
 pub fn sign_in(reader: Str) -> Turn {
   claim any Memory.begin_turn(name) returned turn { name == reader and turn == result }
@@ -89,11 +89,12 @@ fn save_marks(marks: [Mark]) {
 
 // Saves the places that the disk had no room for, once it has.
 pub fn keep_saving() {
-  while tasks.sleep(retry_interval) is :woke { save_the_rest() }
+  while tasks.sleep(retry_interval) is :woke {
+    save_the_rest() catch _ {}  // Each of these places was logged when it first couldn't be saved.
+  }
 }
 
 pub fn save_the_rest() {
   marks = Memory.all_unsaved()
-  if marks.is_empty() { return }
-  save_marks(marks) catch e { Log.line("still can't save every place: {e}") }
+  if not marks.is_empty() { save_marks(marks) }
 }
