@@ -1,9 +1,7 @@
 # Notes
 
 ## Open questions
-- Is 35 seconds soon enough to store an `unsaved` place, if the server was itself started on a full disk? Stet's store then waits up to about 32 seconds between its own tries, and can't be hurried. Otherwise it takes about one.
-- Should "1.AB" have the capital indicator twice at its start, as "AB" does? It's written like "1AB", with one before each letter, since letters after a number's full stop are treated like those straight after a digit.
-- What should a display do if it's disconnected with no `BYE`? It can't tell that it was replaced, so if it reconnects by itself, it displaces the reader's newer display once.
+- Should a jump wait when its line was confirmed, but the server has since sent `DROP` for it and had no answer? A `READ` gets `AT` at once there, since the display has moved before it sees the `DROP`. It sees a `FOUND` only afterwards, when the line is gone. So the jump gets the `waiting` gap, to keep rules 4 and 15.
 
 ## Rules that must always hold
 1. The lines that my display has confirmed join up, with no word missing or repeated.
@@ -18,6 +16,9 @@
 10. While the server runs, a full disk never sends me back to an older place.
 11. The displays that I've put down can't keep another reader out.
 12. No character that can be seen in print is left out of my lines.
+13. A search never passes over a match, and finds the same words on any display.
+14. `BACK` returns me to the very cell that I jumped from, even on another display.
+15. A jump never leaves me in silence, or moves me to a line that my display hasn't confirmed.
 
 ## Other rules
 - A paragraph is indented by two cells. A word is split only if it's too long for a line of its own, counting the indent if it begins a paragraph, and then its line ends with dots 3 and 6.
@@ -29,13 +30,21 @@
 - A word with a digit in it isn't contracted, and a letter after a digit gets the letter indicator. Letters that follow a digit with only full stops or commas between are written just as if they came straight after it.
 - Letters that would be read as another word's contraction are spelled out, with the letter indicator if that isn't enough. So a sign that the table gives to two whole words is used for neither.
 - Of two rows that are as long, the earlier one is used.
-- The balance follows the reader's last 16 moves in that book, on any display. The slots for lines behind are the slots less one, times how many of those moves went back, divided by 16 and rounded up. It's 16 even if there have been fewer moves. There's always a slot for a line ahead, and one for a line behind if the display has three. Near either end of the book, the spare slots go to the other side.
+- The balance follows the reader's last 16 moves in that book, on any display. A paragraph `SKIP` counts as a `READ` would, and other jumps don't count. The slots for lines behind are the slots less one, times how many of those moves went back, divided by 16 and rounded up. It's 16 even if there have been fewer moves. There's always a slot for a line ahead, and one for a line behind if the display has three. Near either end of the book, the spare slots go to the other side.
 - Moving to a line with no column puts the place at its first cell. Asking again for the same line leaves the place alone.
+- `FIND` and `SKIP` go to the first cell of the nearest fitting word after or before the reader's, and never wrap round. They count from the reader's place, and not from a line that's being waited for.
+- A search compares terms, which are runs of letters and digits in any script. Soft hyphens are ignored. An accent or a vowel sign is part of the term that it follows, and any other character separates terms.
+- Case doesn't count in a search, so "STRASSE" finds "Straße". Accents do, however they're encoded, and even on the last letter before a `*`. Spaces after that `*` are ignored.
+- A chapter begins at the first word of each paragraph whose first term is "chapter", even if that word has no term, as in "* Chapter 2".
+- A `FIND` or a chapter `SKIP` adds the cell that it left to the trail, which keeps the latest 50. `BACK` removes the one that it goes to, and all later ones. Both happen only on arrival.
+- A jump ends any earlier wait, even if it gives `NONE`. A `READ` ends a jump's wait, even for the same line, and that jump then never arrives.
+- `BACK`'s steps are digits, however many. With a sign, they're malformed.
+- A search of a 10 MB book takes under a second, and doesn't hold up other readers.
 - A change of width keeps the place that the reader had when it was asked for. A move in the old view that's made after that doesn't count, and nor does one to a line that wasn't yet confirmed.
-- A changed book opens at the same word number, or at its last word if it's now shorter. Its old bookmark is kept, and each opening says `changed`, until the reader moves to another cell or the display names a place.
-- After a change of table, a reader keeps their word.
+- A changed book opens at the same word number, or at its last word if it's now shorter. Its old bookmark is kept, and each opening says `changed`, until the reader moves to another cell or the display names a place. Until then its trail counts as empty, and it goes only when that bookmark does.
+- After a change of table, a reader keeps their word, and their trail keeps its words.
 - A book is `new` only the first time that a reader opens it, which gives them a bookmark.
-- While the disk is full or failing, a reader can sign in and read, and a new place or book is `unsaved`. Any display of theirs opens there, with their latest balance.
+- While the disk is full or failing, a reader can sign in and read, and a new place or book is `unsaved`. Any display of theirs opens there, with their latest balance and trail.
 - An `unsaved` place is stored within 30 seconds of there being room (35 if the server was started on a full disk), even with no display connected, and is tried once more when the server is stopped. An older place never replaces a newer one.
 - A display that has been replaced is told at once, and its connection gives up its room within two seconds. If it's reading nothing, or waiting for a slow save, it may miss its `BYE replaced`.
 - A book that's empty, isn't UTF-8 or has a space in its name is logged and left out. A bad table stops the server from starting.

@@ -74,6 +74,9 @@ A display has three duties of its own:
 - **A no-break space ends a word,** as any white space does.
 - **The indicators are simpler than Unified English Braille's,** and a table can't change their rules. So the comma of "hello,world" feels like the sign for "ea".
 - **A connection that's been replaced can keep its room for up to two seconds.** With 256 MB there's room for about 30, so that many stuck displays in one burst get others `BYE busy` for that long.
+- **A server that was started on a full disk can take 35 seconds to store an `unsaved` place** once there's room. Stet's store then waits up to about 32 seconds between its own tries, and can't be hurried. Otherwise it takes about one.
+- **"1.AB" is written like "1AB",** with a capital indicator before each letter, and not two at the start as "AB" has.
+- **A display that's disconnected with no `BYE` can't tell that it was replaced.** If it reconnects by itself, it displaces the reader's newer display once.
 
 ## What's proved
 These hold for every text, table, width and order of messages, of calls that return. The proofs take Stet's libraries at their word, above all on where a line's words end, on Unicode's accents and lower case, on whose a token is, and on what the store has saved. They limit what the server does, so that it acts on each request, and sends any lines at all, is only tested.
