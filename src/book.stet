@@ -2,6 +2,7 @@
 import crc
 import unicode
 import ./table { Dots, Sign, Table }
+import ./terms { Index, terms_of }
 import ./translate { Piece, translate_word }
 
 // What comes after a cell.
@@ -18,7 +19,9 @@ pub type Book {
   pub readonly cells: List<Cell>,
   pub readonly word_starts: List<Size>,  // It ends with the position after the last word.
   pub readonly edition: u32,             // a checksum of the text
+  pub readonly index: Index,             // the print, for searches
 }
+  claim @index.starts.size == @word_starts.size
   claim @cells.size > 0 and @cells[@cells.size - 1].next is :new_paragraph
   claim divides(@word_starts, @cells.size)
   claim every word in 1..@word_starts.size {
@@ -72,7 +75,7 @@ pub fn from_text(table: Table, text: Str) -> Book? {
     }
   }
 
-  var cells = List<Cell>(), word_starts: List<Size> = [0]
+  var cells = List<Cell>(), word_starts: List<Size> = [0], index = Index()
   lines = lines_of(text)
   for line_number, line in lines {
     invariant has_words(cells, word_starts, table, words_in(lines[..line_number]))
@@ -99,12 +102,13 @@ pub fn from_text(table: Table, text: Str) -> Book? {
 
       add_word(edit cells, translate_word(table, word))
       word_starts.push(cells.size)
+      index.add_word(word)
     }
   }
 
   if cells.is_empty() { return none }
   end_with(edit cells, :new_paragraph)
-  Book { cells, word_starts, edition: crc.crc32(0, text) }
+  Book { cells, word_starts, edition: crc.crc32(0, text), index }
 }
 
 // A line ends with LF, CR LF or a lone CR, and a paragraph separator counts as a blank line.

@@ -103,6 +103,11 @@ test "with any table, a book marks each sign, word and paragraph of its text" (
   expect book.edition == crc.crc32(0, text)
 }
 
+test "a book keeps the terms of each word, and some words have none" {
+  index = book_of("A cab-man\n\n— sat.").index
+  expect index.terms == "a cab man sat " and index.starts == [0, 2, 10, 10, 14]
+}
+
 test "a place counts words, and cells within the word" {
   book = book_of("a cab go")
   expect book.place_at(3) == Place { word: 1, cell: 2 }
