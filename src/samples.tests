@@ -21,6 +21,20 @@ pub fn book_of(text: Str) -> Book {
   book.from_text(english(), text) else panic("it has no words")
 }
 
+// It has 26 words, and 13 lines at a width of 12.
+pub const tale = """
+  Chapter 1
+
+  The cab came. A cab-man sat in the
+  cab, and Ann’s cat ran.
+
+  CHAPTER 2
+
+  Cabs wait. The cat came back to the
+
+  cab.
+  """
+
 // ## Generated tables and words
 
 // With so few characters, a generated row often applies to a generated word.

@@ -45,3 +45,39 @@ pub fn Index.add_word(edit self, word: Str) {
 }
 
 pub fn Index.word_count(self) -> Size { @starts.size - 1 }
+
+pub fn Index.terms_in(self, word: Size) -> [u8] { @terms[@starts[word]..@starts[word + 1]] }
+
+// ## Matching
+
+// The terms to look for. If the last needn't be whole, it has no space after it.
+pub type Query { terms: Text }
+
+// Returns none if the text has no term, since it then matches nothing.
+pub fn Query.of(text: Str) -> Query? {
+  terms = terms_of(text)
+  if terms.is_empty() { return none }
+  is_prefix = text.replace(soft_hyphen, "").ends_with("*")
+  Query { terms: if is_prefix { terms.trim_suffix(" ") } else { terms } }
+}
+
+// Whether a match begins in this word. It may go on into later ones.
+pub fn Index.has_match_in(self, word: Size, query: Query) -> Bool {
+  for at in @starts[word]..@starts[word + 1] {
+    if @is_match_at(at, query) { return true }
+  }
+
+  false
+}
+
+fn Index.is_match_at(self, at: Size, query: Query) -> Bool {
+  (at == 0 or @terms[at - 1] == ' ')
+    and @terms[at..].starts_with(query.terms)
+    and not begins_with_accent(@terms[at + query.terms.size..])
+}
+
+// "cafe*" doesn't find "café", and the same goes for an accent that isn't joined to its letter. A
+// vowel sign belongs to one script, and may follow the `*` as a letter may.
+fn begins_with_accent(terms: [u8]) -> Bool {
+  terms.decode_char(0) is some((char, _)) and unicode.script(char) is :inherited
+}
