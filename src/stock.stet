@@ -29,6 +29,10 @@ pub fn Stock.is_confirmed(self, number: Size) -> Bool {
   @slots.get(number) is some(slot) and slot.delivery is :confirmed
 }
 
+pub fn Stock.is_recalled(self, number: Size) -> Bool {
+  @slots.get(number) is some(slot) and slot.is_recalled
+}
+
 pub fn Stock.move_to(edit self, number: Size) {
   proved require @is_confirmed(number)
 

@@ -1,11 +1,13 @@
 // One book as it's open on one display: the reader's place, and the lines around it.
 import ./balance { Habit }
+import ./jumps { Jump }
 import ./layout { Layout }
 import ./protocol { Gap, Notice, Report }
 import ./stock { Capacity, Stock }
 
 // A line that the reader has asked for, and where on it their finger is, if the display can tell.
-data Target { number: Size, column: Size? }
+// If they asked by a jump, the column is the cell that it found.
+data Target { number: Size, column: Size?, jump: Jump? = none }
 
 pub type View {
   pub readonly id: Int,  // Line numbers mean something only within one view.
@@ -82,9 +84,12 @@ pub fn View.note(edit self, number: Int, report: Report) -> Outcome {
     else => @awaited == old @awaited
   }
 
-  // The right check for the awaited line ends the wait, if that line has a slot.
+  // The right check for the awaited line ends the wait, if that line has a slot. A jump may have to
+  // wait for the answer to a recall too.
   claim if (old @awaited)?.number == number and (old @stock).slots.has(number) {
-    if report == :got(protocol.check_of(@id, number, @layout.line(number))) { result == :arrived }
+    if report == :got(protocol.check_of(@id, number, @layout.line(number))) {
+      result == :arrived or ((old @awaited)?.jump is not none and @stock.is_recalled(number))
+    }
   }
 
   // Only the right check confirms a line.
@@ -102,40 +107,56 @@ pub fn View.note(edit self, number: Int, report: Report) -> Outcome {
 
   match report {
     :read(column) => return @ask_for(Target { number, column })
-    :got(check) => return @confirm(number, check)
+    :got(check) => @confirm(number, check)
     :again => @stock.send_again(number)
     :dropped => @stock.note_dropped(number)
     :kept => @stock.note_kept(number)
   }
 
-  :noted
-}
-
-fn View.ask_for(edit self, target: Target) -> Outcome {
-  proved require target.number < @layout.line_count()
-
-  if @stock.is_confirmed(target.number) { return @arrive_at(target) }
-
-  // It may have been sent, but too damaged for the display to ask for it by its number.
-  @stock.send_again(target.number)
-  @awaited = target
-  :gap(:waiting)
-}
-
-fn View.confirm(edit self, number: Size, check: u32) -> Outcome {
-  proved require number < @layout.line_count()
-
-  if check != protocol.check_of(@id, number, @layout.line(number)) {
-    @stock.send_again(number)
-    return :noted
-  }
-
-  @stock.confirm(number)
-  if @awaited is some(target) and target.number == number and @stock.is_confirmed(number) {
+  if @awaited is some(target) and target.number == number and @can_arrive_at(target) {
     return @arrive_at(target)
   }
 
   :noted
+}
+
+// Asks for the cell that a jump has found, as a READ would.
+pub fn View.jump_to(edit self, position: Size, jump: Jump) -> Outcome {
+  proved require position < @layout.book.cells.size
+
+  @ask_for(Target { number: @layout.line_at(position), column: @layout.column_of(position), jump })
+}
+
+pub fn View.stop_waiting(edit self) { @awaited = none }
+
+fn View.ask_for(edit self, target: Target) -> Outcome {
+  proved require target.number < @layout.line_count()
+
+  if @can_arrive_at(target) { return @arrive_at(target) }
+
+  // It may have been sent, but too damaged for the display to ask for it by its number.
+  if not @stock.is_confirmed(target.number) { @stock.send_again(target.number) }
+  @awaited = target
+  :gap(:waiting)
+}
+
+fn View.confirm(edit self, number: Size, check: u32) {
+  proved require number < @layout.line_count()
+
+  if check == protocol.check_of(@id, number, @layout.line(number)) {
+    @stock.confirm(number)
+  } else {
+    @stock.send_again(number)
+  }
+}
+
+// A display that sends READ has moved, and so keeps that line if it's recalled. But it learns where
+// a jump goes only after it has answered any recall, so that answer has to be waited for.
+fn View.can_arrive_at(self, target: Target) -> Bool {
+  may_be_dropped = target.jump is not none
+    and target.number != @stock.reading
+    and @stock.is_recalled(target.number)
+  @stock.is_confirmed(target.number) and not may_be_dropped
 }
 
 fn View.arrive_at(edit self, target: Target) -> Outcome {
@@ -149,7 +170,11 @@ fn View.arrive_at(edit self, target: Target) -> Outcome {
     @layout.starts[target.number]
   }
 
-  @habit.note_move(@stock.reading, target.number)
+  match target.jump {
+    none | some(:skip(_, :paragraph)) => @habit.note_move(@stock.reading, target.number)
+    some(:find(_, _) | :skip(_, :chapter)) => {}  // It isn't rereading, even if it goes back.
+  }
+
   @stock.move_to(target.number)
   @position = position
   @awaited = none

@@ -76,3 +76,64 @@ test "each end of the book is signaled" {
   expect view.note(each(20, Int.max_value()), :read(none)) == :gap(:end)
   expect view.note(20, :got(0)) == :noted
 }
+
+// ## Jumps
+
+fn find_cab() -> Jump { :find(:next, "cab") }
+
+// The display has confirmed lines 4, 5 and 6, and the reader is on line 5.
+fn stocked_view() -> View {
+  var view = view_at(33, 3)
+  _ = view.restock()
+  for number in 4..=6 { _ = view.got(number) }
+  view
+}
+
+test "a jump arrives at its very cell once that line is confirmed" {
+  var view = stocked_view()
+  expect view.jump_to(40, find_cab()) == :arrived and view.position == 40
+  expect view.jump_to(94, find_cab()) == :gap(:waiting) and view.position == 40
+  expect view.restocked() == "-5 -4"
+  _ = view.note(4, :dropped)
+  expect view.restocked() == "+15"
+  expect view.got(15) == :arrived and view.position == 94
+}
+
+test "a jump to a line that's being recalled waits for the display's answer" {
+  var view = stocked_view()
+  _ = view.note(6, :read(none))
+  expect view.restocked() == "-4"
+  expect view.jump_to(27, find_cab()) == :gap(:waiting) and view.position == 36
+
+  // The line's confirmation may have crossed the jump too.
+  expect view.got(4) == :noted
+  if each(true, false) {
+    expect view.note(4, :dropped) == :noted
+    expect view.restocked() == "+4"
+    expect view.got(4) == :arrived
+  } else {
+    expect view.note(4, :kept) == :arrived
+  }
+
+  expect view.position == 27
+}
+
+test "it needn't wait if the reader is on that line, since the display will keep it" {
+  var view = stocked_view()
+  _ = view.note(6, :read(none))
+  expect view.restocked() == "-4"
+  expect view.note(4, :read(none)) == :arrived
+  expect view.jump_to(27, find_cab()) == :arrived
+}
+
+test "of the jumps, only a paragraph skip counts in the balance" {
+  (jump, rereads) = each(
+    (Jump.skip(:previous, :paragraph), 1),
+    (Jump.skip(:previous, :chapter), 0),
+    (Jump.find(:previous, "cab"), 0),
+  )
+
+  var view = stocked_view()
+  expect view.jump_to(24, jump) == :arrived
+  expect view.habit.went_back.size == rereads and view.habit.rereads() == rereads
+}
