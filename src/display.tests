@@ -33,7 +33,7 @@ fn Link.restock(edit self) {
 
 fn Link.run_server(edit self) {
   message = @to_server.pop_front() else return
-  some(:report(1, number, report)) = protocol.parse(message) else panic("not a report")
+  some(:in_view(1, :report(number, report))) = protocol.parse(message) else panic("not a report")
   _ = @server.note(number, report)
   @restock()
 }

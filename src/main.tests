@@ -36,6 +36,8 @@ fn with_server(scenario: fn()) {
       ("books/mixed.txt", device.text),
       ("books/short.txt", "The end.\n\nA kindness."),
       ("books/ruled.txt", "{"-".repeat(70)}\n\nThe end."),
+      ("books/tale.txt", samples.tale),
+      ("books/paras.txt", "cab\n\n".repeat(60)),
       ("books/empty.txt", " "),
       ("books/latin.txt", [0xe9]),
       ("books/two words.txt", "a"),
@@ -327,12 +329,16 @@ test "the next display is stocked for how the reader has been reading" {
   })
 }
 
-// Moves to each line in turn, and returns the lines that the display has once it has settled.
 fn lines_held_after(slots: Int, moves: [Int]) -> List<Int> {
+  lines_held(["OPEN cabs 9 {slots}"] + moves.map(line => "READ 1 {line}"))
+}
+
+// Sends each request in turn, and returns the lines that the display has once it has settled.
+fn lines_held(requests: [Text]) -> List<Int> {
   var held = Set<Int>()
   with_server(() => {
     sign_in("desk")
-    for request in ["OPEN cabs 9 {slots}"] + moves.map(line => "READ 1 {line}") {
+    for request in requests {
       for message in exchange("desk", request) {
         [kind, _, field, ..] = message.words().list() else continue
         number = field.to_int() else panic("not a number")
@@ -453,6 +459,109 @@ test "a reader keeps their word when the table changes" {
     expect reopen_after_saving("english.table", "{samples.english_text}word cab 1246")
       == "OPENED 1 9 resumed\nAT 1 3 2 15.0 saved"
   })
+}
+
+// ## Jumps
+
+const waiting_row = "_⠿⠿__⠿⠿__⠿⠿_"
+const none_row = "_⠒⠒__⠒⠒__⠒⠒_"
+
+fn open_tale(slots_and_place: Str) {
+  sign_in("desk")
+  _ = settle("desk", "OPEN tale 12 {slots_and_place}")
+}
+
+// Returns the place in the AT that the request ends with, or else NONE.
+fn place_after(request: Str, connection: Str = "desk") -> Text {
+  match settle(connection, request).words().list() {
+    ["FOUND", .., "AT", _, _, _, place, "saved"] => place
+    ["NONE", _, _] => "NONE"
+    reply => panic("it said {reply}")
+  }
+}
+
+fn places_after(request: Str, times: Size) -> Text {
+  List.filled_by(times, _ => place_after(request)).join(" ")
+}
+
+// Leaves out the fields of a LINE that follow its number.
+fn outline(messages: [Text]) -> List<Text> {
+  messages.map(message => message.words().list().first_items(3).join(" "))
+}
+
+test "a search goes from match to match, and says when there are no more" {
+  with_server(() => {
+    open_tale("2")
+    expect feel("FIND 1 next cab") == "FOUND 1 1 5\nAT 1 1 5 3.0 saved"
+
+    messages = exchange("desk", "FIND 1 next cab")
+    expect messages[0] == "FOUND 1 3 0" and messages.has("AT 1 3 0 6.0 saved")
+    expect messages[1].replace("\u{2800}", "_") == "GAP 1 3 waiting {waiting_row}"
+    expect outline(messages[2..]) == ["DROP 1 2", "LINE 1 3", "DROP 1 1", "AT 1 3", "LINE 1 4"]
+
+    expect places_after("FIND 1 next cab", 2) == "10.0 25.0"
+    expect feel("FIND 1 next cab") == "NONE 1 {none_row}"
+    expect feel("FIND 1 previous cab")
+      == "FOUND 1 4 4\nGAP 1 4 waiting {waiting_row}\nAT 1 4 4 10.0 saved"
+  })
+}
+
+test "it finds the same words at any width" {
+  with_server(() => {
+    sign_in("desk")
+    for at, width in [6, 12, 255] {
+      _ = settle("desk", "OPEN tale {width} 3 0.0")
+      expect places_after("FIND {at + 1} next the ca*", 5) == "2.0 9.0 19.0 24.0 NONE"
+      expect place_after("FIND {at + 1} previous") == "NONE"
+    }
+  })
+}
+
+test "a skip goes by paragraphs or chapters" {
+  with_server(() => {
+    open_tale("3")
+    expect places_after("SKIP 1 next paragraph", 5) == "2.0 15.0 17.0 25.0 NONE"
+
+    _ = settle("desk", "OPEN tale 12 3 20.0")
+    expect feel("SKIP 2 previous paragraph") == "FOUND 2 8 2\nAT 2 8 2 17.0 saved"
+    expect feel("SKIP 2 previous chapter") == "FOUND 2 7 2\nAT 2 7 2 15.0 saved"
+    expect places_after("SKIP 2 previous chapter", 2) == "0.0 NONE"
+    expect feel("SKIP 1 next chapter") == "STALE 1"
+  })
+}
+
+// Sends a jump to line 5 of "tale", and returns the GOT that the display hasn't sent yet.
+fn jump_without_confirming() -> Text {
+  reply = write_bytes("desk", "FIND 1 next cat\nDROPPED 1 1\n", 1s).bytes().utf8_lossy()
+  expect reply.replace("\u{2800}", "_").starts_with("FOUND 1 5 7\nGAP 1 5 waiting {waiting_row}\n")
+  [.., "LINE", "1", "5", _, _, _, _, check] = reply.words().list() else panic("it said {reply}")
+  "GOT 1 5 {check}"
+}
+
+test "a jump counts from the reader's place, and ends any earlier wait" {
+  with_server(() => {
+    open_tale("2")
+    _ = jump_without_confirming()
+    confirmation = jump_without_confirming()
+    expect send("desk", "FIND 1 next dog").starts_with("NONE 1 ")
+    expect send("desk", "{confirmation}\nPING") == "PONG"
+    expect feel("OPEN tale 12 2") == "OPENED 2 13 resumed\nAT 2 0 2 0.0 saved"
+  })
+}
+
+test "a jump in another view doesn't end the wait" {
+  with_server(() => {
+    open_tale("2")
+    confirmation = jump_without_confirming()
+    expect send("desk", "FIND 2 next dog") == "STALE 2"
+    expect feel(confirmation) == "AT 1 5 7 13.0 saved"
+  })
+}
+
+test "skipping back through paragraphs is rereading, and searching back isn't" {
+  (jump, first) = each(("SKIP 1 previous paragraph", 2), ("FIND 1 previous cab", 3))
+  expect lines_held(["OPEN paras 9 4 10.0"] + List<Text>.filled(6, jump))
+    == List.filled_by(4, at => first + at)
 }
 
 // ## A full disk

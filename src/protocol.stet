@@ -1,6 +1,7 @@
 // The lines that a display and the server send each other. README.md explains them.
 import crc
 import ./book { Place }
+import ./jumps { Direction, Jump, Unit }
 import ./layout { Layout, Line, Width }
 
 // ## From the display
@@ -11,10 +12,14 @@ pub data Open { book: Text, width: Int, capacity: Int, place: Place? }
 // What a display says about one line.
 pub type Report = read(column: Size?) | got(check: u32) | again | dropped | kept
 
-pub type Request = ping | open(Open) | report(view: Int, number: Int, report: Report)
+// A request that means something only in one view.
+pub type Action = report(number: Int, report: Report) | jump(Jump)
+
+pub type Request = ping | open(Open) | in_view(view: Int, action: Action)
 
 pub fn parse(line: Str) -> Request? {
-  match line.words().list() {
+  fields = line.words().list()
+  match fields {
     ["PING"] => :ping
     ["OPEN", book, width, capacity] => parse_open(book, width, capacity, none)
     ["OPEN", book, width, capacity, place] =>
@@ -26,6 +31,10 @@ pub fn parse(line: Str) -> Request? {
     ["AGAIN", view, number] => parse_report(view, number, :again)
     ["DROPPED", view, number] => parse_report(view, number, :dropped)
     ["KEPT", view, number] => parse_report(view, number, :kept)
+    ["FIND", view, direction, ..] =>
+      parse_jump(view, :find(try Direction.from_name(direction), fields[3..].join(" ")))
+    ["SKIP", view, direction, unit] =>
+      parse_jump(view, :skip(try Direction.from_name(direction), try Unit.from_name(unit)))
     else => none
   }
 }
@@ -35,8 +44,10 @@ fn parse_open(book: Str, width: Str, capacity: Str, place: Place?) -> Request? {
 }
 
 fn parse_report(view: Str, number: Str, report: Report) -> Request? {
-  :report(try view.to_int(), try number.to_int(), report)
+  :in_view(try view.to_int(), :report(try number.to_int(), report))
 }
+
+fn parse_jump(view: Str, jump: Jump) -> Request? { :in_view(try view.to_int(), :jump(jump)) }
 
 fn parse_place(text: Str) -> Place? {
   (word, cell) = text.cut('.')
@@ -53,6 +64,7 @@ pub table Gap | dots: u8 {
   waiting     | 0b111111
   start       | 0b001001
   end         | 0b100100
+  nowhere     | 0b010010  // A jump has nowhere to go. It has no line number, so it's sent as NONE.
 }
 
 // A book can have any run of signs, so it's the blanks that set a gap apart, as in _⠿⠿__⠿⠿_. No
@@ -75,7 +87,12 @@ pub proof fn no_line_feels_like_a_gap(layout: Layout, number: Size, gap: Gap) {
 }
 
 // What the server says about the lines of a view.
-pub type Notice = line(number: Size, line: Line) | drop(number: Size) | gap(number: Int, gap: Gap)
+pub type Notice =
+  | line(number: Size, line: Line)
+  | drop(number: Size)
+  | gap(number: Int, gap: Gap)
+  | found(number: Size, column: Size)
+  | not_found
 
 pub fn notice_text(view: Int, width: Width, notice: Notice) -> Text {
   match notice {
@@ -83,6 +100,8 @@ pub fn notice_text(view: Int, width: Width, notice: Notice) -> Text {
       "{checked_text(view, number, line)} {check_of(view, number, line).hex(8)}\n"
     :drop(number) => "DROP {view} {number}\n"
     :gap(number, gap) => "GAP {view} {number} {gap.name} {braille_text(gap.row(width))}\n"
+    :found(number, column) => "FOUND {view} {number} {column}\n"
+    :not_found => "NONE {view} {braille_text(Gap.nowhere.row(width))}\n"
   }
 }
 

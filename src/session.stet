@@ -4,13 +4,14 @@ import server/listener
 import ./balance { Habit }
 import ./book { Book }
 import ./bookmark { Bookmark }
+import ./jumps { Jump }
 import ./layout { Layout, Width }
 import ./library { Library }
 import ./places
-import ./protocol { Open, Report, Request }
+import ./protocol { Action, Notice, Open, Report, Request }
 import ./state { Turn }
 import ./stock { Capacity }
-import ./view { View }
+import ./view { Outcome, View }
 
 pub type Session {
   turn: Turn,
@@ -41,8 +42,8 @@ pub fn Session.answer(edit self, edit connection: listener.Connection, request: 
   claim @turn == old @turn
 
   // Each of these two has claims about what it saves and tells, and nothing gets round them.
-  claim never uses places.save except [Session.open, Session.report]
-  claim never uses at_text except [Session.open, Session.report]
+  claim never uses places.save except [Session.open, Session.act]
+  claim never uses at_text except [Session.open, Session.act]
   claim places.save.calls.size <= 1
 
   match request {
@@ -50,7 +51,7 @@ pub fn Session.answer(edit self, edit connection: listener.Connection, request: 
     :open(open) => @open(edit connection, open) catch Refusal(reason) {
       connection.send("REFUSED {reason.name}\n")
     }
-    :report(view_id, number, report) => @report(edit connection, view_id, number, report)
+    :in_view(view_id, action) => @act(edit connection, view_id, action)
   }
 }
 
@@ -145,16 +146,10 @@ fn wrap(book: Frozen<Book>, width: Width) -> Layout fails Refusal {
   wrapped else fail Refusal.busy
 }
 
-fn Session.report(
-  edit self,
-  edit connection: listener.Connection,
-  view_id: Int,
-  number: Int,
-  report: Report,
-) {
+fn Session.act(edit self, edit connection: listener.Connection, view_id: Int, action: Action) {
   claim @turn == old @turn and @book_name == old @book_name
 
-  // A report about another view changes nothing.
+  // A request about another view changes nothing.
   claim if (old @view)?.id != view_id { identical(@view, old @view) and places.save never called }
 
   // The bookmark is replaced only by a move.
@@ -171,18 +166,46 @@ fn Session.report(
   if @view?.id != view_id { return connection.send("STALE {view_id}\n") }
   edit current = @view else panic("it has an id")
   position_before = current.position
-  outcome = current.note(number, report)
-  if current.position != position_before { @bookmark = Bookmark.of(current) }
-  if outcome is :gap(gap) {
-    connection.send(protocol.notice_text(view_id, current.layout.width, :gap(number, gap)))
+  (outcome, notices) = match action {
+    :report(number, report) => follow_report(edit current, number, report)
+    :jump(jump) => {
+      connection.flush()  // Earlier replies don't wait for a search.
+      follow_jump(edit current, jump, search(current, jump))
+    }
   }
 
+  if current.position != position_before { @bookmark = Bookmark.of(current) }
+  connection.send(notices_text(current, notices))
   connection.send(restock_text(edit current))
   if outcome is :arrived {
     kept = @bookmark else panic("an open book has one")
     is_saved = save(edit connection, @turn, @book_name, kept)
     connection.send(at_text(current, is_saved))
   }
+}
+
+// Returns the outcome, and what to tell the display ahead of any lines and its AT.
+fn follow_report(edit current: View, number: Int, report: Report) -> (Outcome, List<Notice>) {
+  outcome = current.note(number, report)
+  (outcome, if outcome is :gap(gap) { [:gap(number, gap)] } else { [] })
+}
+
+fn follow_jump(edit current: View, jump: Jump, destination: Size?) -> (Outcome, List<Notice>) {
+  position = destination else {
+    current.stop_waiting()
+    return (:gap(:nowhere), [:not_found])
+  }
+
+  number = current.layout.line_at(position)
+  found = Notice.found(number, current.layout.column_of(position))
+  outcome = current.jump_to(position, jump)
+  (outcome, if outcome is :gap(gap) { [found, :gap(number, gap)] } else { [found] })
+}
+
+// This leaves the core free for other readers too. It's a map of one item because `cores.compute`
+// may give up when the server is busy, and a jump has to be answered.
+fn search(current: View, jump: Jump) -> Size? {
+  cores.map([jump], each => jumps.destination(current.layout.book, current.position, each))[0]
 }
 
 // The store was last asked to keep a bookmark that opens this book at the view's very cell, and
@@ -219,6 +242,10 @@ fn save(
 
 fn restock_text(edit current: View) -> Text {
   notices = current.restock()
+  notices_text(current, notices)
+}
+
+fn notices_text(current: View, notices: [Notice]) -> Text {
   notices.map(notice => protocol.notice_text(current.id, current.layout.width, notice)).join("")
 }
 

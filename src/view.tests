@@ -11,7 +11,7 @@ fn View.restocked(edit self) -> Text {
     .map(notice => match notice {
       :line(number, _) => "+{number}"
       :drop(number) => "-{number}"
-      :gap(number, _) => "?{number}"
+      else => panic("only lines and drops restock a display")
     })
     .join(" ")
 }
