@@ -3,13 +3,19 @@ import ./balance { Habit }
 import ./book { Book, Place }
 import ./layout { Layout }
 import ./stock { Capacity }
+import ./trail { Trail }
 import ./view { View }
 
-pub data Bookmark { place: Place, edition: u32, habit: Habit }
+pub data Bookmark { place: Place, edition: u32, habit: Habit, trail: Trail = Trail {} }
 
 pub fn Bookmark.of(current: View) -> Bookmark {
   book = current.layout.book
-  Bookmark { place: book.place_at(current.position), edition: book.edition, habit: current.habit }
+  Bookmark {
+    place: book.place_at(current.position),
+    edition: book.edition,
+    habit: current.habit,
+    trail: current.trail,
+  }
 }
 
 // `changed` means that the book's text isn't what it was, so the place may be another word.
@@ -32,14 +38,26 @@ pub fn position_in(book: Book, bookmark: Bookmark?) -> Size {
   book.position_of(saved.place) else book.word_starts[book.word_count() - 1]
 }
 
+// A trail that was made in another text would lead to the wrong words.
+pub fn trail_in(book: Book, bookmark: Bookmark?) -> Trail {
+  if bookmark is some(saved) and saved.edition == book.edition { saved.trail } else { Trail {} }
+}
+
 // A bookmark from one display opens on any other at the same cell, and on the line that has it.
 pub proof fn any_display_resumes_exactly(before: View, id: Int, layout: Layout, slots: Capacity) {
   require identical(layout.book, before.layout.book)
 
   spec saved = Bookmark.of(before)
-  spec after = View(id, layout, slots, position_in(layout.book, saved), saved.habit)
+  spec after = View(
+    id,
+    layout,
+    slots,
+    position_in(layout.book, saved),
+    saved.habit,
+    trail_in(layout.book, saved),
+  )
 
   claim status(layout.book, saved) == :resumed
-  claim after.position == before.position
+  claim after.position == before.position and after.trail == before.trail
   claim layout.is_in_line(before.position, after.stock.reading)
 }

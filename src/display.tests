@@ -5,6 +5,7 @@ import ./balance { Habit }
 import ./layout
 import ./protocol
 import ./samples { book_of }
+import ./trail { Trail }
 import ./view { View }
 
 const text = "The day of kindness.\n\nUnderstanding abracadabra, said Alice in 1865, but go on."
@@ -22,7 +23,7 @@ type Link {
 
 fn Link.new(slots: Int) -> Link {
   wrapped = layout.wrap(Frozen.of(book_of(text)), 7)
-  var link = Link { server: View(1, wrapped, slots, 0, Habit {}) }
+  var link = Link { server: View(1, wrapped, slots, 0, Habit {}, Trail {}) }
   link.restock()
   link
 }

@@ -1,14 +1,15 @@
 // Where each jump goes. Nothing here depends on a display, and only the cells depend on the table.
 import ./book { Book }
 import ./terms { Index, Query }
+import ./trail { Trail }
 
 pub type Direction = next | previous
 pub type Unit = paragraph | chapter
 
-pub type Jump = find(Direction, Text) | skip(Direction, Unit)
+pub type Jump = find(Direction, Text) | skip(Direction, Unit) | back(steps: Size)
 
 // Returns the position that a reader at `position` jumps to, or none if there's nowhere to go.
-pub fn destination(book: Book, position: Size, jump: Jump) -> Size? {
+pub fn destination(book: Book, position: Size, trail: Trail, jump: Jump) -> Size? {
   proved require position < book.cells.size
   claim if result is some(found) { found < book.cells.size }
 
@@ -21,6 +22,7 @@ pub fn destination(book: Book, position: Size, jump: Jump) -> Size? {
       nearest(book, position, direction, word => begins_paragraph(book, word))
     :skip(direction, :chapter) =>
       nearest(book, position, direction, word => begins_chapter(book, word))
+    :back(steps) => book.position_of(try trail.place_back(steps))
   }
 }
 

@@ -4,7 +4,7 @@ import ./samples { book_of, DrawnRow, tale }
 fn visits(text: Str, jump: Jump) -> List<Int> {
   book = book_of(text)
   var words = List<Int>(), position: Size = 0
-  while destination(book, position, jump) is some(found) {
+  while destination(book, position, Trail {}, jump) is some(found) {
     position = found
     words.push(book.place_at(found).word)
   }
@@ -142,7 +142,8 @@ test "from any cell and with any table, a jump goes to the nearest word that fit
           :previous => fitting.filter(number => number < here).max()
         }
 
-        expect destination(drawn, position, jump) == word.map(number => drawn.word_starts[number])
+        expect destination(drawn, position, Trail {}, jump)
+          == word.map(number => drawn.word_starts[number])
       }
     }
   }

@@ -414,14 +414,14 @@ test "whatever fails, a place that was called saved is kept" {
   })
 }
 
-// Restarts the server with a file changed, and returns what ann is told when she opens "cabs".
-fn reopen_after_saving(file: Path, text: Str) -> Text {
+// Restarts the server with a file changed, and returns what ann is told when she opens a book.
+fn reopen_after_saving(file: Path, text: Str, opening: Str = "cabs 9 3") -> Text {
   send_sigterm()
   io.save(file, text)
   start([])
   close("desk")
   sign_in("desk")
-  settle("desk", "OPEN cabs 9 3")
+  settle("desk", "OPEN {opening}")
 }
 
 test "a reader is told if the book has changed, and has their place back if it's restored" {
@@ -521,11 +521,13 @@ test "a skip goes by paragraphs or chapters" {
   with_server(() => {
     open_tale("3")
     expect places_after("SKIP 1 next paragraph", 5) == "2.0 15.0 17.0 25.0 NONE"
+    expect place_after("BACK 1") == "NONE"
 
     _ = settle("desk", "OPEN tale 12 3 20.0")
     expect feel("SKIP 2 previous paragraph") == "FOUND 2 8 2\nAT 2 8 2 17.0 saved"
     expect feel("SKIP 2 previous chapter") == "FOUND 2 7 2\nAT 2 7 2 15.0 saved"
     expect places_after("SKIP 2 previous chapter", 2) == "0.0 NONE"
+    expect place_after("BACK 2 2") == "17.0"
     expect feel("SKIP 1 next chapter") == "STALE 1"
   })
 }
@@ -545,6 +547,7 @@ test "a jump counts from the reader's place, and ends any earlier wait" {
     confirmation = jump_without_confirming()
     expect send("desk", "FIND 1 next dog").starts_with("NONE 1 ")
     expect send("desk", "{confirmation}\nPING") == "PONG"
+    expect place_after("BACK 1") == "NONE"
     expect feel("OPEN tale 12 2") == "OPENED 2 13 resumed\nAT 2 0 2 0.0 saved"
   })
 }
@@ -562,6 +565,130 @@ test "skipping back through paragraphs is rereading, and searching back isn't" {
   (jump, first) = each(("SKIP 1 previous paragraph", 2), ("FIND 1 previous cab", 3))
   expect lines_held(["OPEN paras 9 4 10.0"] + List<Text>.filled(6, jump))
     == List.filled_by(4, at => first + at)
+}
+
+// ## The way back
+
+fn expect_bo_has_no_trail() {
+  sign_in("other", bo)
+  _ = settle("other", "OPEN tale 12 3")
+  expect place_after("BACK 1", "other") == "NONE"
+  close("other")
+}
+
+test "the trail leads back to the very cell, after a kill and on another display" {
+  with_server(() => {
+    open_tale("3 4.2")
+    expect places_after("FIND 1 next cat", 2) == "13.0 20.0"
+    _ = settle("desk", "READ 1 10")
+    expect_bo_has_no_trail()
+    kill()
+    start([])
+    expect_bo_has_no_trail()
+
+    close("desk")
+    sign_in("desk")
+    expect feel("OPEN tale 40 3").ends_with("AT 1 4 21 21.0 saved")
+    expect place_after("BACK 1 3") == "NONE"
+    expect feel("BACK 1") == "FOUND 1 2 7\nGAP 1 2 waiting {"_⠿⠿_".repeat(10)}\nAT 1 2 7 13.0 saved"
+    expect feel("BACK 1") == "FOUND 1 1 11\nAT 1 1 11 4.2 saved"
+    expect place_after("BACK 1") == "NONE"
+  })
+}
+
+test "it keeps the latest 50" {
+  with_server(() => {
+    sign_in("desk")
+    _ = settle("desk", "OPEN paras 9 3")
+    expect places_after("FIND 1 next cab", 52).ends_with(" 52.0")
+    for steps in ["51", "0", "9".repeat(30)] { expect place_after("BACK 1 {steps}") == "NONE" }
+    expect feel("BACK 1 50").ends_with("AT 1 2 2 2.0 saved")
+    expect place_after("BACK 1") == "NONE"
+  })
+}
+
+// Ann jumps from the third cell of word 4 to word 13.
+fn jump_from_word_4() {
+  open_tale("3 4.2")
+  expect place_after("FIND 1 next cat") == "13.0"
+}
+
+// Restarts the server with a file changed, and returns the status that "tale" opens with.
+fn reopen_tale_with(file: Path, text: Str) -> Text {
+  reopen_after_saving(file, text, "tale 12 3").words().get(3) else "none"
+}
+
+test "going back to where the reader already is uses up that step, for good" {
+  with_server(() => {
+    jump_from_word_4()
+    _ = settle("desk", "OPEN tale 12 3 4.2")
+    expect place_after("BACK 2") == "4.2"
+    expect reopen_tale_with("books/tale.txt", samples.tale) == "resumed"
+    expect place_after("BACK 1") == "NONE"
+  })
+}
+
+test "a changed book has no trail, and the old one goes only with the old bookmark" {
+  (request, wanted) = each(
+    ("FIND 1 next dog", "4.2 NONE"),
+    ("OPEN tale 40 3", "4.2 NONE"),
+    ("SKIP 1 next paragraph", "NONE NONE"),
+    ("FIND 1 next cat", "NONE NONE"),
+    ("OPEN tale 12 3 13.0", "NONE NONE"),
+  )
+
+  with_server(() => {
+    jump_from_word_4()
+    expect reopen_tale_with("books/tale.txt", "{samples.tale} End") == "changed"
+    expect place_after("BACK 1") == "NONE"
+    _ = settle("desk", request)
+    expect reopen_tale_with("books/tale.txt", samples.tale)
+      == if wanted == "4.2 NONE" { "resumed" } else { "changed" }
+    expect places_after("BACK 1", 2) == wanted
+  })
+}
+
+test "a trail that's begun in a changed book has none of the old one" {
+  with_server(() => {
+    jump_from_word_4()
+    _ = reopen_tale_with("books/tale.txt", "{samples.tale} End")
+    expect place_after("FIND 1 next end") == "26.0"
+    expect places_after("BACK 1", 2) == "13.0 NONE"
+  })
+}
+
+test "the trail keeps its words when the table changes" {
+  with_server(() => {
+    jump_from_word_4()
+    table_text = "{samples.english_text}word cab 1246\nword came 12456"
+    expect reopen_tale_with("english.table", table_text) == "resumed"
+    expect place_after("BACK 1") == "4.0"
+  })
+}
+
+test "another display has the trail that the disk had no room for" {
+  with_server(() => {
+    open_tale("3 4.2")
+    set_disk_fault(:full)
+    expect feel("FIND 1 next cat").ends_with("AT 1 5 7 13.0 unsaved")
+    wait(each(0s, 500ms, 1m))
+    sign_in("pocket")
+    _ = settle("pocket", "OPEN tale 40 3")
+    expect settle("pocket", "BACK 1").ends_with("AT 1 1 11 4.2 unsaved")
+  })
+}
+
+test "whatever fails, a jump's place and its trail are kept or lost together" {
+  with_server(() => {
+    open_tale("3 4.2")
+    reply = simulate(() => send("desk", "FIND 1 previous cab"))
+    power_loss()
+    start([])
+    sign_in("pocket")
+    place = settle("pocket", "OPEN tale 40 3").words().get(8) else "none"
+    expect place == "3.0" or (place == "4.2" and not reply.contains(" saved"))
+    expect place_after("BACK 1", "pocket") == if place == "3.0" { "4.2" } else { "NONE" }
+  })
 }
 
 // ## A full disk

@@ -35,6 +35,8 @@ pub fn parse(line: Str) -> Request? {
       parse_jump(view, :find(try Direction.from_name(direction), fields[3..].join(" ")))
     ["SKIP", view, direction, unit] =>
       parse_jump(view, :skip(try Direction.from_name(direction), try Unit.from_name(unit)))
+    ["BACK", view] => parse_jump(view, :back(1))
+    ["BACK", view, steps] => parse_jump(view, :back(try parse_steps(steps)))
     else => none
   }
 }
@@ -48,6 +50,15 @@ fn parse_report(view: Str, number: Str, report: Report) -> Request? {
 }
 
 fn parse_jump(view: Str, jump: Jump) -> Request? { :in_view(try view.to_int(), :jump(jump)) }
+
+// A number that's too large to hold is just too many steps, and isn't malformed.
+fn parse_steps(text: Str) -> Size? {
+  if text.bytes.all(byte => byte.is_digit()) {
+    parse_size(text) else Size.max_items()
+  } else {
+    none
+  }
+}
 
 fn parse_place(text: Str) -> Place? {
   (word, cell) = text.cut('.')

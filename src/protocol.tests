@@ -15,6 +15,8 @@ expect parse("KEPT 3 5") == :in_view(3, :report(5, :kept))
 expect parse("FIND 1 next  the  ca* ") == :in_view(1, :jump(:find(:next, "the ca*")))
 expect parse("FIND 1 previous") == :in_view(1, :jump(:find(:previous, "")))
 expect parse("SKIP 2 previous chapter") == :in_view(2, :jump(:skip(:previous, :chapter)))
+expect parse("BACK 2") == :in_view(2, :jump(:back(1)))
+expect parse("BACK 2 0") == :in_view(2, :jump(:back(0)))
 
 test "anything else isn't a request" {
   line = each(
@@ -36,6 +38,10 @@ test "anything else isn't a request" {
     "SKIP 1 Next chapter",
     "SKIP 1 next line",
     "SKIP 1 next chapter 2",
+    "BACK",
+    "BACK 1 -1",
+    "BACK 1 two",
+    "BACK 1 2 3",
   )
   expect parse(line) is none
 }

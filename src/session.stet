@@ -123,7 +123,9 @@ fn Session.open(edit self, edit connection: listener.Connection, open: Open) {
   }
 
   id = (@view?.id else 0) + 1
-  var opened = View(id, wrap(book, width), capacity, position, latest?.habit else Habit {})
+  habit = latest?.habit else Habit {}
+  trail = bookmark.trail_in(book, latest)
+  var opened = View(id, wrap(book, width), capacity, position, habit, trail)
   status = bookmark.status(book, latest)
   connection.send("OPENED {id} {opened.layout.line_count()} {status.name}\n")
 
@@ -152,20 +154,21 @@ fn Session.act(edit self, edit connection: listener.Connection, view_id: Int, ac
   // A request about another view changes nothing.
   claim if (old @view)?.id != view_id { identical(@view, old @view) and places.save never called }
 
-  // The bookmark is replaced only by a move.
-  claim if @view?.position == (old @view)?.position {
+  // The bookmark is replaced only by a move, or by a BACK to where the reader already was.
+  claim if is_unmoved(old @view, @view) {
     @bookmark == old @bookmark and every save(_, _, _, kept) returned _ { old @bookmark == kept }
   }
 
-  // Whenever the place moves, it's saved, and then the display is told.
+  // Whenever the place or the trail changes, it's saved, and then the display is told.
   claim before at_text(shown, is_saved) { is_stored(old @turn, old @book_name, shown, is_saved) }
-  claim if succeeds and @view?.position != (old @view)?.position {
+  claim if succeeds and not is_unmoved(old @view, @view) {
     any at_text(shown, _) returned _ { shown.position == @view?.position }
   }
 
   if @view?.id != view_id { return connection.send("STALE {view_id}\n") }
   edit current = @view else panic("it has an id")
   position_before = current.position
+  trail_before = current.trail
   (outcome, notices) = match action {
     :report(number, report) => follow_report(edit current, number, report)
     :jump(jump) => {
@@ -174,7 +177,10 @@ fn Session.act(edit self, edit connection: listener.Connection, view_id: Int, ac
     }
   }
 
-  if current.position != position_before { @bookmark = Bookmark.of(current) }
+  if current.position != position_before or current.trail != trail_before {
+    @bookmark = Bookmark.of(current)
+  }
+
   connection.send(notices_text(current, notices))
   connection.send(restock_text(edit current))
   if outcome is :arrived {
@@ -182,6 +188,10 @@ fn Session.act(edit self, edit connection: listener.Connection, view_id: Int, ac
     is_saved = save(edit connection, @turn, @book_name, kept)
     connection.send(at_text(current, is_saved))
   }
+}
+
+spec fn is_unmoved(before: View?, after: View?) -> Bool {
+  after?.position == before?.position and after?.trail == before?.trail
 }
 
 // Returns the outcome, and what to tell the display ahead of any lines and its AT.
@@ -205,7 +215,10 @@ fn follow_jump(edit current: View, jump: Jump, destination: Size?) -> (Outcome, 
 // This leaves the core free for other readers too. It's a map of one item because `cores.compute`
 // may give up when the server is busy, and a jump has to be answered.
 fn search(current: View, jump: Jump) -> Size? {
-  cores.map([jump], each => jumps.destination(current.layout.book, current.position, each))[0]
+  cores.map(
+    [jump],
+    each => jumps.destination(current.layout.book, current.position, current.trail, each),
+  )[0]
 }
 
 // The store was last asked to keep a bookmark that opens this book at the view's very cell, and

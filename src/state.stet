@@ -154,6 +154,10 @@ pub fn State.save_mark(edit self, mark: Mark) {
 
   key = (copy mark.reader, copy mark.book)
   if @mark_numbers.get(key) is some(newest) and newest > mark.number { return }
+
+  // A new mark is written even if it's back at the stored bookmark, or on a full disk its safety
+  // would depend on whether the store had just failed.
+  if @mark_numbers.get(key) == mark.number and @bookmarks.get(key) == mark.bookmark { return }
   @mark_numbers.put(key, mark.number)
-  if @bookmarks.get(key) != mark.bookmark { @bookmarks.put(key, mark.bookmark) }
+  @bookmarks.put(key, mark.bookmark)
 }

@@ -4,6 +4,7 @@ import ./jumps { Jump }
 import ./layout { Layout }
 import ./protocol { Gap, Notice, Report }
 import ./stock { Capacity, Stock }
+import ./trail { Trail }
 
 // A line that the reader has asked for, and where on it their finger is, if the display can tell.
 // If they asked by a jump, the column is the cell that it found.
@@ -14,6 +15,7 @@ pub type View {
   pub readonly layout: Layout,
   pub readonly position: Size,
   pub readonly habit: Habit,
+  pub readonly trail: Trail,
   pub readonly stock: Stock,
   awaited: Target? = none,
 }
@@ -27,6 +29,7 @@ pub fn View.new(
   capacity: Capacity,
   position: Size,
   habit: Habit,
+  trail: Trail,
 ) -> View {
   proved require position < layout.book.cells.size
 
@@ -37,7 +40,7 @@ pub fn View.new(
   claim every line: Size { not result.stock.is_confirmed(line) }
 
   stock = Stock(capacity, layout.line_at(position))
-  View { id, layout, position, habit, stock }
+  View { id, layout, position, habit, trail, stock }
 }
 
 // `arrived` means that the reader is on the line that they asked for.
@@ -170,9 +173,11 @@ fn View.arrive_at(edit self, target: Target) -> Outcome {
     @layout.starts[target.number]
   }
 
+  // A move that the trail records isn't rereading, even if it goes back.
   match target.jump {
     none | some(:skip(_, :paragraph)) => @habit.note_move(@stock.reading, target.number)
-    some(:find(_, _) | :skip(_, :chapter)) => {}  // It isn't rereading, even if it goes back.
+    some(:find(_, _) | :skip(_, :chapter)) => @trail.add(@layout.book.place_at(@position))
+    some(:back(steps)) => @trail.retrace(steps)
   }
 
   @stock.move_to(target.number)

@@ -3,7 +3,7 @@ import ./samples { book_of }
 // Each line has two words of three cells, so line n starts at position 6n. There are 20 lines.
 fn view_at(position: Size, capacity: Capacity) -> View {
   book = Frozen.of(book_of("cab ".repeat(40)))
-  View(1, layout.wrap(book, 9), capacity, position, Habit {})
+  View(1, layout.wrap(book, 9), capacity, position, Habit {}, Trail {})
 }
 
 fn View.restocked(edit self) -> Text {
