@@ -15,11 +15,21 @@ pub table Model | width: Int | slots: Int {
 pub type Column = Int where 0 <= it <= 16
 pub type LineNumber = Int where -1 <= it <= 13
 
+pub table Jump  | request: Str {
+  find_next     | "FIND # next a*"
+  find_previous | "FIND # previous the"
+  find_nothing  | "FIND # next dog"
+  skip_on       | "SKIP # next paragraph"
+  skip_back     | "SKIP # previous paragraph"
+  go_back       | "BACK #"
+}
+
 pub type Step =
   | forward
   | back
   | jump(LineNumber, Column)
   | touch(Column)
+  | ask_to(Jump)
   | resize(Model)
   | ask_for_too_narrow
   | reconnect
@@ -62,6 +72,8 @@ pub type Device {
   // What the server has said so far, whether or not the display has heard it.
   signed_in_link: Int = -1,
   last_link_to_move: Int = 0,
+  was_jump_last: Bool = false,  // No READ or OPEN has come since a jump.
+  unheard_jump: Place? = none,  // where a jump has arrived, until the display gets that AT
   pub readonly server_place: Place = Place { word: 0, cell: 0 },
 
   // What the display knows.
@@ -73,10 +85,13 @@ pub type Device {
   current: Int? = none,  // It's none until the view's first AT.
   wanted: Int = 0,
   wanted_column: Int? = none,
-  finger: Place? = none,      // where the reader is, going only by what they've felt
-  resume_at: Place? = none,   // where the views that were asked for have to open
-  trail: List<Place> = [],    // the last place that was called saved, and each move since
-  returning: Memory? = none,  // It's kept from a reconnection until the server gives its place.
+  is_jumping: Bool = false,    // A jump hasn't been answered yet.
+  has_moved_on: Bool = false,  // The reader has moved since asking for it.
+  was_found: Bool = false,     // The display has followed its FOUND.
+  finger: Place? = none,       // where the reader is, going only by what they've felt
+  resume_at: Place? = none,    // where the views that were asked for have to open
+  trail: List<Place> = [],     // the last place that was called saved, and each move since
+  returning: Memory? = none,   // It's kept from a reconnection until the server gives its place.
 }
 
 pub fn Device.new(hello: Str, model: Model) -> Device {
@@ -91,7 +106,8 @@ pub fn Device.step(edit self, step: Step) {
     :back => @go_to(@wanted - 1, none)
     :jump(number, column) => @go_to(number, column)
     :touch(column) => @go_to(@wanted, column)
-    :resize(model) => @open(model, "")
+    :ask_to(jump) => @ask_to(jump)
+    :resize(model) => if not @is_jumping { @open(model, "") }
     :ask_for_too_narrow => @link.to_server.push_back("OPEN mixed 3 2")
     :reconnect => @connect(@memory())
     :pick_up(model) => {
@@ -137,6 +153,7 @@ fn Device.connect(edit self, memory: Memory) {
   if @signed_in_link == -1 { @old_link = none }
 
   @models_asked_for.clear()
+  @is_jumping = false
   @current = none
   @finger = none
   @trail.clear()
@@ -156,8 +173,12 @@ fn Device.catch_up(edit self, memory: Memory, opened_at: Place) -> Bool {
     return true
   }
 
-  // No move is lost, unless the reader has since moved on another display.
-  if @last_link_to_move <= memory.link_number { expect opened_at == finger }
+  // No move is lost, unless the reader has since moved on another display. A jump whose AT was lost
+  // looks just like that, and leaves them where it went.
+  if @last_link_to_move <= memory.link_number {
+    expect opened_at == finger or opened_at == @unheard_jump
+  }
+
   false
 }
 
@@ -170,10 +191,30 @@ fn Device.open(edit self, model: Model, place: Str) {
 
 fn Device.go_to(edit self, number: Int, column: Int?) {
   if @current is none { return }
+  if @is_jumping and not @has_moved_on { @override_jump() }
+  @has_moved_on = true
   @wanted = number
   @wanted_column = column
   @link.to_server.push_back("READ {@view} {number} {column.map(at => "{at}") else ""}")
   @show_wanted_line()
+}
+
+fn Device.ask_to(edit self, jump: Jump) {
+  number = @current else return
+  if @is_jumping or not @held.has(number) { return }
+  @is_jumping = true
+  @has_moved_on = false
+  @was_found = false
+  @wanted = number
+  @wanted_column = none
+  @link.to_server.push_back(jump.request.replace("#", "{@view}"))
+}
+
+// The jump may have moved the place already, and a READ that ends in a gap wouldn't move it back.
+fn Device.override_jump(edit self) {
+  number = @current else panic("it had a line to jump from")
+  column = @held.get(number)?.places.find_where(place => place == @finger) else panic("it's kept")
+  @link.to_server.push_back("READ {@view} {number} {column}")
 }
 
 fn Device.show_wanted_line(edit self) {
@@ -218,6 +259,8 @@ fn Device.deliver_old_message(edit self) {
 // The PING marks the end of the replies, since some messages have none.
 fn Device.deliver(edit self, link: Link, message: Str) -> List<Text> {
   answer = write_bytes("link-{link.number}", "{message}\nPING\n", 10s).bytes().utf8_lossy()
+  if answer.starts_with("FOUND") { @was_jump_last = true }
+  if message.cut(' ').0 is "READ" | "OPEN" { @was_jump_last = false }
   for reply in answer.lines() {
     ["AT", _, _, _, place, safety] = reply.words().list() else continue
     expect safety == "saved"
@@ -234,6 +277,7 @@ fn Device.deliver(edit self, link: Link, message: Str) -> List<Text> {
 
     if parse_place(place) != @server_place { @last_link_to_move = link.number }
     @server_place = parse_place(place)
+    if @was_jump_last { @unheard_jump = @server_place }
   }
 
   answer.lines().map(reply => copy reply)
@@ -245,19 +289,42 @@ fn Device.run_display(edit self, is_damaged: Bool) {
   message = @link.to_display.pop_front() else return
   match message.words().list() {
     ["WELCOME", _] | ["REFUSED", "narrow"] | ["STALE", _] | ["GAP", _, _, _, _] => {}
+    ["NONE", _, _] => @is_jumping = false
+    ["FOUND", _, number, column] => {
+      @is_jumping = false
+      if @has_moved_on { return }
+      @was_found = true
+      @wanted = parse_int(number)
+      @wanted_column = parse_int(column)
+      @show_wanted_line()
+    }
     ["OPENED", view, line_count, "new" | "resumed"] => {
       @model = @models_asked_for.pop_front() else panic("no view was asked for")
       @view = parse_int(view)
       @line_count = parse_int(line_count)
       @held.clear()
+      @is_jumping = false
+      @was_found = false
       @current = none
       @finger = @resume_at
     }
     ["AT", _, number, column, place, _] => {
+      // A jump never arrives at a line that the display has dropped.
+      if @was_found and not @has_moved_on and @wanted == parse_int(number) {
+        expect @held.has(@wanted)
+      }
+
       if @held.get(parse_int(number)) is some(line) {
         expect line.places.get(parse_int(column)) == parse_place(place)
       }
 
+      // The reader may have moved on before a jump was answered, and never felt where it went.
+      if @current is not none and not @trail.has(parse_place(place)) {
+        @trail.insert(0, parse_place(place))
+        @link.visited.add(parse_place(place).word)
+      }
+
+      if @current is not none and @unheard_jump == parse_place(place) { @unheard_jump = none }
       @trail.remove_range(0, @trail.find(parse_place(place)) else 0)
       if @current is not none { return }
       if @returning is not none and not @models_asked_for.is_empty() { return }

@@ -1153,6 +1153,41 @@ test "so they do in every short race with a change of view" {
   })
 }
 
+test "and in every short race with a jump" {
+  set_time_limit(120s)
+  jump = each(device.Jump.skip_back, :find_next, :go_back)
+  change = each(Step.forward, :ask_to(:find_nothing), :resize(:tiny), :reconnect)
+  steps: List<Step> = [change, :server_runs, :display_runs]
+  with_server(() => {
+    var display = Device(ann, :small)
+    for choices in 0..steps.size.pow(4) {
+      // Line 2 begins a paragraph. It's been recalled, and the display hasn't heard so yet.
+      for step in [Step.resize(:small), :all_is_quiet, :jump(3, 0), :all_is_quiet, :forward] {
+        display.step(step)
+      }
+
+      for step in [Step.server_runs, :ask_to(jump)] { display.step(step) }
+      for at in 0..4 {
+        display.step(steps[choices / steps.size.pow(at) % steps.size])
+      }
+
+      display.step(:all_is_quiet)
+    }
+  })
+}
+
+test "a reader who moves to a gap before their jump is answered stays where they were" {
+  with_server(() => {
+    var display = Device(ann, each(Model.tiny, :large))
+    for step in [Step.all_is_quiet, :ask_to(each(device.Jump.find_next, :skip_on)), :back] {
+      display.step(step)
+    }
+
+    display.step(:all_is_quiet)
+    expect display.server_place.word == 0
+  })
+}
+
 test "a display that was put down with an unsaved move doesn't undo what was read on another" {
   with_server(() => {
     var display = Device(ann, :small)
