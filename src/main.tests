@@ -691,6 +691,94 @@ test "whatever fails, a jump's place and its trail are kept or lost together" {
   })
 }
 
+type TaleWord = Int where 0 <= it <= 25
+type Few = Int where 0 <= it <= 3
+
+// The words of "tale" that each jump fits, and whether it adds to the trail.
+table Leap | verb: Str | object: Str | words: List<Int>   | is_recorded: Bool {
+  cab      | "FIND"    | "cab"       | [3, 6, 10, 25]     | true
+  dog      | "FIND"    | "dog"       | []                 | true
+  chapter  | "SKIP"    | "chapter"   | [0, 15]            | true
+  section  | "SKIP"    | "paragraph" | [0, 2, 15, 17, 25] | false
+}
+
+type Outing =
+  | leap(Leap, is_forward: Bool)
+  | back(steps: Few)
+  | read(line: Few, column: device.Column)
+  | name_a_place(TaleWord, cell: Few)
+  | pick_up(Model)
+  | disk_fills
+  | room_and_then_a_crash
+
+type Outings = List<Outing> where it.size <= 16
+
+// Where ann is in "tale" and the places that she has jumped from, as the server wrote them.
+type Wanderer { view: Int = 0, place: Text = "0.0", trail: List<Text> = [] }
+
+// Returns the place that the request leads to, or none if the answer is NONE.
+fn arrival(request: Str) -> Text? {
+  match settle("desk", request).words().list() {
+    ["NONE", _, _] => none
+    [.., "AT", _, _, _, place, _] => copy place
+    reply => panic("it said {reply}")
+  }
+}
+
+fn Wanderer.pick_up(edit self, model: Model) {
+  close("desk")
+  sign_in("desk")
+  @view = 1
+  expect arrival("OPEN tale {model.width} {model.slots}") == @place
+}
+
+fn Wanderer.follow(edit self, outing: Outing) {
+  match outing {
+    :leap(leap, is_forward) => {
+      here = @place.cut('.').0.to_int() else panic("not a number")
+      (direction, word) = if is_forward {
+        ("next", leap.words.filter(number => number > here).min())
+      } else {
+        ("previous", leap.words.filter(number => number < here).max())
+      }
+
+      reached = arrival("{leap.verb} {@view} {direction} {leap.object}")
+      expect reached == word.map(number => "{number}.0")
+      if reached is not none and leap.is_recorded { @trail.push(@place) }
+      @place = reached else @place
+    }
+    :back(steps) => {
+      reached = arrival("BACK {@view} {steps}")
+      expect reached == @trail.get(@trail.size - steps)
+      if reached is not none { @trail.truncate(@trail.size - steps) }
+      @place = reached else @place
+    }
+    :read(line, column) => @place = arrival("READ {@view} {line} {column}") else panic("it moves")
+    :name_a_place(word, cell) => {
+      @view += 1
+      @place = arrival("OPEN tale 12 3 {word}.{cell}") else panic("it opens")
+    }
+    :pick_up(model) => @pick_up(model)
+    :disk_fills => set_disk_fault(:full, optional: true)
+    :room_and_then_a_crash => {
+      set_disk_fault(:ok)
+      wait(30s)
+      power_loss()
+      start([])
+      @pick_up(:small)
+    }
+  }
+}
+
+test "whatever comes between, going back retraces each jump to its very cell" (outings: Outings) {
+  with_server(() => {
+    open_tale("3")
+    var reader = Wanderer { view: 1 }
+    for outing in outings + [:room_and_then_a_crash] { reader.follow(outing) }
+    for _ in 0..=reader.trail.size { reader.follow(:back(1)) }
+  })
+}
+
 // ## A full disk
 
 // Signs ann in on a new display, and returns what she's told when she opens "cabs".
@@ -1009,6 +1097,7 @@ type Action =
   | open(Title, Model)
   | open_at(Title, FewWords)
   | read(view: FewWords, line: FewWords)
+  | jump(view: FewWords, jump: device.Jump)
 
 type Actions = List<(Reader, Action)> where it.size <= 24
 
@@ -1019,6 +1108,7 @@ fn act(connection: Str, reader: Reader, action: Action) -> Text {
     :open(title, model) => "OPEN {title.name} {model.width} {model.slots}"
     :open_at(title, word) => "OPEN {title.name} 9 3 {word}.0"
     :read(view, number) => "READ {view} {number}"
+    :jump(view, jump) => jump.request.replace("#", "{view}")
   }
 
   exchange(connection, line).join("\n")
@@ -1056,6 +1146,12 @@ test "nothing that bo is sent depends on what ann has done" (actions: Actions) {
 
 test "nor does it when they take turns in the same book" {
   visit = [Action.open(:cabs, :small), :read(1, 5), :read(1, 4), :open_at(:short, 2), :sign_in]
+  expect_ann_is_hidden(visit.flat_map(action => [(Reader.ann, action), (:bo, action)]))
+}
+
+test "or when they jump about in it" {
+  jumps = [device.Jump.find_next, :skip_on, :go_back, :go_back].map(jump => Action.jump(1, jump))
+  visit = [Action.open(:short, :small)] + jumps
   expect_ann_is_hidden(visit.flat_map(action => [(Reader.ann, action), (:bo, action)]))
 }
 
