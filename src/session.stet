@@ -212,13 +212,19 @@ fn follow_jump(edit current: View, jump: Jump, destination: Size?) -> (Outcome, 
   (outcome, if outcome is :gap(gap) { [found, :gap(number, gap)] } else { [found] })
 }
 
-// This leaves the core free for other readers too. It's a map of one item because `cores.compute`
-// may give up when the server is busy, and a jump has to be answered.
+// A jump that may well cross the whole book leaves the core free for other readers. The other jumps
+// are quick, and shouldn't queue behind other readers' searches.
 fn search(current: View, jump: Jump) -> Size? {
-  cores.map(
-    [jump],
-    each => jumps.destination(current.layout.book, current.position, current.trail, each),
-  )[0]
+  match jump {
+    :find(_, _) | :skip(_, :chapter) => if cores.compute(() => current.destination(jump))
+        is some(answer) {
+      return answer
+    }
+    :skip(_, :paragraph) | :back(_) => {}
+  }
+
+  // A search that no other core would take is done here too, since NONE would be untrue.
+  current.destination(jump)
 }
 
 // The store was last asked to keep a bookmark that opens this book at the view's very cell, and

@@ -123,6 +123,11 @@ pub fn View.note(edit self, number: Int, report: Report) -> Outcome {
   :noted
 }
 
+// A jump counts from the reader's place, and not from a line that's being waited for.
+pub fn View.destination(self, jump: Jump) -> Size? {
+  jumps.destination(@layout.book, @position, @trail, jump)
+}
+
 // Asks for the cell that a jump has found, as a READ would.
 pub fn View.jump_to(edit self, position: Size, jump: Jump) -> Outcome {
   proved require position < @layout.book.cells.size

@@ -51,14 +51,20 @@ fn Display.open(socket: net.Conn, reader: Int, book: Str, width: Int, slots: Int
   display
 }
 
-// Sends the request, and answers the server until it has said where the reader is and the display
-// holds that line.
 fn Display.request(edit self, request: Str) {
   @link.send("{request}\n")
+  @settle()
+}
+
+// Answers the server until it has said where the reader is and the display holds that line, or a
+// jump has nowhere to go.
+fn Display.settle(edit self) {
   var has_arrived = false
   while not (has_arrived and @held.has(@current)) {
     message = @link.read_line(2_000).utf8_lossy()
     match message.words().list() {
+      ["FOUND", "1", _, _] => {}
+      ["NONE", "1", _] => return
       ["WELCOME", _] | ["OPENED", "1", _, "new" | "resumed"] | ["GAP", "1", _, "waiting", _] => {}
       ["AT", "1", number, _, place, "saved"] => {
         @current = line_number(number)
@@ -132,6 +138,52 @@ fn get_stuck(port: net.Port, times: Int) {
   Console.print("another reader got in after {stuck.size} displays got stuck")
 }
 
+// Returns how long the request took to leave the reader at this place.
+fn Display.reach(edit self, request: Str, place: Str) -> Duration {
+  since = Clock.monotonic()
+  @request(request)
+  if @place != place { panic("a jump went to {@place}") }
+  Clock.monotonic() - since
+}
+
+// The longest text that fits in a request. It nearly matches at each of the words in "same".
+fn slowest_search() -> Text { "FIND 1 next {"a ".repeat(248)}b" }
+
+// Each jump crosses the whole of a 10 MB book.
+fn search_far(port: net.Port) {
+  socket = net.connect("127.0.0.1", port)
+  var display = Display.open(socket, 2, "same", 255, 4)
+  slowest = [
+    display.reach(slowest_search(), "4999752.0"),
+    display.reach("FIND 1 previous b*", "4999752.0"),
+    display.reach("SKIP 1 previous chapter", "4999752.0"),
+    display.reach("BACK 1", "0.0"),
+    display.reach("SKIP 1 next paragraph", "0.0"),
+  ].max()
+
+  if slowest is some(took) and took >= 1s { panic("a search took {took}") }
+}
+
+// Ten readers search, and another has to be answered 20 times in the first half of that time.
+fn read_among_searches(port: net.Port) {
+  searchers = List.filled_by(10, _ => net.connect("127.0.0.1", port))
+  var displays = List.filled_by(10, at => Display.open(searchers[at], 10 + at, "same", 255, 2))
+  socket = net.connect("127.0.0.1", port)
+  var reader = Display.open(socket, 3, "big", 20, 4)
+  for edit display in displays {
+    display.link.send("{slowest_search()}\n")
+    display.link.flush()
+  }
+
+  since = Clock.monotonic()
+  for _ in 0..20 { _ = reader.reach("BACK 1", "0.0") }
+  reading = Clock.monotonic() - since
+  for edit display in displays { display.settle() }
+  if reading * 2 > Clock.monotonic() - since {
+    panic("the searches held a reader up for {reading}")
+  }
+}
+
 fn timed<E>(what: Str, work: fn() fails E) {
   since = Clock.monotonic()
   work()
@@ -146,6 +198,8 @@ fn main() {
   io.save("books/long.txt", "{passage}\n".repeat(20_000))  // over three times War and Peace
   io.save("books/big.txt", "cab ".repeat(200_000))
   io.save("books/unbroken.txt", "kindness".repeat(200_000))
+
+  io.save("books/same.txt", "{"a ".repeat(5_000_000)}b")
 
   first_server = start_server(port)
   timed("{reader_count} readers read a book at once", () => {
@@ -164,7 +218,11 @@ fn main() {
     }
   })
 
+  timed("a reader searches a large book", () => search_far(port))
+  timed("ten do while another reads on", () => read_among_searches(port))
+
   _ = exec.stop(first_server, :kill, 10s)
+  io.remove("books/same.txt")
   second_server = start_server(port, "256M")  // That's room for about 30 connections.
   timed("they resume after a kill", () => {
     for at, book in ["long", "unbroken"] {
