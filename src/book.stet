@@ -2,7 +2,7 @@
 import crc
 import unicode
 import ./table { Dots, Sign, Table }
-import ./terms { Index, terms_of }
+import ./terms { Index }
 import ./translate { Piece, translate_word }
 
 // What comes after a cell.
@@ -67,6 +67,9 @@ pub fn from_text(table: Table, text: Str) -> Book? {
     book.word_count() == words.size and has_words(book.cells, book.word_starts, table, words)
   }
 
+  // A search sees the terms of those same words, whatever the table.
+  claim if result is some(book) { book.index.is_of(words) }
+
   // A paragraph ends at each blank line, and nowhere else before the end of the book.
   claim if result is some(book) {
     every number in 1..words.size {
@@ -80,6 +83,7 @@ pub fn from_text(table: Table, text: Str) -> Book? {
   for line_number, line in lines {
     invariant has_words(cells, word_starts, table, words_in(lines[..line_number]))
     invariant has_paragraphs(cells, word_starts, lines, line_number)
+    invariant index.is_of(words_in(lines[..line_number]))
 
     line_words = unicode.words(line)
     if line_words.is_empty() {
@@ -99,6 +103,7 @@ pub fn from_text(table: Table, text: Str) -> Book? {
         words_in(lines[..line_number]) + line_words[..at],
       )
       invariant has_paragraphs(cells, word_starts, lines, line_number)
+      invariant index.is_of(words_in(lines[..line_number]) + line_words[..at])
 
       add_word(edit cells, translate_word(table, word))
       word_starts.push(cells.size)

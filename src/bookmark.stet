@@ -1,6 +1,7 @@
 // What's kept of a reader's way through one book. Nothing in it depends on a display.
 import ./balance { Habit }
 import ./book { Book, Place }
+import ./jumps { Jump }
 import ./layout { Layout }
 import ./stock { Capacity }
 import ./trail { Trail }
@@ -40,6 +41,12 @@ pub fn position_in(book: Book, bookmark: Bookmark?) -> Size {
 
 // A trail that was made in another text would lead to the wrong words.
 pub fn trail_in(book: Book, bookmark: Bookmark?) -> Trail {
+  claim if status(book, bookmark) is :resumed {
+    result == bookmark?.trail
+  } else {
+    result.places.is_empty()
+  }
+
   if bookmark is some(saved) and saved.edition == book.edition { saved.trail } else { Trail {} }
 }
 
@@ -60,4 +67,15 @@ pub proof fn any_display_resumes_exactly(before: View, id: Int, layout: Layout, 
   claim status(layout.book, saved) == :resumed
   claim after.position == before.position and after.trail == before.trail
   claim layout.is_in_line(before.position, after.stock.reading)
+}
+
+// Once a search has arrived, BACK leads to the very cell that it left, from anywhere in the book
+// and on any display that opens the bookmark.
+pub proof fn any_display_goes_back_exactly(left: View, arrived: View, jump: Jump, later: View) {
+  require identical(arrived.layout.book, left.layout.book)
+  require identical(later.layout.book, left.layout.book)
+  require jump is :find(_, _) | :skip(_, :chapter) and arrived.records(left, jump)
+  require later.trail == trail_in(later.layout.book, Bookmark.of(arrived))
+
+  claim later.destination(:back(1)) == left.position
 }

@@ -28,6 +28,7 @@ pub type Session {
       and identical(current.layout.book, book)
       and @bookmark is not none
       and bookmark.position_in(book, @bookmark) == current.position
+      and bookmark.trail_in(book, @bookmark) == current.trail
   }
 
 pub fn Session.new(turn: Turn, books: Library) -> Session { Session { turn, books } }
@@ -85,6 +86,19 @@ fn Session.open(edit self, edit connection: listener.Connection, open: Open) {
         turn == @turn
           and name == open.book
           and opened.position == bookmark.position_in(opened.layout.book, saved)
+      }
+    }
+  }
+
+  // The trail is the one that the reader had in this book, even if the display names a place.
+  claim if succeeds and @view is some(opened) {
+    if old @view is some(shown) and old @book_name == open.book {
+      opened.trail == shown.trail
+    } else {
+      any places.find(turn, name) returned saved {
+        turn == @turn
+          and name == open.book
+          and opened.trail == bookmark.trail_in(opened.layout.book, saved)
       }
     }
   }
@@ -150,6 +164,7 @@ fn wrap(book: Frozen<Book>, width: Width) -> Layout fails Refusal {
 
 fn Session.act(edit self, edit connection: listener.Connection, view_id: Int, action: Action) {
   claim @turn == old @turn and @book_name == old @book_name
+  claim places.save.calls.size <= 1
 
   // A request about another view changes nothing.
   claim if (old @view)?.id != view_id { identical(@view, old @view) and places.save never called }
@@ -162,7 +177,14 @@ fn Session.act(edit self, edit connection: listener.Connection, view_id: Int, ac
   // Whenever the place or the trail changes, it's saved, and then the display is told.
   claim before at_text(shown, is_saved) { is_stored(old @turn, old @book_name, shown, is_saved) }
   claim if succeeds and not is_unmoved(old @view, @view) {
-    any at_text(shown, _) returned _ { shown.position == @view?.position }
+    any at_text(shown, _) returned _ {
+      shown.position == @view?.position and shown.trail == @view?.trail
+    }
+  }
+
+  // Each jump in the open view is followed.
+  claim if succeeds and (old @view)?.id == view_id and action is :jump(jump) {
+    follow_jump(_, jump, _) returned _
   }
 
   if @view?.id != view_id { return connection.send("STALE {view_id}\n") }
@@ -201,6 +223,23 @@ fn follow_report(edit current: View, number: Int, report: Report) -> (Outcome, L
 }
 
 fn follow_jump(edit current: View, jump: Jump, destination: Size?) -> (Outcome, List<Notice>) {
+  proved require destination == current.destination(jump)
+
+  // The answer is NONE with nothing changed, or FOUND and then an arrival or the waiting gap.
+  claim match destination {
+    none =>
+      result.1 == [:not_found] and result.0 is not :arrived and is_unmoved(old current, current)
+    some(position) => {
+      number = current.layout.line_at(position)
+      found = Notice.found(number, current.layout.column_of(position))
+      if result.0 is :arrived {
+        result.1 == [found] and current.position == position
+      } else {
+        result.1 == [found, :gap(number, :waiting)] and is_unmoved(old current, current)
+      }
+    }
+  }
+
   position = destination else {
     current.stop_waiting()
     return (:gap(:nowhere), [:not_found])
@@ -215,6 +254,8 @@ fn follow_jump(edit current: View, jump: Jump, destination: Size?) -> (Outcome, 
 // A jump that may well cross the whole book leaves the core free for other readers. The other jumps
 // are quick, and shouldn't queue behind other readers' searches.
 fn search(current: View, jump: Jump) -> Size? {
+  claim result == current.destination(jump)
+
   match jump {
     :find(_, _) | :skip(_, :chapter) => if cores.compute(() => current.destination(jump))
         is some(answer) {
@@ -227,13 +268,14 @@ fn search(current: View, jump: Jump) -> Size? {
   current.destination(jump)
 }
 
-// The store was last asked to keep a bookmark that opens this book at the view's very cell, and
-// `is_saved` is whether it did.
+// The store was last asked to keep a bookmark that opens this book at the view's very cell and with
+// its trail, and `is_saved` is whether it did.
 spec fn is_stored(turn: Turn, book_name: Str, shown: View, is_saved: Bool) -> Bool {
   last save(_, by, name, kept) returned answer
     and by == turn
     and name == book_name
     and bookmark.position_in(shown.layout.book, kept) == shown.position
+    and bookmark.trail_in(shown.layout.book, kept) == shown.trail
     and is_saved == answer
 }
 

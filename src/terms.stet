@@ -35,18 +35,38 @@ pub type Index {
   pub readonly terms: List<u8> = [],
   pub readonly starts: List<Size> = [0],  // It ends with the offset after the last word's terms.
 }
-  claim @starts.size >= 1 and every start in @starts { start <= @terms.size }
+  claim @starts.size >= 1 and @starts[0] == 0 and @starts[@starts.size - 1] == @terms.size
+  claim every start in @starts { start <= @terms.size }
+  claim every word in 1..@starts.size { @starts[word - 1] <= @starts[word] }
 
 pub fn Index.new() -> Index { Index {} }
 
 pub fn Index.add_word(edit self, word: Str) {
+  claim @word_count() == (old self).word_count() + 1
+  claim @terms_in(@word_count() - 1) == terms_of(word).bytes
+  claim every earlier in 0..(old self).word_count() {
+    @terms_in(earlier) == (old self).terms_in(earlier)
+  }
+
   @terms.extend(terms_of(word))
   @starts.push(@terms.size)
 }
 
 pub fn Index.word_count(self) -> Size { @starts.size - 1 }
 
-pub fn Index.terms_in(self, word: Size) -> [u8] { @terms[@starts[word]..@starts[word + 1]] }
+pub fn Index.terms_in(self, word: Size) -> [u8] {
+  require word < @word_count()
+
+  @terms[@starts[word]..@starts[word + 1]]
+}
+
+pub spec fn Index.is_of(self, words: [Str]) -> Bool {
+  @word_count() == words.size and every number, word in words {
+    word.size <= Size.max_items()
+      and terms_of(word) returns _
+      and @terms_in(number) == terms_of(word).bytes
+  }
+}
 
 // ## Matching
 
@@ -62,7 +82,20 @@ pub fn Query.of(text: Str) -> Query? {
 }
 
 // Whether a match begins in this word. It may go on into later ones.
+pub spec fn Index.is_matched_from(self, word: Size, query: Query) -> Bool {
+  word < @word_count() and any at in @starts[word]..@starts[word + 1] {
+    end = at + query.terms.size
+    (at == 0 or @terms[at - 1] == ' ')
+      and end <= @terms.size
+      and @terms[at..end] == query.terms.bytes
+      and not begins_with_accent(@terms[end..])
+  }
+}
+
 pub fn Index.has_match_in(self, word: Size, query: Query) -> Bool {
+  require word < @word_count()
+  claim result == @is_matched_from(word, query)
+
   for at in @starts[word]..@starts[word + 1] {
     if @is_match_at(at, query) { return true }
   }

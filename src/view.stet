@@ -36,6 +36,7 @@ pub fn View.new(
   // The place isn't moved to the start of its line, or it would drift with each change of width.
   claim result.position == position and identical(result.layout, layout)
   claim result.id == id and result.habit == habit and result.stock.capacity == capacity
+  claim result.trail == trail
   claim result.awaited is none
   claim every line: Size { not result.stock.is_confirmed(line) }
 
@@ -78,6 +79,15 @@ pub fn View.note(edit self, number: Int, report: Report) -> Outcome {
         some(column) => @layout.position_at(number, column)
         none => if number == old @stock.reading { old @position } else { @layout.starts[number] }
       }
+  }
+
+  // Only a jump's arrival changes the trail.
+  spec jump = if report is :read(_) { none } else { (old @awaited)?.jump }
+  claim if result is :arrived { @records(old self, jump) } else { @trail == old @trail }
+
+  // A jump arrives just when the display is sure to hold its line, whichever report settles that.
+  claim if jump is not none and (old @awaited)?.number == number {
+    (result is :arrived) == is_sure(@stock, number, old @stock.reading)
   }
 
   // A request waits until the reader arrives, or asks for something else.
@@ -123,6 +133,23 @@ pub fn View.note(edit self, number: Int, report: Report) -> Outcome {
   :noted
 }
 
+// The display has confirmed this line, and either is on it or hasn't been asked to drop it.
+spec fn is_sure(stock: Stock, number: Int, reading: Size) -> Bool {
+  Size.of(number) is some(line)
+    and stock.is_confirmed(line)
+    and (line == reading or not stock.is_recalled(line))
+}
+
+// The trail and the balance are as they should be after arriving by this jump, or by a READ.
+pub spec fn View.records(self, before: View, jump: Jump?) -> Bool {
+  match jump {
+    none | some(:skip(_, :paragraph)) => @trail == before.trail
+    some(:find(_, _) | :skip(_, :chapter)) => @habit == before.habit
+      and @trail.is_after_leaving(before.trail, before.layout.book.place_at(before.position))
+    some(:back(steps)) => @habit == before.habit and @trail.is_after_retracing(before.trail, steps)
+  }
+}
+
 // A jump counts from the reader's place, and not from a line that's being waited for.
 pub fn View.destination(self, jump: Jump) -> Size? {
   jumps.destination(@layout.book, @position, @trail, jump)
@@ -131,7 +158,28 @@ pub fn View.destination(self, jump: Jump) -> Size? {
 // Asks for the cell that a jump has found, as a READ would.
 pub fn View.jump_to(edit self, position: Size, jump: Jump) -> Outcome {
   proved require position < @layout.book.cells.size
+  claim identical(@layout, old @layout) and @stock.capacity == old @stock.capacity
+  claim @id == old @id
 
+  // It arrives now if the display is sure to hold the line. Otherwise that very cell is waited for.
+  spec number = (old @layout).line_at(position)
+  claim if is_sure(old @stock, number, old @stock.reading) {
+    result == :arrived and @position == position and @records(old self, jump) and @awaited is none
+  } else {
+    result == :gap(:waiting)
+      and @position == old @position
+      and @trail == old @trail
+      and @habit == old @habit
+      and @awaited is some(Target { number: line, column: some(column), jump: awaited_jump })
+      and line == number
+      and awaited_jump == jump
+      and @layout.position_at(number, column) == position
+  }
+
+  // Asking for a line doesn't confirm it.
+  claim every line: Size { @stock.is_confirmed(line) == (old @stock).is_confirmed(line) }
+
+  proof layout.a_finger_marks_the_cell_under_it(@layout, position)
   @ask_for(Target { number: @layout.line_at(position), column: @layout.column_of(position), jump })
 }
 
@@ -195,7 +243,7 @@ fn View.arrive_at(edit self, target: Target) -> Outcome {
 pub fn View.restock(edit self) -> List<Notice> {
   claim @position == old @position and identical(@layout, old @layout)
   claim @id == old @id and @habit == old @habit and @awaited == old @awaited
-  claim @stock.capacity == old @stock.capacity
+  claim @stock.capacity == old @stock.capacity and @trail == old @trail
 
   // Sending a line doesn't confirm it.
   claim every line: Size { @stock.is_confirmed(line) == (old @stock).is_confirmed(line) }
