@@ -95,6 +95,10 @@ pub proof fn no_line_feels_like_a_gap(layout: Layout, number: Size, gap: Gap) {
   // Nor does a gap feel like blank space, or like another kind of gap.
   claim any dots in row { dots != 0 }
   claim every other: Gap { other == gap or other.row(layout.width) != row }
+
+  // The first line has an indent, so there's room for a row's first sign.
+  prove layout.line(0).dots.size >= 3
+  prove row[1] == gap.dots
 }
 
 // What the server says about the lines of a view.

@@ -256,16 +256,10 @@ fn follow_jump(edit current: View, jump: Jump, destination: Size?) -> (Outcome, 
 fn search(current: View, jump: Jump) -> Size? {
   claim result == current.destination(jump)
 
-  match jump {
-    :find(_, _) | :skip(_, :chapter) => if cores.compute(() => current.destination(jump))
-        is some(answer) {
-      return answer
-    }
-    :skip(_, :paragraph) | :back(_) => {}
-  }
+  if jump is :skip(_, :paragraph) | :back(_) { return current.destination(jump) }
 
-  // A search that no other core would take is done here too, since NONE would be untrue.
-  current.destination(jump)
+  // If no helper will take it, it's done here after all, since NONE would be untrue.
+  cores.compute(() => current.destination(jump)) else current.destination(jump)
 }
 
 // The store was last asked to keep a bookmark that opens this book at the view's very cell and with

@@ -179,7 +179,6 @@ pub fn View.jump_to(edit self, position: Size, jump: Jump) -> Outcome {
   // Asking for a line doesn't confirm it.
   claim every line: Size { @stock.is_confirmed(line) == (old @stock).is_confirmed(line) }
 
-  proof layout.a_finger_marks_the_cell_under_it(@layout, position)
   @ask_for(Target { number: @layout.line_at(position), column: @layout.column_of(position), jump })
 }
 
