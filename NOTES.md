@@ -2,6 +2,7 @@
 
 ## Open questions
 - Should a jump wait when its line was confirmed, but the server has since sent `DROP` for it and had no answer? A `READ` gets `AT` at once there, since the display has moved before it sees the `DROP`. It sees a `FOUND` only afterwards, when the line is gone. So the jump gets the `waiting` gap, to keep rules 4 and 15.
+- Should the server take a jump back if the reader has moved on before its `FOUND`? Today that's the display's duty, by a `READ` for the cell that they were on. If a display skips it and the reader's move ended in a gap, the server's place is the jump's, and it keeps asking to drop the line that the display is on.
 
 ## Rules that must always hold
 1. The lines that my display has confirmed join up, with no word missing or repeated.

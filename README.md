@@ -1,6 +1,6 @@
 # A Book Under the Fingers
 
-A TCP server that keeps a small braille display stocked with checked lines around the reader's place. It translates books with a table of contractions that you supply, and wraps them to each display's width. A reader who often goes back gets more lines behind them. When they reconnect, on any display, they're at the same word.
+A TCP server that keeps a small braille display stocked with checked lines around the reader's place. It translates books with a table of contractions that you supply, and wraps them to each display's width. A reader who often goes back gets more lines behind them. When they reconnect, on any display, they're at the same word. They can find a passage, skip to a paragraph or a chapter, and come back.
 
 ## Running it
     stet build
@@ -30,18 +30,21 @@ That confirms line 1, marks the word "get" on it, and changes to 40 cells, where
     …
 
 ## Books and the table
-Each NAME.txt in the folder is a book, in UTF-8, with a blank line or U+2029 between paragraphs. A line ends with LF, CR LF or a lone CR. They're read at startup, which takes about a second for each 10 MB, and three times their size in memory.
+Each NAME.txt in the folder is a book, in UTF-8, with a blank line or U+2029 between paragraphs. A line ends with LF, CR LF or a lone CR. They're read at startup, which takes about a second for each 10 MB, and six times their size in memory, of which nearly half is for searches. That's for English prose, and a book of one-letter words takes twice as much.
 
 A row of the table is a usage, some lower-case print and its dots, as in `later ness 56-234`. A line that begins with # is a comment. The usage says where in a word the row applies: `anywhere`, `word` (the whole word), `start`, `middle`, `end` or `later` (anywhere but the start). The longest row that applies is used. Four more rows are required, which are `indicator capital`, `number`, `letter` and `unknown`, each with its dots. The sample has only the commonest signs of Unified English Braille.
 
 ## The protocol
-Each message is a line of UTF-8, with spaces between its fields. Lines, columns, words and cells are counted from 0. A *place* is a word of the book and a cell of that word, as in `4.0`. A *view* is one opening of a book, and its line numbers mean nothing in another.
+Each message is a line of UTF-8, with spaces between its fields, and a display's has at most 512 bytes. Lines, columns, words and cells are counted from 0. A *place* is a word of the book and a cell of that word, as in `4.0`. A *view* is one opening of a book, and its line numbers mean nothing in another.
 
 | The display sends | To |
 |-|-|
 | `HELLO token` | Sign in, first of all. The answer is `WELCOME name`. |
 | `OPEN book width slots [place]` | Open a book, or change width. It has 1 to 255 cells, and room for 2 to 1,000 lines. With no place, the book opens where the reader was. The answer is `OPENED` or `REFUSED`. |
 | `READ view line [column]` | Say that the reader has moved to a line, or wants to. The column marks the cell under their finger. The answer is `AT` or `GAP`. |
+| `FIND view next\|previous text` | Jump to a passage. The answer to any jump is `FOUND` or `NONE`. |
+| `SKIP view next\|previous paragraph\|chapter` | Jump to the start of a paragraph or a chapter. |
+| `BACK view [steps]` | Jump to the latest cell on the trail, or to the one that's `steps` from its end. |
 | `GOT view line check` | Confirm a line whose check is right. |
 | `AGAIN view line` | Ask for a line that it has no good copy of. |
 | `DROPPED view line`, `KEPT view line` | Answer a `DROP`. |
@@ -51,17 +54,26 @@ Each message is a line of UTF-8, with spaces between its fields. Lines, columns,
 |-|-|
 | `OPENED view lines status` | Discard the old view. The status is `new`, `resumed` or `changed`, which warns that the book's text isn't what it was, so the place may be another word. |
 | `REFUSED reason` | Keep the old view. The reason is `book`, `width`, `slots`, `place`, `busy` or `narrow`, when a sign wouldn't fit in a line. |
-| `AT view line column place safety` | This is the reader's place. It's `saved`, or `unsaved` if the disk is full or has failed. The server then keeps it in memory until it can be saved, so only a restart can lose it. |
+| `AT view line column place safety` | This is the reader's place. It's `saved`, together with their trail, or `unsaved` if the disk is full or has failed. The server then keeps it in memory until it can be saved, so only a restart can lose it. |
 | `LINE view line from to ending cells check` | Store this line. Its `to` is the next line's `from`. It ends a `word`, a `paragraph` or the `book`, or is a `split` word. The cells are Unicode braille. The check is the CRC-32, in hex, of all that comes before the last space. |
 | `DROP view line` | Discard this line, unless it's the one being read. Its slot isn't used again until the display answers. |
 | `GAP view line reason cells` | The line isn't there: it's before the `start`, after the `end`, or `waiting` to be confirmed, when `AT` will follow. Show these cells, unless the line has arrived or the reader has moved on meanwhile. They're one blank, and then two signs and two blanks in turn: `⠀⠿⠿⠀⠀⠿⠿⠀` for `waiting`, with ⠉ for `start` and ⠤ for `end`. |
+| `FOUND view line column` | The jump goes to this cell. All that `READ view line column` would bring follows: `AT`, or the `waiting` gap and later `AT`. It also waits if a `DROP` for that line hasn't been answered yet. |
+| `NONE view cells` | The jump has nowhere to go, and the place stays. Show these cells, which are a gap's row made with ⠒. |
 | `STALE view` | That view isn't open, so the message was ignored. |
 | `BYE reason` | The connection is over: `bad`, `denied`, `busy`, `idle`, `stopping`, or `replaced` by the reader's newer display. After `replaced`, reconnect only when the reader asks, or two displays will keep displacing each other. A display that's over a second behind with its replies is disconnected without it. |
 
-A display has three duties of its own:
+A display has these duties of its own:
 - It moves at once to a line that it holds, and sends `READ`. For any other, it sends `READ` and shows the `waiting` row, and never a blank one, until it has confirmed that line. Until then, the line being read is still the old one.
 - It shows that row too if the reader runs out of lines while it's disconnected.
 - When it reconnects, or comes back from another book, it opens the book with no place, and then catches up if it has to.
+- When it sends a jump, it stops waiting for any line, as the server does. It sends one only while it holds the line being read, and sends no other jump and no `OPEN` until that one has been answered.
+- It treats `FOUND` as a `READ` that it has sent, unless the reader has moved on meanwhile. It doesn't send that `READ`, which would take the jump's place and leave the trail as it was. If the line is damaged, it sends `AGAIN`.
+- If the reader moves on before a jump is answered, it first sends `READ` for the cell that they were on. The jump may have moved their place already, and a `READ` that ends in a gap wouldn't move it back.
+
+**Jumps.** `FIND` and `SKIP` go to the first cell of the nearest fitting word after or before the reader's, and never wrap round. `FIND` searches the print for the text's *terms*, which are its runs of letters and digits, whole and one after another, even across paragraphs. Case and soft hyphens don't count, and accents do. If the text ends with `*`, its last term need only begin one of the book's. A word fits if a match begins in it, so `cab man` and `man` both find "cab-man". A search of 10 MB takes about 20 ms, or 120 ms for one that nearly matches everywhere, and other readers are answered meanwhile.
+
+**The trail.** Each reader has one in each book. When a `FIND` or a chapter `SKIP` arrives, the cell that it left is added, and the latest 50 are kept. When a `BACK` arrives, its cell and all later ones are removed. The trail is saved with the place, and counts as empty while the book opens as `changed`.
 
 **Catching up.** The reader may have made moves that no `AT` has called `saved`, while they were disconnected, as the connection dropped or while the disk was failing. So the display remembers the last word that was called `saved`, or else the one where the book opened, and each that they've moved to since. If the book opens at one of those, it sends `OPEN` again with their place. That's their line's `from`, or the cell under their finger, which it finds by counting on from there. If the book opens at any other word, they've read on with another display, and it leaves them there.
 
@@ -69,6 +81,11 @@ A display has three duties of its own:
 - **The protocol and the table's format are this program's own,** so a real display needs a small driver. A line is *checked* in that it carries a checksum, and counts as held only once the display has confirmed it. Each reader needs a token, and anyone who has it can read as them.
 - **An edited book may not have the same word.** The reader is warned with `changed`, and the server doesn't search for it.
 - **`OPEN` carries no ticket,** so the server believes any place that a display names, and catching up is the display's duty. If the reader has moved on two displays, the one that reached the server wins, unless it stopped at a word that the other has passed through.
+- **A jump can be cut off by a lost connection.** If it arrived but its `AT` was lost, the display can't tell that from reading on another, so the reader is left where it went, even if they had read on. `BACK` undoes a `FIND` or a chapter `SKIP`. If its line's `GOT` was lost, catching up restores the place, but the jump leaves the trail as it was.
+- **A chapter is any paragraph whose first term is "chapter".** So headings such as "IV", "Part One" or "Chapitre 2" are missed, and so is one with no blank line before it. A line of the contents, or a paragraph that begins "Chapter and verse", counts as one.
+- **A term is never divided,** so in a script that has no spaces, `FIND` matches only from the start of a run of letters.
+- **Searches share the spare cores with openings.** If dozens of readers search at once, another's `OPEN`, `FIND` or chapter `SKIP` waits its turn. Moves, `BACK` and paragraph `SKIP`s don't.
+- **A release from before jumps can't open the data** once this one has used it. Its own bookmarks open here, with an empty trail.
 - **A failed sync** leaves each new place `unsaved` until the disk works again. While a save is slow, that display gets no more lines.
 - **A width that's too narrow for a sign is refused.** The indent takes two cells, so one or two are always refused, and ordinary text needs five or more with the sample table.
 - **A no-break space ends a word,** as any white space does.
@@ -91,14 +108,20 @@ These hold for every text, table, width and order of messages, of calls that ret
 - **A line takes as many words as fit.** A word is split only if it's too long for a line of its own, counting the indent if it begins a paragraph. How much of a split word goes on each line is only tested.
 - **A column marks the cell under the finger,** even if the line had to be waited for. On a blank or a hyphen it marks the cell before, and on an indent the cell after.
 - **A gap is signaled.** Asking for a line gives that line if it's confirmed, and otherwise the right kind of gap. Only the right check confirms a line, and within a view the place moves only to a confirmed line that the reader last asked for. Sending the `GAP` is only tested.
-- **A gap can't be taken for text.** Its row differs from every line of every book, from a blank row and from the other gaps' rows.
+- **A gap can't be taken for text.** Its row differs from every line of every book, from a blank row and from the other gaps' rows. So does the row of `NONE`.
 - **The slots for lines behind follow rereading,** by the rule in NOTES.md, and always leave one for a line ahead. Counting the moves back, and choosing the lines for those slots, are only tested.
 - **The line being read keeps its slot,** and the server never asks to drop it. That's the line that it last heard of, so if a `DROP` crosses a move, it's up to the display to answer `KEPT`. The server never counts more slots as taken than the display has, and each line that it sends has one.
+
+**Jumps**
+- **A search passes over no match.** `FIND` and `SKIP` go to the first cell of the nearest word that fits in that direction, and find nothing only if there's none. The terms that are searched are those of the text's words, whatever the table or the display. Dividing text into terms, and the rules for case, accents and `*`, are only tested.
+- **A jump is answered** with `NONE`, which leaves the place and the trail alone, or with `FOUND` and then either an arrival at that very cell or the `waiting` gap. It arrives just when the display has confirmed the line, and either is on it or has no unanswered `DROP` for it. Sending those answers, and the line that's waited for, is only tested.
+- **`BACK` leads to the very cell that was left,** on any display, if the book and the table are the same. Within a view the trail changes only when a `FIND`, a chapter `SKIP` or a `BACK` arrives, and then as "The trail" says. Those leave the balance alone. That a paragraph `SKIP` counts in it is only tested.
+- **The trail goes with the place.** Opening a book keeps it, or gives an empty one if the text has changed. It's part of the bookmark, so what's proved below about saving and privacy covers it.
 
 **The place**
 - **A book opens where it should:** at the place that the display names, or else at the very cell that the open view of that book was on, or else at the reader's bookmark for it. A refusal saves nothing and keeps the old view, and so does a message about another view.
 - **A bookmark opens at the same cell** at any width, if the book and the table are the same. Otherwise it opens at the same word number, or at the last word if there's no such word.
-- **Only the reader replaces a bookmark,** by moving to another cell or naming a place. Reconnecting or changing width leaves it as it is, even if the book has changed.
+- **Only the reader replaces a bookmark,** by moving to another cell, going `BACK` or naming a place. Reconnecting or changing width leaves it as it is, even if the book has changed.
 - **Each move is sent to the store before its `AT` is written.** That ends in `saved` only if the store has accepted a bookmark, for this reader and book, that opens at that very cell, or a later one from the reader's next display. The rest of the `AT`'s text is only tested, and so is that the store keeps its word through crashes and power failures.
 - **An older place never replaces a newer one.** Each of a reader's bookmarks is numbered after their last, and saving one stores it unless a later one has been stored. A place that can't be saved is kept in memory, is found before the store's, and is forgotten only after it has been saved. That it's tried again is only tested.
 - **Nobody else can move it.** A connection reads and saves only the places of the reader whose token it gave. A save changes no other reader's or book's place, and is refused unless it comes from the reader's latest sign-in. An earlier sign-in never counts again. A display that signs in again is the latest, and any place that it names is believed.
@@ -106,7 +129,8 @@ These hold for every text, table, width and order of messages, of calls that ret
 
 ## What's only tested
 - Translation is compared with a plain version, on generated tables and words. With the sample table, the digits that a reader feels are just those in print.
-- A display that follows the protocol ends up full, never overflows and agrees with the server about the place, however messages cross each other, a change of width, a reconnection or a crash. Going back to an earlier display doesn't undo what was read on another.
+- A display that follows the protocol ends up full, never overflows and agrees with the server about the place, however messages cross each other, a jump, a change of width, a reconnection or a crash, apart from a jump that's cut off. Going back to an earlier display doesn't undo what was read on another.
+- Jumps are compared with a plain version, on generated books and tables. Through changes of display, full disks and crashes, `BACK` retraces each of them. The built server searches 10 MB in under a second, and answers another reader meanwhile.
 - Through generated edits of a book, it opens at the word that the reader last chose, and says `changed` just if they chose it in another text.
 - However the disk fills and empties, each opening is at the reader's last move. A crash takes them back no further than the last place that was called `saved`, and not at all once there's been room for 30 seconds, or 35 if the server was started on a full disk.
 - A connection that's been replaced is gone within two seconds, even if it reads nothing or keeps sending. So displays that keep reconnecting or get stuck don't shut other readers out.
