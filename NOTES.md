@@ -1,11 +1,10 @@
 # Notes
 
 ## Open questions
-- Should a jump wait when its line was confirmed, but the server has since sent `DROP` for it and had no answer? A `READ` gets `AT` at once there, since the display has moved before it sees the `DROP`. It sees a `FOUND` only afterwards, when the line is gone. So the jump gets the `waiting` gap, to keep rules 4 and 15.
-- Should the server take a jump back if the reader has moved on before its `FOUND`? Today that's the display's duty, by a `READ` for the cell that they were on. If a display skips it and the reader's move ended in a gap, the server's place is the jump's, and it keeps asking to drop the line that the display is on.
+- What should a display with two slots hold? It can't have the line being read, the return line and a line that's waited for. Dropping the first would break rule 4, sending a third rule 6, and never sending the new line rules 15 and 17. So the return line is dropped for just as long as the reader waits for another, and is then sent again, which keeps rule 16. The price is that there's no line ahead: while the trail isn't empty, nearly every move to the next line gets the `waiting` gap. If that's worse than waiting on `BACK`, two slots should keep no return line, and rule 16 needs that exception.
 
 ## Rules that must always hold
-1. The lines that my display has confirmed join up, with no word missing or repeated.
+1. The lines that my display has confirmed join up, with no word missing or repeated. If it lacks a line between two of them, their numbers show it, and rule 2 applies.
 2. If I ask for a line that isn't there, I'm told so. A gap never feels like the end of a paragraph, and no line feels like a gap.
 3. A contraction is never split between two lines.
 4. The line that I'm reading is never discarded to make room for another.
@@ -20,6 +19,8 @@
 13. A search never passes over a match, and finds the same words on any display.
 14. `BACK` returns me to the very cell that I jumped from, even on another display.
 15. A jump never leaves me in silence, or moves me to a line that my display hasn't confirmed.
+16. Once my display has settled, going back one step doesn't make me wait for my line.
+17. Keeping the return line never changes where a move or a jump takes me.
 
 ## Other rules
 - A paragraph is indented by two cells. A word is split only if it's too long for a line of its own, counting the indent if it begins a paragraph, and then its line ends with dots 3 and 6.
@@ -32,6 +33,9 @@
 - Letters that would be read as another word's contraction are spelled out, with the letter indicator if that isn't enough. So a sign that the table gives to two whole words is used for neither.
 - Of two rows that are as long, the earlier one is used.
 - The balance follows the reader's last 16 moves in that book, on any display. A paragraph `SKIP` counts as a `READ` would, and other jumps don't count. The slots for lines behind are the slots less one, times how many of those moves went back, divided by 16 and rounded up. It's 16 even if there have been fewer moves. There's always a slot for a line ahead, and one for a line behind if the display has three. Near either end of the book, the spare slots go to the other side.
+- The *return line* has the latest cell of the trail, and there's none while the trail is empty or counts as empty. It isn't dropped, except on two slots while the reader waits for a third line. When the trail changes, the former one is an ordinary line again.
+- If the balance would hold the return line anyway, the lines and their order are as they'd be without it. Otherwise it's sent last, and the balance is that of a display with one slot fewer. So three slots then have no line behind, and two have only the line being read.
+- A `READ` of the return line is an ordinary move, which counts in the balance and leaves the trail alone.
 - Moving to a line with no column puts the place at its first cell. Asking again for the same line leaves the place alone.
 - `FIND` and `SKIP` go to the first cell of the nearest fitting word after or before the reader's, and never wrap round. They count from the reader's place, and not from a line that's being waited for.
 - A search compares terms, which are runs of letters and digits in any script. Soft hyphens are ignored. An accent or a vowel sign is part of the term that it follows, and any other character separates terms.
