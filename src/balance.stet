@@ -36,8 +36,34 @@ pub proof fn rereading_never_leaves_less_behind(capacity: Capacity, seldom: Habi
 }
 
 // Returns the lines to hold, with the most urgent first. They surround `focus`, which is the line
-// being read unless the reader is waiting for another.
+// being read unless the reader is waiting for another. The return line takes a slot from them, if
+// it isn't one of them already.
 pub fn plan(
+  reading: Size,
+  focus: Size,
+  line_count: Size,
+  capacity: Capacity,
+  habit: Habit,
+  return_line: Size? = none,
+) -> List<Size> {
+  proved require reading < line_count and focus < line_count
+  proved require if return_line is some(line) { line < line_count }
+  claim result.has(reading) and result.has(focus)
+  claim result.size <= capacity
+  claim every number in result { number < line_count }
+
+  nearby = lines_around(reading, focus, line_count, capacity, habit)
+  kept = return_line else return nearby
+  if nearby.has(kept) { return nearby }
+  if capacity > 2 {
+    return lines_around(reading, focus, line_count, capacity - 1, habit) + [kept]
+  }
+
+  // A line that's waited for needs the only other slot, or the reader could never reach it.
+  if focus == reading { [reading, kept] } else { nearby }
+}
+
+fn lines_around(
   reading: Size,
   focus: Size,
   line_count: Size,

@@ -36,12 +36,30 @@ test "the line being read keeps its slot while the reader waits for a distant on
   expect plan(5, 99, 100, 2, Habit {}) == [99, 5]
 }
 
+test "the return line comes last, and takes one slot from the lines around the reader" {
+  expect plan(50, 50, 100, 4, Habit {}, return_line: 9) == [50, 51, 49, 9]
+  expect plan(50, 50, 100, 3, Habit {}, return_line: 9) == [50, 51, 9]
+  expect plan(5, 80, 100, 3, Habit {}, return_line: 9) == [80, 5, 9]
+}
+
+test "it changes nothing if it's one of those lines" {
+  expect plan(50, 50, 100, 4, Habit {}, return_line: each(49..=52)) == [50, 51, 49, 52]
+}
+
+test "on two slots, it gives way only to a line that's waited for" {
+  expect plan(50, 50, 100, 2, Habit {}, return_line: 9) == [50, 9]
+  expect plan(50, 9, 100, 2, Habit {}, return_line: 9) == [9, 50]
+  expect plan(50, 51, 100, 2, Habit {}, return_line: 9) == [51, 50]
+}
+
 type Few = Int where 0 <= it <= 12
 
 test "a plan fills the display, and has no line twice" (a: Few, b: Few, more: Few, habit: Habit) {
   line_count = max(a, b) + 1 + more
   capacity = Capacity(2 + Sim.below(10))
-  numbers = plan(a, b, line_count, capacity, habit)
-  expect numbers.size == min(capacity, line_count)
-  expect Set.of(numbers).size == numbers.size
+  for return_line in [none] + List<Size?>.filled_by(line_count, line => line) {
+    numbers = plan(a, b, line_count, capacity, habit, return_line)
+    expect numbers.size == min(capacity, line_count)
+    expect Set.of(numbers).size == numbers.size
+  }
 }
