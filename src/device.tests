@@ -74,6 +74,8 @@ pub type Device {
   last_link_to_move: Int = 0,
   was_jump_last: Bool = false,  // No READ or OPEN has come since a jump.
   unheard_jump: Place? = none,  // where a jump has arrived, until the display gets that AT
+  awaited_jump: Text? = none,   // the verb of a jump that has been found, until it arrives
+  jumped_from: List<Place> = [],
   pub readonly server_place: Place = Place { word: 0, cell: 0 },
 
   // What the display knows.
@@ -262,6 +264,7 @@ fn Device.deliver(edit self, link: Link, message: Str) -> List<Text> {
   if answer.starts_with("FOUND") { @was_jump_last = true }
   if message.cut(' ').0 is "READ" | "OPEN" { @was_jump_last = false }
   for reply in answer.lines() {
+    @track_jumps(message.cut(' ').0, reply.cut(' ').0)
     ["AT", _, _, _, place, safety] = reply.words().list() else continue
     expect safety == "saved"
     match message.words().list() {
@@ -281,6 +284,20 @@ fn Device.deliver(edit self, link: Link, message: Str) -> List<Text> {
   }
 
   answer.lines().map(reply => copy reply)
+}
+
+// Keeps `jumped_from` as the server's trail should be. No SKIP here is by chapters.
+fn Device.track_jumps(edit self, request: Str, reply: Str) {
+  match (request, reply) {
+    (_, "FOUND") => @awaited_jump = request
+    (_, "NONE" | "OPENED") | ("READ", "AT" | "GAP") => @awaited_jump = none
+    (_, "AT") => {
+      jump = @awaited_jump.take()
+      if jump == "FIND" { @jumped_from.push(@server_place) }
+      if jump == "BACK" { _ = @jumped_from.pop() }
+    }
+    else => {}
+  }
 }
 
 // ## The display's end
@@ -378,7 +395,7 @@ fn Device.read_line(self, from: Place, to: Place, ending: Str, cells: Str) -> He
 }
 
 // Once nothing is on its way, the server has the reader's place, and the display is full of lines
-// that join up around it.
+// that join up around it. It has the return line too, and only that may be apart from the rest.
 fn Device.check_at_rest(edit self) {
   for _ in 0..10_000 {
     if @link.to_server.is_empty() and @link.to_display.is_empty() { break }
@@ -391,8 +408,15 @@ fn Device.check_at_rest(edit self) {
   if 0 <= @wanted < @line_count { expect @current == @wanted }
   expect @current is some(number) and @held.get(number)?.places.has(@server_place) == true
 
-  numbers = @held.keys().sorted()
+  var numbers = @held.keys().sorted()
   expect numbers.size == min(@model.slots, @line_count)
+  if @jumped_from.last() is some(left) {
+    at = numbers.find_where(number => @held.get(number)?.places.has(left) == true)
+      else panic("the return line isn't held")
+    is_apart = [numbers[at] - 1, numbers[at] + 1].all(number => not @held.has(number))
+    if is_apart and @current != numbers[at] { numbers.remove(at) }
+  }
+
   for at in 1..numbers.size {
     expect @held.get(numbers[at])?.from == @held.get(numbers[at - 1])?.to
   }

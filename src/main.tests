@@ -497,12 +497,11 @@ test "a search goes from match to match, and says when there are no more" {
     messages = exchange("desk", "FIND 1 next cab")
     expect messages[0] == "FOUND 1 3 0" and messages.has("AT 1 3 0 6.0 saved")
     expect messages[1].replace("\u{2800}", "_") == "GAP 1 3 waiting {waiting_row}"
-    expect outline(messages[2..]) == ["DROP 1 2", "LINE 1 3", "DROP 1 1", "AT 1 3", "LINE 1 4"]
+    expect outline(messages[2..]) == ["DROP 1 0", "LINE 1 3", "AT 1 3"]
 
     expect places_after("FIND 1 next cab", 2) == "10.0 25.0"
     expect feel("FIND 1 next cab") == "NONE 1 {none_row}"
-    expect feel("FIND 1 previous cab")
-      == "FOUND 1 4 4\nGAP 1 4 waiting {waiting_row}\nAT 1 4 4 10.0 saved"
+    expect feel("FIND 1 previous cab") == "FOUND 1 4 4\nAT 1 4 4 10.0 saved"  // the return line
   })
 }
 
@@ -590,7 +589,7 @@ test "the trail leads back to the very cell, after a kill and on another display
     sign_in("desk")
     expect feel("OPEN tale 40 3").ends_with("AT 1 4 21 21.0 saved")
     expect place_after("BACK 1 3") == "NONE"
-    expect feel("BACK 1") == "FOUND 1 2 7\nGAP 1 2 waiting {"_⠿⠿_".repeat(10)}\nAT 1 2 7 13.0 saved"
+    expect feel("BACK 1") == "FOUND 1 2 7\nAT 1 2 7 13.0 saved"
     expect feel("BACK 1") == "FOUND 1 1 11\nAT 1 1 11 4.2 saved"
     expect place_after("BACK 1") == "NONE"
   })

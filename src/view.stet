@@ -1,4 +1,4 @@
-// One book as it's open on one display: the reader's place, and the lines around it.
+// One book as it's open on one display: the reader's place, and the lines that it holds.
 import ./balance { Habit }
 import ./jumps { Jump }
 import ./layout { Layout }
@@ -238,6 +238,9 @@ fn View.arrive_at(edit self, target: Target) -> Outcome {
   :arrived
 }
 
+// The line that has the latest cell of the trail, where BACK would go.
+fn View.return_line(self) -> Size? { @layout.line_at(try @destination(:back(1))) }
+
 // Returns what to tell the display, to bring its lines closer to the plan.
 pub fn View.restock(edit self) -> List<Notice> {
   claim @position == old @position and identical(@layout, old @layout)
@@ -260,7 +263,14 @@ pub fn View.restock(edit self) -> List<Notice> {
   }
 
   focus = @awaited?.number else @stock.reading
-  plan = balance.plan(@stock.reading, focus, @layout.line_count(), @stock.capacity, @habit)
+  plan = balance.plan(
+    @stock.reading,
+    focus,
+    @layout.line_count(),
+    @stock.capacity,
+    @habit,
+    @return_line(),
+  )
   var notices = @stock.recall_all_but(plan).map(number => Notice.drop(number))
   for number in @stock.fill(plan) { notices.push(:line(number, @layout.line(number))) }
   notices

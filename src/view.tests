@@ -93,10 +93,11 @@ test "a jump arrives at its very cell once that line is confirmed" {
   var view = stocked_view()
   expect view.jump_to(40, find_cab()) == :arrived and view.position == 40
   expect view.jump_to(94, find_cab()) == :gap(:waiting) and view.position == 40
-  expect view.restocked() == "-5 -4"
+  expect view.restocked() == "-4"  // Line 5 is the return line.
   _ = view.note(4, :dropped)
   expect view.restocked() == "+15"
   expect view.got(15) == :arrived and view.position == 94
+  expect view.restocked() == "-5"
 }
 
 test "a jump to a line that's being recalled waits for the display's answer" {
