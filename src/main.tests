@@ -333,22 +333,49 @@ fn lines_held_after(slots: Int, moves: [Int]) -> List<Int> {
   lines_held(["OPEN cabs 9 {slots}"] + moves.map(line => "READ 1 {line}"))
 }
 
-// Sends each request in turn, and returns the lines that the display has once it has settled.
-fn lines_held(requests: [Text]) -> List<Int> {
-  var held = Set<Int>()
-  with_server(() => {
-    sign_in("desk")
-    for request in requests {
-      for message in exchange("desk", request) {
-        [kind, _, field, ..] = message.words().list() else continue
+// The lines that a display holds, and each that it has been sent or has dropped, as "+2" or "-2".
+type Holdings { connection: Text = "desk", held: Set<Int> = Set(), traffic: List<Text> = [] }
+
+// Like `feel`, but it keeps track of the lines.
+fn Holdings.feel(edit self, request: Str) -> Text {
+  var replies = List<Text>()
+  for message in exchange(@connection, request) {
+    match message.words().list() {
+      [kind, _, field, ..] if kind is "LINE" | "DROP" => {
         number = field.to_int() else panic("not a number")
-        if kind == "LINE" { held.add(number) }
-        if kind == "DROP" { held.swap_remove(number) }
+        if kind == "LINE" { @held.add(number) } else { @held.swap_remove(number) }
+        @traffic.push("{if kind == "LINE" { "+" } else { "-" }}{number}")
       }
+      else => replies.push(message.replace("\u{2800}", "_"))
     }
+
+    if message.starts_with("OPENED") { @held.clear() }
+  }
+
+  replies.join("\n")
+}
+
+fn Holdings.lines(self) -> List<Int> { @held.keys().sorted() }
+
+// Sends each request in turn, and returns the lines that the display has once it has settled.
+fn Holdings.after(edit self, requests: [Text]) -> List<Int> {
+  for request in requests { _ = @feel(request) }
+  @lines()
+}
+
+fn lines_held(requests: [Text]) -> List<Int> {
+  var held = List<Int>()
+  with_server(() => {
+    var desk = display_for(ann)
+    held = desk.after(requests)
   })
 
-  held.keys().sorted()
+  held
+}
+
+fn display_for(hello: Str, connection: Str = "desk") -> Holdings {
+  sign_in(connection, hello)
+  Holdings { connection }
 }
 
 test "a small display gets more lines behind a reader who goes back" {
@@ -775,6 +802,115 @@ test "whatever comes between, going back retraces each jump to its very cell" (o
     var reader = Wanderer { view: 1 }
     for outing in outings + [:room_and_then_a_crash] { reader.follow(outing) }
     for _ in 0..=reader.trail.size { reader.follow(:back(1)) }
+  })
+}
+
+// ## The return line
+
+test "the line that a search left stays on the display, so going back has no gap" {
+  with_server(() => {
+    var desk = display_for(ann)
+    expect desk.after(["OPEN tale 12 4 4.2"]) == [1, 2, 3, 4]
+    expect desk.feel("FIND 1 next cat")
+      == "FOUND 1 5 7\nGAP 1 5 waiting {waiting_row}\nAT 1 5 7 13.0 saved"
+    expect desk.lines() == [2, 4, 5, 6]
+    expect desk.feel("BACK 1") == "FOUND 1 2 2\nAT 1 2 2 4.2 saved"
+    expect desk.lines() == [1, 2, 3, 4]
+    expect desk.traffic.filter(change => change is "+2" | "-2") == ["+2"]
+  })
+}
+
+test "it takes a slot only once the reader is away from it, and a hole is a gap like any other" {
+  with_server(() => {
+    var desk = display_for(ann)
+    expect desk.after(["OPEN tale 12 4 4.2", "FIND 1 next man"]) == [2, 3, 4, 5]
+    expect desk.after(["READ 1 4"]) == [2, 3, 4, 5]
+    expect desk.after(["READ 1 5"]) == [2, 4, 5, 6]
+    expect desk.after(["READ 1 6"]) == [2, 5, 6, 7]
+    if each(true, false) {
+      expect desk.feel("READ 1 2") == "AT 1 2 0 4.0 saved"
+    } else {
+      expect desk.feel("READ 1 3") == "GAP 1 3 waiting {waiting_row}\nAT 1 3 0 6.0 saved"
+    }
+
+    expect place_after("BACK 1") == "4.2"
+  })
+}
+
+test "a display that lacks it, after an opening or a BACK, is sent it last" {
+  with_server(() => {
+    var desk = display_for(ann)
+    expect desk.after(["OPEN tale 12 4 4.2", "FIND 1 next cat", "FIND 1 next cat"]) == [5, 8, 9, 10]
+    kill()
+    start([])
+
+    desk = display_for(ann, "desk-again")
+    expect desk.feel("OPEN tale 20 4").ends_with("AT 1 5 17 20.0 saved")
+    expect desk.traffic == ["+5", "+6", "+4", "+3"]
+    expect desk.feel("BACK 1") == "FOUND 1 3 9\nAT 1 3 9 13.0 saved"
+    expect desk.lines() == [1, 2, 3, 4] and desk.traffic.last() == "+1"
+    expect desk.feel("BACK 1") == "FOUND 1 1 11\nAT 1 1 11 4.2 saved"
+    expect desk.lines() == [0, 1, 2, 3]
+  })
+}
+
+test "on three slots it takes the place of the line behind, at any width" {
+  with_server(() => {
+    var desk = display_for(ann)
+    expect desk.after(["OPEN tale 12 3 4.2", "FIND 1 next cat"]) == [2, 5, 6]
+    _ = desk.after(["FIND 1 next cat", "READ 1 10"])
+
+    var pocket = display_for(ann, "pocket")
+    expect pocket.after(["OPEN tale 40 3"]) == [2, 4, 5]
+    expect pocket.traffic == ["+4", "+5", "+2"]
+    expect pocket.feel("BACK 1") == "FOUND 1 2 7\nAT 1 2 7 13.0 saved"
+  })
+}
+
+test "a chapter skip makes one, and a paragraph skip or a failed search leaves it" {
+  with_server(() => {
+    var desk = display_for(ann)
+    expect desk.after(["OPEN tale 12 4", "SKIP 1 next chapter"]) == [0, 6, 7, 8]
+    _ = desk.feel("SKIP 1 next paragraph")
+    expect desk.feel("SKIP 1 next paragraph").ends_with(" 25.0 saved")
+    expect desk.lines() == [0, 10, 11, 12]
+
+    desk.traffic.clear()
+    expect desk.feel("FIND 1 next dog") == "NONE 1 {none_row}" and desk.traffic == []
+  })
+}
+
+test "the other slots are balanced as a smaller display's would be" {
+  skips = List<Text>.filled(7, "SKIP 1 previous paragraph")
+  expect lines_held(["OPEN paras 9 8 30.0", "FIND 1 previous cab"] + skips)
+    == [19, 20, 21, 22, 23, 24, 25, 30]
+}
+
+test "another reader has no return line, and nor does a changed book" {
+  with_server(() => {
+    var desk = display_for(ann), other = display_for(bo, "other")
+    expect desk.after(["OPEN tale 12 4 4.2", "FIND 1 next cat"]) == [2, 4, 5, 6]
+    expect other.after(["OPEN tale 12 4 13.0"]) == [4, 5, 6, 7]
+
+    send_sigterm()
+    io.save("books/tale.txt", "{samples.tale} End")
+    start([])
+    desk = display_for(ann, "desk-again")
+    expect desk.feel("OPEN tale 12 4").starts_with("OPENED 1 13 changed")
+    expect desk.lines() == [4, 5, 6, 7]
+  })
+}
+
+test "a display with two slots lends the return line's to a line that's waited for" {
+  with_server(() => {
+    var desk = display_for(ann)
+    expect desk.after(["OPEN tale 12 2 4.2", "FIND 1 next cat"]) == [2, 5]
+
+    desk.traffic.clear()
+    expect desk.feel("READ 1 6").starts_with("GAP 1 6 waiting {waiting_row}\nAT 1 6 0 ")
+    expect desk.traffic == ["-2", "+6", "-5", "+2"]
+    expect desk.feel("BACK 1") == "FOUND 1 2 2\nAT 1 2 2 4.2 saved"
+    expect desk.lines() == [2, 3]
   })
 }
 
