@@ -743,8 +743,10 @@ type Outings = List<Outing> where it.size <= 16
 type Wanderer { view: Int = 0, place: Text = "0.0", trail: List<Text> = [] }
 
 // Returns the place that the request leads to, or none if the answer is NONE.
-fn arrival(request: Str) -> Text? {
-  match settle("desk", request).words().list() {
+fn arrival(request: Str, may_wait: Bool = true) -> Text? {
+  replies = settle("desk", request)
+  expect may_wait or not replies.contains("GAP")
+  match replies.words().list() {
     ["NONE", _, _] => none
     [.., "AT", _, _, _, place, _] => copy place
     reply => panic("it said {reply}")
@@ -774,7 +776,7 @@ fn Wanderer.follow(edit self, outing: Outing) {
       @place = reached else @place
     }
     :back(steps) => {
-      reached = arrival("BACK {@view} {steps}")
+      reached = arrival("BACK {@view} {steps}", may_wait: steps > 1)
       expect reached == @trail.get(@trail.size - steps)
       if reached is not none { @trail.truncate(@trail.size - steps) }
       @place = reached else @place
@@ -1404,6 +1406,29 @@ test "and in every short race with a jump" {
 
       display.step(:all_is_quiet)
     }
+  })
+}
+
+test "and in every short race for the return line's slot" {
+  set_time_limit(120s)
+  model = each(Model.tiny, :small)
+  change = each(Step.jump(0, 3), :ask_to(:go_back), :ask_to(:find_next), :line_is_damaged)
+  steps: List<Step> = [change, :server_runs, :display_runs]
+  with_server(() => {
+    var display = Device(ann, model)
+    for choices in 0..steps.size.pow(4) {
+      // Line 0 is the return line, and the server has just heard that the reader wants a far one.
+      for step in [Step.all_is_quiet, :jump(0, 3), :all_is_quiet, :ask_to(:find_next)] {
+        display.step(step)
+      }
+
+      for step in [Step.all_is_quiet, :jump(9, 0), :server_runs] { display.step(step) }
+      for at in 0..4 {
+        display.step(steps[choices / steps.size.pow(at) % steps.size])
+      }
+    }
+
+    display.step(:all_is_quiet)
   })
 }
 

@@ -138,3 +138,89 @@ test "of the jumps, only a paragraph skip counts in the balance" {
   expect view.jump_to(24, jump) == :arrived
   expect view.habit.went_back.size == rereads and view.habit.rereads() == rereads
 }
+
+// ## The return line
+
+// Answers each line and drop until there are no more, and returns the lines that are then held.
+fn View.settle(edit self) -> List<Size> {
+  for _ in 0..100 {
+    needs_its_slot = @stock.capacity == 2 and @awaited is not none
+    notices = @restock()
+    if notices.is_empty() { return @stock.slots.keys().sorted() }
+    left = @line_left()
+    for notice in notices {
+      match notice {
+        :line(number, _) => _ = @got(number)
+        :drop(number) => {
+          expect number != left or needs_its_slot
+          _ = @note(number, :dropped)
+        }
+        else => panic("only lines and drops restock a display")
+      }
+    }
+  }
+
+  panic("the two sides never stop talking")
+}
+
+fn View.line_left(self) -> Size? { @trail.places.last().map(place => place.word / 2) }
+
+// What a display of this size holds for a reader who has the same place and habit, and no trail.
+fn View.lines_without_trail(self, slots: Int) -> List<Size> {
+  if slots == 1 { return [@stock.reading] }
+  var other = View(1, @layout, slots, @position, @habit, Trail {})
+  other.settle()
+}
+
+fn View.lines_wanted(self) -> List<Size> {
+  anyway = @lines_without_trail(@stock.capacity)
+  left = @line_left() else return anyway
+  if anyway.has(left) { return anyway }
+  (@lines_without_trail(@stock.capacity - 1) + [left]).sorted()
+}
+
+type FewSlots = Int where 2 <= it <= 9
+type LineNumber = Int where 0 <= it <= 19
+type FewSteps = Int where 1 <= it <= 3
+type Move = read(LineNumber) | line_back | find(LineNumber) | back(FewSteps)
+
+test "after any moves, the display holds the return line and what the balance has room for" (
+  slots: FewSlots,
+  moves: List<Move>,
+) {
+  var view = view_at(33, slots)
+  _ = view.settle()
+  for move in moves {
+    wanted = match move {
+      :read(number) => number * 6
+      :line_back => max(view.stock.reading - 1, 0) * 6
+      :find(number) => number * 6 + 3
+      :back(steps) => view.destination(:back(steps)) else continue
+    }
+
+    outcome = match move {
+      :read(_) | :line_back => view.note(wanted / 6, :read(0))
+      :find(_) => view.jump_to(wanted, find_cab())
+      :back(steps) => view.jump_to(wanted, :back(steps))
+    }
+
+    if move is :back(1) { expect outcome == :arrived }
+    expect view.settle() == view.lines_wanted() and view.position == wanted
+  }
+}
+
+test "a line that's being recalled as it becomes the return line ends up on the display" {
+  var view = stocked_view()
+  _ = view.jump_to(36, find_cab())
+  _ = view.jump_to(94, find_cab())
+  expect view.settle() == [6, 15, 16]
+
+  // The reader goes back, returns to line 15 and jumps from it, all before its DROP is answered.
+  expect view.jump_to(36, :back(1)) == :arrived
+  expect view.restocked() == "-15 -16"
+  expect view.note(15, :read(none)) == :arrived
+  expect view.jump_to(36, find_cab()) == :arrived
+  _ = view.note(15, each(Report.dropped, :kept))
+  _ = view.note(16, :dropped)
+  expect view.settle() == [6, 7, 15]
+}
