@@ -164,6 +164,17 @@ fn search_far(port: net.Port) {
   if slowest is some(took) and took >= 1s { panic("a search took {took}") }
 }
 
+// The largest and smallest displays still have the first line at the far end of that book.
+fn go_far_and_return(port: net.Port) {
+  for slots in [1_000, 2] {
+    socket = net.connect("127.0.0.1", port)
+    var display = Display.open(socket, 4, "same", 255, slots)
+    _ = display.reach("FIND 1 next b", "5000000.0")
+    if not display.held.has(0) { panic("the return line was dropped") }
+    _ = display.reach("BACK 1", "0.0")
+  }
+}
+
 // Ten readers search, and another has to be answered 20 times in the first half of that time.
 fn read_among_searches(port: net.Port) {
   searchers = List.filled_by(10, _ => net.connect("127.0.0.1", port))
@@ -219,6 +230,7 @@ fn main() {
   })
 
   timed("a reader searches a large book", () => search_far(port))
+  timed("one comes back from its far end", () => go_far_and_return(port))
   timed("ten do while another reads on", () => read_among_searches(port))
 
   _ = exec.stop(first_server, :kill, 10s)
