@@ -51,6 +51,7 @@ pub fn plan(
   claim result.has(reading) and result.has(focus)
   claim result.size <= capacity
   claim every number in result { number < line_count }
+  claim if return_line is some(line) { result.has(line) or (capacity == 2 and focus != reading) }
 
   nearby = lines_around(reading, focus, line_count, capacity, habit)
   kept = return_line else return nearby

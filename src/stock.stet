@@ -33,6 +33,15 @@ pub fn Stock.is_recalled(self, number: Size) -> Bool {
   @slots.get(number) is some(slot) and slot.is_recalled
 }
 
+// The display has answered each recall.
+pub spec fn Stock.has_no_recalls(self) -> Bool {
+  every _, slot in @slots { not slot.is_recalled }
+}
+
+pub spec fn Stock.is_sent(self, number: Size) -> Bool {
+  @slots.get(number) is some(slot) and slot.delivery is not :due
+}
+
 pub fn Stock.move_to(edit self, number: Size) {
   proved require @is_confirmed(number)
 
@@ -64,6 +73,8 @@ pub fn Stock.note_dropped(edit self, number: Size) {
 // Returns the lines to recall, which are those that aren't in the plan and haven't been recalled.
 pub fn Stock.recall_all_but(edit self, plan: [Size]) -> List<Size> {
   claim not result.has(@reading)
+  claim every number in result { not plan.has(number) }
+  claim every number, slot in @slots { number == @reading or plan.has(number) or slot.is_recalled }
   claim every line: Size { @is_confirmed(line) == (old self).is_confirmed(line) }
 
   planned = Set.of(plan)
@@ -71,7 +82,11 @@ pub fn Stock.recall_all_but(edit self, plan: [Size]) -> List<Size> {
     number != @reading and not planned.has(number) and @slots.get(number)?.is_recalled == false
   })
 
-  for number in numbers {
+  for at, number in numbers {
+    invariant every done in numbers[..at] { @is_recalled(done) }
+    invariant every line: Size { @slots.has(line) == (old @slots).has(line) }
+    invariant every line: Size { @is_recalled(line) or not (old self).is_recalled(line) }
+
     if edit @slots.get(number) is some(slot) { slot.is_recalled = true }
   }
 
@@ -82,6 +97,16 @@ pub fn Stock.recall_all_but(edit self, plan: [Size]) -> List<Size> {
 pub fn Stock.fill(edit self, plan: [Size]) -> List<Size> {
   claim every number in result { @slots.has(number) and plan.has(number) }
   claim every line: Size { @is_confirmed(line) == (old self).is_confirmed(line) }
+
+  // Lines are only added, and only from the plan, until it's all there or the display is full.
+  claim every line: Size { @is_recalled(line) == (old self).is_recalled(line) }
+  claim every number, _ in @slots { (old @slots).has(number) or plan.has(number) }
+  claim @slots.size == @capacity or every number in plan { @slots.has(number) }
+
+  // None of the plan's lines is left unsent, unless it's being recalled.
+  claim every number in plan {
+    @slots.get(number) != Slot { delivery: :due, is_recalled: false }
+  }
 
   var numbers = List<Size>()
   for number in plan {

@@ -241,6 +241,10 @@ fn View.arrive_at(edit self, target: Target) -> Outcome {
 // The line that has the latest cell of the trail, where BACK would go.
 fn View.return_line(self) -> Size? { @layout.line_at(try @destination(:back(1))) }
 
+spec fn View.needs_both_slots(self) -> Bool {
+  @stock.capacity == 2 and @awaited is some(target) and target.number != @stock.reading
+}
+
 // Returns what to tell the display, to bring its lines closer to the plan.
 pub fn View.restock(edit self) -> List<Notice> {
   claim @position == old @position and identical(@layout, old @layout)
@@ -262,6 +266,19 @@ pub fn View.restock(edit self) -> List<Notice> {
     }
   }
 
+  // Nor is it asked to drop the line that BACK goes to, unless it has only two slots and the reader
+  // is waiting for another line. Once it has answered each recall, that line has been sent.
+  claim if @destination(:back(1)) is some(left) and not @needs_both_slots() {
+    not result.has(:drop(@layout.line_at(left)))
+      and if @stock.has_no_recalls() { @stock.is_sent(@layout.line_at(left)) }
+  }
+
+  // Keeping it never crowds out a line that the reader is waiting for.
+  claim if @awaited is some(target) {
+    not result.has(:drop(target.number))
+      and if @stock.has_no_recalls() { @stock.is_sent(target.number) }
+  }
+
   focus = @awaited?.number else @stock.reading
   plan = balance.plan(
     @stock.reading,
@@ -273,5 +290,11 @@ pub fn View.restock(edit self) -> List<Notice> {
   )
   var notices = @stock.recall_all_but(plan).map(number => Notice.drop(number))
   for number in @stock.fill(plan) { notices.push(:line(number, @layout.line(number))) }
+  prove if @stock.has_no_recalls() {
+    every number in plan { @stock.slots.has(number) }
+  } by {
+    pigeonhole(@stock.slots.keys(), number => number, plan)
+  }
+
   notices
 }
