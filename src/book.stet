@@ -91,6 +91,8 @@ pub fn from_text(table: Table, text: Str) -> Book? {
 
       // This line is the blank one that the mark stands for.
       prove words_in(lines[..line_number + 1]) == words_in(lines[..line_number])
+
+      // So it comes after all the words so far.
       prove has_blank_line_after(lines, line_number + 1, word_starts.size - 1)
       continue
     }
@@ -102,6 +104,8 @@ pub fn from_text(table: Table, text: Str) -> Book? {
         table,
         words_in(lines[..line_number]) + line_words[..at],
       )
+
+      // A word that's added ends no paragraph.
       invariant has_paragraphs(cells, word_starts, lines, line_number)
       invariant index.is_of(words_in(lines[..line_number]) + line_words[..at])
 

@@ -266,8 +266,8 @@ pub fn View.restock(edit self) -> List<Notice> {
     }
   }
 
-  // Nor is it asked to drop the line that BACK goes to, unless it has only two slots and the reader
-  // is waiting for another line. Once it has answered each recall, that line has been sent.
+  // The line that BACK goes to isn't recalled, and has been sent once each recall is answered. It
+  // gives way only on two slots, while the reader is waiting for another line.
   claim if @destination(:back(1)) is some(left) and not @needs_both_slots() {
     not result.has(:drop(@layout.line_at(left)))
       and if @stock.has_no_recalls() { @stock.is_sent(@layout.line_at(left)) }
@@ -290,6 +290,8 @@ pub fn View.restock(edit self) -> List<Notice> {
   )
   var notices = @stock.recall_all_but(plan).map(number => Notice.drop(number))
   for number in @stock.fill(plan) { notices.push(:line(number, @layout.line(number))) }
+
+  // With nothing recalled, each slot has a line of the plan. So a full display has all of them.
   prove if @stock.has_no_recalls() {
     every number in plan { @stock.slots.has(number) }
   } by {
