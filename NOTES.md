@@ -32,7 +32,7 @@
 - A word with a digit in it isn't contracted, and a letter after a digit gets the letter indicator. Letters that follow a digit with only full stops or commas between are written just as if they came straight after it.
 - Letters that would be read as another word's contraction are spelled out, with the letter indicator if that isn't enough. So a sign that the table gives to two whole words is used for neither.
 - Of two rows that are as long, the earlier one is used.
-- The balance follows the reader's last 16 moves in that book, on any display. A paragraph `SKIP` counts as a `READ` would, and other jumps don't count. The slots for lines behind are the slots less one, times how many of those moves went back, divided by 16 and rounded up. It's 16 even if there have been fewer moves. There's always a slot for a line ahead, and one for a line behind if the display has three. Near either end of the book, the spare slots go to the other side.
+- The balance follows the reader's last 16 moves in that book, on any display. A paragraph `SKIP` counts as a `READ` would, and other jumps don't count. The slots for lines behind are the slots less one, times how many of those moves went back, divided by 16 and rounded up. It's 16 even if there have been fewer moves. Not counting a slot that the return line takes, two slots or more always have one for a line ahead, and three or more have one for a line behind. Near either end of the book, the spare slots go to the other side.
 - The *return line* has the latest cell of the trail, and there's none while the trail is empty or counts as empty. It isn't dropped, except on two slots while the reader waits for a third line. When the trail changes, the former one is an ordinary line again.
 - If the balance would hold the return line anyway, the lines and their order are as they'd be without it. Otherwise it's sent last, and the balance is that of a display with one slot fewer. So three slots then have no line behind, and two have only the line being read.
 - A `READ` of the return line is an ordinary move, which counts in the balance and leaves the trail alone.

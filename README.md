@@ -1,6 +1,6 @@
 # A Book Under the Fingers
 
-A TCP server that keeps a small braille display stocked with checked lines around the reader's place. It translates books with a table of contractions that you supply, and wraps them to each display's width. A reader who often goes back gets more lines behind them. When they reconnect, on any display, they're at the same word. They can find a passage, skip to a paragraph or a chapter, and come back.
+A TCP server that keeps a small braille display stocked with checked lines around the reader's place. It translates books with a table of contractions that you supply, and wraps them to each display's width. A reader who often goes back gets more lines behind them. When they reconnect, on any display, they're at the same word. They can find a passage, skip to a paragraph or a chapter, and come back to a line that the display has kept.
 
 ## Running it
     stet build
@@ -65,6 +65,7 @@ Each message is a line of UTF-8, with spaces between its fields, and a display's
 
 A display has these duties of its own:
 - It moves at once to a line that it holds, and sends `READ`. For any other, it sends `READ` and shows the `waiting` row, and never a blank one, until it has confirmed that line. Until then, the line being read is still the old one.
+- It goes by line numbers, since **its lines may have a hole between them**. It might hold 2, 5, 6 and 7, where 2 is the return line. The line after 2 is still 3, so a move there shows the `waiting` row, and never line 5.
 - It shows that row too if the reader runs out of lines while it's disconnected.
 - When it reconnects, or comes back from another book, it opens the book with no place, and then catches up if it has to.
 - When it sends a jump, it stops waiting for any line, as the server does. It sends one only while it holds the line being read, and sends no other jump and no `OPEN` until that one has been answered.
@@ -75,6 +76,8 @@ A display has these duties of its own:
 
 **The trail.** Each reader has one in each book. When a `FIND` or a chapter `SKIP` arrives, the cell that it left is added, and the latest 50 are kept. When a `BACK` arrives, its cell and all later ones are removed. The trail is saved with the place, and counts as empty while the book opens as `changed`.
 
+**The return line** is the one that has the latest cell of the trail, if there is one. The server keeps it on the display however far the reader goes, so once the display has settled, `BACK` by one step has no gap. Two slots have a limit, below. If the display would hold it anyway, nothing changes. Otherwise the lines around the reader are those that a display with one slot fewer would hold, and if it's lacking, as after an `OPEN` or a `BACK`, it's sent after them. A `READ` of it is an ordinary move, and leaves the trail alone. When the trail changes, it's an ordinary line again.
+
 **Catching up.** The reader may have made moves that no `AT` has called `saved`, while they were disconnected, as the connection dropped or while the disk was failing. So the display remembers the last word that was called `saved`, or else the one where the book opened, and each that they've moved to since. If the book opens at one of those, it sends `OPEN` again with their place. That's their line's `from`, or the cell under their finger, which it finds by counting on from there. If the book opens at any other word, they've read on with another display, and it leaves them there.
 
 ## Limits
@@ -82,6 +85,8 @@ A display has these duties of its own:
 - **An edited book may not have the same word.** The reader is warned with `changed`, and the server doesn't search for it.
 - **`OPEN` carries no ticket,** so the server believes any place that a display names, and catching up is the display's duty. If the reader has moved on two displays, the one that reached the server wins, unless it stopped at a word that the other has passed through.
 - **A jump can be cut off by a lost connection.** If it arrived but its `AT` was lost, the display can't tell that from reading on another, so the reader is left where it went, even if they had read on. `BACK` undoes a `FIND` or a chapter `SKIP`. If its line's `GOT` was lost, catching up restores the place, but the jump leaves the trail as it was.
+- **Two slots have no room for both a return line and a line ahead.** So while the trail isn't empty, nearly every move to the next line gets the `waiting` gap. The return line is dropped for the line that's waited for, and is sent again once the reader has arrived. Three slots keep a line ahead, but none behind.
+- **The server never takes a jump back.** If a display skips its `READ` for the cell that the reader was on, and their move ended in a gap, the place stays the jump's, and the server keeps asking to drop the line that the display is on.
 - **A chapter is any paragraph whose first term is "chapter".** So headings such as "IV", "Part One" or "Chapitre 2" are missed, and so is one with no blank line before it. A line of the contents, or a paragraph that begins "Chapter and verse", counts as one.
 - **A term is never divided,** so in a script that has no spaces, `FIND` matches only from the start of a run of letters.
 - **Searches share the spare cores with openings.** If dozens of readers search at once, another's `OPEN`, `FIND` or chapter `SKIP` waits its turn. Moves, `BACK` and paragraph `SKIP`s don't.
@@ -109,13 +114,14 @@ These hold for every text, table, width and order of messages, of calls that ret
 - **A column marks the cell under the finger,** even if the line had to be waited for. On a blank or a hyphen it marks the cell before, and on an indent the cell after.
 - **A gap is signaled.** Asking for a line gives that line if it's confirmed, and otherwise the right kind of gap. Only the right check confirms a line, and within a view the place moves only to a confirmed line that the reader last asked for. Sending the `GAP` is only tested.
 - **A gap can't be taken for text.** Its row differs from every line of every book, from a blank row and from the other gaps' rows. So does the row of `NONE`.
-- **The slots for lines behind follow rereading,** by the rule in NOTES.md, and always leave one for a line ahead. Counting the moves back, and choosing the lines for those slots, are only tested.
+- **The slots for lines behind follow rereading,** by the rule in NOTES.md, and always leave one for a line ahead, unless there are only two and the return line has the other. Counting the moves back, and choosing the lines for those slots, are only tested.
 - **The line being read keeps its slot,** and the server never asks to drop it. That's the line that it last heard of, so if a `DROP` crosses a move, it's up to the display to answer `KEPT`. The server never counts more slots as taken than the display has, and each line that it sends has one.
 
 **Jumps**
 - **A search passes over no match.** `FIND` and `SKIP` go to the first cell of the nearest word that fits in that direction, and find nothing only if there's none. The terms that are searched are those of the text's words, whatever the table or the display. Dividing text into terms, and the rules for case, accents and `*`, are only tested.
 - **A jump is answered** with `NONE`, which leaves the place and the trail alone, or with `FOUND` and then either an arrival at that very cell or the `waiting` gap. It arrives just when the display has confirmed the line, and either is on it or has no unanswered `DROP` for it. Sending those answers, and the line that's waited for, is only tested.
 - **`BACK` leads to the very cell that was left,** on any display, if the book and the table are the same. Within a view the trail changes only when a `FIND`, a chapter `SKIP` or a `BACK` arrives, and then as "The trail" says. Those leave the balance alone. That a paragraph `SKIP` counts in it is only tested.
+- **The return line is kept.** The server never asks to drop the line that `BACK` would go to, and once each `DROP` is answered, that line has a slot and counts as sent. The one exception is a display with two slots, while the reader waits for another line. On any display, a line that's waited for is kept in the same way, and stocking the display never changes the place, the trail or the balance. Which line gives up its slot, and sending the lines in order, are only tested.
 - **The trail goes with the place.** Opening a book keeps it, or gives an empty one if the text has changed. It's part of the bookmark, so what's proved below about saving and privacy covers it.
 
 **The place**
@@ -131,6 +137,7 @@ These hold for every text, table, width and order of messages, of calls that ret
 - Translation is compared with a plain version, on generated tables and words. With the sample table, the digits that a reader feels are just those in print.
 - A display that follows the protocol ends up full, never overflows and agrees with the server about the place, however messages cross each other, a jump, a change of width, a reconnection or a crash, apart from a jump that's cut off. Going back to an earlier display doesn't undo what was read on another.
 - Jumps are compared with a plain version, on generated books and tables. Through changes of display, full disks and crashes, `BACK` retraces each of them. The built server searches 10 MB in under a second, and answers another reader meanwhile.
+- After generated moves and jumps, a settled display holds just the lines that "The return line" says. `BACK` by one step then has no gap, even after a change of display, a full disk or a crash.
 - Through generated edits of a book, it opens at the word that the reader last chose, and says `changed` just if they chose it in another text.
 - However the disk fills and empties, each opening is at the reader's last move. A crash takes them back no further than the last place that was called `saved`, and not at all once there's been room for 30 seconds, or 35 if the server was started on a full disk.
 - A connection that's been replaced is gone within two seconds, even if it reads nothing or keeps sending. So displays that keep reconnecting or get stuck don't shut other readers out.
