@@ -101,10 +101,14 @@ A display has these duties of its own:
 - **A display that's disconnected with no `BYE` can't tell that it was replaced.** If it reconnects by itself, it displaces the reader's newer display once.
 
 ## What's proved
-These hold for every text, table, width and order of messages, of calls that return. The proofs take Stet's libraries at their word, above all on where a line's words end, on Unicode's accents and lower case, on whose a token is, and on what the store has saved. They limit what the server does, so that it acts on each request, and sends any lines at all, is only tested.
+These hold for every text, table, width and order of messages, unless the work is cut short, as when memory runs out. The proofs trust Stet's libraries, above all on where words end, on Unicode's accents and lower case, on who owns a token, and on what the store has saved.
+
+Two things that many of these rules depend on are only tested:
+- **The messages themselves.** The proofs cover what the server decides. They don't cover reading a request, handing it to the proved code, or writing and sending the replies, with their cells and checks.
+- **The server's record of what a display holds.** Below, "confirmed", "has a slot" and "unanswered `DROP`" mean what that record says. It isn't proved that the record is right, or that a display never overflows.
 
 **The book**
-- **No print is left out or repeated.** A word's signs stand for all of its characters, once each and in order, apart from soft hyphens in a word that has anything else. Each sign is the whole of a table's row for just that print, or else the unknown sign, for one character that has no `anywhere` row. Reading the table's file, choosing among the rows that match and choosing the indicators are only tested.
+- **No print is left out or repeated.** A word's signs stand for all of its characters, once each and in order. Soft hyphens are left out, unless the word has nothing else. Each sign is the table's for that print. The unknown sign stands for one character, and never for one that has an `anywhere` row. Reading the table's file, choosing among the rows that match, and marking capitals, numbers and letters are only tested.
 - **The book has the text's words,** and a place's word number counts them, whatever the table. Its paragraphs end just at the text's blank lines, and at its end. Dividing the text into lines is only tested. That no word translates to nothing is checked for each word as the book is loaded.
 - **A contraction is never split.** Each sign is marked in the book as one, together with its indicators, and no line ends inside one. A width is refused as narrow only if some sign is longer than the width less three.
 
@@ -112,29 +116,30 @@ These hold for every text, table, width and order of messages, of calls that ret
 - **Lines join up.** Each cell of the book is in exactly one line, in order, with one blank between words. A line fits the display, and says that a paragraph or the book has ended exactly when it has.
 - **A line takes as many words as fit.** A word is split only if it's too long for a line of its own, counting the indent if it begins a paragraph. How much of a split word goes on each line is only tested.
 - **A column marks the cell under the finger,** even if the line had to be waited for. On a blank or a hyphen it marks the cell before, and on an indent the cell after.
-- **A gap is signaled.** Asking for a line gives that line if it's confirmed, and otherwise the right kind of gap. Only the right check confirms a line, and within a view the place moves only to a confirmed line that the reader last asked for. Sending the `GAP` is only tested.
+- **A gap is signaled.** Asking for a line gives that line if it's confirmed, and otherwise the right kind of gap. Only the right check confirms a line, and within a view the place moves only to a confirmed line that the reader last asked for.
 - **A gap can't be taken for text.** Its row differs from every line of every book, from a blank row and from the other gaps' rows. So does the row of `NONE`.
-- **The slots for lines behind follow rereading,** by the rule in NOTES.md, and always leave one for a line ahead, unless there are only two and the return line has the other. Counting the moves back, and choosing the lines for those slots, are only tested.
-- **The line being read keeps its slot,** and the server never asks to drop it. That's the line that it last heard of, so if a `DROP` crosses a move, it's up to the display to answer `KEPT`. The server never counts more slots as taken than the display has, and each line that it sends has one.
+- **A reader who rereads is allowed more lines behind.** The number of slots allowed for them follows the rule in NOTES.md. Only that number is proved. Counting the moves back, and stocking the display by that number, with a line ahead, are only tested.
+- **The line being read keeps its slot,** and the server never asks to drop it. The server goes by the last move that it heard of, so if a `DROP` crosses a newer move, the display has to answer `KEPT`. No more slots are taken than the display has, and each line that's sent has one.
 
 **Jumps**
 - **A search passes over no match.** `FIND` and `SKIP` go to the first cell of the nearest word that fits in that direction, and find nothing only if there's none. The terms that are searched are those of the text's words, whatever the table or the display. Dividing text into terms, and the rules for case, accents and `*`, are only tested.
-- **A jump is answered** with `NONE`, which leaves the place and the trail alone, or with `FOUND` and then either an arrival at that very cell or the `waiting` gap. It arrives just when the display has confirmed the line, and either is on it or has no unanswered `DROP` for it. Sending those answers, and the line that's waited for, is only tested.
-- **`BACK` leads to the very cell that was left,** on any display, if the book and the table are the same. Within a view the trail changes only when a `FIND`, a chapter `SKIP` or a `BACK` arrives, and then as "The trail" says. Those leave the balance alone. That a paragraph `SKIP` counts in it is only tested.
-- **The return line is kept.** The server never asks to drop the line that `BACK` would go to, and once each `DROP` is answered, that line has a slot and counts as sent. The one exception is a display with two slots, while the reader waits for another line. On any display, a line that's waited for is kept in the same way, and stocking the display never changes the place, the trail or the balance. Which line gives up its slot, and sending the lines in order, are only tested.
-- **The trail goes with the place.** Opening a book keeps it, or gives an empty one if the text has changed. It's part of the bookmark, so what's proved below about saving and privacy covers it.
+- **A jump is answered.** `NONE` leaves the place and the trail alone. `FOUND` comes with either an arrival at that very cell or the `waiting` gap. The jump arrives as soon as its line is confirmed, and no sooner. Unless the reader is already on that line, it also waits for any unanswered `DROP` of it.
+- **`BACK` leads to the very cell that was left,** on any display, if the book and the table are the same. Within a view, the trail changes only when a `FIND`, a chapter `SKIP` or a `BACK` arrives, and then as "The trail" says. Those three never count as rereading. Counting a paragraph `SKIP` as a move is only tested.
+- **The return line is kept.** The server never asks to drop the line that one step `BACK` would go to. Once each `DROP` is answered, that line has a slot. The one exception is a display with two slots, while the reader waits for another line. Which line gives up its slot, and the order of sending, are only tested.
+- **A line that's waited for is kept in the same way,** on any display. Stocking the display never changes the reader's place, their trail or their record of rereading.
+- **The trail goes with the place.** Opening a book keeps it, or gives an empty one if the book opens as `changed`. It's part of the bookmark, so what's proved below about saving and privacy covers it. Noticing that a book has changed is only tested.
 
 **The place**
-- **A book opens where it should:** at the place that the display names, or else at the very cell that the open view of that book was on, or else at the reader's bookmark for it. A refusal saves nothing and keeps the old view, and so does a message about another view.
+- **A book opens where it should.** That's the place that the display names, if it names one. Otherwise a book that's already open stays at the very same cell, and any other opens at the bookmark that's found for it. Finding a bookmark in the store is only tested. A refusal, or a message about another view, saves nothing and keeps the old view.
 - **A bookmark opens at the same cell** at any width, if the book and the table are the same. Otherwise it opens at the same word number, or at the last word if there's no such word.
 - **Only the reader replaces a bookmark,** by moving to another cell, going `BACK` or naming a place. Reconnecting or changing width leaves it as it is, even if the book has changed.
-- **Each move is sent to the store before its `AT` is written.** That ends in `saved` only if the store has accepted a bookmark, for this reader and book, that opens at that very cell, or a later one from the reader's next display. The rest of the `AT`'s text is only tested, and so is that the store keeps its word through crashes and power failures.
-- **An older place never replaces a newer one.** Each of a reader's bookmarks is numbered after their last, and saving one stores it unless a later one has been stored. A place that can't be saved is kept in memory, is found before the store's, and is forgotten only after it has been saved. That it's tried again is only tested.
-- **Nobody else can move it.** A connection reads and saves only the places of the reader whose token it gave. A save changes no other reader's or book's place, and is refused unless it comes from the reader's latest sign-in. An earlier sign-in never counts again. A display that signs in again is the latest, and any place that it names is believed.
-- **It's private.** A connection reaches what the server remembers through only four functions, and can wait for its sign-in to be replaced. No answer that those get depends on another reader's places or sign-ins (src/privacy.stet). That whole replies don't is tested, by comparing one reader's with and without another reader. Neither covers how long a reply takes, or a disk or memory that's full or failing, which all readers share.
+- **`saved` means that the store has the place.** An `AT` says so only once the store has accepted this reader's bookmark for that very cell, or a later one from their next display. That the store keeps it through crashes and power failures is only tested.
+- **An older place never replaces a newer one,** even if two saves overlap. A place that can't be saved is kept in memory until it has been, and the book opens there meanwhile. That saving it is tried again is only tested.
+- **No other reader can move it.** A connection reads and saves only the places of the reader whose token it gave, and a save changes no other reader's or book's place. That a display can't move it once it has been replaced is only tested.
+- **It's private.** What the server remembers for one reader never depends on another reader's places or sign-ins (src/privacy.stet). That whole replies don't is only tested, by comparing one reader's with and without another reader. Neither covers how long a reply takes, or a disk or memory that's full or failing, which all readers share.
 
 ## What's only tested
-- Translation is compared with a plain version, on generated tables and words. With the sample table, the digits that a reader feels are just those in print.
+- Translation is compared with a plain version, on generated tables and words. With the sample table, the digits that a reader feels are just those in print, unless a number is split between lines (see REVIEWS.md).
 - A display that follows the protocol ends up full, never overflows and agrees with the server about the place, however messages cross each other, a jump, a change of width, a reconnection or a crash, apart from a jump that's cut off. Going back to an earlier display doesn't undo what was read on another.
 - Jumps are compared with a plain version, on generated books and tables. Through changes of display, full disks and crashes, `BACK` retraces each of them. The built server searches 10 MB in under a second, and answers another reader meanwhile.
 - After generated moves and jumps, a settled display holds just the lines that "The return line" says. `BACK` by one step then has no gap, even after a change of display, a full disk or a crash.
