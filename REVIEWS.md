@@ -45,3 +45,53 @@ A scratch copy with all seven of these slips still passed `stet prove`. README.m
 - An edit of a book is never noticed (`edition`, in `from_text`).
 - Every cell that's sent loses all but dot 1 (`braille_text`).
 - Every jump is recorded as a paragraph `SKIP`, so the trail stays empty (`follow_jump`).
+
+## 2027-01-09, a second review, of cfc5d58
+The code is the same as in the review above, so this one looked elsewhere. All with the built server and the sample table, unless it says otherwise. Disk faults were put into the server's system calls with strace, as in `-e inject=fdatasync:delay_enter=4s`.
+
+### Bugs
+**1. With a library that nearly fills memory, no new place is ever saved, although the disk is fine.**
+- Input: `STET_MEMORY=256M`, and 30 books of 1 MB (the sample, repeated). Ann's saved place is 44.0. She reads 100 lines at 20 cells, to 456.0. The server is stopped with SIGTERM and started again, and she opens the book.
+- Right answer: 456.0, or else a server that refuses to start with that many books. README.md gives only a full or failed disk as a reason for `unsaved`. It says that books take six times their size, which is 180 MB here.
+- What it did: all 100 moves were `unsaved`, it exited with code 0, and the book opened at 44.0. The log said `memory is full, so nothing was saved`. With 32 books, waiting a minute didn't help. With 29, every move was saved.
+- With 40 books, it printed `listening` and kept running, but `HELLO` had no answer and no `BYE` in 40 seconds.
+
+**2. A replaced display is told `BYE stopping`, by a server that isn't stopping.**
+- Input: each sync takes 1.5 s. Ann sends `READ 1 1`, and signs in on another display 0.1 s later.
+- Right answer: `BYE replaced`, or no `BYE`, which is all that README.md and NOTES.md allow. The reason matters, since only `replaced` tells a display not to reconnect by itself.
+- What it did: the old display got its `AT`, and then `BYE stopping`, in 4 runs of 4. A display that then reconnected displaced the one that Ann had picked up. With syncs of 0.5 s, it got `BYE replaced`.
+- It needs no disk fault. In a 10 MB book of "a a a …", 50 readers and then Ann each sent `FIND` for 200 a's and a b, and she signed in again while hers was waiting. That gave `BYE stopping` in 6 runs of 6.
+
+**3. While saves are slow, replaced displays keep their room for six seconds, and keep other readers out.**
+- Input: `STET_MEMORY=256M`, and each sync takes 8 s. Ann signs in 32 times, 10 ms apart, and each time sends `OPEN` with a new place. Then Bo signs in.
+- Right answer: `WELCOME` within two seconds. NOTES.md gives a replaced display that long, even if it's "waiting for a slow save", and rule 11 depends on it.
+- What it did: Bo got `BYE busy` for 5.7 s. A single replaced connection lasted 2.9 s with syncs of 1.5 s, and 6.0 s with syncs of 4 s.
+
+**4. The end of a split word is felt as another word.** This is like the first review's bug 1, but with letters, so mending numbers alone would leave it.
+- Input: a book of `a responsibility.`, opened at 14 cells.
+- Right answer: the last "y" can't be taken for "you". NOTES.md says that letters that would be read as another word's contraction get the letter indicator, and the server does write "NASA-x" with one.
+- What it did: it sent ⠗⠑⠎⠏⠕⠝⠎⠊⠃⠊⠇⠊⠞⠤ and then ⠽⠲, the very cells of `a responsibilit- you.` At 12 cells, "individuality," does the same, and "www.gutenberg.org" has the cells of "www.gutenberg- disorg".
+
+**5. A search with `*` passes over Arabic that has its vowel signs.**
+- Input: a book of `x كِتَابُ y`, and `FIND 1 next كِتَاب*`, which is that word without its last vowel sign.
+- Right answer: `FOUND`, since the text begins the book's term. NOTES.md makes an exception only for an accent, and names vowel signs apart from accents. Hebrew's `ש*` finds שָׁלוֹם, and Hindi's `किताब*` finds किताबें.
+- What it did: `NONE`. If the owner counts Arabic's vowel signs as accents, NOTES.md should say so.
+
+### For the owner to decide
+- **A slow disk can lose moves at a change of display.** With syncs of 4 s, Ann moved through lines 1 to 6, and then signed in on another display. It opened at line 1, `resumed` and `saved`, though she had sent all six moves first.
+- **A table's row that has both letters and punctuation is accepted, and never used.** `word to-day` and `word 'tis` loaded with no warning. `word can't` is used for a straight apostrophe, but not for "can’t".
+- **Only the digits 0 to 9 count as numbers in braille.** With rows that give ١ and ٢ the dots of 1 and 2, "١٢" was ⠁⠃, with no number indicator. With `anywhere ½ 3456-1-34-12`, the a of "½a" had no letter indicator, and so reads as a digit.
+- **In a script with no spaces, `FIND` can land far from its match.** It goes to the start of the word, which is the whole paragraph. In Chinese at 20 cells, that was over 60 lines early, and from there the same search gave `NONE`.
+- **Turkish case counts in a search.** "istanbul" didn't find "İstanbul", and "ILIK" didn't find "ılık".
+- **A server can't be started while its disk's writes and syncs fail,** or for the first time on a full disk. It exits with code 1, so nobody can read. With its data already there, it did start on a full disk.
+- **Removing the data folder under a running server leaves it `unsaved`,** and the next start has no places. Copying an older backup over the live files is worse: later moves were called `saved`, and then the server wouldn't start, with exit code 4.
+
+### Tried, with nothing else found
+- Writes and syncs that failed with EIO, ENOSPC, EDQUOT or EROFS, with a change of display meanwhile. Each place was called `unsaved`, and was there after the fault ended and the server was killed or interrupted.
+- 300 readers at once, who made about 520,000 moves, jumps and changes of width, and then a kill. Memory and the data stayed level, and every place came back.
+- Data from two releases before jumps, after a kill and after a stop. It opened at the same cell. Those releases then refused the newer data, and left it whole.
+- The real timeouts: ten minutes of silence, with and without `PING`, and 30 seconds for half a line. Also half a line at a close or a replacement, and SIGHUP.
+- 100 silent strangers with 256 MB, and 300 wrong tokens. A reader could still sign in.
+- Tables with a byte-order mark, CR LF, eight dots or 5,000 rows, about 100 more odd words, and 10 MB of Russian and of Chinese.
+
+Still not tried: a power failure, and a real display.
