@@ -20,6 +20,11 @@ test "a word that's too long for a line is split between signs, with a hyphen" {
   expect lines_of("a kindnesses", 5) == ["__⠁ word", "⠅⠔⠙⠤ split", "⠰⠎⠑⠎ book"]
 }
 
+test "the end of a split word can't be taken for another word, or for a hyphen in print" {
+  expect lines_of("a responsibility.", 14) == ["__⠁ word", "⠗⠑⠎⠏⠕⠝⠎⠊⠃⠊⠇⠊⠞⠐ split", "⠽⠲ book"]
+  expect lines_of("a well-to-do", 8) == ["__⠁ word", "⠺⠑⠇⠇⠤⠞⠕⠐ split", "⠤⠙ book"]
+}
+
 test "a word that just fits a line is split only if it begins a paragraph" {
   expect lines_of("a cabal", 5) == ["__⠁ word", "⠉⠁⠃⠁⠇ book"]
   expect lines_of("cabal", 5) == ["__⠉⠁⠤ split", "⠃⠁⠇ book"]

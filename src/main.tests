@@ -191,6 +191,34 @@ test "a row of dashes in a book doesn't feel like the end of the book" {
   })
 }
 
+// Starts the server with this text as the book "one", and signs ann in on "desk".
+fn serve_one(text: Str) {
+  io.save("books/one.txt", text)
+  start([])
+  sign_in("desk")
+}
+
+test "a line that ends inside a number doesn't feel like one that ends with a hyphen" {
+  (text, wanted) = each(
+    ("ISBN 9780141439761", "LINE 1 1 1.0 1.11 split ⠼⠊⠛⠓⠚⠁⠙⠁⠙⠉⠊⠐ 07110e7a"),
+    ("ISBN 9780141439- gfa", "LINE 1 1 1.0 2.0 word ⠼⠊⠛⠓⠚⠁⠙⠁⠙⠉⠊⠤ ad323510"),
+  )
+
+  with_server(() => {
+    serve_one(text)
+    expect exchange("desk", "OPEN one 12 4")[3] == wanted
+  })
+}
+
+test "the rest of that number has no indicator, and a finger on dot 5 marks the cell before" {
+  with_server(() => {
+    serve_one("ISBN 9780141439761")
+    expect exchange("desk", "OPEN one 12 4")[4] == "LINE 1 2 1.11 2.0 book ⠛⠋⠁ 6f52510a"
+    expect settle("desk", "READ 1 1 11") == "AT 1 1 10 1.10 saved"
+    expect settle("desk", "OPEN one 40 4") == "OPENED 2 1 resumed\nAT 2 0 19 1.10 saved"
+  })
+}
+
 test "a lone CR ends a line of the text, and U+2029 ends a paragraph" {
   two_paragraphs = "paragraph __⠕⠝⠑, book __⠞⠺⠕_⠹⠗⠑⠑"
   (text, wanted) = each(
@@ -200,9 +228,7 @@ test "a lone CR ends a line of the text, and U+2029 ends a paragraph" {
   )
 
   with_server(() => {
-    io.save("books/one.txt", text)
-    start([])
-    sign_in("desk")
+    serve_one(text)
     reply = send("desk", "OPEN one 40 3").replace("\u{2800}", "_")
     expect reply.lines()[2..].map(line => line.words().list()[5..7].join(" ")).join(", ") == wanted
   })
