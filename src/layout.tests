@@ -1,4 +1,4 @@
-import ./samples { book_of, braille }
+import ./samples { book_of, braille, english_text }
 
 fn layout_of(text: Str, width: Width) -> Layout { wrap(Frozen.of(book_of(text)), width) }
 
@@ -68,4 +68,22 @@ test "a reader who joins the lines up gets the book's words" (words: List<Word>,
         .map(word => braille(book_of(word).cells.map(cell => u8(cell.dots))))
         .join("_")
   })
+}
+
+// Each print that the sample table has a row for, and one that it lacks.
+fn sample_prints() -> List<Text> {
+  rows = english_text.lines().filter(row => not row.starts_with("#"))
+  rows.filter_map(row => row.words().get(1).map(print => copy print)) + ["€"]
+}
+
+test "with the sample table, a line's last cell tells whether its word goes on" {
+  // Each print is a word, ends one, and is all through one that's too long for any of these lines.
+  text = sample_prints().map(print => "{print} x{print} {print.repeat(21)}\n\n").join("")
+  book = Frozen.of(book_of(text))
+  word_ends = Set.of(book.word_starts[1..].map(next => u8(book.cells[next - 1].dots)))
+  layout = wrap(book, each(7..=20))
+  for number in 0..layout.line_count() {
+    line = layout.line(number)
+    expect line.dots.last() is some(felt) and word_ends.has(felt) == (line.ending is not :split)
+  }
 }
