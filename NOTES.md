@@ -21,9 +21,10 @@
 15. A jump never leaves me in silence, or moves me to a line that my display hasn't confirmed.
 16. Once my display has settled, going back one step doesn't make me wait for my line.
 17. Keeping the return line never changes where a move or a jump takes me.
+18. With the sample table, I can always feel whether a line ends inside a word.
 
 ## Other rules
-- A paragraph is indented by two cells. A word is split only if it's too long for a line of its own, counting the indent if it begins a paragraph, and then its line ends with dots 3 and 6.
+- A paragraph is indented by two cells. A word is split only if it's too long for a line of its own, counting the indent if it begins a paragraph, and then its line ends with dot 5. That goes for numbers and addresses too, and the next line repeats no indicator.
 - An indicator stays on the same line as its sign.
 - A character that the table lacks is shown as the `unknown` sign, and is never left out.
 - A word is translated as if its soft hyphens (U+00AD) weren't there, unless it has nothing else.
@@ -39,7 +40,7 @@
 - Moving to a line with no column puts the place at its first cell. Asking again for the same line leaves the place alone.
 - `FIND` and `SKIP` go to the first cell of the nearest fitting word after or before the reader's, and never wrap round. They count from the reader's place, and not from a line that's being waited for.
 - A search compares terms, which are runs of letters and digits in any script. Soft hyphens are ignored. An accent or a vowel sign is part of the term that it follows, and any other character separates terms.
-- Case doesn't count in a search, so "STRASSE" finds "Straße". Accents do, however they're encoded, and even on the last letter before a `*`. Spaces after that `*` are ignored.
+- Case doesn't count in a search, so "STRASSE" finds "Straße". Accents do, however they're encoded, and even on the last letter before a `*`. Arabic's vowel signs count as accents. Spaces after that `*` are ignored.
 - A chapter begins at the first word of each paragraph whose first term is "chapter", even if that word has no term, as in "* Chapter 2".
 - A `FIND` or a chapter `SKIP` adds the cell that it left to the trail, which keeps the latest 50. `BACK` removes the one that it goes to, and all later ones. Both happen only on arrival.
 - A jump ends any earlier wait, even if it gives `NONE`. A `READ` ends a jump's wait, even for the same line, and that jump then never arrives.

@@ -55,7 +55,7 @@ Each message is a line of UTF-8, with spaces between its fields, and a display's
 | `OPENED view lines status` | Discard the old view. The status is `new`, `resumed` or `changed`, which warns that the book's text isn't what it was, so the place may be another word. |
 | `REFUSED reason` | Keep the old view. The reason is `book`, `width`, `slots`, `place`, `busy` or `narrow`, when a sign wouldn't fit in a line. |
 | `AT view line column place safety` | This is the reader's place. It's `saved`, together with their trail, or `unsaved` if the disk is full or has failed. The server then keeps it in memory until it can be saved, so only a restart can lose it. |
-| `LINE view line from to ending cells check` | Store this line. Its `to` is the next line's `from`. It ends a `word`, a `paragraph` or the `book`, or is a `split` word. The cells are Unicode braille. The check is the CRC-32, in hex, of all that comes before the last space. |
+| `LINE view line from to ending cells check` | Store this line. Its `to` is the next line's `from`. It ends a `word`, a `paragraph` or the `book`, or is a `split` word, and then its last cell is dot 5 (⠐), braille's sign that a line continues. The cells are Unicode braille. The check is the CRC-32, in hex, of all that comes before the last space. |
 | `DROP view line` | Discard this line, unless it's the one being read. Its slot isn't used again until the display answers. |
 | `GAP view line reason cells` | The line isn't there: it's before the `start`, after the `end`, or `waiting` to be confirmed, when `AT` will follow. Show these cells, unless the line has arrived or the reader has moved on meanwhile. They're one blank, and then two signs and two blanks in turn: `⠀⠿⠿⠀⠀⠿⠿⠀` for `waiting`, with ⠉ for `start` and ⠤ for `end`. |
 | `FOUND view line column` | The jump goes to this cell. All that `READ view line column` would bring follows: `AT`, or the `waiting` gap and later `AT`. It also waits if a `DROP` for that line hasn't been answered yet. |
@@ -93,6 +93,8 @@ A display has these duties of its own:
 - **A release from before jumps can't open the data** once this one has used it. Its own bookmarks open here, with an empty trail.
 - **A failed sync** leaves each new place `unsaved` until the disk works again. While a save is slow, that display gets no more lines.
 - **A width that's too narrow for a sign is refused.** The indent takes two cells, so one or two are always refused, and ordinary text needs five or more with the sample table.
+- **The rest of a split word can mislead if its line is felt alone.** No indicator is repeated, so the last digits of a number feel like letters, and the y of "responsibility" like "you". Only the dot 5 on the line before tells otherwise.
+- **A table whose own sign ends with dot 5 alone can mislead too,** since a line that ends with that sign feels like a split one. The sample has no such sign.
 - **A no-break space ends a word,** as any white space does.
 - **The indicators are simpler than Unified English Braille's,** and a table can't change their rules. So the comma of "hello,world" feels like the sign for "ea".
 - **A connection that's been replaced can keep its room for up to two seconds.** With 256 MB there's room for about 30, so that many stuck displays in one burst get others `BYE busy` for that long.
@@ -115,7 +117,8 @@ Two things that many of these rules depend on are only tested:
 **The lines**
 - **Lines join up.** Each cell of the book is in exactly one line, in order, with one blank between words. A line fits the display, and says that a paragraph or the book has ended exactly when it has.
 - **A line takes as many words as fit.** A word is split only if it's too long for a line of its own, counting the indent if it begins a paragraph. How much of a split word goes on each line is only tested.
-- **A column marks the cell under the finger,** even if the line had to be waited for. On a blank or a hyphen it marks the cell before, and on an indent the cell after.
+- **A line that ends inside a word ends with dot 5,** and any other with its last word's own last cell. That no word ends with dot 5 in the sample table is only tested.
+- **A column marks the cell under the finger,** even if the line had to be waited for. On a blank or a split line's dot 5 it marks the cell before, and on an indent the cell after.
 - **A gap is signaled.** Asking for a line gives that line if it's confirmed, and otherwise the right kind of gap. Only the right check confirms a line, and within a view the place moves only to a confirmed line that the reader last asked for.
 - **A gap can't be taken for text.** Its row differs from every line of every book, from a blank row and from the other gaps' rows. So does the row of `NONE`.
 - **A reader who rereads is allowed more lines behind.** The number of slots allowed for them follows the rule in NOTES.md. Only that number is proved. Counting the moves back, and stocking the display by that number, with a line ahead, are only tested.
@@ -139,7 +142,7 @@ Two things that many of these rules depend on are only tested:
 - **It's private.** What the server remembers for one reader never depends on another reader's places or sign-ins (src/privacy.stet). That whole replies don't is only tested, by comparing one reader's with and without another reader. Neither covers how long a reply takes, or a disk or memory that's full or failing, which all readers share.
 
 ## What's only tested
-- Translation is compared with a plain version, on generated tables and words. With the sample table, the digits that a reader feels are just those in print, unless a number is split between lines (see REVIEWS.md).
+- Translation is compared with a plain version, on generated tables and words. With the sample table, the digits that a reader feels are just those in print, if they read on through a dot 5 into the next line.
 - A display that follows the protocol ends up full, never overflows and agrees with the server about the place, however messages cross each other, a jump, a change of width, a reconnection or a crash, apart from a jump that's cut off. Going back to an earlier display doesn't undo what was read on another.
 - Jumps are compared with a plain version, on generated books and tables. Through changes of display, full disks and crashes, `BACK` retraces each of them. The built server searches 10 MB in under a second, and answers another reader meanwhile.
 - After generated moves and jumps, a settled display holds just the lines that "The return line" says. `BACK` by one step then has no gap, even after a change of display, a full disk or a crash.

@@ -377,7 +377,7 @@ fn Device.run_display(edit self, is_damaged: Bool) {
 // Feels along a line, counting words by the blanks, and expects the book's cell at each place.
 fn Device.read_line(self, from: Place, to: Place, ending: Str, cells: Str) -> HeldLine {
   var places = List<Place>(), next = from
-  for cell in (if ending == "split" { cells.trim_suffix("⠤") } else { cells }).chars {
+  for cell in (if ending == "split" { cells.trim_suffix("⠐") } else { cells }).chars {
     if cell == '\u{2800}' {
       places.push(places.last() else from)
       if next != from { next = Place { word: next.word + 1, cell: 0 } }

@@ -2,7 +2,7 @@
 import ./book { Book, Cell, divides, span_at, Place }
 
 const blank: u8 = 0
-const hyphen: u8 = 0b100100  // dots 3 and 6, which end a line whose word goes on in the next
+const continuation: u8 = 0b10000  // dot 5, which ends a line whose word goes on in the next
 const paragraph_indent = 2
 
 pub type Width = Int where 1 <= it <= 255
@@ -60,7 +60,7 @@ pub data TooNarrow { position: Size }
 pub fn wrap(book: Frozen<Book>, width: Width) -> Layout fails TooNarrow {
   claim if succeeds { identical(result.book, book) and result.width == width }
 
-  // A display is refused only for a sign that wouldn't fit between an indent and a hyphen.
+  // A display is refused only for a sign that wouldn't fit between an indent and a dot 5.
   claim if fails TooNarrow { position } { is_longer_than(book.cells, position, width - 3) }
 
   var starts: List<Size> = [0], from: Size = 0
@@ -94,7 +94,7 @@ fn line_end(cells: [Cell], width: Width, from: Size) -> Size? {
     invariant if word_end is some(to) { to <= at and cells[to - 1].next is :new_word }
     invariant every done in (word_end else from)..at { cells[done].next is not :new_word }
 
-    // Or it could end after the last sign that leaves room for a hyphen.
+    // Or it could end after the last sign that leaves room for a dot 5.
     invariant if sign_end is some(to) { can_be_a_line(cells, width, from, to) }
     invariant if word_end is none and sign_end is none {
       used <= at - from + 2 and is_longer_than(cells, from, min(at - from, width - 3))
@@ -195,15 +195,19 @@ pub fn Layout.line(self, number: Size) -> Line {
   claim result.from == @book.place_at(first) and result.to == @book.place_at(end)
   claim result.dots.size <= @width
 
-  // Apart from blanks and a hyphen, a line is exactly its part of the book.
+  // Apart from blanks and a dot 5, a line is exactly its part of the book.
   claim result.dots.filter(dots => dots != 0)
     == cells[first..end].map(cell => u8(cell.dots))
-      + if result.ending is :split { [hyphen] } else { [] }
+      + if result.ending is :split { [continuation] } else { [] }
 
   // Each cell is in its column, so that words have one blank between them, and none inside.
   claim every at in first..end {
     result.dots.get(column(cells, first, at)) == u8(cells[at].dots)
   }
+
+  // The last cell is dot 5 if the word goes on, and otherwise the word's own.
+  claim result.dots.last()
+    == if result.ending is :split { 0b10000 } else { u8(cells[end - 1].dots) }
 
   // An indent is blank.
   claim every at in 0..column(cells, first, first) { result.dots.get(at) == 0 }
@@ -232,7 +236,7 @@ pub fn Layout.line(self, number: Size) -> Line {
     :new_paragraph => if to == @book.cells.size { :book } else { :paragraph }
   }
 
-  if ending is :split { dots.push(hyphen) }
+  if ending is :split { dots.push(continuation) }
   Line { from: @book.place_at(from), to: @book.place_at(to), ending, dots }
 }
 

@@ -16,8 +16,8 @@ test "a line takes as many words as fit, and a paragraph is indented" {
   expect lines_of("cab cab a cab cab", 8) == ["__⠉⠁⠃ word", "⠉⠁⠃_⠁ word", "⠉⠁⠃_⠉⠁⠃ book"]
 }
 
-test "a word that's too long for a line is split between signs, with a hyphen" {
-  expect lines_of("a kindnesses", 5) == ["__⠁ word", "⠅⠔⠙⠤ split", "⠰⠎⠑⠎ book"]
+test "a word that's too long for a line is split between signs, with dot 5" {
+  expect lines_of("a kindnesses", 5) == ["__⠁ word", "⠅⠔⠙⠐ split", "⠰⠎⠑⠎ book"]
 }
 
 test "the end of a split word can't be taken for another word, or for a hyphen in print" {
@@ -27,11 +27,11 @@ test "the end of a split word can't be taken for another word, or for a hyphen i
 
 test "a word that just fits a line is split only if it begins a paragraph" {
   expect lines_of("a cabal", 5) == ["__⠁ word", "⠉⠁⠃⠁⠇ book"]
-  expect lines_of("cabal", 5) == ["__⠉⠁⠤ split", "⠃⠁⠇ book"]
+  expect lines_of("cabal", 5) == ["__⠉⠁⠐ split", "⠃⠁⠇ book"]
 }
 
 test "a capital stays with its letter" {
-  expect lines_of("a aaBaa", 4) == ["__⠁ word", "⠁⠁⠤ split", "⠠⠃⠁⠁ book"]
+  expect lines_of("a aaBaa", 4) == ["__⠁ word", "⠁⠁⠐ split", "⠠⠃⠁⠁ book"]
 }
 
 test "a display that can't show a sign whole is refused" {
@@ -55,7 +55,7 @@ test "a reader who joins the lines up gets the book's words" (words: List<Word>,
     (cells, ending) = line.cut(' ')
     expect cells.char_count() <= width
     whole += match ending else "" {
-      "split" => cells.trim_suffix("⠤")
+      "split" => cells.trim_suffix("⠐")
       "word" => "{cells}_"
       else => "{cells}\n"
     }

@@ -98,7 +98,7 @@ fn read_through(port: net.Port, reader: Int) -> List<Text> {
     line = copy (display.held.get(display.current) else panic("the line being read is gone"))
     if line.from != next_place { panic("two lines don't join up") }
     next_place = line.to
-    text += if line.ending == "split" { line.cells.trim_suffix("⠤") } else { "{line.cells} " }
+    text += if line.ending == "split" { line.cells.trim_suffix("⠐") } else { "{line.cells} " }
     if line.ending == "book" {
       return text.replace("\u{2800}", " ").words().map(word => copy word)
     }
