@@ -942,6 +942,33 @@ test "a display with two slots lends the return line's to a line that's waited f
   })
 }
 
+test "a display with two slots keeps its line ahead after a search, and waits to go back" {
+  with_server(() => {
+    var desk = display_for(ann)
+    expect desk.after(["OPEN tale 12 2 4.2", "FIND 1 next cat"]) == [5, 6]
+    for number in [6, 7] {
+      expect desk.feel("READ 1 {number}").starts_with("AT 1 {number} ")
+    }
+
+    expect desk.lines() == [7, 8]
+    expect desk.feel("BACK 1") == "FOUND 1 2 2\nGAP 1 2 waiting {waiting_row}\nAT 1 2 2 4.2 saved"
+    expect desk.lines() == [2, 3]
+  })
+}
+
+test "one with three keeps its line behind too, and a fourth slot brings the return line" {
+  with_server(() => {
+    var desk = display_for(ann)
+    expect desk.after(["OPEN tale 12 3 4.2", "FIND 1 next cat"]) == [4, 5, 6]
+    for number in [6, 5] {
+      expect desk.feel("READ 1 {number}").starts_with("AT 1 {number} ")
+    }
+
+    expect desk.after(["OPEN tale 12 4"]) == [2, 4, 5, 6]
+    expect desk.feel("BACK 2") == "FOUND 2 2 2\nAT 2 2 2 4.2 saved"
+  })
+}
+
 // ## A full disk
 
 // Signs ann in on a new display, and returns what she's told when she opens "cabs".
