@@ -53,6 +53,11 @@ pub fn plan(
   claim every number in result { number < line_count }
   claim if return_line is some(line) { result.has(line) or (capacity == 2 and focus != reading) }
 
+  // Whatever else is kept, a reader who isn't waiting has their next line, and the one before if
+  // there are three slots.
+  claim if focus == reading and reading + 1 < line_count { result.has(reading + 1) }
+  claim if focus == reading and reading > 0 and capacity >= 3 { result.has(reading - 1) }
+
   nearby = lines_around(reading, focus, line_count, capacity, habit)
   kept = return_line else return nearby
   if nearby.has(kept) { return nearby }
