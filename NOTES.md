@@ -1,7 +1,7 @@
 # Notes
 
 ## Open questions
-- What should a display with two slots hold? It can't have the line being read, the return line and a line that's waited for. Dropping the first would break rule 4, sending a third rule 6, and never sending the new line rules 15 and 17. So the return line is dropped for just as long as the reader waits for another, and is then sent again, which keeps rule 16. The price is that there's no line ahead: while the trail isn't empty, nearly every move to the next line gets the `waiting` gap. If that's worse than waiting on `BACK`, two slots should keep no return line, and rule 16 needs that exception.
+None.
 
 ## Rules that must always hold
 1. The lines that my display has confirmed join up, with no word missing or repeated. If it lacks a line between two of them, their numbers show it, and rule 2 applies.
@@ -19,9 +19,10 @@
 13. A search never passes over a match, and finds the same words on any display.
 14. `BACK` returns me to the very cell that I jumped from, even on another display.
 15. A jump never leaves me in silence, or moves me to a line that my display hasn't confirmed.
-16. Once my display has settled, going back one step doesn't make me wait for my line.
+16. Once my display has settled, if it has four slots or more, going back one step doesn't make me wait for my line.
 17. Keeping the return line never changes where a move or a jump takes me.
 18. With the sample table, I can always feel whether a line ends inside a word.
+19. On two or three slots, having jumped never costs me a line ahead or behind.
 
 ## Other rules
 - A paragraph is indented by two cells. A word is split only if it's too long for a line of its own, counting the indent if it begins a paragraph, and then its line ends with dot 5. That goes for numbers and addresses too, and the next line repeats no indicator.
@@ -33,9 +34,10 @@
 - A word with a digit in it isn't contracted, and a letter after a digit gets the letter indicator. Letters that follow a digit with only full stops or commas between are written just as if they came straight after it.
 - Letters that would be read as another word's contraction are spelled out, with the letter indicator if that isn't enough. So a sign that the table gives to two whole words is used for neither.
 - Of two rows that are as long, the earlier one is used.
-- The balance follows the reader's last 16 moves in that book, on any display. A paragraph `SKIP` counts as a `READ` would, and other jumps don't count. The slots for lines behind are the slots less one, times how many of those moves went back, divided by 16 and rounded up. It's 16 even if there have been fewer moves. Not counting a slot that the return line takes, two slots or more always have one for a line ahead, and three or more have one for a line behind. Near either end of the book, the spare slots go to the other side.
-- The *return line* has the latest cell of the trail, and there's none while the trail is empty or counts as empty. It isn't dropped, except on two slots while the reader waits for a third line. When the trail changes, the former one is an ordinary line again.
-- If the balance would hold the return line anyway, the lines and their order are as they'd be without it. Otherwise it's sent last, and the balance is that of a display with one slot fewer. So three slots then have no line behind, and two have only the line being read.
+- The balance follows the reader's last 16 moves in that book, on any display. A paragraph `SKIP` counts as a `READ` would, and other jumps don't count. The slots for lines behind are the slots less one, times how many of those moves went back, divided by 16 and rounded up. It's 16 even if there have been fewer moves. Two slots or more always have one for a line ahead, and three or more have one for a line behind. Near either end of the book, the spare slots go to the other side.
+- The *return line* has the latest cell of the trail, and there's none while the trail is empty or counts as empty. A display with four slots or more never drops it. When the trail changes, the former one is an ordinary line again.
+- A display with fewer than four slots keeps no return line, and holds just what it would with an empty trail. The trail and `BACK` still work, with a gap if need be.
+- If the balance would hold the return line anyway, the lines and their order are as they'd be without it. Otherwise it's sent last, and the balance is that of a display with one slot fewer.
 - A `READ` of the return line is an ordinary move, which counts in the balance and leaves the trail alone.
 - Moving to a line with no column puts the place at its first cell. Asking again for the same line leaves the place alone.
 - `FIND` and `SKIP` go to the first cell of the nearest fitting word after or before the reader's, and never wrap round. They count from the reader's place, and not from a line that's being waited for.

@@ -1,6 +1,6 @@
 # A Book Under the Fingers
 
-A TCP server that keeps a small braille display stocked with checked lines around the reader's place. It translates books with a table of contractions that you supply, and wraps them to each display's width. A reader who often goes back gets more lines behind them. When they reconnect, on any display, they're at the same word. They can find a passage, skip to a paragraph or a chapter, and come back to a line that the display has kept.
+A TCP server that keeps a small braille display stocked with checked lines around the reader's place. It translates books with a table of contractions that you supply, and wraps them to each display's width. A reader who often goes back gets more lines behind them. When they reconnect, on any display, they're at the same word. They can find a passage, skip to a paragraph or a chapter, and come back to a line that the display has kept, if it has four slots or more.
 
 ## Running it
     stet build
@@ -76,7 +76,7 @@ A display has these duties of its own:
 
 **The trail.** Each reader has one in each book. When a `FIND` or a chapter `SKIP` arrives, the cell that it left is added, and the latest 50 are kept. When a `BACK` arrives, its cell and all later ones are removed. The trail is saved with the place, and counts as empty while the book opens as `changed`.
 
-**The return line** is the one that has the latest cell of the trail, if there is one. The server keeps it on the display however far the reader goes, so once the display has settled, `BACK` by one step has no gap. Two slots have a limit, below. If the display would hold it anyway, nothing changes. Otherwise the lines around the reader are those that a display with one slot fewer would hold, and if it's lacking, as after an `OPEN` or a `BACK`, it's sent after them. A `READ` of it is an ordinary move, and leaves the trail alone. When the trail changes, it's an ordinary line again.
+**The return line** is the one that has the latest cell of the trail, if there is one. On four slots or more, the server keeps it on the display however far the reader goes, so once the display has settled, `BACK` by one step has no gap. If the display would hold it anyway, nothing changes. Otherwise the lines around the reader are those that a display with one slot fewer would hold, and if it's lacking, as after an `OPEN` or a `BACK`, it's sent after them. A `READ` of it is an ordinary move, and leaves the trail alone. When the trail changes, it's an ordinary line again.
 
 **Catching up.** The reader may have made moves that no `AT` has called `saved`, while they were disconnected, as the connection dropped or while the disk was failing. So the display remembers the last word that was called `saved`, or else the one where the book opened, and each that they've moved to since. If the book opens at one of those, it sends `OPEN` again with their place. That's their line's `from`, or the cell under their finger, which it finds by counting on from there. If the book opens at any other word, they've read on with another display, and it leaves them there.
 
@@ -85,7 +85,7 @@ A display has these duties of its own:
 - **An edited book may not have the same word.** The reader is warned with `changed`, and the server doesn't search for it.
 - **`OPEN` carries no ticket,** so the server believes any place that a display names, and catching up is the display's duty. If the reader has moved on two displays, the one that reached the server wins, unless it stopped at a word that the other has passed through.
 - **A jump can be cut off by a lost connection.** If it arrived but its `AT` was lost, the display can't tell that from reading on another, so the reader is left where it went, even if they had read on. `BACK` undoes a `FIND` or a chapter `SKIP`. If its line's `GOT` was lost, catching up restores the place, but the jump leaves the trail as it was.
-- **Two slots have no room for both a return line and a line ahead.** So while the trail isn't empty, nearly every move to the next line gets the `waiting` gap. The return line is dropped for the line that's waited for, and is sent again once the reader has arrived. Three slots keep a line ahead, but none behind.
+- **Two or three slots keep no return line,** since it would cost the reader their line ahead or behind. They hold just what they would with an empty trail, so `BACK` gets the `waiting` gap unless its line is near.
 - **The server never takes a jump back.** If a display skips its `READ` for the cell that the reader was on, and their move ended in a gap, the place stays the jump's, and the server keeps asking to drop the line that the display is on.
 - **A chapter is any paragraph whose first term is "chapter".** So headings such as "IV", "Part One" or "Chapitre 2" are missed, and so is one with no blank line before it. A line of the contents, or a paragraph that begins "Chapter and verse", counts as one.
 - **A term is never divided,** so in a script that has no spaces, `FIND` matches only from the start of a run of letters.
@@ -121,15 +121,16 @@ Two things that many of these rules depend on are only tested:
 - **A column marks the cell under the finger,** even if the line had to be waited for. On a blank or a split line's dot 5 it marks the cell before, and on an indent the cell after.
 - **A gap is signaled.** Asking for a line gives that line if it's confirmed, and otherwise the right kind of gap. Only the right check confirms a line, and within a view the place moves only to a confirmed line that the reader last asked for.
 - **A gap can't be taken for text.** Its row differs from every line of every book, from a blank row and from the other gaps' rows. So does the row of `NONE`.
-- **A reader who rereads is allowed more lines behind.** The number of slots allowed for them follows the rule in NOTES.md. Only that number is proved. Counting the moves back, and stocking the display by that number, with a line ahead, are only tested.
+- **A reader who rereads is allowed more lines behind.** The number of slots allowed for them follows the rule in NOTES.md. Only that number is proved. Counting the moves back, and stocking the display by that number, are only tested.
 - **The line being read keeps its slot,** and the server never asks to drop it. The server goes by the last move that it heard of, so if a `DROP` crosses a newer move, the display has to answer `KEPT`. No more slots are taken than the display has, and each line that's sent has one.
 
 **Jumps**
 - **A search passes over no match.** `FIND` and `SKIP` go to the first cell of the nearest word that fits in that direction, and find nothing only if there's none. The terms that are searched are those of the text's words, whatever the table or the display. Dividing text into terms, and the rules for case, accents and `*`, are only tested.
 - **A jump is answered.** `NONE` leaves the place and the trail alone. `FOUND` comes with either an arrival at that very cell or the `waiting` gap. The jump arrives as soon as its line is confirmed, and no sooner. Unless the reader is already on that line, it also waits for any unanswered `DROP` of it.
 - **`BACK` leads to the very cell that was left,** on any display, if the book and the table are the same. Within a view, the trail changes only when a `FIND`, a chapter `SKIP` or a `BACK` arrives, and then as "The trail" says. Those three never count as rereading. Counting a paragraph `SKIP` as a move is only tested.
-- **The return line is kept.** The server never asks to drop the line that one step `BACK` would go to. Once each `DROP` is answered, that line has a slot. The one exception is a display with two slots, while the reader waits for another line. Which line gives up its slot, and the order of sending, are only tested.
+- **The return line is kept, on four slots or more.** The server never asks to drop the line that one step `BACK` would go to. Once each `DROP` is answered, that line has a slot. Which line gives up its slot, and the order of sending, are only tested.
 - **A line that's waited for is kept in the same way,** on any display. Stocking the display never changes the reader's place, their trail or their record of rereading.
+- **So is the next line, whatever the trail,** and on three slots or more the one before, while the reader isn't waiting for another. That two or three slots hold just what they would with an empty trail is only tested.
 - **The trail goes with the place.** Opening a book keeps it, or gives an empty one if the book opens as `changed`. It's part of the bookmark, so what's proved below about saving and privacy covers it. Noticing that a book has changed is only tested.
 
 **The place**
@@ -145,7 +146,7 @@ Two things that many of these rules depend on are only tested:
 - Translation is compared with a plain version, on generated tables and words. With the sample table, the digits that a reader feels are just those in print, if they read on through a dot 5 into the next line.
 - A display that follows the protocol ends up full, never overflows and agrees with the server about the place, however messages cross each other, a jump, a change of width, a reconnection or a crash, apart from a jump that's cut off. Going back to an earlier display doesn't undo what was read on another.
 - Jumps are compared with a plain version, on generated books and tables. Through changes of display, full disks and crashes, `BACK` retraces each of them. The built server searches 10 MB in under a second, and answers another reader meanwhile.
-- After generated moves and jumps, a settled display holds just the lines that "The return line" says. `BACK` by one step then has no gap, even after a change of display, a full disk or a crash.
+- After generated moves and jumps, a settled display holds just the lines that "The return line" says. On four slots or more, `BACK` by one step then has no gap, even after a change of display, a full disk or a crash.
 - Through generated edits of a book, it opens at the word that the reader last chose, and says `changed` just if they chose it in another text.
 - However the disk fills and empties, each opening is at the reader's last move. A crash takes them back no further than the last place that was called `saved`, and not at all once there's been room for 30 seconds, or 35 if the server was started on a full disk.
 - A connection that's been replaced is gone within two seconds, even if it reads nothing or keeps sending. So displays that keep reconnecting or get stuck don't shut other readers out.

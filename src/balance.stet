@@ -3,6 +3,9 @@ import ./stock { Capacity }
 
 const moves_remembered = 16
 
+// The line being read, the next and the one before all come ahead of a return line.
+const fewest_slots_for_a_return_line = 4
+
 // Whether each of the reader's latest moves went back, oldest first.
 pub data Habit { went_back: List<Bool> = [] } where went_back.size <= moves_remembered
 
@@ -37,7 +40,7 @@ pub proof fn rereading_never_leaves_less_behind(capacity: Capacity, seldom: Habi
 
 // Returns the lines to hold, with the most urgent first. They surround `focus`, which is the line
 // being read unless the reader is waiting for another. The return line takes a slot from them, if
-// it isn't one of them already.
+// there's one to spare and it isn't one of them already.
 pub fn plan(
   reading: Size,
   focus: Size,
@@ -51,7 +54,7 @@ pub fn plan(
   claim result.has(reading) and result.has(focus)
   claim result.size <= capacity
   claim every number in result { number < line_count }
-  claim if return_line is some(line) { result.has(line) or (capacity == 2 and focus != reading) }
+  claim if capacity >= 4 and return_line is some(line) { result.has(line) }
 
   // Whatever else is kept, a reader who isn't waiting has their next line, and the one before if
   // there are three slots.
@@ -60,13 +63,8 @@ pub fn plan(
 
   nearby = lines_around(reading, focus, line_count, capacity, habit)
   kept = return_line else return nearby
-  if nearby.has(kept) { return nearby }
-  if capacity > 2 {
-    return lines_around(reading, focus, line_count, capacity - 1, habit) + [kept]
-  }
-
-  // A line that's waited for needs the only other slot, or the reader could never reach it.
-  if focus == reading { [reading, kept] } else { nearby }
+  if capacity < fewest_slots_for_a_return_line or nearby.has(kept) { return nearby }
+  lines_around(reading, focus, line_count, capacity - 1, habit) + [kept]
 }
 
 fn lines_around(
@@ -80,6 +78,8 @@ fn lines_around(
   claim result.has(reading) and result.has(focus)
   claim result.size <= capacity
   claim every number in result { number < line_count }
+  claim if focus == reading and reading + 1 < line_count { result.has(reading + 1) }
+  claim if focus == reading and reading > 0 and capacity >= 3 { result.has(reading - 1) }
 
   // Near either end of the book, the slots that one side can't use go to the other.
   first = max(min(focus - slots_behind(capacity, habit), line_count - capacity), 0)
@@ -88,6 +88,12 @@ fn lines_around(
   var numbers: List<Size> = [focus]
   numbers.push_unique(reading)
   for distance in 1..capacity {
+    invariant if focus == reading and distance == 1 { numbers.size == 1 }
+    invariant if focus == reading and distance > 1 {
+      (reading + 1 == line_count or numbers.has(reading + 1))
+        and (reading == 0 or capacity == 2 or numbers.has(reading - 1))
+    }
+
     for number in [focus + distance, focus - distance] {
       if first <= number < end and number != reading and numbers.size < capacity {
         numbers.push(number)

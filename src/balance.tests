@@ -38,16 +38,17 @@ test "the line being read keeps its slot while the reader waits for a distant on
 
 test "the return line comes last, and takes one slot from the lines around the reader" {
   expect plan(50, 50, 100, 4, Habit {}, return_line: 9) == [50, 51, 49, 9]
-  expect plan(50, 50, 100, 3, Habit {}, return_line: 9) == [50, 51, 9]
-  expect plan(5, 80, 100, 3, Habit {}, return_line: 9) == [80, 5, 9]
+  expect plan(5, 80, 100, 4, Habit {}, return_line: 9) == [80, 5, 81, 9]
 }
 
 test "it changes nothing if it's one of those lines" {
   expect plan(50, 50, 100, 4, Habit {}, return_line: each(49..=52)) == [50, 51, 49, 52]
 }
 
-test "on two slots, it gives way only to a line that's waited for" {
-  expect plan(50, 50, 100, 2, Habit {}, return_line: 9) == [50, 9]
+test "two or three slots don't keep it" {
+  expect plan(50, 50, 100, 3, Habit {}, return_line: 9) == [50, 51, 49]
+  expect plan(5, 80, 100, 3, Habit {}, return_line: 9) == [80, 5, 81]
+  expect plan(50, 50, 100, 2, Habit {}, return_line: 9) == [50, 51]
   expect plan(50, 9, 100, 2, Habit {}, return_line: 9) == [9, 50]
   expect plan(50, 51, 100, 2, Habit {}, return_line: 9) == [51, 50]
 }

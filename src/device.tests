@@ -10,6 +10,7 @@ pub table Model | width: Int | slots: Int {
   tiny          | 7          | 2
   small         | 9          | 3
   large         | 16         | 4
+  tall          | 7          | 4
 }
 
 pub type Column = Int where 0 <= it <= 16
@@ -395,7 +396,8 @@ fn Device.read_line(self, from: Place, to: Place, ending: Str, cells: Str) -> He
 }
 
 // Once nothing is on its way, the server has the reader's place, and the display is full of lines
-// that join up around it. It has the return line too, and only that may be apart from the rest.
+// that join up around it. With four slots it has the return line too, and only that may be apart
+// from the rest.
 fn Device.check_at_rest(edit self) {
   for _ in 0..10_000 {
     if @link.to_server.is_empty() and @link.to_display.is_empty() { break }
@@ -410,7 +412,7 @@ fn Device.check_at_rest(edit self) {
 
   var numbers = @held.keys().sorted()
   expect numbers.size == min(@model.slots, @line_count)
-  if @jumped_from.last() is some(left) {
+  if @model.slots >= 4 and @jumped_from.last() is some(left) {
     at = numbers.find_where(number => @held.get(number)?.places.has(left) == true)
       else panic("the return line isn't held")
     is_apart = [numbers[at] - 1, numbers[at] + 1].all(number => not @held.has(number))

@@ -550,11 +550,12 @@ test "a search goes from match to match, and says when there are no more" {
     messages = exchange("desk", "FIND 1 next cab")
     expect messages[0] == "FOUND 1 3 0" and messages.has("AT 1 3 0 6.0 saved")
     expect messages[1].replace("\u{2800}", "_") == "GAP 1 3 waiting {waiting_row}"
-    expect outline(messages[2..]) == ["DROP 1 0", "LINE 1 3", "AT 1 3"]
+    expect outline(messages[2..]) == ["DROP 1 2", "LINE 1 3", "DROP 1 1", "AT 1 3", "LINE 1 4"]
 
     expect places_after("FIND 1 next cab", 2) == "10.0 25.0"
     expect feel("FIND 1 next cab") == "NONE 1 {none_row}"
-    expect feel("FIND 1 previous cab") == "FOUND 1 4 4\nAT 1 4 4 10.0 saved"  // the return line
+    expect feel("FIND 1 previous cab")
+      == "FOUND 1 4 4\nGAP 1 4 waiting {waiting_row}\nAT 1 4 4 10.0 saved"
   })
 }
 
@@ -642,7 +643,7 @@ test "the trail leads back to the very cell, after a kill and on another display
     sign_in("desk")
     expect feel("OPEN tale 40 3").ends_with("AT 1 4 21 21.0 saved")
     expect place_after("BACK 1 3") == "NONE"
-    expect feel("BACK 1") == "FOUND 1 2 7\nAT 1 2 7 13.0 saved"
+    expect feel("BACK 1") == "FOUND 1 2 7\nGAP 1 2 waiting {"_⠿⠿_".repeat(10)}\nAT 1 2 7 13.0 saved"
     expect feel("BACK 1") == "FOUND 1 1 11\nAT 1 1 11 4.2 saved"
     expect place_after("BACK 1") == "NONE"
   })
@@ -766,7 +767,7 @@ type Outing =
 type Outings = List<Outing> where it.size <= 16
 
 // Where ann is in "tale" and the places that she has jumped from, as the server wrote them.
-type Wanderer { view: Int = 0, place: Text = "0.0", trail: List<Text> = [] }
+type Wanderer { view: Int = 0, slots: Int, place: Text = "0.0", trail: List<Text> = [] }
 
 // Returns the place that the request leads to, or none if the answer is NONE.
 fn arrival(request: Str, may_wait: Bool = true) -> Text? {
@@ -783,6 +784,7 @@ fn Wanderer.pick_up(edit self, model: Model) {
   close("desk")
   sign_in("desk")
   @view = 1
+  @slots = model.slots
   expect arrival("OPEN tale {model.width} {model.slots}") == @place
 }
 
@@ -802,7 +804,7 @@ fn Wanderer.follow(edit self, outing: Outing) {
       @place = reached else @place
     }
     :back(steps) => {
-      reached = arrival("BACK {@view} {steps}", may_wait: steps > 1)
+      reached = arrival("BACK {@view} {steps}", may_wait: steps > 1 or @slots < 4)
       expect reached == @trail.get(@trail.size - steps)
       if reached is not none { @trail.truncate(@trail.size - steps) }
       @place = reached else @place
@@ -810,7 +812,7 @@ fn Wanderer.follow(edit self, outing: Outing) {
     :read(line, column) => @place = arrival("READ {@view} {line} {column}") else panic("it moves")
     :name_a_place(word, cell) => {
       @view += 1
-      @place = arrival("OPEN tale 12 3 {word}.{cell}") else panic("it opens")
+      @place = arrival("OPEN tale 12 {@slots} {word}.{cell}") else panic("it opens")
     }
     :pick_up(model) => @pick_up(model)
     :disk_fills => set_disk_fault(:full, optional: true)
@@ -819,15 +821,15 @@ fn Wanderer.follow(edit self, outing: Outing) {
       wait(30s)
       power_loss()
       start([])
-      @pick_up(:small)
+      @pick_up(if @slots < 4 { :small } else { :large })
     }
   }
 }
 
 test "whatever comes between, going back retraces each jump to its very cell" (outings: Outings) {
   with_server(() => {
-    open_tale("3")
-    var reader = Wanderer { view: 1 }
+    var reader = Wanderer { view: 1, slots: each(3, 4) }
+    open_tale("{reader.slots}")
     for outing in outings + [:room_and_then_a_crash] { reader.follow(outing) }
     for _ in 0..=reader.trail.size { reader.follow(:back(1)) }
   })
@@ -882,16 +884,16 @@ test "a display that lacks it, after an opening or a BACK, is sent it last" {
   })
 }
 
-test "on three slots it takes the place of the line behind, at any width" {
+test "three slots don't keep it, at any width" {
   with_server(() => {
     var desk = display_for(ann)
-    expect desk.after(["OPEN tale 12 3 4.2", "FIND 1 next cat"]) == [2, 5, 6]
+    expect desk.after(["OPEN tale 12 3 4.2", "FIND 1 next cat"]) == [4, 5, 6]
     _ = desk.after(["FIND 1 next cat", "READ 1 10"])
 
     var pocket = display_for(ann, "pocket")
-    expect pocket.after(["OPEN tale 40 3"]) == [2, 4, 5]
-    expect pocket.traffic == ["+4", "+5", "+2"]
-    expect pocket.feel("BACK 1") == "FOUND 1 2 7\nAT 1 2 7 13.0 saved"
+    expect pocket.after(["OPEN tale 40 3"]) == [3, 4, 5]
+    expect pocket.traffic == ["+4", "+5", "+3"]
+    expect pocket.feel("BACK 1").ends_with("AT 1 2 7 13.0 saved")
   })
 }
 
@@ -926,19 +928,6 @@ test "another reader has no return line, and nor does a changed book" {
     desk = display_for(ann, "desk-again")
     expect desk.feel("OPEN tale 12 4").starts_with("OPENED 1 13 changed")
     expect desk.lines() == [4, 5, 6, 7]
-  })
-}
-
-test "a display with two slots lends the return line's to a line that's waited for" {
-  with_server(() => {
-    var desk = display_for(ann)
-    expect desk.after(["OPEN tale 12 2 4.2", "FIND 1 next cat"]) == [2, 5]
-
-    desk.traffic.clear()
-    expect desk.feel("READ 1 6").starts_with("GAP 1 6 waiting {waiting_row}\nAT 1 6 0 ")
-    expect desk.traffic == ["-2", "+6", "-5", "+2"]
-    expect desk.feel("BACK 1") == "FOUND 1 2 2\nAT 1 2 2 4.2 saved"
-    expect desk.lines() == [2, 3]
   })
 }
 
@@ -1464,7 +1453,7 @@ test "and in every short race with a jump" {
 
 test "and in every short race for the return line's slot" {
   set_time_limit(120s)
-  model = each(Model.tiny, :small)
+  model = each(Model.tiny, :small, :tall)
   change = each(Step.jump(0, 3), :ask_to(:go_back), :ask_to(:find_next), :line_is_damaged)
   steps: List<Step> = [change, :server_runs, :display_runs]
   with_server(() => {

@@ -241,10 +241,6 @@ fn View.arrive_at(edit self, target: Target) -> Outcome {
 // The line that has the latest cell of the trail, where BACK would go.
 fn View.return_line(self) -> Size? { @layout.line_at(try @destination(:back(1))) }
 
-spec fn View.needs_both_slots(self) -> Bool {
-  @stock.capacity == 2 and @awaited is some(target) and target.number != @stock.reading
-}
-
 // Returns what to tell the display, to bring its lines closer to the plan.
 pub fn View.restock(edit self) -> List<Notice> {
   claim @position == old @position and identical(@layout, old @layout)
@@ -266,9 +262,9 @@ pub fn View.restock(edit self) -> List<Notice> {
     }
   }
 
-  // The line that BACK goes to isn't recalled, and has been sent once each recall is answered. It
-  // gives way only on two slots, while the reader is waiting for another line.
-  claim if @destination(:back(1)) is some(left) and not @needs_both_slots() {
+  // On four slots or more, the line that BACK goes to isn't recalled, and has been sent once each
+  // recall is answered.
+  claim if @stock.capacity >= 4 and @destination(:back(1)) is some(left) {
     not result.has(:drop(@layout.line_at(left)))
       and if @stock.has_no_recalls() { @stock.is_sent(@layout.line_at(left)) }
   }
@@ -277,6 +273,15 @@ pub fn View.restock(edit self) -> List<Notice> {
   claim if @awaited is some(target) {
     not result.has(:drop(target.number))
       and if @stock.has_no_recalls() { @stock.is_sent(target.number) }
+  }
+
+  // Nor does it crowd out the next line, or on three slots or more, the one before.
+  claim every number in 0..@layout.line_count() {
+    is_near =
+      number == @stock.reading + 1 or (number == @stock.reading - 1 and @stock.capacity >= 3)
+    if is_near and @awaited is none {
+      not result.has(:drop(number)) and if @stock.has_no_recalls() { @stock.is_sent(number) }
+    }
   }
 
   focus = @awaited?.number else @stock.reading

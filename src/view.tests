@@ -93,11 +93,11 @@ test "a jump arrives at its very cell once that line is confirmed" {
   var view = stocked_view()
   expect view.jump_to(40, find_cab()) == :arrived and view.position == 40
   expect view.jump_to(94, find_cab()) == :gap(:waiting) and view.position == 40
-  expect view.restocked() == "-4"  // Line 5 is the return line.
+  expect view.restocked() == "-5 -4"
   _ = view.note(4, :dropped)
   expect view.restocked() == "+15"
   expect view.got(15) == :arrived and view.position == 94
-  expect view.restocked() == "-5"
+  expect view.restocked() == "-6"
 }
 
 test "a jump to a line that's being recalled waits for the display's answer" {
@@ -144,7 +144,6 @@ test "of the jumps, only a paragraph skip counts in the balance" {
 // Answers each line and drop until there are no more, and returns the lines that are then held.
 fn View.settle(edit self) -> List<Size> {
   for _ in 0..100 {
-    needs_its_slot = @stock.capacity == 2 and @awaited is not none
     notices = @restock()
     if notices.is_empty() { return @stock.slots.keys().sorted() }
     left = @line_left()
@@ -152,7 +151,7 @@ fn View.settle(edit self) -> List<Size> {
       match notice {
         :line(number, _) => _ = @got(number)
         :drop(number) => {
-          expect number != left or needs_its_slot
+          expect number != left or @stock.capacity < 4
           _ = @note(number, :dropped)
         }
         else => panic("only lines and drops restock a display")
@@ -167,7 +166,6 @@ fn View.line_left(self) -> Size? { @trail.places.last().map(place => place.word 
 
 // What a display of this size holds for a reader who has the same place and habit, and no trail.
 fn View.lines_without_trail(self, slots: Int) -> List<Size> {
-  if slots == 1 { return [@stock.reading] }
   var other = View(1, @layout, slots, @position, @habit, Trail {})
   other.settle()
 }
@@ -175,7 +173,7 @@ fn View.lines_without_trail(self, slots: Int) -> List<Size> {
 fn View.lines_wanted(self) -> List<Size> {
   anyway = @lines_without_trail(@stock.capacity)
   left = @line_left() else return anyway
-  if anyway.has(left) { return anyway }
+  if @stock.capacity < 4 or anyway.has(left) { return anyway }
   (@lines_without_trail(@stock.capacity - 1) + [left]).sorted()
 }
 
@@ -204,23 +202,24 @@ test "after any moves, the display holds the return line and what the balance ha
       :back(steps) => view.jump_to(wanted, :back(steps))
     }
 
-    if move is :back(1) { expect outcome == :arrived }
+    if move is :back(1) and slots >= 4 { expect outcome == :arrived }
     expect view.settle() == view.lines_wanted() and view.position == wanted
   }
 }
 
 test "a line that's being recalled as it becomes the return line ends up on the display" {
-  var view = stocked_view()
+  var view = view_at(33, 4)
+  _ = view.settle()
   _ = view.jump_to(36, find_cab())
   _ = view.jump_to(94, find_cab())
-  expect view.settle() == [6, 15, 16]
+  expect view.settle() == [6, 14, 15, 16]
 
   // The reader goes back, returns to line 15 and jumps from it, all before its DROP is answered.
   expect view.jump_to(36, :back(1)) == :arrived
-  expect view.restocked() == "-15 -16"
+  expect view.restocked() == "-16 -15 -14"
   expect view.note(15, :read(none)) == :arrived
   expect view.jump_to(36, find_cab()) == :arrived
   _ = view.note(15, each(Report.dropped, :kept))
-  _ = view.note(16, :dropped)
-  expect view.settle() == [6, 7, 15]
+  for number in [16, 14] { _ = view.note(number, :dropped) }
+  expect view.settle() == [5, 6, 7, 15]
 }

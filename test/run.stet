@@ -164,13 +164,14 @@ fn search_far(port: net.Port) {
   if slowest is some(took) and took >= 1s { panic("a search took {took}") }
 }
 
-// The largest and smallest displays still have the first line at the far end of that book.
+// At the far end of that book, a display still has the first line just if it has four slots or
+// more.
 fn go_far_and_return(port: net.Port) {
-  for slots in [1_000, 2] {
+  for slots in [1_000, 4, 2] {
     socket = net.connect("127.0.0.1", port)
     var display = Display.open(socket, 4, "same", 255, slots)
     _ = display.reach("FIND 1 next b", "5000000.0")
-    if not display.held.has(0) { panic("the return line was dropped") }
+    if display.held.has(0) != (slots >= 4) { panic("the return line is wrong on {slots} slots") }
     _ = display.reach("BACK 1", "0.0")
   }
 }
