@@ -196,6 +196,33 @@ fn read_among_searches(port: net.Port) {
   }
 }
 
+// Returns all that the server sends until it ends the connection.
+fn Display.last_words(edit self) -> List<Text> {
+  var messages = List<Text>()
+  loop {
+    line = @link.read_line(2_000) catch :closed { return messages }
+
+    messages.push(line.utf8_lossy())
+  }
+}
+
+// Each reader searches, and the last signs in again while theirs is waiting its turn.
+fn replace_among_searches(port: net.Port) {
+  searchers = List.filled_by(reader_count, _ => net.connect("127.0.0.1", port))
+  var displays = List.filled_by(reader_count, at => Display.open(searchers[at], at, "same", 255, 2))
+  for edit display in displays {
+    display.link.send("FIND 1 next {"a ".repeat(200)}c\n")
+    display.link.flush()
+  }
+
+  _ = tasks.sleep(50ms)
+  socket = net.connect("127.0.0.1", port)
+  _ = Net.write(socket, "HELLO {token(reader_count - 1)}\n")
+  heard = displays[reader_count - 1].last_words().last() else "nothing"
+  if heard != "BYE replaced" { panic("a replaced display heard {heard}") }
+  for edit display in displays[..reader_count - 1] { display.settle() }
+}
+
 fn timed<E>(what: Str, work: fn() fails E) {
   since = Clock.monotonic()
   work()
@@ -233,6 +260,7 @@ fn main() {
   timed("a reader searches a large book", () => search_far(port))
   timed("one comes back from its far end", () => go_far_and_return(port))
   timed("ten do while another reads on", () => read_among_searches(port))
+  timed("one changes displays while everyone searches", () => replace_among_searches(port))
 
   _ = exec.stop(first_server, :kill, 10s)
   io.remove("books/same.txt")
