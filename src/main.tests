@@ -1395,6 +1395,29 @@ test "whatever a replaced display does, its connection is gone in two seconds" (
   })
 }
 
+// ## Goodbyes
+
+test "whatever a display sent behind a slow save, it's told of nothing but being replaced" {
+  sync = each(600ms, 1.5s, 4s, 8s)
+  remark = each(Remark.all)
+  is_server_stopped = each(false, true)
+  with_server(() => {
+    read_to_word_15("desk")
+    set_disk_fault(:slow(sync))
+    _ = write_bytes("desk", "READ 1 8\n{remark.text}", 100ms)
+    sign_in("pocket")
+    (reply, _) = tasks.all(
+      () => write_bytes_until("desk", "", 7s, so_far => so_far.is_closed()),
+      () => if is_server_stopped { send_sigterm() },
+    )
+
+    expect reply.is_closed()
+    for line in reply.bytes().utf8_lossy().lines() {
+      if line.contains("BYE") { expect line == "BYE replaced" }
+    }
+  })
+}
+
 // ## Messages that cross a change of width or a reconnection
 
 type Steps = List<Step> where it.size <= 40

@@ -106,6 +106,9 @@ fn goodbye_line(reason: Goodbye) -> Text { "BYE {reason.name}\n" }
 
 // The listener calls this whenever a connection ends, unless handle_connection returned normally.
 pub fn send_goodbye(socket: net.Conn, reason: listener.EndReason) {
+  // A display takes `stopping` as leave to reconnect, so only a server that's stopping says it.
+  claim before goodbye_line(said) { said is not :stopping or listener.is_stopping() returned true }
+
   goodbye: Goodbye = match reason {
     :full => :busy
     :idle => :idle
