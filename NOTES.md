@@ -23,6 +23,7 @@ None.
 17. Keeping the return line never changes where a move or a jump takes me.
 18. With the sample table, I can always feel whether a line ends inside a word.
 19. On two or three slots, having jumped never costs me a line ahead or behind.
+20. A running server answers my `HELLO` and my `OPEN`, and any goodbye gives the true reason.
 
 ## Other rules
 - A paragraph is indented by two cells. A word is split only if it's too long for a line of its own, counting the indent if it begins a paragraph, and then its line ends with dot 5. That goes for numbers and addresses too, and the next line repeats no indicator.
@@ -54,5 +55,5 @@ None.
 - A book is `new` only the first time that a reader opens it, which gives them a bookmark.
 - While the disk is full or failing, a reader can sign in and read, and a new place or book is `unsaved`. Any display of theirs opens there, with their latest balance and trail.
 - An `unsaved` place is stored within 30 seconds of there being room (35 if the server was started on a full disk), even with no display connected, and is tried once more when the server is stopped. An older place never replaces a newer one.
-- A display that has been replaced is told at once, and its connection gives up its room within two seconds. If it's reading nothing, or waiting for a slow save, it may miss its `BYE replaced`.
+- A display that has been replaced is told at once, unless it's waiting for a save or a search. Its connection gives up its room within two seconds, or seven if that save is slow. The only goodbye that it can get is `BYE replaced`, even if the server is stopping. It may miss that if it's reading nothing, or waiting for a slow save, and a search that's waiting its turn may go unanswered.
 - A book that's empty, isn't UTF-8 or has a space in its name is logged and left out. A bad table stops the server from starting.

@@ -61,7 +61,7 @@ Each message is a line of UTF-8, with spaces between its fields, and a display's
 | `FOUND view line column` | The jump goes to this cell. All that `READ view line column` would bring follows: `AT`, or the `waiting` gap and later `AT`. It also waits if a `DROP` for that line hasn't been answered yet. |
 | `NONE view cells` | The jump has nowhere to go, and the place stays. Show these cells, which are a gap's row made with ⠒. |
 | `STALE view` | That view isn't open, so the message was ignored. |
-| `BYE reason` | The connection is over: `bad`, `denied`, `busy`, `idle`, `stopping`, or `replaced` by the reader's newer display. After `replaced`, reconnect only when the reader asks, or two displays will keep displacing each other. A display that's over a second behind with its replies is disconnected without it. |
+| `BYE reason` | The connection is over: `bad`, `denied`, `busy`, `idle`, `stopping`, or `replaced` by the reader's newer display. Only a server that's stopping says `stopping`, and a replaced display is given no other reason. After `replaced`, reconnect only when the reader asks, or two displays will keep displacing each other. A display that's over a second behind with its replies is disconnected without it. |
 
 A display has these duties of its own:
 - It moves at once to a line that it holds, and sends `READ`. For any other, it sends `READ` and shows the `waiting` row, and never a blank one, until it has confirmed that line. Until then, the line being read is still the old one.
@@ -97,7 +97,7 @@ A display has these duties of its own:
 - **A table whose own sign ends with dot 5 alone can mislead too,** since a line that ends with that sign feels like a split one. The sample has no such sign.
 - **A no-break space ends a word,** as any white space does.
 - **The indicators are simpler than Unified English Braille's,** and a table can't change their rules. So the comma of "hello,world" feels like the sign for "ea".
-- **A connection that's been replaced can keep its room for up to two seconds.** With 256 MB there's room for about 30, so that many stuck displays in one burst get others `BYE busy` for that long.
+- **A connection that's been replaced can keep its room for up to two seconds, or seven if it's waiting for a slow save.** With 256 MB there's room for about 30, so that many stuck displays in one burst get others `BYE busy` for that long.
 - **A server that was started on a full disk can take 35 seconds to store an `unsaved` place** once there's room. Stet's store then waits up to about 32 seconds between its own tries, and can't be hurried. Otherwise it takes about one.
 - **"1.AB" is written like "1AB",** with a capital indicator before each letter, and not two at the start as "AB" has.
 - **A display that's disconnected with no `BYE` can't tell that it was replaced.** If it reconnects by itself, it displaces the reader's newer display once.
@@ -142,6 +142,9 @@ Two things that many of these rules depend on are only tested:
 - **No other reader can move it.** A connection reads and saves only the places of the reader whose token it gave, and a save changes no other reader's or book's place. That a display can't move it once it has been replaced is only tested.
 - **It's private.** What the server remembers for one reader never depends on another reader's places or sign-ins (src/privacy.stet). That whole replies don't is only tested, by comparing one reader's with and without another reader. Neither covers how long a reply takes, or a disk or memory that's full or failing, which all readers share.
 
+**Goodbyes**
+- **When the listener ends a connection, it says `stopping` only if the server has been told to stop.** The other reasons are only tested.
+
 ## What's only tested
 - Translation is compared with a plain version, on generated tables and words. With the sample table, the digits that a reader feels are just those in print, if they read on through a dot 5 into the next line.
 - A display that follows the protocol ends up full, never overflows and agrees with the server about the place, however messages cross each other, a jump, a change of width, a reconnection or a crash, apart from a jump that's cut off. Going back to an earlier display doesn't undo what was read on another.
@@ -149,7 +152,7 @@ Two things that many of these rules depend on are only tested:
 - After generated moves and jumps, a settled display holds just the lines that "The return line" says. On four slots or more, `BACK` by one step then has no gap, even after a change of display, a full disk or a crash.
 - Through generated edits of a book, it opens at the word that the reader last chose, and says `changed` just if they chose it in another text.
 - However the disk fills and empties, each opening is at the reader's last move. A crash takes them back no further than the last place that was called `saved`, and not at all once there's been room for 30 seconds, or 35 if the server was started on a full disk.
-- A connection that's been replaced is gone within two seconds, even if it reads nothing or keeps sending. So displays that keep reconnecting or get stuck don't shut other readers out.
+- A connection that's been replaced is gone within two seconds, even if it reads nothing or keeps sending. So displays that keep reconnecting or get stuck don't shut other readers out. Behind a slow save it's gone within seven. Behind that or a search, any goodbye that it gets is `replaced`.
 - Examples cover the choice of lines ahead and behind, loading the books, the protocol's text, and that a valid request isn't refused.
 
 No real display has been tried.

@@ -195,7 +195,7 @@ fn Session.act(edit self, edit connection: listener.Connection, view_id: Int, ac
     :report(number, report) => follow_report(edit current, number, report)
     :jump(jump) => {
       connection.flush()  // Earlier replies don't wait for a search.
-      follow_jump(edit current, jump, search(current, jump))
+      follow_jump(edit current, jump, search(@turn, current, jump))
     }
   }
 
@@ -253,13 +253,16 @@ fn follow_jump(edit current: View, jump: Jump, destination: Size?) -> (Outcome, 
 
 // A jump that may well cross the whole book leaves the core free for other readers. The other jumps
 // are quick, and shouldn't queue behind other readers' searches.
-fn search(current: View, jump: Jump) -> Size? {
-  claim result == current.destination(jump)
+fn search(turn: Turn, current: View, jump: Jump) -> Size? {
+  claim if succeeds { result == current.destination(jump) }
 
   if jump is :skip(_, :paragraph) | :back(_) { return current.destination(jump) }
 
+  if cores.compute(() => current.destination(jump)) is some(found) { return found }
+  if not places.is_latest(turn) { fail Replaced {} }
+
   // If no helper will take it, it's done here after all, since NONE would be untrue.
-  cores.compute(() => current.destination(jump)) else current.destination(jump)
+  current.destination(jump)
 }
 
 // The store was last asked to keep a bookmark that opens this book at the view's very cell and with

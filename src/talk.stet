@@ -12,9 +12,11 @@ import ./state { Turn }
 
 const max_line_size = 512
 
-// How long a connection that has been replaced has to take its last replies. The listener may then
-// spend half a second on closing it, and its room has to be free within two.
+// How long a connection that has been replaced has to take its last replies, and then its goodbye.
+// The listener may spend half a second more on closing it, and its room has to be free within two.
+// A save that's under way can't be canceled, and may hold it for up to five seconds more.
 const parting_time = 1s
+const goodbye_time = 100ms
 
 pub const options: listener.Options = listener.Options {
   idle_timeout: 10m,
@@ -51,13 +53,20 @@ pub fn handle_connection(
   // A display that reads nothing can hold up any write, so they all happen inside this.
   tasks.cancel_when(
     () => converse(edit connection, turn, books) catch Goodbye(reason) {
-      hang_up(edit connection, reason)
+      hang_up(edit connection, if places.is_latest(turn) { reason } else { :replaced })
     },
     () => {
       _ = turn.end().wait_until(forever, () => not places.is_latest(turn))
       _ = tasks.sleep(parting_time)
     },
-  )
+  ) catch reason {
+    if reason is :closed or places.is_latest(turn) { fail reason }
+
+    // The listener doesn't know that it was replaced, and would take that cancel for a shutdown.
+    tasks.limit_waits(goodbye_time, () => hang_up(edit connection, :replaced)) catch ending {
+      fail if ending is :closed { ending } else { listener.EndReason.aborted }
+    }
+  }
 }
 
 // If the handler just returned, the listener would keep the connection for as long as eight seconds
@@ -107,14 +116,16 @@ fn goodbye_line(reason: Goodbye) -> Text { "BYE {reason.name}\n" }
 // The listener calls this whenever a connection ends, unless handle_connection returned normally.
 pub fn send_goodbye(socket: net.Conn, reason: listener.EndReason) {
   // A display takes `stopping` as leave to reconnect, so only a server that's stopping says it.
-  claim before goodbye_line(said) { said is not :stopping or listener.is_stopping() returned true }
+  claim before goodbye_line(said) {
+    said is not :stopping or listener.is_stopping() returned true
+  }
 
   goodbye: Goodbye = match reason {
     :full => :busy
     :idle => :idle
-    :draining => :stopping
+    :draining if listener.is_stopping() => :stopping
     :too_long => :bad
-    :stopped(_) | :closed | :aborted => return
+    :draining | :stopped(_) | :closed | :aborted => return
   }
 
   _ = Net.write(socket, goodbye_line(goodbye))
