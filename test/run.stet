@@ -1,93 +1,12 @@
 // Checks the built server with large books, many readers and real sockets. It's run in an empty
 // folder, with the program's path in PROGRAM and a free port in PORT.
-import crc
 import exec
 import io
 import net
 import settings
 import sockets { Sockets }
 import tasks
-import server/listener
-
-const table_text: Str = embed "../sample/english.table"
-const passage: Str = embed "../sample/books/alice.txt"
-const reader_count = 50
-
-fn token(reader: Int) -> Text { "token-of-reader-{reader}" }
-
-fn start_server(port: net.Port, memory: Str = "2G") -> exec.Child {
-  program = Env.get("PROGRAM") else panic("PROGRAM isn't set")
-  arguments = ["--listen", "127.0.0.1:{port}", "--table", "table", "--books", "books"]
-  readers = List.filled_by(reader_count, reader => "reader{reader}:{token(reader)}").join(",")
-  options = exec.Start {
-    output: :pipe,
-    error: :inherit,
-    env: [
-      exec.Variable { name: "READERS", value: readers },
-      exec.Variable { name: "STET_MEMORY", value: memory },
-    ],
-  }
-
-  :started(server) =
-    exec.start(exec.any_program(program, arguments), options) else panic("the server didn't start")
-  if Exec.stream(server, :output)?.next() is none { panic("the server didn't start") }
-  server
-}
-
-data HeldLine { from: Text, to: Text, ending: Text, cells: Text }
-
-unique type Display {
-  link: listener.Connection,
-  width: Int,
-  slots: Int,
-  held: Map<Int, HeldLine> = Map(),
-  current: Int = 0,
-  place: Text = "",
-}
-
-fn Display.open(socket: net.Conn, reader: Int, book: Str, width: Int, slots: Int) -> Display {
-  var display = Display { link: listener.wrap_outgoing(socket.id(), 60s), width, slots }
-  display.request("HELLO {token(reader)}\nOPEN {book} {width} {slots}")
-  display
-}
-
-fn Display.request(edit self, request: Str) {
-  @link.send("{request}\n")
-  @settle()
-}
-
-// Answers the server until it has said where the reader is and the display holds that line, or a
-// jump has nowhere to go.
-fn Display.settle(edit self) {
-  var has_arrived = false
-  while not (has_arrived and @held.has(@current)) {
-    message = @link.read_line(2_000).utf8_lossy()
-    match message.words().list() {
-      ["FOUND", "1", _, _] => {}
-      ["NONE", "1", _] => return
-      ["WELCOME", _] | ["OPENED", "1", _, "new" | "resumed"] | ["GAP", "1", _, "waiting", _] => {}
-      ["AT", "1", number, _, place, "saved"] => {
-        @current = line_number(number)
-        @place = place
-        has_arrived = true
-      }
-      ["LINE", "1", number, from, to, ending, cells, check] => {
-        if crc.crc32(0, message.cut_last(' ').0).hex(8) != check { panic("a wrong check") }
-        if cells.char_count() > @width { panic("a line is too wide") }
-        @held[line_number(number)] = HeldLine { from, to, ending, cells }
-        if @held.size > @slots { panic("too many lines") }
-        @link.send("GOT 1 {number} {check}\n")
-      }
-      ["DROP", "1", number] => {
-        @held.swap_remove(line_number(number))
-        @link.send("DROPPED 1 {number}\n")
-      }
-      else => panic("the server said {message}")
-    }
-  }
-}
-
-fn line_number(text: Str) -> Int { text.to_int() else panic("not a number") }
+import ./harness { Display, passage, reader_count, start_server, table_text, token }
 
 // Reads a book from start to end, and returns its words.
 fn read_through(port: net.Port, reader: Int) -> List<Text> {
@@ -138,14 +57,6 @@ fn get_stuck(port: net.Port, times: Int) {
   Console.print("another reader got in after {stuck.size} displays got stuck")
 }
 
-// Returns how long the request took to leave the reader at this place.
-fn Display.reach(edit self, request: Str, place: Str) -> Duration {
-  since = Clock.monotonic()
-  @request(request)
-  if @place != place { panic("a jump went to {@place}") }
-  Clock.monotonic() - since
-}
-
 // The longest text that fits in a request. It nearly matches at each of the words in "same".
 fn slowest_search() -> Text { "FIND 1 next {"a ".repeat(248)}b" }
 
@@ -193,16 +104,6 @@ fn read_among_searches(port: net.Port) {
   for edit display in displays { display.settle() }
   if reading * 2 > Clock.monotonic() - since {
     panic("the searches held a reader up for {reading}")
-  }
-}
-
-// Returns all that the server sends until it ends the connection.
-fn Display.last_words(edit self) -> List<Text> {
-  var messages = List<Text>()
-  loop {
-    line = @link.read_line(2_000) catch :closed { return messages }
-
-    messages.push(line.utf8_lossy())
   }
 }
 
