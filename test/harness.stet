@@ -10,13 +10,13 @@ pub const reader_count = 50
 
 pub fn token(reader: Int) -> Text { "token-of-reader-{reader}" }
 
-pub fn start_server(port: net.Port, memory: Str = "2G") -> exec.Child {
+pub fn launch_server(port: net.Port, memory: Str, log: exec.Stdio = :inherit) -> exec.Child {
   program = Env.get("PROGRAM") else panic("PROGRAM isn't set")
   arguments = ["--listen", "127.0.0.1:{port}", "--table", "table", "--books", "books"]
   readers = List.filled_by(reader_count, reader => "reader{reader}:{token(reader)}").join(",")
   options = exec.Start {
     output: :pipe,
-    error: :inherit,
+    error: log,
     env: [
       exec.Variable { name: "READERS", value: readers },
       exec.Variable { name: "STET_MEMORY", value: memory },
@@ -25,8 +25,20 @@ pub fn start_server(port: net.Port, memory: Str = "2G") -> exec.Child {
 
   :started(server) =
     exec.start(exec.any_program(program, arguments), options) else panic("the server didn't start")
-  if Exec.stream(server, :output)?.next() is none { panic("the server didn't start") }
   server
+}
+
+// Waits for the server to say that it's listening, or to exit.
+pub fn is_listening(server: exec.Child) -> Bool { Exec.stream(server, :output)?.next() is not none }
+
+pub fn start_server(port: net.Port, memory: Str = "2G") -> exec.Child {
+  server = launch_server(port, memory)
+  if not is_listening(server) { panic("the server didn't start") }
+  server
+}
+
+pub fn stop_server(server: exec.Child) {
+  if exec.stop(server, :term, 10s) is not :exited(0) { panic("it didn't stop cleanly") }
 }
 
 pub data HeldLine { from: Text, to: Text, ending: Text, cells: Text }

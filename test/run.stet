@@ -6,7 +6,7 @@ import net
 import settings
 import sockets { Sockets }
 import tasks
-import ./harness { Display, passage, reader_count, start_server, table_text, token }
+import ./harness { Display, passage, reader_count, start_server, stop_server, table_text, token }
 
 // Reads a book from start to end, and returns its words.
 fn read_through(port: net.Port, reader: Int) -> List<Text> {
@@ -175,5 +175,5 @@ fn main() {
 
   timed("a display on a bad network keeps reconnecting", () => reconnect(port, 100))
   timed("one reader's displays keep getting stuck", () => get_stuck(port, 45))
-  if exec.stop(second_server, :term, 10s) is not :exited(0) { panic("it didn't stop cleanly") }
+  stop_server(second_server)
 }

@@ -1,0 +1,64 @@
+// Checks the built server when memory is short. It's run as run.stet is.
+import exec
+import io
+import net
+import settings
+import ./harness {
+  Display, is_listening, launch_server, passage, start_server, stop_server, table_text,
+}
+
+fn prose(bytes: Size) -> Text { "{passage}\n".repeat(bytes / (passage.size + 1)) }
+
+// Replaces the library with copies of one text, which are named book0, book1 and so on.
+fn shelve(text: Str, copies: Size) {
+  if io.exists("books") { io.remove_tree("books", durable: false) }
+  io.make_folders("books")
+  for number in 0..copies { io.save("books/book{number}.txt", text) }
+}
+
+// The server that has just failed to listen has to have said why, and to exit with code 2.
+fn expect_refusal(server: exec.Child) {
+  var log = List<u8>()
+  while Exec.stream(server, :error)?.next() is some(bytes) { log.extend(bytes) }
+  if not log.contains("STET_MEMORY is too small for the books") {
+    panic("it said {log.utf8_lossy()}")
+  }
+
+  if exec.wait_for_end(server) is not :exited(2) { panic("it didn't exit with code 2") }
+}
+
+fn stored_files() -> List<(Text, List<u8>)> {
+  io.list_names("data").map(name => (copy name, io.read("data/{name}")))
+}
+
+// A Display panics at any AT that isn't `saved`.
+fn outgrow_memory(port: net.Port) {
+  shelve(prose(1_000_000), 15)
+  first_server = start_server(port, "256M")
+  socket = net.connect("127.0.0.1", port)
+  var display = Display.open(socket, 0, "book0", 20, 4)
+  _ = display.reach("READ 1 10", "44.0")
+  for _ in 0..100 { display.request("READ 1 {display.current + 1}") }
+  stop_server(first_server)
+
+  stored = stored_files()
+  for copies in [30, 40] {
+    shelve(prose(1_000_000), copies)
+    refusing = launch_server(port, "256M", log: :pipe)
+    if is_listening(refusing) { panic("it listens with {copies} MB of books") }
+    expect_refusal(refusing)
+    if stored_files() != stored { panic("the data changed") }
+  }
+
+  shelve(prose(1_000_000), 15)
+  last_server = start_server(port, "256M")
+  later_socket = net.connect("127.0.0.1", port)
+  if Display.open(later_socket, 0, "book0", 20, 4).place != "456.0" { panic("the place moved") }
+  stop_server(last_server)
+}
+
+fn main() {
+  port = settings.port("PORT") else panic("PORT isn't set")
+  io.save("table", table_text)
+  outgrow_memory(port)
+}
