@@ -57,8 +57,31 @@ fn outgrow_memory(port: net.Port) {
   stop_server(last_server)
 }
 
+// Whatever the books and the limit, a server that listens answers a reader and saves their place.
+fn grow_until_refused(port: net.Port, memory: Str, text: Str) {
+  for copies in 1..=20 {
+    shelve(text, copies)
+    server = launch_server(port, memory, log: :pipe)
+    if not is_listening(server) {
+      if copies == 1 { panic("{memory} has no room for even one book") }
+      return expect_refusal(server)
+    }
+
+    socket = net.connect("127.0.0.1", port)
+    var display = Display.open(socket, copies, "book0", 8, 4)
+    display.request("READ 1 {1_000 + copies}")
+    stop_server(server)
+  }
+
+  panic("{memory} is never too small")
+}
+
 fn main() {
   port = settings.port("PORT") else panic("PORT isn't set")
   io.save("table", table_text)
+  for text in [prose(500_000), "a ".repeat(125_000), "kindness".repeat(100_000)] {
+    for memory in ["24M", "48M"] { grow_until_refused(port, memory, text) }
+  }
+
   outgrow_memory(port)
 }
