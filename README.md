@@ -30,7 +30,9 @@ That confirms line 1, marks the word "get" on it, and changes to 40 cells, where
     …
 
 ## Books and the table
-Each NAME.txt in the folder is a book, in UTF-8, with a blank line or U+2029 between paragraphs. A line ends with LF, CR LF or a lone CR. They're read at startup, which takes about a second for each 10 MB, and six times their size in memory, of which nearly half is for searches. That's for English prose, and a book of one-letter words takes twice as much.
+Each NAME.txt in the folder is a book, in UTF-8, with a blank line or U+2029 between paragraphs. A line ends with LF, CR LF or a lone CR. They're read at startup, which takes about a second for each 10 MB, and about seven times their size in memory, of which nearly half is for searches. That's for English prose, and a book of one-letter words takes up to twice as much.
+
+**The books may take half of the server's memory,** less the few MB that the program itself may need. Its memory is `STET_MEMORY`, as in `STET_MEMORY=256M`, or else the container's or the machine's. If they take more, the server says that `STET_MEMORY` is too small for the books and exits with code 2, before it listens or touches the data. So 256 MB has room for about 17 books of 1 MB.
 
 A row of the table is a usage, some lower-case print and its dots, as in `later ness 56-234`. A line that begins with # is a comment. The usage says where in a word the row applies: `anywhere`, `word` (the whole word), `start`, `middle`, `end` or `later` (anywhere but the start). The longest row that applies is used. Four more rows are required, which are `indicator capital`, `number`, `letter` and `unknown`, each with its dots. The sample has only the commonest signs of Unified English Braille.
 
@@ -95,6 +97,7 @@ A display has these duties of its own:
 - **A width that's too narrow for a sign is refused.** The indent takes two cells, so one or two are always refused, and ordinary text needs five or more with the sample table.
 - **The rest of a split word can mislead if its line is felt alone.** No indicator is repeated, so the last digits of a number feel like letters, and the y of "responsibility" like "you". Only the dot 5 on the line before tells otherwise.
 - **A table whose own sign ends with dot 5 alone can mislead too,** since a line that ends with that sign feels like a split one. The sample has no such sign.
+- **The books are measured after each one is loaded.** So a single book that's larger than the container's or the machine's memory can get the server killed before it can refuse to start.
 - **A no-break space ends a word,** as any white space does.
 - **The indicators are simpler than Unified English Braille's,** and a table can't change their rules. So the comma of "hello,world" feels like the sign for "ea".
 - **A connection that's been replaced can keep its room for up to two seconds, or seven if it's waiting for a slow save.** With 256 MB there's room for about 30, so that many stuck displays in one burst get others `BYE busy` for that long.
@@ -153,6 +156,7 @@ Two things that many of these rules depend on are only tested:
 - Through generated edits of a book, it opens at the word that the reader last chose, and says `changed` just if they chose it in another text.
 - However the disk fills and empties, each opening is at the reader's last move. A crash takes them back no further than the last place that was called `saved`, and not at all once there's been room for 30 seconds, or 35 if the server was started on a full disk.
 - A connection that's been replaced is gone within two seconds, even if it reads nothing or keeps sending. So displays that keep reconnecting or get stuck don't shut other readers out. Behind a slow save it's gone within seven. Behind that or a search, any goodbye that it gets is `replaced`.
+- As a library of any of three kinds grows, the built server either answers a reader and saves their place, or refuses to start and says why.
 - Examples cover the choice of lines ahead and behind, loading the books, the protocol's text, and that a valid request isn't refused.
 
 No real display has been tried.

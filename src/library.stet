@@ -1,5 +1,6 @@
 // The books that readers may open. They're all translated at startup, so opening one is quick.
 import io
+import runtime
 import server/config
 import ./book { Book }
 import ./table { Table }
@@ -28,9 +29,21 @@ pub fn load(table_file: Path, folder: Path) -> Library {
       some(translated) => books[name] = Frozen.of(translated)
       none => Log.line("left out {file}: it has no words")
     }
+
+    if is_memory_over_half_full() {
+      fail config.exit_error(2, "STET_MEMORY is too small for the books, which may take half of it")
+    }
   }
 
   books
+}
+
+// The listener counts on the other half for its connections, and the store saves nothing once
+// about three quarters is kept for good.
+fn is_memory_over_half_full() -> Bool {
+  limit = runtime.read(:memory_limit) else return false
+  used = (runtime.read(:memory_long_lived) else 0) + (runtime.read(:code_memory) else 0)
+  used > limit / 2
 }
 
 fn load_table(file: Path) -> Table {

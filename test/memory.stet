@@ -80,7 +80,8 @@ fn main() {
   port = settings.port("PORT") else panic("PORT isn't set")
   io.save("table", table_text)
   for text in [prose(500_000), "a ".repeat(125_000), "kindness".repeat(100_000)] {
-    for memory in ["24M", "48M"] { grow_until_refused(port, memory, text) }
+    for memory in ["16M", "24M"] { grow_until_refused(port, memory, text) }
+    io.remove_tree("data")
   }
 
   outgrow_memory(port)
