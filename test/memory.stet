@@ -3,8 +3,9 @@ import exec
 import io
 import net
 import settings
+import tasks
 import ./harness {
-  Display, is_listening, launch_server, passage, start_server, stop_server, table_text,
+  Busy, Display, is_listening, launch_server, passage, start_server, stop_server, table_text,
 }
 
 fn prose(bytes: Size) -> Text { "{passage}\n".repeat(bytes / (passage.size + 1)) }
@@ -76,6 +77,34 @@ fn grow_until_refused(port: net.Port, memory: Str, text: Str) {
   panic("{memory} is never too small")
 }
 
+// Readers open a large book one after another and stay, until there's no room for its lines.
+fn crowd_in(port: net.Port) {
+  var sockets = List<net.Conn>(), displays = List<Display>()
+  for reader in 0..40 {
+    sockets.push(net.connect("127.0.0.1", port))
+    display = Display.open(sockets[reader], reader, "book0", 12, 8) catch Busy(_) {
+      if reader < 17 { panic("reader {reader} was turned away") }
+      continue
+    }
+
+    displays.push(display)
+  }
+
+  // A narrower view needs still more room, so it's refused, and each reads on in the old one.
+  displays[0].request("OPEN book0 5 8") catch Busy { is_goodbye: false } {}
+  for edit display in displays { _ = display.reach("READ 1 1", "2.0") }
+}
+
+fn run_out_of_room(port: net.Port) {
+  shelve(prose(10_000_000), 1)
+  server = start_server(port, "256M")
+  crowd_in(port)
+  _ = tasks.sleep(1s)
+  socket = net.connect("127.0.0.1", port)
+  _ = Display.open(socket, 39, "book0", 12, 8)
+  stop_server(server)
+}
+
 fn main() {
   port = settings.port("PORT") else panic("PORT isn't set")
   io.save("table", table_text)
@@ -85,4 +114,6 @@ fn main() {
   }
 
   outgrow_memory(port)
+  io.remove_tree("data")
+  run_out_of_room(port)
 }
