@@ -4,8 +4,9 @@ import io
 import net
 import settings
 import tasks
+import server/listener
 import ./harness {
-  Busy, Display, is_listening, launch_server, passage, start_server, stop_server, table_text,
+  Busy, Display, is_listening, launch_server, passage, start_server, stop_server, table_text, token,
 }
 
 fn prose(bytes: Size) -> Text { "{passage}\n".repeat(bytes / (passage.size + 1)) }
@@ -95,6 +96,36 @@ fn crowd_in(port: net.Port) {
   for edit display in displays { _ = display.reach("READ 1 1", "2.0") }
 }
 
+// However memory runs out, each request is answered, or the server says that it's busy and leaves.
+fn expect_answers(socket: net.Conn, reader: Int, openings: [Text]) {
+  var link = listener.wrap_outgoing(socket.id(), 60s)
+  link.send("HELLO {token(reader)}\n{openings.map(size => "OPEN book0 {size}\n").join("")}PING\n")
+  var answers = 0
+  loop {
+    message = link.read_line(2_000).utf8_lossy()
+    if message == "BYE busy" { return }
+    if message == "PONG" { break }
+    if message == "REFUSED busy" or message.starts_with("OPENED") {
+      answers += 1
+    } else if message.cut(' ').0 is not "WELCOME" | "AT" | "LINE" {
+      panic("the server said {message}")
+    }
+  }
+
+  if answers != openings.size { panic("an OPEN wasn't answered") }
+}
+
+// Thirty readers at once ask for views that need room for their layout, for their lines or both.
+fn rush_in(port: net.Port) {
+  sizes: List<Text> = ["5 2", "8 1000", "12 8", "40 1000", "255 1000"]
+  for first in 0..sizes.size {
+    sockets = List.filled_by(30, _ => net.connect("127.0.0.1", port))
+    _ = tasks.map_index(30, reader => {
+      expect_answers(sockets[reader], reader, [sizes[first], sizes[reader % sizes.size]])
+    })
+  }
+}
+
 fn run_out_of_room(port: net.Port) {
   shelve(prose(10_000_000), 1)
   server = start_server(port, "256M")
@@ -102,6 +133,7 @@ fn run_out_of_room(port: net.Port) {
   _ = tasks.sleep(1s)
   socket = net.connect("127.0.0.1", port)
   _ = Display.open(socket, 39, "book0", 12, 8)
+  rush_in(port)
   stop_server(server)
 }
 
