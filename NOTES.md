@@ -55,5 +55,6 @@ None.
 - A book is `new` only the first time that a reader opens it, which gives them a bookmark.
 - While the disk is full or failing, a reader can sign in and read, and a new place or book is `unsaved`. Any display of theirs opens there, with their latest balance and trail.
 - An `unsaved` place is stored within 30 seconds of there being room (35 if the server was started on a full disk), even with no display connected, and is tried once more when the server is stopped. An older place never replaces a newer one.
-- A display that has been replaced is told at once, unless it's waiting for a save or a search. Its connection gives up its room within two seconds, or seven if that save is slow. The only goodbye that it can get is `BYE replaced`, even if the server is stopping. It may miss that if it's reading nothing, or waiting for a slow save, and a search that's waiting its turn may go unanswered.
+- A display that has been replaced is told at once, unless it's waiting for a save or a search. Its connection gives up its room within two seconds, or seven if that save is slow. The only goodbye that it can get is `BYE replaced`, even if the server is stopping, unless memory runs out first. It may miss that if it's reading nothing, or waiting for a slow save, and a search that's waiting its turn may go unanswered.
+- An `OPEN` that there's no memory for gets `REFUSED busy`, which keeps the old view. A connection that runs out of memory anywhere else gets `BYE busy`.
 - A book that's empty, isn't UTF-8 or has a space in its name is logged and left out. A bad table stops the server from starting, and so do books that take over half of its memory.

@@ -55,7 +55,7 @@ Each message is a line of UTF-8, with spaces between its fields, and a display's
 | The server sends | Which means |
 |-|-|
 | `OPENED view lines status` | Discard the old view. The status is `new`, `resumed` or `changed`, which warns that the book's text isn't what it was, so the place may be another word. |
-| `REFUSED reason` | Keep the old view. The reason is `book`, `width`, `slots`, `place`, `busy` or `narrow`, when a sign wouldn't fit in a line. |
+| `REFUSED reason` | Keep the old view. The reason is `book`, `width`, `slots`, `place`, `busy`, when there's no memory for the view just now, or `narrow`, when a sign wouldn't fit in a line. |
 | `AT view line column place safety` | This is the reader's place. It's `saved`, together with their trail, or `unsaved` if the disk is full or has failed. The server then keeps it in memory until it can be saved, so only a restart can lose it. |
 | `LINE view line from to ending cells check` | Store this line. Its `to` is the next line's `from`. It ends a `word`, a `paragraph` or the `book`, or is a `split` word, and then its last cell is dot 5 (⠐), braille's sign that a line continues. The cells are Unicode braille. The check is the CRC-32, in hex, of all that comes before the last space. |
 | `DROP view line` | Discard this line, unless it's the one being read. Its slot isn't used again until the display answers. |
@@ -63,7 +63,7 @@ Each message is a line of UTF-8, with spaces between its fields, and a display's
 | `FOUND view line column` | The jump goes to this cell. All that `READ view line column` would bring follows: `AT`, or the `waiting` gap and later `AT`. It also waits if a `DROP` for that line hasn't been answered yet. |
 | `NONE view cells` | The jump has nowhere to go, and the place stays. Show these cells, which are a gap's row made with ⠒. |
 | `STALE view` | That view isn't open, so the message was ignored. |
-| `BYE reason` | The connection is over: `bad`, `denied`, `busy`, `idle`, `stopping`, or `replaced` by the reader's newer display. Only a server that's stopping says `stopping`, and a replaced display is given no other reason. After `replaced`, reconnect only when the reader asks, or two displays will keep displacing each other. A display that's over a second behind with its replies is disconnected without it. |
+| `BYE reason` | The connection is over: `bad`, `denied`, `busy` (which includes running out of memory), `idle`, `stopping`, or `replaced` by the reader's newer display. Only a server that's stopping says `stopping`, and a replaced display is given no other reason, unless memory runs out first. After `replaced`, reconnect only when the reader asks, or two displays will keep displacing each other. A display that's over a second behind with its replies is disconnected without it. |
 
 A display has these duties of its own:
 - It moves at once to a line that it holds, and sends `READ`. For any other, it sends `READ` and shows the `waiting` row, and never a blank one, until it has confirmed that line. Until then, the line being read is still the old one.
@@ -97,6 +97,7 @@ A display has these duties of its own:
 - **A width that's too narrow for a sign is refused.** The indent takes two cells, so one or two are always refused, and ordinary text needs five or more with the sample table.
 - **The rest of a split word can mislead if its line is felt alone.** No indicator is repeated, so the last digits of a number feel like letters, and the y of "responsibility" like "you". Only the dot 5 on the line before tells otherwise.
 - **A table whose own sign ends with dot 5 alone can mislead too,** since a line that ends with that sign feels like a split one. The sample has no such sign.
+- **Each view takes 8 bytes for each line of its book.** That's 6 MB for a 10 MB book at 12 cells, so 256 MB has room for 17 of those, and later ones get `REFUSED busy`. While memory is that short, a display with a large view may get `BYE busy` at any request, even one that has just been replaced. Its place is kept.
 - **The books are measured after each one is loaded.** So a single book that's larger than the container's or the machine's memory can get the server killed before it can refuse to start.
 - **A no-break space ends a word,** as any white space does.
 - **The indicators are simpler than Unified English Braille's,** and a table can't change their rules. So the comma of "hello,world" feels like the sign for "ea".
@@ -157,6 +158,7 @@ Two things that many of these rules depend on are only tested:
 - However the disk fills and empties, each opening is at the reader's last move. A crash takes them back no further than the last place that was called `saved`, and not at all once there's been room for 30 seconds, or 35 if the server was started on a full disk.
 - A connection that's been replaced is gone within two seconds, even if it reads nothing or keeps sending. So displays that keep reconnecting or get stuck don't shut other readers out. Behind a slow save it's gone within seven. Behind that or a search, any goodbye that it gets is `replaced`.
 - As a library of any of three kinds grows, the built server either answers a reader and saves their place, or refuses to start and says why.
+- When its memory runs out, the built server answers each `OPEN` or says `BYE busy`, and a reader who's refused reads on in their old view.
 - Examples cover the choice of lines ahead and behind, loading the books, the protocol's text, and that a valid request isn't refused.
 
 No real display has been tried.

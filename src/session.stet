@@ -1,5 +1,6 @@
 // Answers the requests of a display whose reader has signed in.
 import cores
+import tasks
 import server/listener
 import ./balance { Habit }
 import ./book { Book }
@@ -154,11 +155,19 @@ fn Session.open(edit self, edit connection: listener.Connection, open: Open) {
   @bookmark = kept
 }
 
-// A long book takes a while, so this leaves the core free for other readers.
+// A long book takes a while, so this leaves the core free for other readers. It's isolated so that
+// running out of memory costs the reader only this opening.
 fn wrap(book: Frozen<Book>, width: Width) -> Layout fails Refusal {
   claim if succeeds { identical(result.book, book) and result.width == width }
 
-  wrapped = cores.compute(() => layout.wrap(book, width)) catch _ { fail Refusal.narrow }
+  wrapped = tasks.isolated(() => cores.compute(() => layout.wrap(book, width))) catch e {
+    match e {
+      layout.TooNarrow(_) => fail Refusal.narrow
+      tasks.StopReport { reason: :panic, .. } => panic("wrapping a book panicked")
+      tasks.StopReport(_) => fail Refusal.busy
+    }
+  }
+
   wrapped else fail Refusal.busy
 }
 

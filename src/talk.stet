@@ -120,8 +120,9 @@ pub fn send_goodbye(socket: net.Conn, reason: listener.EndReason) {
     said is not :stopping or listener.is_stopping() returned true
   }
 
+  // A connection that runs out of memory is stopped wherever it is, so only this can tell it why.
   goodbye: Goodbye = match reason {
-    :full => :busy
+    :full | :stopped(:memory) => :busy
     :idle => :idle
     :draining if listener.is_stopping() => :stopping
     :too_long => :bad

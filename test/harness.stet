@@ -64,7 +64,7 @@ pub fn Display.request(edit self, request: Str) {
 }
 
 // The server said REFUSED busy or BYE busy.
-pub data Busy { is_goodbye: Bool }
+pub data Busy {}
 
 // Answers the server until it has said where the reader is and the display holds that line, or a
 // jump has nowhere to go.
@@ -75,7 +75,7 @@ pub fn Display.settle(edit self) {
     match message.words().list() {
       ["FOUND", "1", _, _] => {}
       ["NONE", "1", _] => return
-      [answer, "busy"] if answer is "REFUSED" | "BYE" => fail Busy { is_goodbye: answer == "BYE" }
+      ["REFUSED" | "BYE", "busy"] => fail Busy {}
       ["WELCOME", _] | ["OPENED", "1", _, "new" | "resumed"] | ["GAP", "1", _, "waiting", _] => {}
       ["AT", "1", number, _, place, "saved"] => {
         @current = line_number(number)

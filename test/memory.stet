@@ -91,9 +91,27 @@ fn crowd_in(port: net.Port) {
     displays.push(display)
   }
 
-  // A narrower view needs still more room, so it's refused, and each reads on in the old one.
-  displays[0].request("OPEN book0 5 8") catch Busy { is_goodbye: false } {}
   for edit display in displays { _ = display.reach("READ 1 1", "2.0") }
+
+  // There's no room for each to have a narrower view, and the first who's refused keeps the old
+  // one.
+  for edit display in displays {
+    if is_refused(edit display.link, "OPEN book0 5 8") {
+      _ = display.reach("READ 1 1 4", "2.4")
+      return
+    }
+  }
+
+  panic("nobody was refused")
+}
+
+fn is_refused(edit link: listener.Connection, opening: Str) -> Bool {
+  link.send("{opening}\n")
+  loop {
+    message = link.read_line(2_000).utf8_lossy()
+    if message == "REFUSED busy" { return true }
+    if message.starts_with("OPENED") { return false }
+  }
 }
 
 // However memory runs out, each request is answered, or the server says that it's busy and leaves.
