@@ -97,7 +97,7 @@ A display has these duties of its own:
 - **A width that's too narrow for a sign is refused.** The indent takes two cells, so one or two are always refused, and ordinary text needs five or more with the sample table.
 - **The rest of a split word can mislead if its line is felt alone.** No indicator is repeated, so the last digits of a number feel like letters, and the y of "responsibility" like "you". Only the dot 5 on the line before tells otherwise.
 - **A table whose own sign ends with dot 5 alone can mislead too,** since a line that ends with that sign feels like a split one. The sample has no such sign.
-- **Each view takes 8 bytes for each line of its book.** That's 6 MB for a 10 MB book at 12 cells, so 256 MB has room for 17 of those, and later ones get `REFUSED busy`. While memory is that short, a display with a large view may get `BYE busy` at any request, even one that has just been replaced. Its place is kept.
+- **Each view takes 8 bytes for each line of its book.** That's 6 MB for a 10 MB book at 12 cells, so 256 MB has room for 17 of those, and later ones get `REFUSED busy`. While memory is that short, any request of a display with a large view may get `BYE busy`, even if that display has just been replaced. The reader's saved place is kept.
 - **The books are measured after each one is loaded.** So a single book that's larger than the container's or the machine's memory can get the server killed before it can refuse to start.
 - **A no-break space ends a word,** as any white space does.
 - **The indicators are simpler than Unified English Braille's,** and a table can't change their rules. So the comma of "hello,world" feels like the sign for "ea".

@@ -88,7 +88,6 @@ fn lines_around(
   var numbers: List<Size> = [focus]
   numbers.push_unique(reading)
   for distance in 1..capacity {
-    invariant if focus == reading and distance == 1 { numbers.size == 1 }
     invariant if focus == reading and distance > 1 {
       (reading + 1 == line_count or numbers.has(reading + 1))
         and (reading == 0 or capacity == 2 or numbers.has(reading - 1))

@@ -50,7 +50,8 @@ pub fn handle_connection(
     return connection.send(goodbye_line(reason))
   }
 
-  // A display that reads nothing can hold up any write, so they all happen inside this.
+  // A display that reads nothing can hold up any write, so each happens inside this, or
+  // within `goodbye_time`.
   tasks.cancel_when(
     () => converse(edit connection, turn, books) catch Goodbye(reason) {
       hang_up(edit connection, if places.is_latest(turn) { reason } else { :replaced })
