@@ -30,11 +30,13 @@ That confirms line 1, marks the word "get" on it, and changes to 40 cells, where
     …
 
 ## Books and the table
-Each NAME.txt in the folder is a book, in UTF-8, with a blank line or U+2029 between paragraphs. A line ends with LF, CR LF or a lone CR. They're read at startup, which takes about a second for each 10 MB, and about seven times their size in memory, of which nearly half is for searches. That's for English prose, and a book of one-letter words takes up to twice as much.
+Each NAME.txt in the folder is a book, in UTF-8, with a blank line or U+2029 between paragraphs. A line ends with LF, CR LF or a lone CR. A book that's empty, isn't UTF-8 or has a space in its name is logged and left out. The books are read at startup, which takes about a second for each 10 MB, and about seven times their size in memory, of which nearly half is for searches. That's for English prose, and a book of one-letter words takes up to twice as much.
 
 **The books may take half of the server's memory,** less the few MB that the program itself may need. Its memory is `STET_MEMORY`, as in `STET_MEMORY=256M`, or else the container's or the machine's. If they take more, the server says that `STET_MEMORY` is too small for the books and exits with code 2, before it listens or touches the data. So 256 MB has room for about 17 books of 1 MB.
 
-A row of the table is a usage, some lower-case print and its dots, as in `later ness 56-234`. A line that begins with # is a comment. The usage says where in a word the row applies: `anywhere`, `word` (the whole word), `start`, `middle`, `end` or `later` (anywhere but the start). The longest row that applies is used. Four more rows are required, which are `indicator capital`, `number`, `letter` and `unknown`, each with its dots. The sample has only the commonest signs of Unified English Braille.
+A row of the table is a usage, some lower-case print and its dots, as in `later ness 56-234`. A line that begins with # is a comment. The usage says where in a word the row applies: `anywhere`, `word` (the whole word), `start`, `middle`, `end` or `later` (anywhere but the start). The longest row that applies is used. Four more rows are required, which are `indicator capital`, `number`, `letter` and `unknown`, each with its dots. A bad table stops the server from starting. The sample has only the commonest signs of Unified English Braille.
+
+A character that the table lacks is shown as the `unknown` sign. A word is translated as if its soft hyphens (U+00AD) weren't there, unless it has nothing else. Each paragraph is indented by two cells.
 
 ## The protocol
 Each message is a line of UTF-8, with spaces between its fields, and a display's has at most 512 bytes. Lines, columns, words and cells are counted from 0. A *place* is a word of the book and a cell of that word, as in `4.0`. A *view* is one opening of a book, and its line numbers mean nothing in another.
