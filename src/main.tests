@@ -9,55 +9,13 @@ import server/scenarios {
 }
 import ./device { Device, Model, Step }
 import ./samples
+import ./scenes/harness {
+  ann, bo, exchange, feel, none_row, numbers_sent, open_on, open_tale, place_after, places_after,
+  read_to_word_15, Reader, receive, reopen_after_saving, resumed_place, send, settings, settle,
+  sign_in, waiting_row, with_server,
+}
 
 with scenarios
-
-const ann = "HELLO ann-0123456789abcdef"
-const bo = "HELLO bo-0123456789abcdef"
-
-const settings: List<Text> = [
-  "READERS=ann:ann-0123456789abcdef,bo:bo-0123456789abcdef",
-  "--listen",
-  "127.0.0.1:8090",
-  "--table=english.table",
-  "--books=books",
-]
-
-// In "cabs" and "dabs" at a width of 9, line n has words 2n and 2n + 1. There are 20 such lines.
-fn with_server(scenario: fn()) {
-  scenarios.run(
-    main,
-    settings: settings,
-    files: [
-      ("english.table", samples.english_text),
-      ("books/cabs.txt", "cab ".repeat(40)),
-      ("books/dabs.txt", "dab ".repeat(40)),
-      ("books/long.txt", "cab ".repeat(2_000)),
-      ("books/mixed.txt", device.text),
-      ("books/short.txt", "The end.\n\nA kindness."),
-      ("books/ruled.txt", "{"-".repeat(70)}\n\nThe end."),
-      ("books/tale.txt", samples.tale),
-      ("books/paras.txt", "cab\n\n".repeat(60)),
-      ("books/empty.txt", " "),
-      ("books/latin.txt", [0xe9]),
-      ("books/two words.txt", "a"),
-      ("books/cover.png", "a"),
-    ],
-    scenario,
-  )
-}
-
-// Sends a line on the named connection, which stays open, and returns the lines that come back.
-// The disk may hold up the AT that follows an OPENED, so a pause there doesn't end the reply.
-fn send(connection: Str, line: Str) -> Text {
-  reply = write_bytes_until(connection, "{line}\n", 10s, so_far => {
-    so_far.bytes().lines().last() is some(latest) and not latest.starts_with("OPENED")
-  })
-
-  reply.bytes().utf8_lossy().trim_end()
-}
-
-fn receive(connection: Str) -> Text { write_bytes(connection, "", 1s).bytes().utf8_lossy() }
 
 // ## Signing in
 
@@ -127,36 +85,6 @@ test "a display is told when it has been silent too long, or the server stops" {
 
 // ## Reading
 
-// Sends a line, and confirms each line and each drop that follows, as a display does. Returns all
-// of the server's messages.
-fn exchange(connection: Str, line: Str) -> List<Text> {
-  var to_send = "{line}", messages = List<Text>()
-  while not to_send.is_empty() {
-    var answers = List<Text>()
-    for message in send(connection, to_send).lines() {
-      messages.push(message)
-      match message.words().list() {
-        ["LINE", view, number, _, _, _, _, check] => answers.push("GOT {view} {number} {check}")
-        ["DROP", view, number] => answers.push("DROPPED {view} {number}")
-        else => {}
-      }
-    }
-
-    to_send = answers.join("\n")
-  }
-
-  messages
-}
-
-// Like `exchange`, but it leaves out the messages that were answered.
-fn settle(connection: Str, line: Str) -> Text {
-  exchange(connection, line).filter(message => message.cut(' ').0 is not "LINE" | "DROP").join("\n")
-}
-
-fn sign_in(connection: Str, hello: Str = ann) {
-  expect send(connection, hello).starts_with("WELCOME")
-}
-
 test "opening a book sends the reader's line, and the lines around it" {
   with_server(() => {
     sign_in("desk")
@@ -169,8 +97,6 @@ test "opening a book sends the reader's line, and the lines around it" {
       """
   })
 }
-
-fn feel(line: Str) -> Text { settle("desk", line).replace("\u{2800}", "_") }
 
 test "a reader is told of each line that isn't there" {
   with_server(() => {
@@ -286,19 +212,6 @@ test "the server doesn't start with a table that it can't use" {
 
 // ## Keeping the place
 
-// Signs ann in, and has her mark the second cell of word 15 in "cabs".
-fn read_to_word_15(connection: Str) {
-  sign_in(connection)
-  _ = settle(connection, "OPEN cabs 9 3")
-  expect settle(connection, "READ 1 7 5").ends_with("AT 1 7 5 15.1 saved")
-}
-
-// Signs ann in on a new display, and returns the place where "cabs" opens.
-fn resumed_place(connection: Str) -> Text {
-  sign_in(connection)
-  settle(connection, "OPEN cabs 20 3").words().get(8) else "none"
-}
-
 test "the place survives a dropped connection, a power failure and other widths" {
   with_server(() => {
     read_to_word_15("desk")
@@ -339,11 +252,6 @@ test "a line that the display never confirmed isn't skipped" {
     expect send("desk", "READ 1 12").starts_with("GAP 1 12 waiting")
     expect resumed_place("pocket") == "15.1"
   })
-}
-
-// The numbers of the lines in the reply to an OPEN.
-fn numbers_sent(reply: Str) -> Text {
-  reply.lines()[2..].map(line => line.words().get(2) else "").join(" ")
 }
 
 test "the next display is stocked for how the reader has been reading" {
@@ -467,16 +375,6 @@ test "whatever fails, a place that was called saved is kept" {
   })
 }
 
-// Restarts the server with a file changed, and returns what ann is told when she opens a book.
-fn reopen_after_saving(file: Path, text: Str, opening: Str = "cabs 9 3") -> Text {
-  send_sigterm()
-  io.save(file, text)
-  start([])
-  close("desk")
-  sign_in("desk")
-  settle("desk", "OPEN {opening}")
-}
-
 test "a reader is told if the book has changed, and has their place back if it's restored" {
   with_server(() => {
     read_to_word_15("desk")
@@ -515,27 +413,6 @@ test "a reader keeps their word when the table changes" {
 }
 
 // ## Jumps
-
-const waiting_row = "_⠿⠿__⠿⠿__⠿⠿_"
-const none_row = "_⠒⠒__⠒⠒__⠒⠒_"
-
-fn open_tale(slots_and_place: Str) {
-  sign_in("desk")
-  _ = settle("desk", "OPEN tale 12 {slots_and_place}")
-}
-
-// Returns the place in the AT that the request ends with, or else NONE.
-fn place_after(request: Str, connection: Str = "desk") -> Text {
-  match settle(connection, request).words().list() {
-    ["FOUND", .., "AT", _, _, _, place, "saved"] => place
-    ["NONE", _, _] => "NONE"
-    reply => panic("it said {reply}")
-  }
-}
-
-fn places_after(request: Str, times: Size) -> Text {
-  List.filled_by(times, _ => place_after(request)).join(" ")
-}
 
 // Leaves out the fields of a LINE that follow its number.
 fn outline(messages: [Text]) -> List<Text> {
@@ -960,12 +837,6 @@ test "one with three keeps its line behind too, and a fourth slot brings the ret
 
 // ## A full disk
 
-// Signs ann in on a new display, and returns what she's told when she opens "cabs".
-fn open_on(connection: Str) -> Text {
-  sign_in(connection)
-  settle(connection, "OPEN cabs 9 3")
-}
-
 // Ann is saved at word 4, reads on to word 30 once the disk is full, and picks up "pocket".
 fn read_on_a_full_disk(fault: scenarios.DiskFault = :full) {
   _ = open_on("desk")
@@ -1267,7 +1138,6 @@ test "however a book is edited, only the reader replaces their place" (events: E
 
 // ## Privacy
 
-type Reader = ann | bo
 type Title = cabs | short | nothing
 type FewWords = Int where 0 <= it <= 5
 

@@ -1,0 +1,151 @@
+// What the scenes share. A scene runs the real main on a simulated network, disk and clock, and
+// plays displays on connections that it names.
+import io
+import server/scenarios { close, send_sigterm, start, write_bytes, write_bytes_until }
+import ../device
+import ../main
+import ../samples
+
+// ## The server
+
+pub const ann = "HELLO ann-0123456789abcdef"
+pub const bo = "HELLO bo-0123456789abcdef"
+
+pub type Reader = ann | bo
+
+pub const settings: List<Text> = [
+  "READERS=ann:ann-0123456789abcdef,bo:bo-0123456789abcdef",
+  "--listen",
+  "127.0.0.1:8090",
+  "--table=english.table",
+  "--books=books",
+]
+
+// In "cabs" and "dabs" at a width of 9, line n has words 2n and 2n + 1. There are 20 such lines.
+pub fn with_server(scenario: fn()) {
+  scenarios.run(
+    main.main,
+    settings: settings,
+    files: [
+      ("english.table", samples.english_text),
+      ("books/cabs.txt", "cab ".repeat(40)),
+      ("books/dabs.txt", "dab ".repeat(40)),
+      ("books/long.txt", "cab ".repeat(2_000)),
+      ("books/mixed.txt", device.text),
+      ("books/short.txt", "The end.\n\nA kindness."),
+      ("books/ruled.txt", "{"-".repeat(70)}\n\nThe end."),
+      ("books/tale.txt", samples.tale),
+      ("books/paras.txt", "cab\n\n".repeat(60)),
+      ("books/empty.txt", " "),
+      ("books/latin.txt", [0xe9]),
+      ("books/two words.txt", "a"),
+      ("books/cover.png", "a"),
+    ],
+    scenario,
+  )
+}
+
+// ## Talking to it
+
+// Sends a line on the named connection, which stays open, and returns the lines that come back.
+// The disk may hold up the AT that follows an OPENED, so a pause there doesn't end the reply.
+pub fn send(connection: Str, line: Str) -> Text {
+  reply = write_bytes_until(connection, "{line}\n", 10s, so_far => {
+    so_far.bytes().lines().last() is some(latest) and not latest.starts_with("OPENED")
+  })
+
+  reply.bytes().utf8_lossy().trim_end()
+}
+
+pub fn receive(connection: Str) -> Text { write_bytes(connection, "", 1s).bytes().utf8_lossy() }
+
+// Sends a line, and confirms each line and each drop that follows, as a display does. Returns all
+// of the server's messages.
+pub fn exchange(connection: Str, line: Str) -> List<Text> {
+  var to_send = "{line}", messages = List<Text>()
+  while not to_send.is_empty() {
+    var answers = List<Text>()
+    for message in send(connection, to_send).lines() {
+      messages.push(message)
+      match message.words().list() {
+        ["LINE", view, number, _, _, _, _, check] => answers.push("GOT {view} {number} {check}")
+        ["DROP", view, number] => answers.push("DROPPED {view} {number}")
+        else => {}
+      }
+    }
+
+    to_send = answers.join("\n")
+  }
+
+  messages
+}
+
+// Like `exchange`, but it leaves out the messages that were answered.
+pub fn settle(connection: Str, line: Str) -> Text {
+  exchange(connection, line).filter(message => message.cut(' ').0 is not "LINE" | "DROP").join("\n")
+}
+
+pub fn feel(line: Str) -> Text { settle("desk", line).replace("\u{2800}", "_") }
+
+pub fn sign_in(connection: Str, hello: Str = ann) {
+  expect send(connection, hello).starts_with("WELCOME")
+}
+
+// ## Ann in "cabs"
+
+// Signs ann in, and has her mark the second cell of word 15 in "cabs".
+pub fn read_to_word_15(connection: Str) {
+  sign_in(connection)
+  _ = settle(connection, "OPEN cabs 9 3")
+  expect settle(connection, "READ 1 7 5").ends_with("AT 1 7 5 15.1 saved")
+}
+
+// Signs ann in on a new display, and returns the place where "cabs" opens.
+pub fn resumed_place(connection: Str) -> Text {
+  sign_in(connection)
+  settle(connection, "OPEN cabs 20 3").words().get(8) else "none"
+}
+
+// Signs ann in on a new display, and returns what she's told when she opens "cabs".
+pub fn open_on(connection: Str) -> Text {
+  sign_in(connection)
+  settle(connection, "OPEN cabs 9 3")
+}
+
+// Restarts the server with a file changed, and returns what ann is told when she opens a book.
+pub fn reopen_after_saving(file: Path, text: Str, opening: Str = "cabs 9 3") -> Text {
+  send_sigterm()
+  io.save(file, text)
+  start([])
+  close("desk")
+  sign_in("desk")
+  settle("desk", "OPEN {opening}")
+}
+
+// The numbers of the lines in the reply to an OPEN.
+pub fn numbers_sent(reply: Str) -> Text {
+  reply.lines()[2..].map(line => line.words().get(2) else "").join(" ")
+}
+
+// ## Jumps in "tale"
+
+pub const waiting_row = "_⠿⠿__⠿⠿__⠿⠿_"
+pub const none_row = "_⠒⠒__⠒⠒__⠒⠒_"
+
+pub fn open_tale(slots_and_place: Str) {
+  sign_in("desk")
+  _ = settle("desk", "OPEN tale 12 {slots_and_place}")
+}
+
+// Returns the place in the AT that the request ends with, or else NONE.
+pub fn place_after(request: Str, connection: Str = "desk") -> Text {
+  match settle(connection, request).words().list() {
+    ["FOUND", .., "AT", _, _, _, place, "saved"] => place
+    ["NONE", _, _] => "NONE"
+    reply => panic("it said {reply}")
+  }
+}
+
+pub fn places_after(request: Str, times: Size) -> Text {
+  List.filled_by(times, _ => place_after(request)).join(" ")
+}
