@@ -3,6 +3,7 @@
 import server/scenarios { power_loss, start, write_bytes }
 import ./book { Book, Place }
 import ./samples
+import ./scenes/replies { parse_at, parse_int, parse_place }
 
 pub const text = "The day of kindness.\n\nUnderstanding abracadabra, said Alice in 1865, but go on."
 
@@ -266,12 +267,13 @@ fn Device.deliver(edit self, link: Link, message: Str) -> List<Text> {
   if message.cut(' ').0 is "READ" | "OPEN" { @was_jump_last = false }
   for reply in answer.lines() {
     @track_jumps(message.cut(' ').0, reply.cut(' ').0)
-    ["AT", _, _, _, place, safety] = reply.words().list() else continue
-    expect safety == "saved"
+    at = parse_at(reply) else continue
+    place = parse_place(at.place)
+    expect at.is_saved
     match message.words().list() {
-      ["OPEN", _, _, _] => expect parse_place(place) == @server_place
+      ["OPEN", _, _, _] => expect place == @server_place
       ["OPEN", _, _, _, named] => {
-        expect place == named
+        expect at.place == named
 
         // Catching up never takes the reader from a word that they reached only on another display.
         expect link.visited.has(@server_place.word)
@@ -279,8 +281,8 @@ fn Device.deliver(edit self, link: Link, message: Str) -> List<Text> {
       else => {}
     }
 
-    if parse_place(place) != @server_place { @last_link_to_move = link.number }
-    @server_place = parse_place(place)
+    if place != @server_place { @last_link_to_move = link.number }
+    @server_place = place
     if @was_jump_last { @unheard_jump = @server_place }
   }
 
@@ -422,11 +424,4 @@ fn Device.check_at_rest(edit self) {
   for at in 1..numbers.size {
     expect @held.get(numbers[at])?.from == @held.get(numbers[at - 1])?.to
   }
-}
-
-fn parse_int(digits: Str) -> Int { digits.to_int() else panic("not a number") }
-
-fn parse_place(place: Str) -> Place {
-  (word, cell) = place.cut('.')
-  Place { word: parse_int(word), cell: parse_int(cell else "") }
 }

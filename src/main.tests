@@ -14,6 +14,7 @@ import ./scenes/harness {
   read_to_word_15, Reader, receive, reopen_after_saving, resumed_place, send, settings, settle,
   sign_in, waiting_row, with_server,
 }
+import ./scenes/replies { arrival, At, final_at, parse_place }
 
 with scenarios
 
@@ -615,7 +616,7 @@ test "whatever fails, a jump's place and its trail are kept or lost together" {
     power_loss()
     start([])
     sign_in("pocket")
-    place = settle("pocket", "OPEN tale 40 3").words().get(8) else "none"
+    place = final_at(settle("pocket", "OPEN tale 40 3")).place
     expect place == "3.0" or (place == "4.2" and not reply.contains(" saved"))
     expect place_after("BACK 1", "pocket") == if place == "3.0" { "4.2" } else { "NONE" }
   })
@@ -646,50 +647,41 @@ type Outings = List<Outing> where it.size <= 16
 // Where ann is in "tale" and the places that she has jumped from, as the server wrote them.
 type Wanderer { view: Int = 0, slots: Int, place: Text = "0.0", trail: List<Text> = [] }
 
-// Returns the place that the request leads to, or none if the answer is NONE.
-fn arrival(request: Str, may_wait: Bool = true) -> Text? {
-  replies = settle("desk", request)
-  expect may_wait or not replies.contains("GAP")
-  match replies.words().list() {
-    ["NONE", _, _] => none
-    [.., "AT", _, _, _, place, _] => copy place
-    reply => panic("it said {reply}")
-  }
-}
-
 fn Wanderer.pick_up(edit self, model: Model) {
   close("desk")
   sign_in("desk")
   @view = 1
   @slots = model.slots
-  expect arrival("OPEN tale {model.width} {model.slots}") == @place
+  expect final_at(settle("desk", "OPEN tale {model.width} {model.slots}")).place == @place
 }
 
 fn Wanderer.follow(edit self, outing: Outing) {
   match outing {
     :leap(leap, is_forward) => {
-      here = @place.cut('.').0.to_int() else panic("not a number")
+      here = parse_place(@place).word
       (direction, word) = if is_forward {
         ("next", leap.words.filter(number => number > here).min())
       } else {
         ("previous", leap.words.filter(number => number < here).max())
       }
 
-      reached = arrival("{leap.verb} {@view} {direction} {leap.object}")
+      reached = arrival(settle("desk", "{leap.verb} {@view} {direction} {leap.object}"))
       expect reached == word.map(number => "{number}.0")
       if reached is not none and leap.is_recorded { @trail.push(@place) }
       @place = reached else @place
     }
     :back(steps) => {
-      reached = arrival("BACK {@view} {steps}", may_wait: steps > 1 or @slots < 4)
+      reply = settle("desk", "BACK {@view} {steps}")
+      if steps <= 1 and @slots >= 4 { expect not reply.contains("GAP") }
+      reached = arrival(reply)
       expect reached == @trail.get(@trail.size - steps)
       if reached is not none { @trail.truncate(@trail.size - steps) }
       @place = reached else @place
     }
-    :read(line, column) => @place = arrival("READ {@view} {line} {column}") else panic("it moves")
+    :read(line, column) => @place = final_at(settle("desk", "READ {@view} {line} {column}")).place
     :name_a_place(word, cell) => {
       @view += 1
-      @place = arrival("OPEN tale 12 {@slots} {word}.{cell}") else panic("it opens")
+      @place = final_at(settle("desk", "OPEN tale 12 {@slots} {word}.{cell}")).place
     }
     :pick_up(model) => @pick_up(model)
     :disk_fills => set_disk_fault(:full, optional: true)
@@ -926,8 +918,10 @@ test "readers who change displays at once on a full disk each keep their place" 
         for line in 0..3 {
           connection = "{hello}-{line}"
           sign_in(connection, hello)
-          expect line_and_safety(settle(connection, "OPEN cabs 9 3")) == (line, false)
-          expect line_and_safety(settle(connection, "READ 1 {line + 1}")) == (line + 1, false)
+          opened = final_at(settle(connection, "OPEN cabs 9 3"))
+          expect opened.line == line and not opened.is_saved
+          moved = final_at(settle(connection, "READ 1 {line + 1}"))
+          expect moved.line == line + 1 and not moved.is_saved
         }
       })
     })
@@ -962,15 +956,9 @@ type Household {
   progress: Map<(Reader, Volume), Progress> = Map(),
 }
 
-// Returns the line that the reply's AT names, and whether it's called saved.
-fn line_and_safety(reply: Str) -> (Int, Bool) {
-  [.., "AT", _, line, _, _, safety] = reply.words().list() else panic("it said {reply}")
-  (line.to_int() else panic("not a number"), safety == "saved")
-}
-
 fn Household.expect_latest_place(edit self, reader: Reader, volume: Volume, reply: Str) {
   edit known = @progress.get_or_insert((reader, volume), Progress {})
-  (line, is_saved) = line_and_safety(reply)
+  At { line, is_saved, .. } = final_at(reply)
   expect line == known.line
   if not @is_disk_full { known.after_a_crash.push(line) }
   if is_saved {
@@ -998,7 +986,7 @@ fn Household.restart(edit self) {
   for reader in Reader.all {
     @pick_up(reader)
     for volume in Volume.all {
-      (line, _) = line_and_safety(@open(reader, volume))
+      line = final_at(@open(reader, volume)).line
       expect (@progress.get((reader, volume)) else Progress {}).after_a_crash.has(line)
       @progress[(reader, volume)] = Progress { line, after_a_crash: [line] }
     }
@@ -1071,15 +1059,16 @@ type Events = List<Event> where it.size <= 12
 // What ann has been shown of "cabs", and the text and word that she last chose for herself.
 type Reading {
   edition: Edition = :first,
-  view_and_line: (Text, Text) = ("", ""),
+  view_and_line: (Int, Int) = (0, 0),
   chosen: (Edition, Int)? = none,  // Her first opening chooses the first word.
 }
 
-// Returns the word that the reply's AT names.
-fn Reading.note_at(edit self, reply: Str) -> Int {
-  [.., "AT", view, line, _, place, "saved"] = reply.words().list() else panic("it said {reply}")
-  @view_and_line = (view, line)
-  place.cut('.').0.to_int() else panic("not a number")
+// Keeps track of where the reply leaves her, and returns that word.
+fn Reading.note_arrival(edit self, reply: Str) -> Int {
+  at = final_at(reply)
+  expect at.is_saved
+  @view_and_line = (at.view, at.line)
+  parse_place(at.place).word
 }
 
 // Whatever else has happened, the book opens at the word that she chose, and she's warned just if
@@ -1092,7 +1081,7 @@ fn Reading.open(edit self, width: Int, named: Int? = none) {
   }
 
   chosen = named.map(word => (@edition, word)) else @chosen else (@edition, 0)
-  expect @note_at(reply) == min(chosen.1, @edition.word_count - 1)
+  expect @note_arrival(reply) == min(chosen.1, @edition.word_count - 1)
   @chosen = chosen
 }
 
@@ -1120,8 +1109,8 @@ fn Reading.follow(edit self, event: Event) {
     }
     :feel_the_start_and_return => _ = settle("desk", "READ {view} -1\nREAD {view} {line}")
     :move_to_another_line => {
-      reply = settle("desk", "READ {view} {if line == "0" { 1 } else { 0 }}")
-      @chosen = (@edition, @note_at(reply))
+      reply = settle("desk", "READ {view} {if line == 0 { 1 } else { 0 }}")
+      @chosen = (@edition, @note_arrival(reply))
     }
     :name_a_place(word) => @open(9, word)
   }

@@ -5,6 +5,7 @@ import server/scenarios { close, send_sigterm, start, write_bytes, write_bytes_u
 import ../device
 import ../main
 import ../samples
+import ./replies { arrival, final_at }
 
 // ## The server
 
@@ -103,7 +104,7 @@ pub fn read_to_word_15(connection: Str) {
 // Signs ann in on a new display, and returns the place where "cabs" opens.
 pub fn resumed_place(connection: Str) -> Text {
   sign_in(connection)
-  settle(connection, "OPEN cabs 20 3").words().get(8) else "none"
+  final_at(settle(connection, "OPEN cabs 20 3")).place
 }
 
 // Signs ann in on a new display, and returns what she's told when she opens "cabs".
@@ -137,13 +138,12 @@ pub fn open_tale(slots_and_place: Str) {
   _ = settle("desk", "OPEN tale 12 {slots_and_place}")
 }
 
-// Returns the place in the AT that the request ends with, or else NONE.
+// Returns the place that a jump arrives at, which has to be saved, or else NONE.
 pub fn place_after(request: Str, connection: Str = "desk") -> Text {
-  match settle(connection, request).words().list() {
-    ["FOUND", .., "AT", _, _, _, place, "saved"] => place
-    ["NONE", _, _] => "NONE"
-    reply => panic("it said {reply}")
-  }
+  reply = settle(connection, request)
+  place = arrival(reply) else return "NONE"
+  expect reply.starts_with("FOUND ") and final_at(reply).is_saved
+  place
 }
 
 pub fn places_after(request: Str, times: Size) -> Text {
