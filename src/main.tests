@@ -10,10 +10,11 @@ import server/scenarios {
 import ./device { Device, Model, Step }
 import ./samples
 import ./scenes/harness {
-  ann, bo, exchange, feel, none_row, numbers_sent, open_on, open_tale, place_after, places_after,
+  ann, bo, exchange, none_row, numbers_sent, open_on, open_tale, place_after, places_after,
   read_to_word_15, Reader, receive, reopen_after_saving, resumed_place, send, settings, settle,
-  sign_in, waiting_row, with_server,
+  sign_in, text_of, waiting_row, with_server,
 }
+import ./scenes/holdings { display_for, lines_held }
 import ./scenes/replies { arrival, At, final_at, parse_place }
 
 with scenarios
@@ -89,7 +90,7 @@ test "a display is told when it has been silent too long, or the server stops" {
 test "opening a book sends the reader's line, and the lines around it" {
   with_server(() => {
     sign_in("desk")
-    expect send("desk", "OPEN short 6 3").replace("\u{2800}", "_") == """
+    expect send("desk", "OPEN short 6 3") == """
       OPENED 1 4 new
       AT 1 0 2 0.0 saved
       LINE 1 0 0.0 1.0 word __⠠⠮ 273ba4ae
@@ -103,10 +104,10 @@ test "a reader is told of each line that isn't there" {
   with_server(() => {
     sign_in("desk")
     _ = settle("desk", "OPEN cabs 9 3")
-    expect feel("READ 1 -1") == "GAP 1 -1 start _⠉⠉__⠉⠉__"
+    expect settle("desk", "READ 1 -1") == "GAP 1 -1 start _⠉⠉__⠉⠉__"
     expect settle("desk", "READ 1 1") == "AT 1 1 0 2.0 saved"
-    expect feel("READ 1 19 5") == "GAP 1 19 waiting _⠿⠿__⠿⠿__\nAT 1 19 5 39.1 saved"
-    expect feel("READ 1 20") == "GAP 1 20 end _⠤⠤__⠤⠤__"
+    expect settle("desk", "READ 1 19 5") == "GAP 1 19 waiting _⠿⠿__⠿⠿__\nAT 1 19 5 39.1 saved"
+    expect settle("desk", "READ 1 20") == "GAP 1 20 end _⠤⠤__⠤⠤__"
   })
 }
 
@@ -156,7 +157,7 @@ test "a lone CR ends a line of the text, and U+2029 ends a paragraph" {
 
   with_server(() => {
     serve_one(text)
-    reply = send("desk", "OPEN one 40 3").replace("\u{2800}", "_")
+    reply = send("desk", "OPEN one 40 3")
     expect reply.lines()[2..].map(line => line.words().list()[5..7].join(" ")).join(", ") == wanted
   })
 }
@@ -266,51 +267,6 @@ test "the next display is stocked for how the reader has been reading" {
 
 fn lines_held_after(slots: Int, moves: [Int]) -> List<Int> {
   lines_held(["OPEN cabs 9 {slots}"] + moves.map(line => "READ 1 {line}"))
-}
-
-// The lines that a display holds, and each that it has been sent or has dropped, as "+2" or "-2".
-type Holdings { connection: Text = "desk", held: Set<Int> = Set(), traffic: List<Text> = [] }
-
-// Like `feel`, but it keeps track of the lines.
-fn Holdings.feel(edit self, request: Str) -> Text {
-  var replies = List<Text>()
-  for message in exchange(@connection, request) {
-    match message.words().list() {
-      [kind, _, field, ..] if kind is "LINE" | "DROP" => {
-        number = field.to_int() else panic("not a number")
-        if kind == "LINE" { @held.add(number) } else { @held.swap_remove(number) }
-        @traffic.push("{if kind == "LINE" { "+" } else { "-" }}{number}")
-      }
-      else => replies.push(message.replace("\u{2800}", "_"))
-    }
-
-    if message.starts_with("OPENED") { @held.clear() }
-  }
-
-  replies.join("\n")
-}
-
-fn Holdings.lines(self) -> List<Int> { @held.keys().sorted() }
-
-// Sends each request in turn, and returns the lines that the display has once it has settled.
-fn Holdings.after(edit self, requests: [Text]) -> List<Int> {
-  for request in requests { _ = @feel(request) }
-  @lines()
-}
-
-fn lines_held(requests: [Text]) -> List<Int> {
-  var held = List<Int>()
-  with_server(() => {
-    var desk = display_for(ann)
-    held = desk.after(requests)
-  })
-
-  held
-}
-
-fn display_for(hello: Str, connection: Str = "desk") -> Holdings {
-  sign_in(connection, hello)
-  Holdings { connection }
 }
 
 test "a small display gets more lines behind a reader who goes back" {
@@ -423,16 +379,16 @@ fn outline(messages: [Text]) -> List<Text> {
 test "a search goes from match to match, and says when there are no more" {
   with_server(() => {
     open_tale("2")
-    expect feel("FIND 1 next cab") == "FOUND 1 1 5\nAT 1 1 5 3.0 saved"
+    expect settle("desk", "FIND 1 next cab") == "FOUND 1 1 5\nAT 1 1 5 3.0 saved"
 
     messages = exchange("desk", "FIND 1 next cab")
     expect messages[0] == "FOUND 1 3 0" and messages.has("AT 1 3 0 6.0 saved")
-    expect messages[1].replace("\u{2800}", "_") == "GAP 1 3 waiting {waiting_row}"
+    expect messages[1] == "GAP 1 3 waiting {waiting_row}"
     expect outline(messages[2..]) == ["DROP 1 2", "LINE 1 3", "DROP 1 1", "AT 1 3", "LINE 1 4"]
 
     expect places_after("FIND 1 next cab", 2) == "10.0 25.0"
-    expect feel("FIND 1 next cab") == "NONE 1 {none_row}"
-    expect feel("FIND 1 previous cab")
+    expect settle("desk", "FIND 1 next cab") == "NONE 1 {none_row}"
+    expect settle("desk", "FIND 1 previous cab")
       == "FOUND 1 4 4\nGAP 1 4 waiting {waiting_row}\nAT 1 4 4 10.0 saved"
   })
 }
@@ -455,18 +411,18 @@ test "a skip goes by paragraphs or chapters" {
     expect place_after("BACK 1") == "NONE"
 
     _ = settle("desk", "OPEN tale 12 3 20.0")
-    expect feel("SKIP 2 previous paragraph") == "FOUND 2 8 2\nAT 2 8 2 17.0 saved"
-    expect feel("SKIP 2 previous chapter") == "FOUND 2 7 2\nAT 2 7 2 15.0 saved"
+    expect settle("desk", "SKIP 2 previous paragraph") == "FOUND 2 8 2\nAT 2 8 2 17.0 saved"
+    expect settle("desk", "SKIP 2 previous chapter") == "FOUND 2 7 2\nAT 2 7 2 15.0 saved"
     expect places_after("SKIP 2 previous chapter", 2) == "0.0 NONE"
     expect place_after("BACK 2 2") == "17.0"
-    expect feel("SKIP 1 next chapter") == "STALE 1"
+    expect settle("desk", "SKIP 1 next chapter") == "STALE 1"
   })
 }
 
 // Sends a jump to line 5 of "tale", and returns the GOT that the display hasn't sent yet.
 fn jump_without_confirming() -> Text {
-  reply = write_bytes("desk", "FIND 1 next cat\nDROPPED 1 1\n", 1s).bytes().utf8_lossy()
-  expect reply.replace("\u{2800}", "_").starts_with("FOUND 1 5 7\nGAP 1 5 waiting {waiting_row}\n")
+  reply = text_of(write_bytes("desk", "FIND 1 next cat\nDROPPED 1 1\n", 1s))
+  expect reply.starts_with("FOUND 1 5 7\nGAP 1 5 waiting {waiting_row}\n")
   [.., "LINE", "1", "5", _, _, _, _, check] = reply.words().list() else panic("it said {reply}")
   "GOT 1 5 {check}"
 }
@@ -479,7 +435,7 @@ test "a jump counts from the reader's place, and ends any earlier wait" {
     expect send("desk", "FIND 1 next dog").starts_with("NONE 1 ")
     expect send("desk", "{confirmation}\nPING") == "PONG"
     expect place_after("BACK 1") == "NONE"
-    expect feel("OPEN tale 12 2") == "OPENED 2 13 resumed\nAT 2 0 2 0.0 saved"
+    expect settle("desk", "OPEN tale 12 2") == "OPENED 2 13 resumed\nAT 2 0 2 0.0 saved"
   })
 }
 
@@ -488,7 +444,7 @@ test "a jump in another view doesn't end the wait" {
     open_tale("2")
     confirmation = jump_without_confirming()
     expect send("desk", "FIND 2 next dog") == "STALE 2"
-    expect feel(confirmation) == "AT 1 5 7 13.0 saved"
+    expect settle("desk", confirmation) == "AT 1 5 7 13.0 saved"
   })
 }
 
@@ -519,10 +475,11 @@ test "the trail leads back to the very cell, after a kill and on another display
 
     close("desk")
     sign_in("desk")
-    expect feel("OPEN tale 40 3").ends_with("AT 1 4 21 21.0 saved")
+    expect settle("desk", "OPEN tale 40 3").ends_with("AT 1 4 21 21.0 saved")
     expect place_after("BACK 1 3") == "NONE"
-    expect feel("BACK 1") == "FOUND 1 2 7\nGAP 1 2 waiting {"_⠿⠿_".repeat(10)}\nAT 1 2 7 13.0 saved"
-    expect feel("BACK 1") == "FOUND 1 1 11\nAT 1 1 11 4.2 saved"
+    expect settle("desk", "BACK 1")
+      == "FOUND 1 2 7\nGAP 1 2 waiting {"_⠿⠿_".repeat(10)}\nAT 1 2 7 13.0 saved"
+    expect settle("desk", "BACK 1") == "FOUND 1 1 11\nAT 1 1 11 4.2 saved"
     expect place_after("BACK 1") == "NONE"
   })
 }
@@ -533,7 +490,7 @@ test "it keeps the latest 50" {
     _ = settle("desk", "OPEN paras 9 3")
     expect places_after("FIND 1 next cab", 52).ends_with(" 52.0")
     for steps in ["51", "0", "9".repeat(30)] { expect place_after("BACK 1 {steps}") == "NONE" }
-    expect feel("BACK 1 50").ends_with("AT 1 2 2 2.0 saved")
+    expect settle("desk", "BACK 1 50").ends_with("AT 1 2 2 2.0 saved")
     expect place_after("BACK 1") == "NONE"
   })
 }
@@ -601,7 +558,7 @@ test "another display has the trail that the disk had no room for" {
   with_server(() => {
     open_tale("3 4.2")
     set_disk_fault(:full)
-    expect feel("FIND 1 next cat").ends_with("AT 1 5 7 13.0 unsaved")
+    expect settle("desk", "FIND 1 next cat").ends_with("AT 1 5 7 13.0 unsaved")
     wait(each(0s, 500ms, 1m))
     sign_in("pocket")
     _ = settle("pocket", "OPEN tale 40 3")
@@ -710,10 +667,10 @@ test "the line that a search left stays on the display, so going back has no gap
   with_server(() => {
     var desk = display_for(ann)
     expect desk.after(["OPEN tale 12 4 4.2"]) == [1, 2, 3, 4]
-    expect desk.feel("FIND 1 next cat")
+    expect desk.settle("FIND 1 next cat")
       == "FOUND 1 5 7\nGAP 1 5 waiting {waiting_row}\nAT 1 5 7 13.0 saved"
     expect desk.lines() == [2, 4, 5, 6]
-    expect desk.feel("BACK 1") == "FOUND 1 2 2\nAT 1 2 2 4.2 saved"
+    expect desk.settle("BACK 1") == "FOUND 1 2 2\nAT 1 2 2 4.2 saved"
     expect desk.lines() == [1, 2, 3, 4]
     expect desk.traffic.filter(change => change is "+2" | "-2") == ["+2"]
   })
@@ -727,9 +684,9 @@ test "it takes a slot only once the reader is away from it, and a hole is a gap 
     expect desk.after(["READ 1 5"]) == [2, 4, 5, 6]
     expect desk.after(["READ 1 6"]) == [2, 5, 6, 7]
     if each(true, false) {
-      expect desk.feel("READ 1 2") == "AT 1 2 0 4.0 saved"
+      expect desk.settle("READ 1 2") == "AT 1 2 0 4.0 saved"
     } else {
-      expect desk.feel("READ 1 3") == "GAP 1 3 waiting {waiting_row}\nAT 1 3 0 6.0 saved"
+      expect desk.settle("READ 1 3") == "GAP 1 3 waiting {waiting_row}\nAT 1 3 0 6.0 saved"
     }
 
     expect place_after("BACK 1") == "4.2"
@@ -744,11 +701,11 @@ test "a display that lacks it, after an opening or a BACK, is sent it last" {
     start([])
 
     desk = display_for(ann, "desk-again")
-    expect desk.feel("OPEN tale 20 4").ends_with("AT 1 5 17 20.0 saved")
+    expect desk.settle("OPEN tale 20 4").ends_with("AT 1 5 17 20.0 saved")
     expect desk.traffic == ["+5", "+6", "+4", "+3"]
-    expect desk.feel("BACK 1") == "FOUND 1 3 9\nAT 1 3 9 13.0 saved"
+    expect desk.settle("BACK 1") == "FOUND 1 3 9\nAT 1 3 9 13.0 saved"
     expect desk.lines() == [1, 2, 3, 4] and desk.traffic.last() == "+1"
-    expect desk.feel("BACK 1") == "FOUND 1 1 11\nAT 1 1 11 4.2 saved"
+    expect desk.settle("BACK 1") == "FOUND 1 1 11\nAT 1 1 11 4.2 saved"
     expect desk.lines() == [0, 1, 2, 3]
   })
 }
@@ -762,7 +719,7 @@ test "three slots don't keep it, at any width" {
     var pocket = display_for(ann, "pocket")
     expect pocket.after(["OPEN tale 40 3"]) == [3, 4, 5]
     expect pocket.traffic == ["+4", "+5", "+3"]
-    expect pocket.feel("BACK 1").ends_with("AT 1 2 7 13.0 saved")
+    expect pocket.settle("BACK 1").ends_with("AT 1 2 7 13.0 saved")
   })
 }
 
@@ -770,12 +727,12 @@ test "a chapter skip makes one, and a paragraph skip or a failed search leaves i
   with_server(() => {
     var desk = display_for(ann)
     expect desk.after(["OPEN tale 12 4", "SKIP 1 next chapter"]) == [0, 6, 7, 8]
-    _ = desk.feel("SKIP 1 next paragraph")
-    expect desk.feel("SKIP 1 next paragraph").ends_with(" 25.0 saved")
+    _ = desk.settle("SKIP 1 next paragraph")
+    expect desk.settle("SKIP 1 next paragraph").ends_with(" 25.0 saved")
     expect desk.lines() == [0, 10, 11, 12]
 
     desk.traffic.clear()
-    expect desk.feel("FIND 1 next dog") == "NONE 1 {none_row}" and desk.traffic == []
+    expect desk.settle("FIND 1 next dog") == "NONE 1 {none_row}" and desk.traffic == []
   })
 }
 
@@ -795,7 +752,7 @@ test "another reader has no return line, and nor does a changed book" {
     io.save("books/tale.txt", "{samples.tale} End")
     start([])
     desk = display_for(ann, "desk-again")
-    expect desk.feel("OPEN tale 12 4").starts_with("OPENED 1 13 changed")
+    expect desk.settle("OPEN tale 12 4").starts_with("OPENED 1 13 changed")
     expect desk.lines() == [4, 5, 6, 7]
   })
 }
@@ -805,11 +762,11 @@ test "a display with two slots keeps its line ahead after a search, and waits to
     var desk = display_for(ann)
     expect desk.after(["OPEN tale 12 2 4.2", "FIND 1 next cat"]) == [5, 6]
     for number in [6, 7] {
-      expect desk.feel("READ 1 {number}").starts_with("AT 1 {number} ")
+      expect desk.settle("READ 1 {number}").starts_with("AT 1 {number} ")
     }
 
     expect desk.lines() == [7, 8]
-    expect desk.feel("BACK 1") == "FOUND 1 2 2\nGAP 1 2 waiting {waiting_row}\nAT 1 2 2 4.2 saved"
+    expect desk.settle("BACK 1") == "FOUND 1 2 2\nGAP 1 2 waiting {waiting_row}\nAT 1 2 2 4.2 saved"
     expect desk.lines() == [2, 3]
   })
 }
@@ -819,11 +776,11 @@ test "one with three keeps its line behind too, and a fourth slot brings the ret
     var desk = display_for(ann)
     expect desk.after(["OPEN tale 12 3 4.2", "FIND 1 next cat"]) == [4, 5, 6]
     for number in [6, 5] {
-      expect desk.feel("READ 1 {number}").starts_with("AT 1 {number} ")
+      expect desk.settle("READ 1 {number}").starts_with("AT 1 {number} ")
     }
 
     expect desk.after(["OPEN tale 12 4"]) == [2, 4, 5, 6]
-    expect desk.feel("BACK 2") == "FOUND 2 2 2\nAT 2 2 2 4.2 saved"
+    expect desk.settle("BACK 2") == "FOUND 2 2 2\nAT 2 2 2 4.2 saved"
   })
 }
 
@@ -1271,7 +1228,7 @@ test "whatever a display sent behind a slow save, it's told of nothing but being
     )
 
     expect reply.is_closed()
-    for line in reply.bytes().utf8_lossy().lines() {
+    for line in text_of(reply).lines() {
       if line.contains("BYE") { expect line == "BYE replaced" }
     }
   })

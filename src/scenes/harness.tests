@@ -1,7 +1,7 @@
 // What the scenes share. A scene runs the real main on a simulated network, disk and clock, and
 // plays displays on connections that it names.
 import io
-import server/scenarios { close, send_sigterm, start, write_bytes, write_bytes_until }
+import server/scenarios { close, Reply, send_sigterm, start, write_bytes, write_bytes_until }
 import ../device
 import ../main
 import ../samples
@@ -48,6 +48,9 @@ pub fn with_server(scenario: fn()) {
 
 // ## Talking to it
 
+// Each blank cell is written as "_", so that a test can show it.
+pub fn text_of(reply: Reply) -> Text { reply.bytes().utf8_lossy().replace("\u{2800}", "_") }
+
 // Sends a line on the named connection, which stays open, and returns the lines that come back.
 // The disk may hold up the AT that follows an OPENED, so a pause there doesn't end the reply.
 pub fn send(connection: Str, line: Str) -> Text {
@@ -55,10 +58,10 @@ pub fn send(connection: Str, line: Str) -> Text {
     so_far.bytes().lines().last() is some(latest) and not latest.starts_with("OPENED")
   })
 
-  reply.bytes().utf8_lossy().trim_end()
+  text_of(reply).trim_end()
 }
 
-pub fn receive(connection: Str) -> Text { write_bytes(connection, "", 1s).bytes().utf8_lossy() }
+pub fn receive(connection: Str) -> Text { text_of(write_bytes(connection, "", 1s)) }
 
 // Sends a line, and confirms each line and each drop that follows, as a display does. Returns all
 // of the server's messages.
@@ -82,11 +85,11 @@ pub fn exchange(connection: Str, line: Str) -> List<Text> {
 }
 
 // Like `exchange`, but it leaves out the messages that were answered.
-pub fn settle(connection: Str, line: Str) -> Text {
-  exchange(connection, line).filter(message => message.cut(' ').0 is not "LINE" | "DROP").join("\n")
-}
+pub fn settle(connection: Str, line: Str) -> Text { without_stocking(exchange(connection, line)) }
 
-pub fn feel(line: Str) -> Text { settle("desk", line).replace("\u{2800}", "_") }
+pub fn without_stocking(messages: [Text]) -> Text {
+  messages.filter(message => message.cut(' ').0 is not "LINE" | "DROP").join("\n")
+}
 
 pub fn sign_in(connection: Str, hello: Str = ann) {
   expect send(connection, hello).starts_with("WELCOME")
