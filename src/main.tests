@@ -1,6 +1,5 @@
 // These tests run the real main on a simulated network, disk and clock.
 import fake_net { Network }
-import io
 import net
 import tasks
 import server/scenarios {
@@ -10,12 +9,12 @@ import server/scenarios {
 import ./device { Device, Model, Step }
 import ./samples
 import ./scenes/harness {
-  ann, bo, exchange, none_row, numbers_sent, open_on, open_tale, place_after, places_after,
-  read_to_word_15, Reader, receive, reopen_after_saving, resumed_place, send, settings, settle,
+  ann, bo, exchange, none_row, open_on, open_tale, place_after, places_after, read_to_word_15,
+  Reader, receive, reopen_after_saving, restart_with, resumed_place, send, settings, settle,
   sign_in, text_of, waiting_row, with_server,
 }
 import ./scenes/holdings { display_for, lines_held }
-import ./scenes/replies { arrival, At, final_at, parse_place }
+import ./scenes/replies { arrival, At, final_at, numbers_sent, parse_place }
 
 with scenarios
 
@@ -121,8 +120,7 @@ test "a row of dashes in a book doesn't feel like the end of the book" {
 
 // Starts the server with this text as the book "one", and signs ann in on "desk".
 fn serve_one(text: Str) {
-  io.save("books/one.txt", text)
-  start([])
+  restart_with("books/one.txt", text)
   sign_in("desk")
 }
 
@@ -572,8 +570,7 @@ test "whatever fails, a jump's place and its trail are kept or lost together" {
     reply = simulate(() => send("desk", "FIND 1 previous cab"))
     power_loss()
     start([])
-    sign_in("pocket")
-    place = final_at(settle("pocket", "OPEN tale 40 3")).place
+    place = final_at(open_on("pocket", "tale 40 3")).place
     expect place == "3.0" or (place == "4.2" and not reply.contains(" saved"))
     expect place_after("BACK 1", "pocket") == if place == "3.0" { "4.2" } else { "NONE" }
   })
@@ -606,10 +603,9 @@ type Wanderer { view: Int = 0, slots: Int, place: Text = "0.0", trail: List<Text
 
 fn Wanderer.pick_up(edit self, model: Model) {
   close("desk")
-  sign_in("desk")
   @view = 1
   @slots = model.slots
-  expect final_at(settle("desk", "OPEN tale {model.width} {model.slots}")).place == @place
+  expect final_at(open_on("desk", "tale {model.width} {model.slots}")).place == @place
 }
 
 fn Wanderer.follow(edit self, outing: Outing) {
@@ -748,9 +744,7 @@ test "another reader has no return line, and nor does a changed book" {
     expect desk.after(["OPEN tale 12 4 4.2", "FIND 1 next cat"]) == [2, 4, 5, 6]
     expect other.after(["OPEN tale 12 4 13.0"]) == [4, 5, 6, 7]
 
-    send_sigterm()
-    io.save("books/tale.txt", "{samples.tale} End")
-    start([])
+    restart_with("books/tale.txt", "{samples.tale} End")
     desk = display_for(ann, "desk-again")
     expect desk.settle("OPEN tale 12 4").starts_with("OPENED 1 13 changed")
     expect desk.lines() == [4, 5, 6, 7]
@@ -927,7 +921,7 @@ fn Household.expect_latest_place(edit self, reader: Reader, volume: Volume, repl
 fn Household.pick_up(edit self, reader: Reader) {
   @sign_ins += 1
   @seats[reader] = Seat { connection: "display-{@sign_ins}", view: 0, volume: :cabs }
-  sign_in("display-{@sign_ins}", if reader is :ann { ann } else { bo })
+  sign_in("display-{@sign_ins}", reader.hello())
 }
 
 fn Household.open(edit self, reader: Reader, volume: Volume) -> Text {
@@ -1052,9 +1046,7 @@ fn Reading.follow(edit self, event: Event) {
   (view, line) = @view_and_line
   match event {
     :restart_with(edition) => {
-      send_sigterm()
-      io.save("books/cabs.txt", "cab ".repeat(edition.word_count))
-      start([])
+      restart_with("books/cabs.txt", "cab ".repeat(edition.word_count))
       @edition = edition
       @reconnect()
     }
@@ -1099,7 +1091,7 @@ type Actions = List<(Reader, Action)> where it.size <= 24
 // Returns all that the reader is sent, including the lines, which they confirm.
 fn act(connection: Str, reader: Reader, action: Action) -> Text {
   line = match action {
-    :sign_in => if reader is :ann { ann } else { bo }
+    :sign_in => reader.hello()
     :open(title, model) => "OPEN {title.name} {model.width} {model.slots}"
     :open_at(title, word) => "OPEN {title.name} 9 3 {word}.0"
     :read(view, number) => "READ {view} {number}"

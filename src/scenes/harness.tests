@@ -14,6 +14,10 @@ pub const bo = "HELLO bo-0123456789abcdef"
 
 pub type Reader = ann | bo
 
+pub fn Reader.hello(self) -> Str {
+  if self is :ann { ann } else { bo }
+}
+
 pub const settings: List<Text> = [
   "READERS=ann:ann-0123456789abcdef,bo:bo-0123456789abcdef",
   "--listen",
@@ -44,6 +48,12 @@ pub fn with_server(scenario: fn()) {
     ],
     scenario,
   )
+}
+
+pub fn restart_with(file: Path, text: Str) {
+  send_sigterm()
+  io.save(file, text)
+  start([])
 }
 
 // ## Talking to it
@@ -95,51 +105,36 @@ pub fn sign_in(connection: Str, hello: Str = ann) {
   expect send(connection, hello).starts_with("WELCOME")
 }
 
+// Signs ann in on a new connection, and returns what she's told when she opens a book.
+pub fn open_on(connection: Str, opening: Str = "cabs 9 3") -> Text {
+  sign_in(connection)
+  settle(connection, "OPEN {opening}")
+}
+
+// Restarts the server with a file changed, and does the same on "desk".
+pub fn reopen_after_saving(file: Path, text: Str, opening: Str = "cabs 9 3") -> Text {
+  restart_with(file, text)
+  close("desk")
+  open_on("desk", opening)
+}
+
 // ## Ann in "cabs"
 
 // Signs ann in, and has her mark the second cell of word 15 in "cabs".
 pub fn read_to_word_15(connection: Str) {
-  sign_in(connection)
-  _ = settle(connection, "OPEN cabs 9 3")
+  _ = open_on(connection)
   expect settle(connection, "READ 1 7 5").ends_with("AT 1 7 5 15.1 saved")
 }
 
-// Signs ann in on a new display, and returns the place where "cabs" opens.
-pub fn resumed_place(connection: Str) -> Text {
-  sign_in(connection)
-  final_at(settle(connection, "OPEN cabs 20 3")).place
-}
-
-// Signs ann in on a new display, and returns what she's told when she opens "cabs".
-pub fn open_on(connection: Str) -> Text {
-  sign_in(connection)
-  settle(connection, "OPEN cabs 9 3")
-}
-
-// Restarts the server with a file changed, and returns what ann is told when she opens a book.
-pub fn reopen_after_saving(file: Path, text: Str, opening: Str = "cabs 9 3") -> Text {
-  send_sigterm()
-  io.save(file, text)
-  start([])
-  close("desk")
-  sign_in("desk")
-  settle("desk", "OPEN {opening}")
-}
-
-// The numbers of the lines in the reply to an OPEN.
-pub fn numbers_sent(reply: Str) -> Text {
-  reply.lines()[2..].map(line => line.words().get(2) else "").join(" ")
-}
+// The place where it opens on a new display, which is wider than that one.
+pub fn resumed_place(connection: Str) -> Text { final_at(open_on(connection, "cabs 20 3")).place }
 
 // ## Jumps in "tale"
 
 pub const waiting_row = "_⠿⠿__⠿⠿__⠿⠿_"
 pub const none_row = "_⠒⠒__⠒⠒__⠒⠒_"
 
-pub fn open_tale(slots_and_place: Str) {
-  sign_in("desk")
-  _ = settle("desk", "OPEN tale 12 {slots_and_place}")
-}
+pub fn open_tale(slots_and_place: Str) { _ = open_on("desk", "tale 12 {slots_and_place}") }
 
 // Returns the place that a jump arrives at, which has to be saved, or else NONE.
 pub fn place_after(request: Str, connection: Str = "desk") -> Text {

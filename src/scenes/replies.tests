@@ -33,3 +33,8 @@ pub fn parse_place(place: Str) -> Place {
   (word, cell) = place.cut('.')
   Place { word: parse_int(word), cell: parse_int(cell else "") }
 }
+
+// The numbers of the lines in the reply to an OPEN.
+pub fn numbers_sent(reply: Str) -> Text {
+  reply.lines()[2..].map(line => line.words().get(2) else "").join(" ")
+}
