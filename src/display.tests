@@ -4,7 +4,7 @@ import crc
 import ./balance { Habit }
 import ./layout
 import ./protocol
-import ./samples { book_of }
+import ./samples { book_of, every_sequence }
 import ./trail { Trail }
 import ./view { View }
 
@@ -139,9 +139,9 @@ test "so it does in every short race with a recall" {
   steps: List<Step> = [:forward, :back, :server_runs, :display_runs, :line_is_damaged]
   var ready = Link(each(2, 3))
   for step in [Step.jump(5), :all_is_quiet, :forward, :server_runs] { ready.step(step) }
-  for choices in 0..steps.size.pow(5) {
+  for race in every_sequence(steps, 5) {
     var link = copy ready
-    for at in 0..5 { link.step(steps[choices / steps.size.pow(at) % steps.size]) }
+    for step in race { link.step(step) }
     link.step(:all_is_quiet)
   }
 }

@@ -7,7 +7,7 @@ import server/scenarios {
   write_bytes_until,
 }
 import ./device { Device, Model, Step }
-import ./samples
+import ./samples { every_sequence }
 import ./scenes/harness {
   ann, bo, exchange, none_row, open_on, open_tale, place_after, places_after, read_to_word_15,
   Reader, receive, reopen_after_saving, restart_with, resumed_place, send, settings, settle,
@@ -1244,16 +1244,12 @@ test "so they do in every short race with a change of view" {
   steps: List<Step> = [:back, :server_runs, :display_runs, :old_message_arrives]
   with_server(() => {
     var display = Device(ann, :small)
-    for choices in 0..steps.size.pow(3) {
+    for race in every_sequence(steps, 3) {
       for step in [Step.resize(:small), :all_is_quiet, :jump(4, 3), :all_is_quiet, move] {
         display.step(step)
       }
 
-      for at in 0..3 {
-        display.step(steps[choices / steps.size.pow(at) % steps.size])
-        if at == 0 { display.step(change) }
-      }
-
+      for step in [race[0], change, race[1], race[2]] { display.step(step) }
       for step in [Step.all_is_quiet, :old_message_arrives, :all_is_quiet] { display.step(step) }
     }
   })
@@ -1266,17 +1262,14 @@ test "and in every short race with a jump" {
   steps: List<Step> = [change, :server_runs, :display_runs]
   with_server(() => {
     var display = Device(ann, :small)
-    for choices in 0..steps.size.pow(4) {
+    for race in every_sequence(steps, 4) {
       // Line 2 begins a paragraph. It's been recalled, and the display hasn't heard so yet.
       for step in [Step.resize(:small), :all_is_quiet, :jump(3, 0), :all_is_quiet, :forward] {
         display.step(step)
       }
 
       for step in [Step.server_runs, :ask_to(jump)] { display.step(step) }
-      for at in 0..4 {
-        display.step(steps[choices / steps.size.pow(at) % steps.size])
-      }
-
+      for step in race { display.step(step) }
       display.step(:all_is_quiet)
     }
   })
@@ -1289,16 +1282,14 @@ test "and in every short race for the return line's slot" {
   steps: List<Step> = [change, :server_runs, :display_runs]
   with_server(() => {
     var display = Device(ann, model)
-    for choices in 0..steps.size.pow(4) {
+    for race in every_sequence(steps, 4) {
       // Line 0 is the return line, and the server has just heard that the reader wants a far one.
       for step in [Step.all_is_quiet, :jump(0, 3), :all_is_quiet, :ask_to(:find_next)] {
         display.step(step)
       }
 
       for step in [Step.all_is_quiet, :jump(9, 0), :server_runs] { display.step(step) }
-      for at in 0..4 {
-        display.step(steps[choices / steps.size.pow(at) % steps.size])
-      }
+      for step in race { display.step(step) }
     }
 
     display.step(:all_is_quiet)

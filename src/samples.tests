@@ -35,6 +35,15 @@ pub const tale = """
   cab.
   """
 
+// Every way to take `length` steps, each of which is one of these. A race's test loops over them
+// because generated steps would miss some, and `each` would set the test up anew for every one.
+pub fn every_sequence<T: Copy>(steps: [T], length: Size) -> List<List<T>> {
+  if length == 0 { return [[]] }
+  every_sequence(steps, length - 1).flat_map(rest => steps.map(first => [first] + rest))
+}
+
+expect every_sequence([1, 2], 2) == [[1, 1], [2, 1], [1, 2], [2, 2]]
+
 // ## Generated tables and words
 
 // With so few characters, a generated row often applies to a generated word.
