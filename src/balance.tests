@@ -41,11 +41,11 @@ test "the return line comes last, and takes one slot from the lines around the r
   expect plan(5, 80, 100, 4, Habit {}, return_line: 9) == [80, 5, 81, 9]
 }
 
-test "it changes nothing if it's one of those lines" {
+test "the return line changes nothing if it's one of the lines around the reader" {
   expect plan(50, 50, 100, 4, Habit {}, return_line: each(49..=52)) == [50, 51, 49, 52]
 }
 
-test "two or three slots don't keep it" {
+test "a plan for two or three slots has no return line" {
   expect plan(50, 50, 100, 3, Habit {}, return_line: 9) == [50, 51, 49]
   expect plan(5, 80, 100, 3, Habit {}, return_line: 9) == [80, 5, 81]
   expect plan(50, 50, 100, 2, Habit {}, return_line: 9) == [50, 51]

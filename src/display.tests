@@ -134,7 +134,7 @@ test "in any order of events, the display ends up stocked around the reader" (
   link.step(:all_is_quiet)
 }
 
-test "so it does in every short race with a recall" {
+test "the display ends up stocked around the reader in every short race with a recall" {
   set_time_limit(120s)
   steps: List<Step> = [:forward, :back, :server_runs, :display_runs, :line_is_damaged]
   var ready = Link(each(2, 3))

@@ -34,7 +34,7 @@ test "soft hyphens don't count in a search, and accents do" {
   expect finds(text, each("cafe", "cafe*")) == []
 }
 
-test "so does an accent that isn't joined to its letter" {
+test "an accent that isn't joined to its letter counts in a search" {
   text = "a \u{1eb9}\u{301} \u{1eb9} \u{1eb9}\u{301}ko"
   expect finds(text, each("\u{1eb9}", "\u{1eb9}*", "e\u{323}*")) == [2]
   expect finds(text, "e\u{301}\u{323}*") == [1, 3]

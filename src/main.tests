@@ -136,7 +136,7 @@ test "a line that ends inside a number doesn't feel like one that ends with a hy
   })
 }
 
-test "the rest of that number has no indicator, and a finger on dot 5 marks the cell before" {
+test "the rest of a split number has no indicator, and a finger on dot 5 marks the cell before" {
   with_server(() => {
     serve_one("ISBN 9780141439761")
     expect exchange("desk", "OPEN one 12 4")[4] == "LINE 1 2 1.11 2.0 book ⠛⠋⠁ 6f52510a"
@@ -275,7 +275,7 @@ test "a small display gets more lines behind a reader who goes back" {
   }
 }
 
-test "so it does for one who keeps going three lines on and two back" {
+test "a small display gets more lines behind a reader who keeps going three on and two back" {
   moves = [3, 4, 5].flat_map(from => [1, 2, 3, 2, 1].map(step => from + step))
   expect lines_held_after(4, moves) == [4, 5, 6, 7]
   expect lines_held_after(5, moves) == [4, 5, 6, 7, 8]
@@ -391,7 +391,7 @@ test "a search goes from match to match, and says when there are no more" {
   })
 }
 
-test "it finds the same words at any width" {
+test "a search finds the same words at any width" {
   with_server(() => {
     sign_in("desk")
     for at, width in [6, 12, 255] {
@@ -482,7 +482,7 @@ test "the trail leads back to the very cell, after a kill and on another display
   })
 }
 
-test "it keeps the latest 50" {
+test "the trail keeps the latest 50 cells" {
   with_server(() => {
     sign_in("desk")
     _ = settle("desk", "OPEN paras 9 3")
@@ -672,7 +672,7 @@ test "the line that a search left stays on the display, so going back has no gap
   })
 }
 
-test "it takes a slot only once the reader is away from it, and a hole is a gap like any other" {
+test "the return line takes a slot only once the reader is away, and a hole is a gap like any other" {
   with_server(() => {
     var desk = display_for(ann)
     expect desk.after(["OPEN tale 12 4 4.2", "FIND 1 next man"]) == [2, 3, 4, 5]
@@ -689,7 +689,7 @@ test "it takes a slot only once the reader is away from it, and a hole is a gap 
   })
 }
 
-test "a display that lacks it, after an opening or a BACK, is sent it last" {
+test "a display that lacks the return line, after an opening or a BACK, is sent it last" {
   with_server(() => {
     var desk = display_for(ann)
     expect desk.after(["OPEN tale 12 4 4.2", "FIND 1 next cat", "FIND 1 next cat"]) == [5, 8, 9, 10]
@@ -706,7 +706,7 @@ test "a display that lacks it, after an opening or a BACK, is sent it last" {
   })
 }
 
-test "three slots don't keep it, at any width" {
+test "three slots don't keep the return line, at any width" {
   with_server(() => {
     var desk = display_for(ann)
     expect desk.after(["OPEN tale 12 3 4.2", "FIND 1 next cat"]) == [4, 5, 6]
@@ -719,7 +719,7 @@ test "three slots don't keep it, at any width" {
   })
 }
 
-test "a chapter skip makes one, and a paragraph skip or a failed search leaves it" {
+test "a chapter skip makes a return line, and a paragraph skip or a failed search leaves it" {
   with_server(() => {
     var desk = display_for(ann)
     expect desk.after(["OPEN tale 12 4", "SKIP 1 next chapter"]) == [0, 6, 7, 8]
@@ -732,7 +732,7 @@ test "a chapter skip makes one, and a paragraph skip or a failed search leaves i
   })
 }
 
-test "the other slots are balanced as a smaller display's would be" {
+test "beside the return line, the slots are balanced as a smaller display's would be" {
   skips = List<Text>.filled(7, "SKIP 1 previous paragraph")
   expect lines_held(["OPEN paras 9 8 30.0", "FIND 1 previous cab"] + skips)
     == [19, 20, 21, 22, 23, 24, 25, 30]
@@ -765,7 +765,7 @@ test "a display with two slots keeps its line ahead after a search, and waits to
   })
 }
 
-test "one with three keeps its line behind too, and a fourth slot brings the return line" {
+test "three slots keep a line ahead and behind after a search, and a fourth brings the return line" {
   with_server(() => {
     var desk = display_for(ann)
     expect desk.after(["OPEN tale 12 3 4.2", "FIND 1 next cat"]) == [4, 5, 6]
@@ -804,7 +804,7 @@ test "another display opens at a place that the disk had no room for" {
   })
 }
 
-test "that place is stored once there's room, with no display connected" {
+test "an unsaved place is stored once there's room, with no display connected" {
   with_server(() => {
     read_on_a_full_disk(each(scenarios.DiskFault.full, :error))
     close("pocket")
@@ -819,7 +819,7 @@ test "that place is stored once there's room, with no display connected" {
 // as long as 32 seconds between its tries at that.
 const wait_after_a_full_start = 35s
 
-test "so is one in a server that was started on a full disk" {
+test "an unsaved place is stored even by a server that was started on a full disk" {
   with_server(() => {
     read_on_a_full_disk()
     _ = open_after_a_kill()
@@ -832,7 +832,7 @@ test "so is one in a server that was started on a full disk" {
   })
 }
 
-test "it's stored too if the server is stopped as soon as there's room" {
+test "an unsaved place is stored if the server is stopped as soon as there's room" {
   with_server(() => {
     read_on_a_full_disk()
     set_disk_fault(:ok)
@@ -842,7 +842,7 @@ test "it's stored too if the server is stopped as soon as there's room" {
   })
 }
 
-test "it doesn't replace a place that the reader has moved to since" {
+test "an unsaved place doesn't replace one that the reader has moved to since" {
   with_server(() => {
     read_on_a_full_disk()
     set_disk_fault(:ok)
@@ -1131,12 +1131,12 @@ test "nothing that bo is sent depends on what ann has done" (actions: Actions) {
   expect_ann_is_hidden(actions)
 }
 
-test "nor does it when they take turns in the same book" {
+test "nothing that bo is sent depends on ann when they take turns in the same book" {
   visit = [Action.open(:cabs, :small), :read(1, 5), :read(1, 4), :open_at(:short, 2), :sign_in]
   expect_ann_is_hidden(visit.flat_map(action => [(Reader.ann, action), (:bo, action)]))
 }
 
-test "or when they jump about in it" {
+test "nothing that bo is sent depends on ann when they jump about in the same book" {
   jumps = [device.Jump.find_next, :skip_on, :go_back, :go_back].map(jump => Action.jump(1, jump))
   visit = [Action.open(:short, :small)] + jumps
   expect_ann_is_hidden(visit.flat_map(action => [(Reader.ann, action), (:bo, action)]))
@@ -1237,7 +1237,7 @@ test "in any order of events, the reader keeps their place" (model: Model, steps
   })
 }
 
-test "so they do in every short race with a change of view" {
+test "the reader keeps their place in every short race with a change of view" {
   set_time_limit(120s)
   move = each(Step.forward, Step.jump(9, 4))
   change = each(Step.resize(:tiny), Step.reconnect, Step.pick_up(:large))
@@ -1255,7 +1255,7 @@ test "so they do in every short race with a change of view" {
   })
 }
 
-test "and in every short race with a jump" {
+test "the reader keeps their place in every short race with a jump" {
   set_time_limit(120s)
   jump = each(device.Jump.skip_back, :find_next, :go_back)
   change = each(Step.forward, :ask_to(:find_nothing), :resize(:tiny), :reconnect)
@@ -1275,7 +1275,7 @@ test "and in every short race with a jump" {
   })
 }
 
-test "and in every short race for the return line's slot" {
+test "the reader keeps their place in every short race for the return line's slot" {
   set_time_limit(120s)
   model = each(Model.tiny, :small, :tall)
   change = each(Step.jump(0, 3), :ask_to(:go_back), :ask_to(:find_next), :line_is_damaged)

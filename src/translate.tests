@@ -45,7 +45,7 @@ test "digits and letters can't be taken for each other" {
   expect signs("4th") == "⠼⠙|⠰⠞|⠓"
 }
 
-test "nor can they if full stops or commas come between" {
+test "letters can't be taken for digits if full stops or commas come between" {
   expect signs("1.a") == "⠼⠁|⠲|⠰⠁" and signs("1,a") == "⠼⠁|⠂|⠰⠁"
   expect signs("1.and") == "⠼⠁|⠲|⠰⠁|⠝|⠙" and signs("1.,.but") == "⠼⠁|⠲|⠂|⠲|⠰⠃|⠥|⠞"
   expect signs("3.B") == "⠼⠉|⠲|⠰⠠⠃" and signs("3.AB") == "⠼⠉|⠲|⠰⠠⠁|⠠⠃"

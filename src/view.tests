@@ -119,7 +119,7 @@ test "a jump to a line that's being recalled waits for the display's answer" {
   expect view.position == 27
 }
 
-test "it needn't wait if the reader is on that line, since the display will keep it" {
+test "a jump to a recalled line needn't wait if the reader is on it, since the display keeps it" {
   var view = stocked_view()
   _ = view.note(6, :read(none))
   expect view.restocked() == "-4"

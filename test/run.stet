@@ -159,14 +159,14 @@ fn main() {
   })
 
   timed("a reader searches a large book", () => search_far(port))
-  timed("one comes back from its far end", () => go_far_and_return(port))
-  timed("ten do while another reads on", () => read_among_searches(port))
-  timed("one changes displays while everyone searches", () => replace_among_searches(port))
+  timed("a reader comes back from the far end of a large book", () => go_far_and_return(port))
+  timed("ten readers search while another reads on", () => read_among_searches(port))
+  timed("a reader changes displays while everyone searches", () => replace_among_searches(port))
 
   _ = exec.stop(first_server, :kill, 10s)
   io.remove("books/same.txt")
   second_server = start_server(port, "256M")  // That's room for about 30 connections.
-  timed("they resume after a kill", () => {
+  timed("large books open at the same place after a kill", () => {
     for at, book in ["long", "unbroken"] {
       socket = net.connect("127.0.0.1", port)
       if Display.open(socket, 0, book, 7, 1_000).place != places[at] { panic("the place moved") }
