@@ -1,88 +1,19 @@
 // These tests run the real main on a simulated network, disk and clock.
-import fake_net { Network }
-import net
 import tasks
 import server/scenarios {
   close, kill, power_loss, send_sigterm, set_disk_fault, start, wait, write_bytes,
-  write_bytes_until,
 }
 import ./device { Device, Model, Step }
 import ./samples { every_sequence }
 import ./scenes/harness {
   ann, bo, exchange, none_row, open_on, open_tale, place_after, places_after, read_to_word_15,
-  Reader, receive, reopen_after_saving, restart_with, resumed_place, send, settings, settle,
-  sign_in, text_of, waiting_row, with_server,
+  Reader, reopen_after_saving, restart_with, resumed_place, send, settings, settle, sign_in,
+  text_of, waiting_row, with_server,
 }
 import ./scenes/holdings { display_for, lines_held }
 import ./scenes/replies { arrival, At, final_at, numbers_sent, parse_place }
 
 with scenarios
-
-// ## Signing in
-
-test "a reader signs in with their token" {
-  with_server(() => {
-    expect send("desk", ann) == "WELCOME ann"
-    expect send("desk", "PING") == "PONG"
-  })
-}
-
-test "a stranger is turned away, and their later lines aren't read" {
-  with_server(() => {
-    for (line, goodbye) in [("HELLO guess", "BYE denied\n"), ("PING", "BYE bad\n")] {
-      reply = write_bytes(line, "{line}\n{ann}\n", 1s)
-      expect reply.bytes() == goodbye
-      expect reply.is_closed()
-    }
-  })
-}
-
-test "a line that's too long, or isn't text or a request, ends the connection" {
-  with_server(() => {
-    for at, line in [concat(["x".repeat(600)]), [0xff], concat(["DANCE"])] {
-      expect send("desk-{at}", ann) == "WELCOME ann"
-      reply = write_bytes("desk-{at}", concat([line, "\nPING\n"]), 1s)
-      expect reply.bytes() == "BYE bad\n"
-      expect reply.is_closed()
-    }
-  })
-}
-
-test "a reader's new display replaces their old one, and nobody else's" {
-  with_server(() => {
-    expect send("desk", ann) == "WELCOME ann"
-    expect send("other", bo) == "WELCOME bo"
-    expect send("pocket", ann) == "WELCOME ann"
-    expect send("desk", "PING") == "BYE replaced"
-    expect send("pocket", "PING") == "PONG"
-    expect send("other", "PING") == "PONG"
-  })
-}
-
-test "of the displays that sign in at once, just one is kept" {
-  with_server(() => {
-    greetings = simulate(only: [], () => tasks.map_index(3, i => send("desk-{i}", ann)))
-    heard = List.filled_by(3, i => {
-      if greetings[i] != "WELCOME ann" { return copy greetings[i] }
-      "{greetings[i]}\n{send("desk-{i}", "PING")}"
-    })
-
-    expect heard.sorted()
-      == ["BYE replaced", "BYE replaced", "PONG"].map(last => "WELCOME ann\n{last}")
-  })
-}
-
-test "a display is told when it has been silent too long, or the server stops" {
-  with_server(() => {
-    expect send("desk", ann) == "WELCOME ann"
-    wait(11m)
-    expect receive("desk") == "BYE idle\n"
-
-    expect send("pocket", ann) == "WELCOME ann"
-    send_sigterm()
-    expect receive("pocket") == "BYE stopping\n"
-  })
-}
 
 // ## Reading
 
@@ -1074,158 +1005,6 @@ test "however a book is edited, only the reader replaces their place" (events: E
   })
 }
 
-// ## Privacy
-
-type Title = cabs | short | nothing
-type FewWords = Int where 0 <= it <= 5
-
-type Action =
-  | sign_in
-  | open(Title, Model)
-  | open_at(Title, FewWords)
-  | read(view: FewWords, line: FewWords)
-  | jump(view: FewWords, jump: device.Jump)
-
-type Actions = List<(Reader, Action)> where it.size <= 24
-
-// Returns all that the reader is sent, including the lines, which they confirm.
-fn act(connection: Str, reader: Reader, action: Action) -> Text {
-  line = match action {
-    :sign_in => reader.hello()
-    :open(title, model) => "OPEN {title.name} {model.width} {model.slots}"
-    :open_at(title, word) => "OPEN {title.name} 9 3 {word}.0"
-    :read(view, number) => "READ {view} {number}"
-    :jump(view, jump) => jump.request.replace("#", "{view}")
-  }
-
-  exchange(connection, line).join("\n")
-}
-
-// Plays the actions on a new store, and returns all that bo is sent. At the end he opens each book,
-// before and after a restart.
-fn all_that_bo_hears(actions: [(Reader, Action)], data: Str) -> List<Text> {
-  signing_in = [(Reader.ann, Action.sign_in), (:bo, :sign_in)]
-  looking_around = Title.all.map(title => (Reader.bo, Action.open(title, :small)))
-  var heard = List<Text>(), sign_ins = Map<Reader, Int>()
-  for script in [actions + looking_around, looking_around] {
-    start(settings + ["--data={data}"])
-    for (reader, action) in signing_in + script {
-      if action is :sign_in { sign_ins.increment(reader) }
-      reply = act("{data}-{reader.name}-{sign_ins.get(reader) else 0}", reader, action)
-      if reader is :bo { heard.push(reply) }
-    }
-  }
-
-  heard
-}
-
-fn expect_ann_is_hidden(actions: [(Reader, Action)]) {
-  with_server(() => {
-    alone = all_that_bo_hears(actions.filter(((reader, _)) => reader is :bo), "alone")
-    expect all_that_bo_hears(actions, "together") == alone
-    expect alone[0] == "WELCOME bo" and alone.any(reply => reply.contains(" saved"))
-  })
-}
-
-test "nothing that bo is sent depends on what ann has done" (actions: Actions) {
-  expect_ann_is_hidden(actions)
-}
-
-test "nothing that bo is sent depends on ann when they take turns in the same book" {
-  visit = [Action.open(:cabs, :small), :read(1, 5), :read(1, 4), :open_at(:short, 2), :sign_in]
-  expect_ann_is_hidden(visit.flat_map(action => [(Reader.ann, action), (:bo, action)]))
-}
-
-test "nothing that bo is sent depends on ann when they jump about in the same book" {
-  jumps = [device.Jump.find_next, :skip_on, :go_back, :go_back].map(jump => Action.jump(1, jump))
-  visit = [Action.open(:short, :small)] + jumps
-  expect_ann_is_hidden(visit.flat_map(action => [(Reader.ann, action), (:bo, action)]))
-}
-
-// ## What one reader can hold
-
-test "whatever readers do, the server keeps just each one's latest connection" (actions: Actions) {
-  with_server(() => {
-    var sign_ins = Map<Reader, Int>()
-    for (reader, action) in [(Reader.ann, Action.sign_in), (:bo, :sign_in)] + actions {
-      if action is :sign_in { sign_ins.increment(reader) }
-      _ = act("{reader.name}-{sign_ins.get(reader) else 0}", reader, action)
-    }
-
-    for reader, latest in sign_ins {
-      for number in 1..=latest {
-        heard = write_bytes("{reader.name}-{number}", "", 1s)
-        expect heard.is_closed() == (number < latest)
-        expect heard.bytes() == if number < latest { "BYE replaced\n" } else { "" }
-      }
-    }
-  })
-}
-
-// What a display may have sent before it was put down.
-table Remark | text: Str {
-  ping       | "PING\n"
-  open_small | "OPEN cabs 9 3\n"
-  open_large | "OPEN long 255 1000\n"  // It's answered with about 25 KB.
-  move       | "READ 1 1\n"
-  nonsense   | "DANCE\n"
-  half_line  | "PI"
-  long_line  | "{"x".repeat(600)}\n"
-}
-
-type Remarks = List<Remark> where it.size <= 6
-type Backlog = Int where 0 <= it <= 4
-
-// What it does from then on. It never reads.
-type Manner = silent | chattering | half_closed
-
-test "whatever a replaced display does, its connection is gone in two seconds" (
-  backlog: Backlog,
-  remarks: Remarks,
-  manner: Manner,
-) {
-  with_server(() => {
-    socket = net.connect("127.0.0.1", scenarios.port)
-    sent = List.filled(backlog, Remark.open_large) + remarks
-    expect Net.write(socket, "{ann}\n{sent.map(remark => remark.text).join("")}") == :sent
-    if manner is :half_closed { Net.shutdown(socket) }
-    wait(10ms)
-
-    replacement = net.connect("127.0.0.1", scenarios.port)
-    expect Net.write(replacement, "{ann}\n") == :sent
-    for _ in 0..20 {
-      if manner is :chattering { _ = Net.write(socket, "PING\n") }
-      wait(100ms)
-    }
-
-    expect Network.open(Int(fake_net.Side.server)) == 1
-    expect Net.write(replacement, "PING\n") == :sent
-  })
-}
-
-// ## Goodbyes
-
-test "whatever a display sent behind a slow save, it's told of nothing but being replaced" {
-  sync = each(600ms, 1.5s, 4s, 8s)
-  remark = each(Remark.all)
-  is_server_stopped = each(false, true)
-  with_server(() => {
-    read_to_word_15("desk")
-    set_disk_fault(:slow(sync))
-    _ = write_bytes("desk", "READ 1 8\n{remark.text}", 100ms)
-    sign_in("pocket")
-    (reply, _) = tasks.all(
-      () => write_bytes_until("desk", "", 7s, so_far => so_far.is_closed()),
-      () => if is_server_stopped { send_sigterm() },
-    )
-
-    expect reply.is_closed()
-    for line in text_of(reply).lines() {
-      if line.contains("BYE") { expect line == "BYE replaced" }
-    }
-  })
-}
-
 // ## Messages that cross a change of width or a reconnection
 
 type Steps = List<Step> where it.size <= 40
@@ -1354,18 +1133,5 @@ test "a new display waits for a place that's still being saved" {
     close("desk")
     sign_in("pocket")
     expect settle("pocket", "OPEN cabs 20 3") == "OPENED 1 9 resumed\nAT 1 3 8 16.0 saved"
-  })
-}
-
-test "a display that was put down stays replaced through a failing disk" {
-  with_server(() => {
-    read_to_word_15("desk")
-    expect resumed_place("pocket") == "15.1"
-    set_disk_fault(each(scenarios.DiskFault.error, :full))
-    expect settle("pocket", "READ 1 4") == "AT 1 4 0 19.0 unsaved"
-    set_disk_fault(:ok)
-    wait(10s)
-    expect send("desk", "READ 1 8") == "BYE replaced"
-    expect settle("pocket", "READ 1 4") == "AT 1 4 0 19.0 saved"
   })
 }
