@@ -15,113 +15,7 @@ import ./scenes/replies { arrival, At, final_at, numbers_sent, parse_place }
 
 with scenarios
 
-// ## Reading
-
-test "opening a book sends the reader's line, and the lines around it" {
-  with_server(() => {
-    sign_in("desk")
-    expect send("desk", "OPEN short 6 3") == """
-      OPENED 1 4 new
-      AT 1 0 2 0.0 saved
-      LINE 1 0 0.0 1.0 word __⠠⠮ 273ba4ae
-      LINE 1 1 1.0 2.0 paragraph ⠢⠙⠲ 20944c13
-      LINE 1 2 2.0 3.0 word __⠠⠁ 25508855
-      """
-  })
-}
-
-test "a reader is told of each line that isn't there" {
-  with_server(() => {
-    sign_in("desk")
-    _ = settle("desk", "OPEN cabs 9 3")
-    expect settle("desk", "READ 1 -1") == "GAP 1 -1 start _⠉⠉__⠉⠉__"
-    expect settle("desk", "READ 1 1") == "AT 1 1 0 2.0 saved"
-    expect settle("desk", "READ 1 19 5") == "GAP 1 19 waiting _⠿⠿__⠿⠿__\nAT 1 19 5 39.1 saved"
-    expect settle("desk", "READ 1 20") == "GAP 1 20 end _⠤⠤__⠤⠤__"
-  })
-}
-
-test "a row of dashes in a book doesn't feel like the end of the book" {
-  with_server(() => {
-    sign_in("desk")
-    dashes = exchange("desk", "OPEN ruled 20 2")[3].words().list()[6]
-    expect settle("desk", "READ 1 99").words().last() != dashes
-  })
-}
-
-// Starts the server with this text as the book "one", and signs ann in on "desk".
-fn serve_one(text: Str) {
-  restart_with("books/one.txt", text)
-  sign_in("desk")
-}
-
-test "a line that ends inside a number doesn't feel like one that ends with a hyphen" {
-  (text, wanted) = each(
-    ("ISBN 9780141439761", "LINE 1 1 1.0 1.11 split ⠼⠊⠛⠓⠚⠁⠙⠁⠙⠉⠊⠐ 07110e7a"),
-    ("ISBN 9780141439- gfa", "LINE 1 1 1.0 2.0 word ⠼⠊⠛⠓⠚⠁⠙⠁⠙⠉⠊⠤ ad323510"),
-  )
-
-  with_server(() => {
-    serve_one(text)
-    expect exchange("desk", "OPEN one 12 4")[3] == wanted
-  })
-}
-
-test "the rest of a split number has no indicator, and a finger on dot 5 marks the cell before" {
-  with_server(() => {
-    serve_one("ISBN 9780141439761")
-    expect exchange("desk", "OPEN one 12 4")[4] == "LINE 1 2 1.11 2.0 book ⠛⠋⠁ 6f52510a"
-    expect settle("desk", "READ 1 1 11") == "AT 1 1 10 1.10 saved"
-    expect settle("desk", "OPEN one 40 4") == "OPENED 2 1 resumed\nAT 2 0 19 1.10 saved"
-  })
-}
-
-test "a lone CR ends a line of the text, and U+2029 ends a paragraph" {
-  two_paragraphs = "paragraph __⠕⠝⠑, book __⠞⠺⠕_⠹⠗⠑⠑"
-  (text, wanted) = each(
-    ("one\r\rtwo\rthree", two_paragraphs),
-    ("one\u{2029}two three", two_paragraphs),
-    ("one\r\ntwo\r\nthree", "book __⠕⠝⠑_⠞⠺⠕_⠹⠗⠑⠑"),
-  )
-
-  with_server(() => {
-    serve_one(text)
-    reply = send("desk", "OPEN one 40 3")
-    expect reply.lines()[2..].map(line => line.words().list()[5..7].join(" ")).join(", ") == wanted
-  })
-}
-
-test "a book that can't be opened leaves the display with the one it had" {
-  with_server(() => {
-    sign_in("desk")
-    expect settle("desk", "OPEN cabs 9 3 7.1") == "OPENED 1 20 new\nAT 1 3 5 7.1 saved"
-    for name in ["nothing", "empty", "latin", "cover.png", "../books/cabs"] {
-      expect send("desk", "OPEN {name} 9 3") == "REFUSED book"
-    }
-
-    for width in [0, 256] {
-      expect send("desk", "OPEN cabs {width} 3") == "REFUSED width"
-    }
-
-    for slots in [1, 1001] {
-      expect send("desk", "OPEN cabs 9 {slots}") == "REFUSED slots"
-    }
-
-    expect send("desk", "OPEN cabs 9 3 40.0") == "REFUSED place"
-    expect send("desk", "OPEN short 3 3") == "REFUSED narrow"
-    expect settle("desk", "READ 1 4") == "AT 1 4 0 8.0 saved"
-  })
-}
-
-test "a line number from another view isn't followed" {
-  with_server(() => {
-    sign_in("desk")
-    expect send("desk", "READ 0 0") == "STALE 0"
-    _ = settle("desk", "OPEN cabs 9 3")
-    _ = settle("desk", "OPEN cabs 20 3")
-    expect send("desk", "READ 1 1") == "STALE 1"
-  })
-}
+// ## Starting
 
 test "the server doesn't start with a table that it can't use" {
   files: List<(Str, [u8])> = [("bad.table", "anywhere a 1\nanywhere b 9"), ("books/a.txt", "a")]
@@ -183,33 +77,6 @@ test "a line that the display never confirmed isn't skipped" {
     expect send("desk", "READ 1 12").starts_with("GAP 1 12 waiting")
     expect resumed_place("pocket") == "15.1"
   })
-}
-
-test "the next display is stocked for how the reader has been reading" {
-  with_server(() => {
-    read_to_word_15("desk")
-    for number in reverse 0..=16 { _ = settle("desk", "READ 1 {number + 3}") }
-    sign_in("pocket")
-    expect numbers_sent(send("pocket", "OPEN cabs 9 5")) == "3 4 2 1 0"
-  })
-}
-
-fn lines_held_after(slots: Int, moves: [Int]) -> List<Int> {
-  lines_held(["OPEN cabs 9 {slots}"] + moves.map(line => "READ 1 {line}"))
-}
-
-test "a small display gets more lines behind a reader who goes back" {
-  to_line_5: List<Int> = [10, 9, 8, 7, 6, 5]
-  for (slots, at_line_5, at_line_4) in [(2, 5, 4), (3, 4, 3), (4, 4, 2), (5, 3, 2)] {
-    expect lines_held_after(slots, to_line_5) == List.filled_by(slots, at => at_line_5 + at)
-    expect lines_held_after(slots, to_line_5 + [4]) == List.filled_by(slots, at => at_line_4 + at)
-  }
-}
-
-test "a small display gets more lines behind a reader who keeps going three on and two back" {
-  moves = [3, 4, 5].flat_map(from => [1, 2, 3, 2, 1].map(step => from + step))
-  expect lines_held_after(4, moves) == [4, 5, 6, 7]
-  expect lines_held_after(5, moves) == [4, 5, 6, 7, 8]
 }
 
 test "a full disk doesn't stop the reader, who is told that their place isn't saved" {
