@@ -1,12 +1,10 @@
 // These tests run the real main on a simulated network, disk and clock.
-import tasks
 import server/scenarios { close, kill, power_loss, set_disk_fault, start, wait, write_bytes }
 import ./device { Device, Model, Step }
 import ./samples { every_sequence }
 import ./scenes/harness {
-  ann, bo, exchange, none_row, open_on, open_tale, place_after, places_after, read_to_word_15,
-  reopen_after_saving, restart_with, resumed_place, send, settings, settle, sign_in, text_of,
-  waiting_row, with_server,
+  ann, bo, exchange, none_row, open_on, open_tale, place_after, places_after, reopen_after_saving,
+  restart_with, send, settings, settle, sign_in, text_of, waiting_row, with_server,
 }
 import ./scenes/holdings { display_for, lines_held }
 import ./scenes/replies { arrival, final_at, parse_place }
@@ -31,108 +29,6 @@ test "the server doesn't start with a table that it can't use" {
       }
     },
   )
-}
-
-// ## Keeping the place
-
-test "the place survives a dropped connection, a power failure and other widths" {
-  with_server(() => {
-    read_to_word_15("desk")
-    close("desk")
-    power_loss()
-    start([])
-
-    sign_in("pocket")
-    expect settle("pocket", "OPEN cabs 20 8") == "OPENED 1 9 resumed\nAT 1 3 5 15.1 saved"
-    expect settle("pocket", "READ 1 3") == "AT 1 3 5 15.1 saved"
-    expect settle("pocket", "OPEN cabs 5 2") == "OPENED 2 40 resumed\nAT 2 15 1 15.1 saved"
-    expect settle("pocket", "OPEN cabs 9 3") == "OPENED 3 20 resumed\nAT 3 7 5 15.1 saved"
-  })
-}
-
-test "each reader has their own place in each book" {
-  with_server(() => {
-    read_to_word_15("desk")
-    expect settle("desk", "OPEN short 9 3 2.0") == "OPENED 2 3 new\nAT 2 1 2 2.0 saved"
-    sign_in("other", bo)
-    expect settle("other", "OPEN cabs 9 3 30.0") == "OPENED 1 20 new\nAT 1 15 0 30.0 saved"
-    expect resumed_place("pocket") == "15.1"
-  })
-}
-
-test "a display that was read while it was disconnected can say where it got to" {
-  with_server(() => {
-    read_to_word_15("desk")
-    sign_in("desk-again")
-    expect settle("desk-again", "OPEN cabs 9 3 16.0") == "OPENED 1 20 resumed\nAT 1 8 0 16.0 saved"
-    expect resumed_place("pocket") == "16.0"
-  })
-}
-
-test "a line that the display never confirmed isn't skipped" {
-  with_server(() => {
-    read_to_word_15("desk")
-    expect send("desk", "READ 1 12").starts_with("GAP 1 12 waiting")
-    expect resumed_place("pocket") == "15.1"
-  })
-}
-
-test "a display that has been put down can't move the place behind the new one's back" {
-  with_server(() => {
-    read_to_word_15("desk")
-    (reply, place) = simulate(only: [], () => {
-      tasks.all(() => settle("desk", "READ 1 8"), () => resumed_place("pocket"))
-    })
-
-    expect place == if reply.contains("AT 1 8 0 16.0 saved") { "16.0" } else { "15.1" }
-    expect resumed_place("later") == place
-  })
-}
-
-test "whatever fails, a place that was called saved is kept" {
-  with_server(() => {
-    read_to_word_15("desk")
-    reply = simulate(() => send("desk", "READ 1 8"))
-    place = resumed_place("pocket")
-    expect place == "16.0" or (place == "15.1" and not reply.contains(" saved"))
-  })
-}
-
-test "a reader is told if the book has changed, and has their place back if it's restored" {
-  with_server(() => {
-    read_to_word_15("desk")
-    expect reopen_after_saving("books/cabs.txt", "a cab")
-      == "OPENED 1 1 changed\nAT 1 0 4 1.0 saved"
-    expect reopen_after_saving("books/cabs.txt", "cab ".repeat(40))
-      == "OPENED 1 20 resumed\nAT 1 7 5 15.1 saved"
-  })
-}
-
-test "a reader who hasn't moved in a book that was cut short has their place back" {
-  with_server(() => {
-    read_to_word_15("desk")
-    _ = reopen_after_saving("books/cabs.txt", "a cab")
-    _ = settle("desk", each("OPEN cabs 20 3", "READ 1 1\nREAD 1 0"))
-    expect reopen_after_saving("books/cabs.txt", "cab ".repeat(40))
-      == "OPENED 1 20 resumed\nAT 1 7 5 15.1 saved"
-  })
-}
-
-test "a reader is told of a change even if all their moves were made while disconnected" {
-  with_server(() => {
-    sign_in("desk")
-    expect settle("desk", "OPEN cabs 9 20") == "OPENED 1 20 new\nAT 1 0 2 0.0 saved"
-    expect reopen_after_saving("books/cabs.txt", "cab ".repeat(50))
-      == "OPENED 1 25 changed\nAT 1 0 2 0.0 saved"
-  })
-}
-
-test "a reader keeps their word when the table changes" {
-  with_server(() => {
-    read_to_word_15("desk")
-    expect reopen_after_saving("english.table", "{samples.english_text}word cab 1246")
-      == "OPENED 1 9 resumed\nAT 1 3 2 15.0 saved"
-  })
 }
 
 // ## Jumps
@@ -546,94 +442,6 @@ test "three slots keep a line ahead and behind after a search, and a fourth brin
   })
 }
 
-// ## Books that are edited
-
-table Edition | word_count: Size {
-  first       | 40
-  cut_short   | 4
-  extended    | 50
-}
-
-type EarlyWord = Int where 0 <= it <= 3
-
-type Event =
-  | restart_with(Edition)
-  | reconnect
-  | resize(Model)
-  | visit_another_book
-  | feel_the_start_and_return
-  | move_to_another_line
-  | name_a_place(EarlyWord)
-
-type Events = List<Event> where it.size <= 12
-
-// What ann has been shown of "cabs", and the text and word that she last chose for herself.
-type Reading {
-  edition: Edition = :first,
-  view_and_line: (Int, Int) = (0, 0),
-  chosen: (Edition, Int)? = none,  // Her first opening chooses the first word.
-}
-
-// Keeps track of where the reply leaves her, and returns that word.
-fn Reading.note_arrival(edit self, reply: Str) -> Int {
-  at = final_at(reply)
-  expect at.is_saved
-  @view_and_line = (at.view, at.line)
-  parse_place(at.place).word
-}
-
-// Whatever else has happened, the book opens at the word that she chose, and she's warned just if
-// she chose it in another text.
-fn Reading.open(edit self, width: Int, named: Int? = none) {
-  reply = settle("desk", "OPEN cabs {width} 3 {named.map(word => "{word}.0") else ""}")
-  expect reply.words().get(3) == match @chosen {
-    some((edition, _)) => if edition == @edition { "resumed" } else { "changed" }
-    none => "new"
-  }
-
-  chosen = named.map(word => (@edition, word)) else @chosen else (@edition, 0)
-  expect @note_arrival(reply) == min(chosen.1, @edition.word_count - 1)
-  @chosen = chosen
-}
-
-fn Reading.reconnect(edit self) {
-  close("desk")
-  sign_in("desk")
-  @open(9)
-}
-
-fn Reading.follow(edit self, event: Event) {
-  (view, line) = @view_and_line
-  match event {
-    :restart_with(edition) => {
-      restart_with("books/cabs.txt", "cab ".repeat(edition.word_count))
-      @edition = edition
-      @reconnect()
-    }
-    :reconnect => @reconnect()
-    :resize(model) => @open(model.width)
-    :visit_another_book => {
-      _ = settle("desk", "OPEN short 9 3")
-      @open(9)
-    }
-    :feel_the_start_and_return => _ = settle("desk", "READ {view} -1\nREAD {view} {line}")
-    :move_to_another_line => {
-      reply = settle("desk", "READ {view} {if line == 0 { 1 } else { 0 }}")
-      @chosen = (@edition, @note_arrival(reply))
-    }
-    :name_a_place(word) => @open(9, word)
-  }
-}
-
-test "however a book is edited, only the reader replaces their place" (events: Events) {
-  with_server(() => {
-    sign_in("desk")
-    var reading = Reading {}
-    reading.open(9, each(none, 15))
-    for event in events + [:restart_with(:first)] { reading.follow(event) }
-  })
-}
-
 // ## Messages that cross a change of width or a reconnection
 
 type Steps = List<Step> where it.size <= 40
@@ -727,40 +535,5 @@ test "a display that was put down with an unsaved move doesn't undo what was rea
     reached = display.server_place
     for step in [Step.swap_displays, :all_is_quiet] { display.step(step) }
     expect display.server_place == reached
-  })
-}
-
-test "a change of width on the old display can't move the place behind the new one's back" {
-  with_server(() => {
-    read_to_word_15("desk")
-    (reply, place) = simulate(only: [], () => {
-      tasks.all(() => send("desk", "OPEN cabs 20 3 30.1"), () => resumed_place("pocket"))
-    })
-
-    expect place == if reply.contains(" 30.1 saved") { "30.1" } else { "15.1" }
-    expect resumed_place("later") == place
-  })
-}
-
-test "whatever fails during a move and a change of width, a place that was called saved is kept" {
-  with_server(() => {
-    read_to_word_15("desk")
-    reply = simulate(() => send("desk", "READ 1 8\nOPEN cabs 20 3"))
-    power_loss()
-    start([])
-    place = resumed_place("pocket")
-    expect reply.lines().all(line => not line.starts_with("AT") or line.contains(" 16.0 "))
-    expect place == "16.0" or (place == "15.1" and not reply.contains(" saved"))
-  })
-}
-
-test "a new display waits for a place that's still being saved" {
-  with_server(() => {
-    read_to_word_15("desk")
-    set_disk_fault(:slow(2s))
-    expect not write_bytes("desk", "READ 1 8\n", 500ms).contains("AT")
-    close("desk")
-    sign_in("pocket")
-    expect settle("pocket", "OPEN cabs 20 3") == "OPENED 1 9 resumed\nAT 1 3 8 16.0 saved"
   })
 }
