@@ -39,6 +39,22 @@ test "a line that's too long, or isn't text or a request, ends the connection" {
   })
 }
 
+test "a request may have 512 bytes and no more, and may end with CR LF" {
+  with_server(() => {
+    sign_in("desk")
+    expect send("desk", "BACK 1".pad_end(512)) == "STALE 1"
+    expect send("desk", "BACK 1\r") == "STALE 1"
+    expect send("desk", "BACK 1".pad_end(513)) == "BYE bad"
+  })
+}
+
+test "an empty line or a second HELLO ends the connection" {
+  with_server(() => {
+    sign_in("desk")
+    expect send("desk", each("", ann)) == "BYE bad"
+  })
+}
+
 test "a display is told when it has been silent too long, or the server stops" {
   with_server(() => {
     expect send("desk", ann) == "WELCOME ann"

@@ -90,6 +90,20 @@ test "a changed book has no trail, and the old one goes only with the old bookma
   })
 }
 
+test "a book whose line endings alone are changed has no trail until they're restored" {
+  with_server(() => {
+    _ = open_on("desk", "tale 12 4 4.2")
+    _ = settle("desk", "FIND 1 next cat")
+    expect reopen_after_saving("books/tale.txt", samples.tale.replace("\n", "\r\n"), "tale 12 4")
+      == "OPENED 1 13 changed\nAT 1 5 7 13.0 saved"
+    expect place_after("BACK 1") == "NONE"
+
+    expect reopen_after_saving("books/tale.txt", samples.tale, "tale 12 4")
+      == "OPENED 1 13 resumed\nAT 1 5 7 13.0 saved"
+    expect settle("desk", "BACK 1") == "FOUND 1 2 2\nAT 1 2 2 4.2 saved"
+  })
+}
+
 test "a trail that's begun in a changed book has none of the old one" {
   with_server(() => {
     jump_from_word_4()

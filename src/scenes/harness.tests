@@ -111,11 +111,17 @@ pub fn open_on(connection: Str, opening: Str = "cabs 9 3") -> Text {
   settle(connection, "OPEN {opening}")
 }
 
-// Restarts the server with a file changed, and does the same on "desk".
+// Restarts the server with a file changed, and returns what ann is told when she opens a book.
 pub fn reopen_after_saving(file: Path, text: Str, opening: Str = "cabs 9 3") -> Text {
   restart_with(file, text)
   close("desk")
   open_on("desk", opening)
+}
+
+// Starts the server with this text as the book "one", and signs ann in on "desk".
+pub fn serve_one(text: Str) {
+  restart_with("books/one.txt", text)
+  sign_in("desk")
 }
 
 // ## Ann in "cabs"
@@ -126,7 +132,7 @@ pub fn read_to_word_15(connection: Str) {
   expect settle(connection, "READ 1 7 5").ends_with("AT 1 7 5 15.1 saved")
 }
 
-// The place where it opens on a new display, which is wider than that one.
+// Signs ann in on a wider display, and returns the place where "cabs" opens.
 pub fn resumed_place(connection: Str) -> Text { final_at(open_on(connection, "cabs 20 3")).place }
 
 // ## Jumps in "tale"

@@ -1,8 +1,8 @@
 // Where FIND and SKIP take a reader, and what their display is told.
 import server/scenarios { write_bytes }
 import ./harness {
-  exchange, none_row, open_tale, place_after, places_after, send, settle, sign_in, text_of,
-  waiting_row, with_server,
+  exchange, none_row, open_tale, place_after, places_after, send, serve_one, settle, sign_in,
+  text_of, waiting_row, with_server,
 }
 import ./holdings { lines_held }
 
@@ -38,6 +38,27 @@ test "a search finds the same words at any width" {
       expect places_after("FIND {at + 1} next the ca*", 5) == "2.0 9.0 19.0 24.0 NONE"
       expect place_after("FIND {at + 1} previous") == "NONE"
     }
+  })
+}
+
+test "a zero-width space in a word divides its term" {
+  with_server(() => {
+    serve_one("a won\u{200b}der")
+    _ = settle("desk", "OPEN one 20 3")
+    expect place_after("FIND 1 next wonder") == "NONE"
+    expect settle("desk", "FIND 1 next won der") == "FOUND 1 0 4\nAT 1 0 4 1.0 saved"
+  })
+}
+
+test "an Arabic vowel sign and the dot of a Turkish capital count in a search" {
+  (text, missed, found) =
+    each(("x كِتَابُ y", "كِتَاب*", "كِتَابُ"), ("x İstanbul", "istanbul", "İSTANBUL"))
+
+  with_server(() => {
+    serve_one(text)
+    _ = settle("desk", "OPEN one 40 3")
+    expect place_after("FIND 1 next {missed}") == "NONE"
+    expect place_after("FIND 1 next {found}") == "1.0"
   })
 }
 

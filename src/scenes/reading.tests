@@ -1,6 +1,9 @@
 // Opening a book and moving about in it: the lines and gaps that a display is sent.
 import server/scenarios
-import ./harness { exchange, read_to_word_15, restart_with, send, settle, sign_in, with_server }
+import ../samples
+import ./harness {
+  exchange, read_to_word_15, restart_with, send, serve_one, settle, sign_in, with_server,
+}
 import ./holdings { lines_held }
 import ./replies { numbers_sent }
 
@@ -40,12 +43,6 @@ test "a row of dashes in a book doesn't feel like the end of the book" {
   })
 }
 
-// Starts the server with this text as the book "one", and signs ann in on "desk".
-fn serve_one(text: Str) {
-  restart_with("books/one.txt", text)
-  sign_in("desk")
-}
-
 test "a line that ends inside a number doesn't feel like one that ends with a hyphen" {
   (text, wanted) = each(
     ("ISBN 9780141439761", "LINE 1 1 1.0 1.11 split ⠼⠊⠛⠓⠚⠁⠙⠁⠙⠉⠊⠐ 07110e7a"),
@@ -67,6 +64,12 @@ test "the rest of a split number has no indicator, and a finger on dot 5 marks t
   })
 }
 
+// The ending and the cells of each line that's sent for this opening.
+fn lines_sent(opening: Str) -> Text {
+  reply = send("desk", "OPEN {opening}")
+  reply.lines()[2..].map(line => line.words().list()[5..7].join(" ")).join(", ")
+}
+
 test "a lone CR ends a line of the text, and U+2029 ends a paragraph" {
   two_paragraphs = "paragraph __⠕⠝⠑, book __⠞⠺⠕_⠹⠗⠑⠑"
   (text, wanted) = each(
@@ -77,8 +80,22 @@ test "a lone CR ends a line of the text, and U+2029 ends a paragraph" {
 
   with_server(() => {
     serve_one(text)
-    reply = send("desk", "OPEN one 40 3")
-    expect reply.lines()[2..].map(line => line.words().list()[5..7].join(" ")).join(", ") == wanted
+    expect lines_sent("one 40 3") == wanted
+  })
+}
+
+test "a zero-width space in a word is felt as the unknown sign" {
+  with_server(() => {
+    serve_one("a won\u{200b}der")
+    expect lines_sent("one 20 3") == "book __⠁_⠺⠕⠝⠿⠿⠙⠻"
+  })
+}
+
+test "a table's row that has both letters and punctuation is accepted, and isn't used" {
+  with_server(() => {
+    restart_with("english.table", "{samples.english_text}word to-day 123456")
+    serve_one("to-day")
+    expect lines_sent("one 20 3") == "book __⠞⠕⠤⠐⠙"
   })
 }
 
@@ -101,6 +118,20 @@ test "a book that can't be opened leaves the display with the one it had" {
     expect send("desk", "OPEN cabs 9 3 40.0") == "REFUSED place"
     expect send("desk", "OPEN short 3 3") == "REFUSED narrow"
     expect settle("desk", "READ 1 4") == "AT 1 4 0 8.0 saved"
+  })
+}
+
+test "an opening with several things wrong is refused for the first of them" {
+  with_server(() => {
+    sign_in("desk")
+    expect send("desk", "OPEN nothing 0 1 99.0") == "REFUSED book"
+    expect send("desk", "OPEN tale 0 1 99.0") == "REFUSED width"
+    expect send("desk", "OPEN tale 2 1 99.0") == "REFUSED slots"
+    expect send("desk", "OPEN tale 2 2 99.0") == "REFUSED place"
+    expect send("desk", "OPEN tale 2 2") == "REFUSED narrow"
+
+    // Naming a cell that the word lacks isn't wrong.
+    expect settle("desk", "OPEN tale 12 4 4.9") == "OPENED 1 13 new\nAT 1 2 0 4.0 saved"
   })
 }
 
