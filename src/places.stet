@@ -4,6 +4,7 @@ import tasks
 import server/rules
 import server/saved_state
 import ./bookmark { Bookmark }
+import ./protocol { Goodbye, Safety }
 import ./state { database, Mark, Memory, State, Turn }
 
 const retry_interval = 1s
@@ -20,6 +21,13 @@ pub fn is_latest(turn: Turn) -> Bool {
   Memory.is_latest(turn)
 }
 
+// Once the reader has signed in on another display, this is what ends the old one's work.
+pub fn fail_if_replaced(turn: Turn) fails Goodbye {
+  claim if succeeds { is_latest(turn) returned true } else { is_latest(turn) returned false }
+
+  if not is_latest(turn) { fail Goodbye.replaced }
+}
+
 pub fn find(turn: Turn, book: Str) -> Bookmark? {
   claim any Memory.unsaved_in(by, name) returned unsaved {
     by == turn
@@ -34,25 +42,33 @@ pub fn find(turn: Turn, book: Str) -> Bookmark? {
   Memory.unsaved_in(turn, book) else database.state().bookmark(turn, book)
 }
 
-// Returns true once the bookmark is on the disk, or false if the turn is over. If it fails, the
-// bookmark is still the reader's place, and `keep_saving` tries it again.
-pub fn save(turn: Turn, book: Str, bookmark: Bookmark) -> Bool {
+// Fails if the display has been replaced. A failing disk doesn't stop the reader, since an unsaved
+// bookmark is still their place, and `keep_saving` tries it again.
+pub fn save(turn: Turn, book: Str, bookmark: Bookmark) -> Safety fails Goodbye {
   claim before Memory.note(by, name, noted) { by == turn and name == book and noted == bookmark }
   claim before save_marks(marks) {
     any Memory.note(_, _, _) returned some(mark) { marks == [mark] }
   }
 
-  claim if succeeds and result {
+  claim if succeeds and result is :saved {
     save_marks returned _ or is_on_disk(turn, book, bookmark) returned true
   }
 
-  claim if succeeds and not result { Memory.note returned none or is_latest(turn) returned false }
-  claim if fails { Memory.note returned some(_) }
+  claim if succeeds and result is :unsaved { Memory.note returned some(_) and save_marks failed _ }
+  claim if fails { Memory.note returned none or is_latest(turn) returned false }
 
-  if is_on_disk(turn, book, bookmark) { return is_latest(turn) }
-  mark = Memory.note(turn, book, bookmark) else return false
-  save_marks([mark])
-  true
+  if is_on_disk(turn, book, bookmark) {
+    fail_if_replaced(turn)
+    return :saved
+  }
+
+  mark = Memory.note(turn, book, bookmark) else fail Goodbye.replaced
+  save_marks([mark]) catch e {
+    Log.line("can't save a place: {e}")
+    return :unsaved
+  }
+
+  :saved
 }
 
 // A write that's under way, or that failed and may yet replace the bookmark, has a mark in Memory.

@@ -69,6 +69,12 @@ fn parse_size(text: Str) -> Size? { Size.of(try text.parse_digits(10)) }
 
 // ## To the display
 
+// Why the server ends a connection. Code that finds a reason fails with it, and talk.stet says it.
+pub type Goodbye = bad | denied | busy | replaced | idle | stopping
+
+// Whether the reader's place is known to be on the disk.
+pub type Safety = saved | unsaved
+
 // Why a line isn't there. The display shows a row of these dots, so that the reader can't take the
 // gap for blank space.
 pub table Gap | dots: u8 {

@@ -9,7 +9,7 @@ import ./jumps { Jump }
 import ./layout { Layout, Width }
 import ./library { Library }
 import ./places
-import ./protocol { Action, Notice, Open, Report, Request }
+import ./protocol { Action, Notice, Open, Report, Request, Safety }
 import ./state { Turn }
 import ./stock { Capacity }
 import ./view { Outcome, View }
@@ -33,9 +33,6 @@ pub type Session {
   }
 
 pub fn Session.new(turn: Turn, books: Library) -> Session { Session { turn, books } }
-
-// The reader has signed in on another display.
-pub data Replaced {}
 
 // Why a book wasn't opened. The display is sent REFUSED and this name, and keeps the view it had.
 type Refusal = book | width | slots | place | narrow | busy
@@ -116,7 +113,7 @@ fn Session.open(edit self, edit connection: listener.Connection, open: Open) {
   }
 
   // What's saved is the place that's shown, and it's saved before the display is told so.
-  claim before at_text(shown, is_saved) { is_stored(old @turn, open.book, shown, is_saved) }
+  claim before at_text(shown, safety) { is_stored(old @turn, open.book, shown, safety) }
   claim if succeeds and @view is some(opened) {
     any at_text(shown, _) returned _ { shown.position == opened.position }
   }
@@ -147,8 +144,8 @@ fn Session.open(edit self, edit connection: listener.Connection, open: Open) {
   // Opening a changed book doesn't replace its bookmark, in case the change is a mistake.
   // It's saved even then, since it may not have reached the disk.
   kept = if open.place is none and latest is some(mark) { copy mark } else { Bookmark.of(opened) }
-  is_saved = save(edit connection, @turn, open.book, kept)
-  connection.send(at_text(opened, is_saved))
+  safety = save(edit connection, @turn, open.book, kept)
+  connection.send(at_text(opened, safety))
   connection.send(restock_text(edit opened))
   @view = opened
   @book_name = open.book
@@ -184,7 +181,7 @@ fn Session.act(edit self, edit connection: listener.Connection, view_id: Int, ac
   }
 
   // Whenever the place or the trail changes, it's saved, and then the display is told.
-  claim before at_text(shown, is_saved) { is_stored(old @turn, old @book_name, shown, is_saved) }
+  claim before at_text(shown, safety) { is_stored(old @turn, old @book_name, shown, safety) }
   claim if succeeds and not is_unmoved(old @view, @view) {
     any at_text(shown, _) returned _ {
       shown.position == @view?.position and shown.trail == @view?.trail
@@ -216,8 +213,8 @@ fn Session.act(edit self, edit connection: listener.Connection, view_id: Int, ac
   connection.send(restock_text(edit current))
   if outcome is :arrived {
     kept = @bookmark else panic("an open book has one")
-    is_saved = save(edit connection, @turn, @book_name, kept)
-    connection.send(at_text(current, is_saved))
+    safety = save(edit connection, @turn, @book_name, kept)
+    connection.send(at_text(current, safety))
   }
 }
 
@@ -268,43 +265,34 @@ fn search(turn: Turn, current: View, jump: Jump) -> Size? {
   if jump is :skip(_, :paragraph) | :back(_) { return current.destination(jump) }
 
   if cores.compute(() => current.destination(jump)) is some(found) { return found }
-  if not places.is_latest(turn) { fail Replaced {} }
+  places.fail_if_replaced(turn)
 
   // If no helper will take it, it's done here after all, since NONE would be untrue.
   current.destination(jump)
 }
 
 // The store was last asked to keep a bookmark that opens this book at the view's very cell and with
-// its trail, and `is_saved` is whether it did.
-spec fn is_stored(turn: Turn, book_name: Str, shown: View, is_saved: Bool) -> Bool {
+// its trail, and `safety` says whether it did.
+spec fn is_stored(turn: Turn, book_name: Str, shown: View, safety: Safety) -> Bool {
   last save(_, by, name, kept) returned answer
     and by == turn
     and name == book_name
     and bookmark.position_in(shown.layout.book, kept) == shown.position
     and bookmark.trail_in(shown.layout.book, kept) == shown.trail
-    and is_saved == answer
+    and safety == answer
 }
 
-// Returns whether the place is known to be on the disk. A failing disk doesn't stop the reader.
 fn save(
   edit connection: listener.Connection,
   turn: Turn,
   book_name: Str,
   latest: Bookmark,
-) -> Bool {
+) -> Safety {
   claim before places.save(by, name, kept) { by == turn and name == book_name and kept == latest }
-  claim if succeeds {
-    if result { places.save returned true } else { places.save failed _ }
-  }
+  claim if succeeds { places.save returned result }
 
   connection.flush()  // Lines don't wait for the disk.
-  is_latest_turn = places.save(turn, book_name, latest) catch e {
-    Log.line("can't save a place: {e}")
-    return false
-  }
-
-  if not is_latest_turn { fail Replaced {} }
-  true
+  places.save(turn, book_name, latest)
 }
 
 fn restock_text(edit current: View) -> Text {
@@ -316,11 +304,10 @@ fn notices_text(current: View, notices: [Notice]) -> Text {
   notices.map(notice => protocol.notice_text(current.id, current.layout.width, notice)).join("")
 }
 
-fn at_text(current: View, is_saved: Bool) -> Text {
-  claim result.ends_with(if is_saved { " saved\n" } else { " unsaved\n" })
+fn at_text(current: View, safety: Safety) -> Text {
+  claim result.ends_with(if safety is :saved { " saved\n" } else { " unsaved\n" })
 
   column = current.layout.column_of(current.position)
   place = protocol.place_text(current.layout.book.place_at(current.position))
-  safety = if is_saved { "saved" } else { "unsaved" }
-  "AT {current.id} {current.stock.reading} {column} {place} {safety}\n"
+  "AT {current.id} {current.stock.reading} {column} {place} {safety.name}\n"
 }

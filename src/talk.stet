@@ -6,8 +6,8 @@ import server/config
 import server/listener
 import ./library { Library }
 import ./places
-import ./protocol
-import ./session { Replaced, Session }
+import ./protocol { Goodbye, Request }
+import ./session { Session }
 import ./state { Turn }
 
 const max_line_size = 512
@@ -25,9 +25,6 @@ pub const options: listener.Options = listener.Options {
   files_per_connection: 0,
   memory_per_connection: 4 << 20,  // enough for the lines of a very long novel
 }
-
-// Why the server ends a connection. The display is sent BYE and this name.
-type Goodbye = bad | denied | busy | replaced | idle | stopping
 
 pub fn handle_connection(
   edit connection: listener.Connection,
@@ -54,7 +51,7 @@ pub fn handle_connection(
   // within `goodbye_time`.
   tasks.cancel_when(
     () => converse(edit connection, turn, books) catch Goodbye(reason) {
-      hang_up(edit connection, if places.is_latest(turn) { reason } else { :replaced })
+      hang_up(edit connection, reason)
     },
     () => {
       _ = turn.end().wait_until(forever, () => not places.is_latest(turn))
@@ -85,18 +82,25 @@ fn converse(edit connection: listener.Connection, turn: Turn, books: Library) {
   connection.send("WELCOME {turn.reader}\n")
   var answering = Session(turn, books)
   loop {
-    line = next_line_in(edit connection, turn) catch :too_long { fail Goodbye.bad }
-    if not places.is_latest(turn) { fail Goodbye.replaced }
-    text = (line else continue).utf8() else fail Goodbye.bad
-    request = protocol.parse(text) else fail Goodbye.bad
-    answering.answer(edit connection, request) catch Replaced(_) { fail Goodbye.replaced }
+    request = next_request(edit connection, turn)
+    answering.answer(edit connection, request)
   }
 }
 
-// Returns none if the turn is over, so that a silent display is told at once.
-fn next_line_in(edit connection: listener.Connection, turn: Turn) -> List<u8>? {
+// A display that has been replaced is told so at once, even if it's silent or has sent nonsense.
+fn next_request(edit connection: listener.Connection, turn: Turn) -> Request {
   connection.mark_idle()  // A shutdown doesn't wait for a connection that is between requests.
-  connection.read_line_or(max_line_size, turn.end(), () => not places.is_latest(turn))
+  line = connection.read_line_or(
+    max_line_size,
+    turn.end(),
+    () => not places.is_latest(turn),
+  ) catch :too_long {
+    none
+  }
+
+  places.fail_if_replaced(turn)
+  text = line?.utf8() else fail Goodbye.bad
+  protocol.parse(text) else fail Goodbye.bad
 }
 
 fn sign_in(edit connection: listener.Connection, readers: config.Tokens) -> Turn {
