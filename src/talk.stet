@@ -1,9 +1,17 @@
 // Handles one display's connection: it signs the reader in, and then answers each line.
+//
+// A connection gets its goodbye in one of four ways:
+// 1. `sign_in` fails with `bad`, `denied` or `busy`, and `handle_connection` says that.
+// 2. Reading or answering a request fails with `bad` or `replaced`, and `converse` says that.
+// 3. A replaced display's conversation is cut off first, by `parting_time` running out or for a
+//    reason of the listener's. `hang_up_late` then tries briefly to say `replaced`.
+// 4. Otherwise the listener ends it, and `send_goodbye` says `busy`, `idle`, `stopping`, `bad` or
+//    nothing. Running out of memory always ends this way, even for a replaced display.
 import net
 import tasks
 import server/auth_throttle
 import server/config
-import server/listener
+import server/listener { EndReason }
 import ./library { Library }
 import ./places
 import ./protocol { Goodbye, Request }
@@ -49,34 +57,30 @@ pub fn handle_connection(
 
   // A display that reads nothing can hold up any write, so each happens inside this, or
   // within `goodbye_time`.
-  tasks.cancel_when(
-    () => converse(edit connection, turn, books) catch Goodbye(reason) {
-      hang_up(edit connection, reason)
-    },
-    () => {
-      _ = turn.end().wait_until(forever, () => not places.is_latest(turn))
-      _ = tasks.sleep(parting_time)
-    },
-  ) catch reason {
-    if reason is :closed or places.is_latest(turn) { fail reason }
+  ending =
+    tasks.cancel_when(() => converse(edit connection, turn, books), () => wait_until_overdue(turn))
 
-    // The listener doesn't know that it was replaced, and would take that cancel for a shutdown.
-    tasks.limit_waits(goodbye_time, () => hang_up(edit connection, :replaced)) catch ending {
-      fail if ending is :closed { ending } else { listener.EndReason.aborted }
+  if ending is :closed or places.is_latest(turn) { fail ending }
+  fail hang_up_late(edit connection)
+}
+
+// Returns once the display has been replaced, and has had its time to take its last replies.
+fn wait_until_overdue(turn: Turn) {
+  _ = turn.end().wait_until(forever, () => not places.is_latest(turn))
+  _ = tasks.sleep(parting_time)
+}
+
+// Returns how the conversation ended, which is `:closed` if the display was given its goodbye.
+fn converse(edit connection: listener.Connection, turn: Turn, books: Library) -> EndReason {
+  answer_requests(edit connection, turn, books) catch e {
+    match e {
+      Goodbye(reason) => hang_up(edit connection, reason)
+      EndReason(ending) => ending
     }
   }
 }
 
-// If the handler just returned, the listener would keep the connection for as long as eight seconds
-// while the display was still sending.
-fn hang_up(edit connection: listener.Connection, reason: Goodbye) {
-  connection.send(goodbye_line(reason))
-  connection.flush()
-  connection.mark_idle()
-  fail listener.EndReason.closed
-}
-
-fn converse(edit connection: listener.Connection, turn: Turn, books: Library) {
+fn answer_requests(edit connection: listener.Connection, turn: Turn, books: Library) -> never {
   claim before places.save(by, _, _) { by == turn }
 
   connection.send("WELCOME {turn.reader}\n")
@@ -99,6 +103,8 @@ fn next_request(edit connection: listener.Connection, turn: Turn) -> Request {
   }
 
   places.fail_if_replaced(turn)
+
+  // The display is still the reader's, so it lacks a line only if that was too long.
   text = line?.utf8() else fail Goodbye.bad
   protocol.parse(text) else fail Goodbye.bad
 }
@@ -116,10 +122,27 @@ fn sign_in(edit connection: listener.Connection, readers: config.Tokens) -> Turn
   places.sign_in(reader)
 }
 
+// Returns `:closed`, or else what kept the goodbye from being sent. The handler has to fail with
+// that, since if it just returned, the listener would keep the connection for as long as eight
+// seconds while the display was still sending.
+fn hang_up(edit connection: listener.Connection, reason: Goodbye) -> EndReason {
+  connection.send(goodbye_line(reason)) catch ending { return ending }
+  connection.flush() catch ending { return ending }
+  connection.mark_idle()
+  :closed
+}
+
+// The listener doesn't know that the display was replaced, and would take the cancel for a
+// shutdown. So this returns only an ending that `send_goodbye` says nothing for.
+fn hang_up_late(edit connection: listener.Connection) -> EndReason {
+  ending = tasks.limit_waits(goodbye_time, () => hang_up(edit connection, :replaced))
+  if ending is :closed { :closed } else { :aborted }
+}
+
 fn goodbye_line(reason: Goodbye) -> Text { "BYE {reason.name}\n" }
 
 // The listener calls this whenever a connection ends, unless handle_connection returned normally.
-pub fn send_goodbye(socket: net.Conn, reason: listener.EndReason) {
+pub fn send_goodbye(socket: net.Conn, reason: EndReason) {
   // A display takes `stopping` as leave to reconnect, so only a server that's stopping says it.
   claim before goodbye_line(said) {
     said is not :stopping or listener.is_stopping() returned true
