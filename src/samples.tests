@@ -35,6 +35,10 @@ pub const tale = """
   cab.
   """
 
+// It has contractions, capitals, a number, and words that are too long for a narrow line.
+pub const mixed =
+  "The day of kindness.\n\nUnderstanding abracadabra, said Alice in 1865, but go on."
+
 // Every way to take `length` steps, each of which is one of these. A race's test loops over them
 // because generated steps would miss some, and `each` would set the test up anew for every one.
 pub fn every_sequence<T: Copy>(steps: [T], length: Size) -> List<List<T>> {

@@ -1,7 +1,7 @@
 // Where a book opens once its text or the table has been edited.
 import server/scenarios { close }
-import ../device { Model }
 import ../samples
+import ./driver { Model }
 import ./harness {
   read_to_word_15, reopen_after_saving, restart_with, settle, sign_in, with_server,
 }

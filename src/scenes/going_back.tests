@@ -1,7 +1,7 @@
 // The trail that jumps leave, and following it with BACK.
 import server/scenarios { close, kill, power_loss, set_disk_fault, start, wait }
-import ../device { Model }
 import ../samples
+import ./driver { Model }
 import ./harness {
   bo, open_on, open_tale, place_after, places_after, reopen_after_saving, send, settle, sign_in,
   with_server,
@@ -162,7 +162,7 @@ table Leap | verb: Str | object: Str | words: List<Int>   | is_recorded: Bool {
 type Outing =
   | leap(Leap, is_forward: Bool)
   | back(steps: Few)
-  | read(line: Few, column: device.Column)
+  | read(line: Few, column: driver.Column)
   | name_a_place(TaleWord, cell: Few)
   | pick_up(Model)
   | disk_fills

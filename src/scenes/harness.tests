@@ -2,7 +2,6 @@
 // plays displays on connections that it names.
 import io
 import server/scenarios { close, Reply, send_sigterm, start, write_bytes, write_bytes_until }
-import ../device
 import ../main
 import ../samples
 import ./replies { arrival, final_at }
@@ -36,7 +35,7 @@ pub fn with_server(scenario: fn()) {
       ("books/cabs.txt", "cab ".repeat(40)),
       ("books/dabs.txt", "dab ".repeat(40)),
       ("books/long.txt", "cab ".repeat(2_000)),
-      ("books/mixed.txt", device.text),
+      ("books/mixed.txt", samples.mixed),
       ("books/short.txt", "The end.\n\nA kindness."),
       ("books/ruled.txt", "{"-".repeat(70)}\n\nThe end."),
       ("books/tale.txt", samples.tale),

@@ -1,6 +1,6 @@
 // Two readers share a server, and neither can learn about the other or use up their room.
 import server/scenarios { start, write_bytes }
-import ../device { Model }
+import ./driver { Model }
 import ./harness { bo, exchange, Reader, settings, with_server }
 
 with scenarios
@@ -13,7 +13,7 @@ type Action =
   | open(Title, Model)
   | open_at(Title, FewWords)
   | read(view: FewWords, line: FewWords)
-  | jump(view: FewWords, jump: device.Jump)
+  | jump(view: FewWords, jump: driver.Jump)
 
 type Actions = List<(Reader, Action)> where it.size <= 24
 
@@ -66,7 +66,7 @@ test "nothing that bo is sent depends on ann when they take turns in the same bo
 }
 
 test "nothing that bo is sent depends on ann when they jump about in the same book" {
-  jumps = [device.Jump.find_next, :skip_on, :go_back, :go_back].map(jump => Action.jump(1, jump))
+  jumps = [driver.Jump.find_next, :skip_on, :go_back, :go_back].map(jump => Action.jump(1, jump))
   visit = [Action.open(:short, :small)] + jumps
   expect_ann_is_hidden(visit.flat_map(action => [(Reader.ann, action), (:bo, action)]))
 }

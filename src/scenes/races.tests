@@ -1,7 +1,7 @@
 // Messages that cross a move, a jump, a change of width or a reconnection.
 import server/scenarios
-import ../device { Device, Model, Step }
 import ../samples { every_sequence }
+import ./driver { Driver, Model, Step }
 import ./harness { ann, with_server }
 
 with scenarios
@@ -10,7 +10,7 @@ type Steps = List<Step> where it.size <= 40
 
 test "in any order of events, the reader keeps their place" (model: Model, steps: Steps) {
   with_server(() => {
-    var display = Device(ann, model)
+    var display = Driver(ann, model)
     for step in [Step.all_is_quiet] + steps + [:all_is_quiet] { display.step(step) }
   })
 }
@@ -21,7 +21,7 @@ test "the reader keeps their place in every short race with a change of view" {
   change = each(Step.resize(:tiny), Step.reconnect, Step.pick_up(:large))
   steps: List<Step> = [:back, :server_runs, :display_runs, :old_message_arrives]
   with_server(() => {
-    var display = Device(ann, :small)
+    var display = Driver(ann, :small)
     for race in every_sequence(steps, 3) {
       for step in [Step.resize(:small), :all_is_quiet, :jump(4, 3), :all_is_quiet, move] {
         display.step(step)
@@ -35,11 +35,11 @@ test "the reader keeps their place in every short race with a change of view" {
 
 test "the reader keeps their place in every short race with a jump" {
   set_time_limit(120s)
-  jump = each(device.Jump.skip_back, :find_next, :go_back)
+  jump = each(driver.Jump.skip_back, :find_next, :go_back)
   change = each(Step.forward, :ask_to(:find_nothing), :resize(:tiny), :reconnect)
   steps: List<Step> = [change, :server_runs, :display_runs]
   with_server(() => {
-    var display = Device(ann, :small)
+    var display = Driver(ann, :small)
     for race in every_sequence(steps, 4) {
       // Line 2 begins a paragraph. It's been recalled, and the display hasn't heard so yet.
       for step in [Step.resize(:small), :all_is_quiet, :jump(3, 0), :all_is_quiet, :forward] {
@@ -59,7 +59,7 @@ test "the reader keeps their place in every short race for the return line's slo
   change = each(Step.jump(0, 3), :ask_to(:go_back), :ask_to(:find_next), :line_is_damaged)
   steps: List<Step> = [change, :server_runs, :display_runs]
   with_server(() => {
-    var display = Device(ann, model)
+    var display = Driver(ann, model)
     for race in every_sequence(steps, 4) {
       // Line 0 is the return line, and the server has just heard that the reader wants a far one.
       for step in [Step.all_is_quiet, :jump(0, 3), :all_is_quiet, :ask_to(:find_next)] {
@@ -76,8 +76,8 @@ test "the reader keeps their place in every short race for the return line's slo
 
 test "a reader who moves to a gap before their jump is answered stays where they were" {
   with_server(() => {
-    var display = Device(ann, each(Model.tiny, :large))
-    for step in [Step.all_is_quiet, :ask_to(each(device.Jump.find_next, :skip_on)), :back] {
+    var display = Driver(ann, each(Model.tiny, :large))
+    for step in [Step.all_is_quiet, :ask_to(each(driver.Jump.find_next, :skip_on)), :back] {
       display.step(step)
     }
 
@@ -88,7 +88,7 @@ test "a reader who moves to a gap before their jump is answered stays where they
 
 test "a display that was put down with an unsaved move doesn't undo what was read on another" {
   with_server(() => {
-    var display = Device(ann, :small)
+    var display = Driver(ann, :small)
     for step in [Step.all_is_quiet, :forward, :pick_up(:large), :all_is_quiet] {
       display.step(step)
     }

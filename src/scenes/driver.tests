@@ -1,11 +1,10 @@
-// A display that follows README.md, for main.tests to run against the real server. Its messages
-// and the server's wait in queues, so they cross changes of width, reconnections and crashes.
+// A whole driver for a display, with each of the duties that README.md gives it, for races.tests to
+// run against the real server. Its messages and the server's wait in queues, so they cross changes
+// of width, reconnections and crashes.
 import server/scenarios { power_loss, start, write_bytes }
-import ./book { Book, Place }
-import ./samples
-import ./scenes/replies { parse_at, parse_int, parse_place }
-
-pub const text = "The day of kindness.\n\nUnderstanding abracadabra, said Alice in 1865, but go on."
+import ../book { Book, Place }
+import ../samples
+import ./replies { parse_at, parse_int, parse_place }
 
 pub table Model | width: Int | slots: Int {
   tiny          | 7          | 2
@@ -64,7 +63,7 @@ data Memory {
   link_number: Int = 0,
 }
 
-pub type Device {
+pub type Driver {
   hello: Text,
   book: Book,
   link: Link = Link { number: 0 },
@@ -98,13 +97,13 @@ pub type Device {
   returning: Memory? = none,   // It's kept from a reconnection until the server gives its place.
 }
 
-pub fn Device.new(hello: Str, model: Model) -> Device {
-  var device = Device { hello, book: samples.book_of(text) }
-  device.connect(Memory { model })
-  device
+pub fn Driver.new(hello: Str, model: Model) -> Driver {
+  var driver = Driver { hello, book: samples.book_of(samples.mixed) }
+  driver.connect(Memory { model })
+  driver
 }
 
-pub fn Device.step(edit self, step: Step) {
+pub fn Driver.step(edit self, step: Step) {
   match step {
     :forward => @go_to(@wanted + 1, none)
     :back => @go_to(@wanted - 1, none)
@@ -135,7 +134,7 @@ pub fn Device.step(edit self, step: Step) {
 
 // ## The reader
 
-fn Device.memory(self) -> Memory {
+fn Driver.memory(self) -> Memory {
   @returning else Memory {
     model: @model,
     finger: @finger,
@@ -145,13 +144,13 @@ fn Device.memory(self) -> Memory {
   }
 }
 
-fn Device.swap_displays(edit self) {
+fn Driver.swap_displays(edit self) {
   memory = @put_down.take() else return
   @put_down = @memory()
   @connect(memory)
 }
 
-fn Device.connect(edit self, memory: Memory) {
+fn Driver.connect(edit self, memory: Memory) {
   ended = replace(edit @link, Link { number: @link.number + 1, visited: memory.visited })
   if ended.number == @signed_in_link { @old_link = ended }
   if @signed_in_link == -1 { @old_link = none }
@@ -168,7 +167,7 @@ fn Device.connect(edit self, memory: Memory) {
 
 // Names the reader's place, if the server's is only an earlier one from this display. Returns
 // whether it did.
-fn Device.catch_up(edit self, memory: Memory, opened_at: Place) -> Bool {
+fn Driver.catch_up(edit self, memory: Memory, opened_at: Place) -> Bool {
   finger = memory.finger else panic("it had a place")
   if memory.trail.size > 1 and memory.trail.any(place => place.word == opened_at.word) {
     @finger = finger
@@ -187,13 +186,13 @@ fn Device.catch_up(edit self, memory: Memory, opened_at: Place) -> Bool {
 }
 
 // A move that's made after this is in a view that's ending, and doesn't count.
-fn Device.open(edit self, model: Model, place: Str) {
+fn Driver.open(edit self, model: Model, place: Str) {
   if @models_asked_for.is_empty() { @resume_at = @finger }
   @models_asked_for.push_back(model)
   @link.to_server.push_back("OPEN mixed {model.width} {model.slots}{place}")
 }
 
-fn Device.go_to(edit self, number: Int, column: Int?) {
+fn Driver.go_to(edit self, number: Int, column: Int?) {
   if @current is none { return }
   if @is_jumping and not @has_moved_on { @override_jump() }
   @has_moved_on = true
@@ -203,7 +202,7 @@ fn Device.go_to(edit self, number: Int, column: Int?) {
   @show_wanted_line()
 }
 
-fn Device.ask_to(edit self, jump: Jump) {
+fn Driver.ask_to(edit self, jump: Jump) {
   number = @current else return
   if @is_jumping or not @held.has(number) { return }
   @is_jumping = true
@@ -215,13 +214,13 @@ fn Device.ask_to(edit self, jump: Jump) {
 }
 
 // The jump may have moved the place already, and a READ that ends in a gap wouldn't move it back.
-fn Device.override_jump(edit self) {
+fn Driver.override_jump(edit self) {
   number = @current else panic("it had a line to jump from")
   column = @held.get(number)?.places.find_where(place => place == @finger) else panic("it's kept")
   @link.to_server.push_back("READ {@view} {number} {column}")
 }
 
-fn Device.show_wanted_line(edit self) {
+fn Driver.show_wanted_line(edit self) {
   if @current is none { return }
   line = @held.get(@wanted) else return
   if @wanted_column is some(column) {
@@ -233,7 +232,7 @@ fn Device.show_wanted_line(edit self) {
   @current = @wanted
 }
 
-fn Device.feel(edit self, place: Place) {
+fn Driver.feel(edit self, place: Place) {
   @finger = place
   if @trail.last() != place { @trail.push(place) }
   @link.visited.add(place.word)
@@ -241,7 +240,7 @@ fn Device.feel(edit self, place: Place) {
 
 // ## The server's end
 
-fn Device.run_server(edit self) {
+fn Driver.run_server(edit self) {
   message = @link.to_server.pop_front() else return
   replies = @deliver(@link, message)
   if message == @hello { @signed_in_link = @link.number }
@@ -249,7 +248,7 @@ fn Device.run_server(edit self) {
   for reply in replies[..replies.size - 1] { @link.to_display.push_back(reply) }
 }
 
-fn Device.deliver_old_message(edit self) {
+fn Driver.deliver_old_message(edit self) {
   edit link = @old_link else return
   message = link.to_server.pop_front() else return
   number = link.number
@@ -261,7 +260,7 @@ fn Device.deliver_old_message(edit self) {
 }
 
 // The PING marks the end of the replies, since some messages have none.
-fn Device.deliver(edit self, link: Link, message: Str) -> List<Text> {
+fn Driver.deliver(edit self, link: Link, message: Str) -> List<Text> {
   answer = write_bytes("link-{link.number}", "{message}\nPING\n", 10s).bytes().utf8_lossy()
   if answer.starts_with("FOUND") { @was_jump_last = true }
   if message.cut(' ').0 is "READ" | "OPEN" { @was_jump_last = false }
@@ -290,7 +289,7 @@ fn Device.deliver(edit self, link: Link, message: Str) -> List<Text> {
 }
 
 // Keeps `jumped_from` as the server's trail should be. No SKIP here is by chapters.
-fn Device.track_jumps(edit self, request: Str, reply: Str) {
+fn Driver.track_jumps(edit self, request: Str, reply: Str) {
   match (request, reply) {
     (_, "FOUND") => @awaited_jump = request
     (_, "NONE" | "OPENED") | ("READ", "AT" | "GAP") => @awaited_jump = none
@@ -305,7 +304,7 @@ fn Device.track_jumps(edit self, request: Str, reply: Str) {
 
 // ## The display's end
 
-fn Device.run_display(edit self, is_damaged: Bool) {
+fn Driver.run_display(edit self, is_damaged: Bool) {
   message = @link.to_display.pop_front() else return
   match message.words().list() {
     ["WELCOME", _] | ["REFUSED", "narrow"] | ["STALE", _] | ["GAP", _, _, _, _] => {}
@@ -378,7 +377,7 @@ fn Device.run_display(edit self, is_damaged: Bool) {
 }
 
 // Feels along a line, counting words by the blanks, and expects the book's cell at each place.
-fn Device.read_line(self, from: Place, to: Place, ending: Str, cells: Str) -> HeldLine {
+fn Driver.read_line(self, from: Place, to: Place, ending: Str, cells: Str) -> HeldLine {
   var places = List<Place>(), next = from
   for cell in (if ending == "split" { cells.trim_suffix("⠐") } else { cells }).chars {
     if cell == '\u{2800}' {
@@ -400,7 +399,7 @@ fn Device.read_line(self, from: Place, to: Place, ending: Str, cells: Str) -> He
 // Once nothing is on its way, the server has the reader's place, and the display is full of lines
 // that join up around it. With four slots it has the return line too, and only that may be apart
 // from the rest.
-fn Device.check_at_rest(edit self) {
+fn Driver.check_at_rest(edit self) {
   for _ in 0..10_000 {
     if @link.to_server.is_empty() and @link.to_display.is_empty() { break }
     @run_server()

@@ -1,5 +1,6 @@
-// Tests a view against a display that follows README.md, on a link that delays and damages lines.
-// The reader doesn't wait for the server, so their moves cross its messages.
+// Races one View, with no server around it, against a display that only holds lines and reads them.
+// The link delays and damages lines, and the reader doesn't wait, so their moves cross its
+// messages.
 import crc
 import ./balance { Habit }
 import ./layout
@@ -7,8 +8,6 @@ import ./protocol
 import ./samples { book_of, every_sequence }
 import ./trail { Trail }
 import ./view { View }
-
-const text = "The day of kindness.\n\nUnderstanding abracadabra, said Alice in 1865, but go on."
 
 data HeldLine { from: Text, to: Text }
 
@@ -22,7 +21,7 @@ type Link {
 }
 
 fn Link.new(slots: Int) -> Link {
-  wrapped = layout.wrap(Frozen.of(book_of(text)), 7)
+  wrapped = layout.wrap(Frozen.of(book_of(samples.mixed)), 7)
   var link = Link { server: View(1, wrapped, slots, 0, Habit {}, Trail {}) }
   link.restock()
   link
