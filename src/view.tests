@@ -39,7 +39,7 @@ test "the place within a line changes only when a finger marks another" {
   expect view.note(5, :read(1)) == :arrived and view.position == 31
 }
 
-test "a reader who jumps is told to wait, and keeps their line until the new one is confirmed" {
+test "a reader who asks for a far line is told to wait, and keeps their own until it's confirmed" {
   var view = view_at(33, 2)
   expect view.restocked() == "+5 +6"
   expect view.note(15, :read(4)) == :gap(:waiting)

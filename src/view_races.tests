@@ -98,12 +98,12 @@ fn Link.check_at_rest(self) {
 }
 
 type Slots = Int where 2 <= it <= 6
-type Jump = Int where -1 <= it <= 14
+type LineNumber = Int where -1 <= it <= 14
 
 type Step =
   | forward
   | back
-  | jump(Jump)
+  | read(LineNumber)
   | server_runs
   | display_runs
   | line_is_damaged
@@ -113,7 +113,7 @@ fn Link.step(edit self, step: Step) {
   match step {
     :forward => @go_to(@wanted + 1)
     :back => @go_to(@wanted - 1)
-    :jump(number) => @go_to(number)
+    :read(number) => @go_to(number)
     :server_runs => @run_server()
     :display_runs => @run_display()
     :line_is_damaged => @run_display(is_damaged: true)
@@ -137,7 +137,7 @@ test "the display ends up stocked around the reader in every short race with a r
   set_time_limit(120s)
   steps: List<Step> = [:forward, :back, :server_runs, :display_runs, :line_is_damaged]
   var ready = Link(each(2, 3))
-  for step in [Step.jump(5), :all_is_quiet, :forward, :server_runs] { ready.step(step) }
+  for step in [Step.read(5), :all_is_quiet, :forward, :server_runs] { ready.step(step) }
   for race in every_sequence(steps, 5) {
     var link = copy ready
     for step in race { link.step(step) }

@@ -104,7 +104,7 @@ fn line_number(text: Str) -> Int { text.to_int() else panic("not a number") }
 pub fn Display.reach(edit self, request: Str, place: Str) -> Duration {
   since = Clock.monotonic()
   @request(request)
-  if @place != place { panic("a jump went to {@place}") }
+  if @place != place { panic("a request led to {@place}") }
   Clock.monotonic() - since
 }
 

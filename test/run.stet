@@ -149,7 +149,7 @@ fn main() {
   })
 
   var places = List<Text>()
-  timed("the largest and smallest displays jump far into large books", () => {
+  timed("the largest and smallest displays ask for a line far into large books", () => {
     for (book, width, slots) in [("long", 255, 1_000), ("unbroken", 5, 2)] {
       socket = net.connect("127.0.0.1", port)
       var display = Display.open(socket, 0, book, width, slots)

@@ -28,7 +28,7 @@ pub table Jump  | request: Str {
 pub type Step =
   | forward
   | back
-  | jump(LineNumber, Column)
+  | read(LineNumber, Column)
   | touch(Column)
   | ask_to(Jump)
   | resize(Model)
@@ -58,7 +58,7 @@ data Link {
 data Memory {
   model: Model,
   finger: Place? = none,
-  trail: List<Place> = [],
+  since_saved: List<Place> = [],
   visited: Set<Size> = Set(),
   link_number: Int = 0,
 }
@@ -76,7 +76,7 @@ pub type Driver {
   was_jump_last: Bool = false,  // No READ or OPEN has come since a jump.
   unheard_jump: Place? = none,  // where a jump has arrived, until the display gets that AT
   awaited_jump: Text? = none,   // the verb of a jump that has been found, until it arrives
-  jumped_from: List<Place> = [],
+  trail: List<Place> = [],      // the places that jumps have left
   pub readonly server_place: Place = Place { word: 0, cell: 0 },
 
   // What the display knows.
@@ -88,13 +88,13 @@ pub type Driver {
   current: Int? = none,  // It's none until the view's first AT.
   wanted: Int = 0,
   wanted_column: Int? = none,
-  is_jumping: Bool = false,    // A jump hasn't been answered yet.
-  has_moved_on: Bool = false,  // The reader has moved since asking for it.
-  was_found: Bool = false,     // The display has followed its FOUND.
-  finger: Place? = none,       // where the reader is, going only by what they've felt
-  resume_at: Place? = none,    // where the views that were asked for have to open
-  trail: List<Place> = [],     // the last place that was called saved, and each move since
-  returning: Memory? = none,   // It's kept from a reconnection until the server gives its place.
+  is_jumping: Bool = false,       // A jump hasn't been answered yet.
+  has_moved_on: Bool = false,     // The reader has moved since asking for it.
+  was_found: Bool = false,        // The display has followed its FOUND.
+  finger: Place? = none,          // where the reader is, going only by what they've felt
+  resume_at: Place? = none,       // where the views that were asked for have to open
+  since_saved: List<Place> = [],  // the last place that was called saved, and each move since
+  returning: Memory? = none,      // It's kept from a reconnection until the server gives its place.
 }
 
 pub fn Driver.new(hello: Str, model: Model) -> Driver {
@@ -107,7 +107,7 @@ pub fn Driver.step(edit self, step: Step) {
   match step {
     :forward => @go_to(@wanted + 1, none)
     :back => @go_to(@wanted - 1, none)
-    :jump(number, column) => @go_to(number, column)
+    :read(number, column) => @go_to(number, column)
     :touch(column) => @go_to(@wanted, column)
     :ask_to(jump) => @ask_to(jump)
     :resize(model) => if not @is_jumping { @open(model, "") }
@@ -138,7 +138,7 @@ fn Driver.memory(self) -> Memory {
   @returning else Memory {
     model: @model,
     finger: @finger,
-    trail: @trail,
+    since_saved: @since_saved,
     visited: @link.visited,
     link_number: @link.number,
   }
@@ -159,7 +159,7 @@ fn Driver.connect(edit self, memory: Memory) {
   @is_jumping = false
   @current = none
   @finger = none
-  @trail.clear()
+  @since_saved.clear()
   @returning = if memory.finger is none { none } else { memory }
   @link.to_server.push_back(@hello)
   @open(memory.model, "")
@@ -169,9 +169,9 @@ fn Driver.connect(edit self, memory: Memory) {
 // whether it did.
 fn Driver.catch_up(edit self, memory: Memory, opened_at: Place) -> Bool {
   finger = memory.finger else panic("it had a place")
-  if memory.trail.size > 1 and memory.trail.any(place => place.word == opened_at.word) {
+  if memory.since_saved.size > 1 and memory.since_saved.any(place => place.word == opened_at.word) {
     @finger = finger
-    @trail = memory.trail
+    @since_saved = memory.since_saved
     @open(@model, " {finger.word}.{finger.cell}")
     return true
   }
@@ -234,7 +234,7 @@ fn Driver.show_wanted_line(edit self) {
 
 fn Driver.feel(edit self, place: Place) {
   @finger = place
-  if @trail.last() != place { @trail.push(place) }
+  if @since_saved.last() != place { @since_saved.push(place) }
   @link.visited.add(place.word)
 }
 
@@ -288,15 +288,15 @@ fn Driver.deliver(edit self, link: Link, message: Str) -> List<Text> {
   answer.lines().map(reply => copy reply)
 }
 
-// Keeps `jumped_from` as the server's trail should be. No SKIP here is by chapters.
+// Keeps `trail` as the server's should be. No SKIP here is by chapters.
 fn Driver.track_jumps(edit self, request: Str, reply: Str) {
   match (request, reply) {
     (_, "FOUND") => @awaited_jump = request
     (_, "NONE" | "OPENED") | ("READ", "AT" | "GAP") => @awaited_jump = none
     (_, "AT") => {
       jump = @awaited_jump.take()
-      if jump == "FIND" { @jumped_from.push(@server_place) }
-      if jump == "BACK" { _ = @jumped_from.pop() }
+      if jump == "FIND" { @trail.push(@server_place) }
+      if jump == "BACK" { _ = @trail.pop() }
     }
     else => {}
   }
@@ -338,13 +338,13 @@ fn Driver.run_display(edit self, is_damaged: Bool) {
       }
 
       // The reader may have moved on before a jump was answered, and never felt where it went.
-      if @current is not none and not @trail.has(parse_place(place)) {
-        @trail.insert(0, parse_place(place))
+      if @current is not none and not @since_saved.has(parse_place(place)) {
+        @since_saved.insert(0, parse_place(place))
         @link.visited.add(parse_place(place).word)
       }
 
       if @current is not none and @unheard_jump == parse_place(place) { @unheard_jump = none }
-      @trail.remove_range(0, @trail.find(parse_place(place)) else 0)
+      @since_saved.remove_range(0, @since_saved.find(parse_place(place)) else 0)
       if @current is not none { return }
       if @returning is not none and not @models_asked_for.is_empty() { return }
       if @returning.take() is some(memory) and @catch_up(memory, parse_place(place)) { return }
@@ -413,7 +413,7 @@ fn Driver.check_at_rest(edit self) {
 
   var numbers = @held.keys().sorted()
   expect numbers.size == min(@model.slots, @line_count)
-  if @model.slots >= 4 and @jumped_from.last() is some(left) {
+  if @model.slots >= 4 and @trail.last() is some(left) {
     at = numbers.find_where(number => @held.get(number)?.places.has(left) == true)
       else panic("the return line isn't held")
     is_apart = [numbers[at] - 1, numbers[at] + 1].all(number => not @held.has(number))

@@ -17,13 +17,13 @@ test "in any order of events, the reader keeps their place" (model: Model, steps
 
 test "the reader keeps their place in every short race with a change of view" {
   set_time_limit(120s)
-  move = each(Step.forward, Step.jump(9, 4))
+  move = each(Step.forward, Step.read(9, 4))
   change = each(Step.resize(:tiny), Step.reconnect, Step.pick_up(:large))
   steps: List<Step> = [:back, :server_runs, :display_runs, :old_message_arrives]
   with_server(() => {
     var display = Driver(ann, :small)
     for race in every_sequence(steps, 3) {
-      for step in [Step.resize(:small), :all_is_quiet, :jump(4, 3), :all_is_quiet, move] {
+      for step in [Step.resize(:small), :all_is_quiet, :read(4, 3), :all_is_quiet, move] {
         display.step(step)
       }
 
@@ -42,7 +42,7 @@ test "the reader keeps their place in every short race with a jump" {
     var display = Driver(ann, :small)
     for race in every_sequence(steps, 4) {
       // Line 2 begins a paragraph. It's been recalled, and the display hasn't heard so yet.
-      for step in [Step.resize(:small), :all_is_quiet, :jump(3, 0), :all_is_quiet, :forward] {
+      for step in [Step.resize(:small), :all_is_quiet, :read(3, 0), :all_is_quiet, :forward] {
         display.step(step)
       }
 
@@ -56,17 +56,17 @@ test "the reader keeps their place in every short race with a jump" {
 test "the reader keeps their place in every short race for the return line's slot" {
   set_time_limit(120s)
   model = each(Model.tiny, :small, :tall)
-  change = each(Step.jump(0, 3), :ask_to(:go_back), :ask_to(:find_next), :line_is_damaged)
+  change = each(Step.read(0, 3), :ask_to(:go_back), :ask_to(:find_next), :line_is_damaged)
   steps: List<Step> = [change, :server_runs, :display_runs]
   with_server(() => {
     var display = Driver(ann, model)
     for race in every_sequence(steps, 4) {
       // Line 0 is the return line, and the server has just heard that the reader wants a far one.
-      for step in [Step.all_is_quiet, :jump(0, 3), :all_is_quiet, :ask_to(:find_next)] {
+      for step in [Step.all_is_quiet, :read(0, 3), :all_is_quiet, :ask_to(:find_next)] {
         display.step(step)
       }
 
-      for step in [Step.all_is_quiet, :jump(9, 0), :server_runs] { display.step(step) }
+      for step in [Step.all_is_quiet, :read(9, 0), :server_runs] { display.step(step) }
       for step in race { display.step(step) }
     }
 
@@ -93,7 +93,7 @@ test "a display that was put down with an unsaved move doesn't undo what was rea
       display.step(step)
     }
 
-    for step in [Step.jump(4, 0), :all_is_quiet] { display.step(step) }
+    for step in [Step.read(4, 0), :all_is_quiet] { display.step(step) }
     reached = display.server_place
     for step in [Step.swap_displays, :all_is_quiet] { display.step(step) }
     expect display.server_place == reached
