@@ -4,7 +4,7 @@
 import server/scenarios { power_loss, start, write_bytes }
 import ../book { Book, Place }
 import ../samples
-import ./replies { parse_at, parse_int, parse_place }
+import ./replies { At, parse_at, parse_int, parse_place }
 
 pub table Model | width: Int | slots: Int {
   tiny          | 7          | 2
@@ -165,26 +165,6 @@ fn Driver.connect(edit self, memory: Memory) {
   @open(memory.model, "")
 }
 
-// Names the reader's place, if the server's is only an earlier one from this display. Returns
-// whether it did.
-fn Driver.catch_up(edit self, memory: Memory, opened_at: Place) -> Bool {
-  finger = memory.finger else panic("it had a place")
-  if memory.since_saved.size > 1 and memory.since_saved.any(place => place.word == opened_at.word) {
-    @finger = finger
-    @since_saved = memory.since_saved
-    @open(@model, " {finger.word}.{finger.cell}")
-    return true
-  }
-
-  // No move is lost, unless the reader has since moved on another display. A jump whose AT was lost
-  // looks just like that, and leaves them where it went.
-  if @last_link_to_move <= memory.link_number {
-    expect opened_at == finger or opened_at == @unheard_jump
-  }
-
-  false
-}
-
 // A move that's made after this is in a view that's ending, and doesn't count.
 fn Driver.open(edit self, model: Model, place: Str) {
   if @models_asked_for.is_empty() { @resume_at = @finger }
@@ -327,33 +307,7 @@ fn Driver.run_display(edit self, is_damaged: Bool) {
       @current = none
       @finger = @resume_at
     }
-    ["AT", _, number, column, place, _] => {
-      // A jump never arrives at a line that the display has dropped.
-      if @was_found and not @has_moved_on and @wanted == parse_int(number) {
-        expect @held.has(@wanted)
-      }
-
-      if @held.get(parse_int(number)) is some(line) {
-        expect line.places.get(parse_int(column)) == parse_place(place)
-      }
-
-      // The reader may have moved on before a jump was answered, and never felt where it went.
-      if @current is not none and not @since_saved.has(parse_place(place)) {
-        @since_saved.insert(0, parse_place(place))
-        @link.visited.add(parse_place(place).word)
-      }
-
-      if @current is not none and @unheard_jump == parse_place(place) { @unheard_jump = none }
-      @since_saved.remove_range(0, @since_saved.find(parse_place(place)) else 0)
-      if @current is not none { return }
-      if @returning is not none and not @models_asked_for.is_empty() { return }
-      if @returning.take() is some(memory) and @catch_up(memory, parse_place(place)) { return }
-      if @finger is some(finger) { expect parse_place(place) == finger }
-      @feel(parse_place(place))
-      @wanted = parse_int(number)
-      @wanted_column = none
-      @current = @wanted
-    }
+    ["AT", ..] => @hear_at(parse_at(message) else panic("the server said {message}"))
     ["LINE", view, number, from, to, ending, cells, check] => {
       expect parse_int(view) == @view
       if is_damaged {
@@ -374,6 +328,70 @@ fn Driver.run_display(edit self, is_damaged: Bool) {
     }
     else => panic("the server said {message}")
   }
+}
+
+fn Driver.hear_at(edit self, at: At) {
+  @check_against_held_lines(at)
+  place = parse_place(at.place)
+  @since_saved.remove_range(0, @since_saved.find(place) else 0)
+
+  // A view's first AT says where it opened. A display that has reconnected goes by the last view
+  // that it asked for.
+  if @current is not none {
+    @note_arrival(place)
+  } else if @returning is none {
+    @start_reading(at)
+  } else if @models_asked_for.is_empty() {
+    @catch_up(at)
+  }
+}
+
+fn Driver.check_against_held_lines(self, at: At) {
+  // A jump never arrives at a line that the display has dropped.
+  if @was_found and not @has_moved_on and @wanted == at.line { expect @held.has(@wanted) }
+
+  if @held.get(at.line) is some(line) { expect line.places.get(at.column) == parse_place(at.place) }
+}
+
+fn Driver.note_arrival(edit self, place: Place) {
+  // The reader may have moved on before a jump was answered, and never felt where it went.
+  if not @since_saved.has(place) {
+    @since_saved.insert(0, place)
+    @link.visited.add(place.word)
+  }
+
+  if @unheard_jump == place { @unheard_jump = none }
+}
+
+// Names the reader's place, if the server's is only an earlier one from this display. Otherwise
+// they read on from where the book opened.
+fn Driver.catch_up(edit self, at: At) {
+  memory = @returning.take() else panic("it has reconnected")
+  finger = memory.finger else panic("it had a place")
+  opened_at = parse_place(at.place)
+  if memory.since_saved.size > 1 and memory.since_saved.any(place => place.word == opened_at.word) {
+    @finger = finger
+    @since_saved = memory.since_saved
+    @open(@model, " {finger.word}.{finger.cell}")
+    return
+  }
+
+  // No move is lost, unless the reader has since moved on another display. A jump whose AT was lost
+  // looks just like that, and leaves them where it went.
+  if @last_link_to_move <= memory.link_number {
+    expect opened_at == finger or opened_at == @unheard_jump
+  }
+
+  @start_reading(at)
+}
+
+fn Driver.start_reading(edit self, at: At) {
+  place = parse_place(at.place)
+  if @finger is some(finger) { expect place == finger }
+  @feel(place)
+  @wanted = at.line
+  @wanted_column = none
+  @current = at.line
 }
 
 // Feels along a line, counting words by the blanks, and expects the book's cell at each place.
