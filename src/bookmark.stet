@@ -3,6 +3,7 @@ import ./balance { Habit }
 import ./book { Book, Place }
 import ./jumps { Jump }
 import ./layout { Layout }
+import ./protocol { Status }
 import ./stock { Capacity }
 import ./trail { Trail }
 import ./view { View }
@@ -18,9 +19,6 @@ pub fn Bookmark.of(current: View) -> Bookmark {
     trail: current.trail,
   }
 }
-
-// `changed` means that the book's text isn't what it was, so the place may be another word.
-pub type Status = new | resumed | changed
 
 pub fn status(book: Book, bookmark: Bookmark?) -> Status {
   saved = bookmark else return :new

@@ -17,6 +17,9 @@ pub type Action = report(number: Int, report: Report) | jump(Jump)
 
 pub type Request = ping | open(Open) | in_view(view: Int, action: Action)
 
+// A display's first line has to be a HELLO, and no later one may be.
+pub fn token_in(hello: Str) -> Str? { hello.strip_prefix("HELLO ") }
+
 pub fn parse(line: Str) -> Request? {
   fields = line.words().list()
   match fields {
@@ -67,13 +70,43 @@ fn parse_place(text: Str) -> Place? {
 
 fn parse_size(text: Str) -> Size? { Size.of(try text.parse_digits(10)) }
 
-// ## To the display
+// ## To the display, about its connection
+
+pub fn welcome_text(reader: Str) -> Text { "WELCOME {reader}\n" }
+
+pub const pong_text = "PONG\n"
 
 // Why the server ends a connection. Code that finds a reason fails with it, and talk.stet says it.
 pub type Goodbye = bad | denied | busy | replaced | idle | stopping
 
+pub fn goodbye_text(reason: Goodbye) -> Text { "BYE {reason.name}\n" }
+
+// ## To the display, about its view
+
+// `changed` means that the book's text isn't what it was, so the place may be another word.
+pub type Status = new | resumed | changed
+
+pub fn opened_text(view: Int, line_count: Size, status: Status) -> Text {
+  "OPENED {view} {line_count} {status.name}\n"
+}
+
+// Why a book wasn't opened. The display keeps the view that it had.
+pub type Refusal = book | width | slots | place | narrow | busy
+
+pub fn refused_text(reason: Refusal) -> Text { "REFUSED {reason.name}\n" }
+
+pub fn stale_text(view: Int) -> Text { "STALE {view}\n" }
+
 // Whether the reader's place is known to be on the disk.
 pub type Safety = saved | unsaved
+
+pub fn at_text(view: Int, line: Size, column: Size, place: Place, safety: Safety) -> Text {
+  claim result.ends_with(if safety is :saved { " saved\n" } else { " unsaved\n" })
+
+  "AT {view} {line} {column} {place_text(place)} {safety.name}\n"
+}
+
+// ## To the display, about its lines
 
 // Why a line isn't there. The display shows a row of these dots, so that the reader can't take the
 // gap for blank space.
@@ -136,7 +169,7 @@ fn checked_text(view: Int, number: Size, line: Line) -> Text {
   "LINE {view} {number} {span} {line.ending.name} {braille_text(line.dots)}"
 }
 
-pub fn place_text(place: Place) -> Text { "{place.word}.{place.cell}" }
+fn place_text(place: Place) -> Text { "{place.word}.{place.cell}" }
 
 // Unicode has a character for each pattern of dots, including the blank.
 fn braille_text(cells: [u8]) -> Text {

@@ -9,7 +9,7 @@ import ./jumps { Jump }
 import ./layout { Layout, Width }
 import ./library { Library }
 import ./places
-import ./protocol { Action, Notice, Open, Report, Request, Safety }
+import ./protocol { Action, Notice, Open, Refusal, Report, Request, Safety }
 import ./state { Turn }
 import ./stock { Capacity }
 import ./view { Outcome, View }
@@ -34,21 +34,19 @@ pub type Session {
 
 pub fn Session.new(turn: Turn, books: Library) -> Session { Session { turn, books } }
 
-// Why a book wasn't opened. The display is sent REFUSED and this name, and keeps the view it had.
-type Refusal = book | width | slots | place | narrow | busy
-
 pub fn Session.answer(edit self, edit connection: listener.Connection, request: Request) {
   claim @turn == old @turn
 
   // Each of these two has claims about what it saves and tells, and nothing gets round them.
   claim never uses places.save except [Session.open, Session.act]
   claim never uses at_text except [Session.open, Session.act]
+  claim never uses protocol.at_text except [at_text]
   claim places.save.calls.size <= 1
 
   match request {
-    :ping => connection.send("PONG\n")
+    :ping => connection.send(protocol.pong_text)
     :open(open) => @open(edit connection, open) catch Refusal(reason) {
-      connection.send("REFUSED {reason.name}\n")
+      connection.send(protocol.refused_text(reason))
     }
     :in_view(view_id, action) => @act(edit connection, view_id, action)
   }
@@ -139,7 +137,7 @@ fn Session.open(edit self, edit connection: listener.Connection, open: Open) {
   trail = bookmark.trail_in(book, latest)
   var opened = View(id, wrap(book, width), capacity, position, habit, trail)
   status = bookmark.status(book, latest)
-  connection.send("OPENED {id} {opened.layout.line_count()} {status.name}\n")
+  connection.send(protocol.opened_text(id, opened.layout.line_count(), status))
 
   // Opening a changed book doesn't replace its bookmark, in case the change is a mistake.
   // It's saved even then, since it may not have reached the disk.
@@ -193,7 +191,7 @@ fn Session.act(edit self, edit connection: listener.Connection, view_id: Int, ac
     follow_jump(_, jump, _) returned _
   }
 
-  if @view?.id != view_id { return connection.send("STALE {view_id}\n") }
+  if @view?.id != view_id { return connection.send(protocol.stale_text(view_id)) }
   edit current = @view else panic("it has an id")
   position_before = current.position
   trail_before = current.trail
@@ -308,6 +306,6 @@ fn at_text(current: View, safety: Safety) -> Text {
   claim result.ends_with(if safety is :saved { " saved\n" } else { " unsaved\n" })
 
   column = current.layout.column_of(current.position)
-  place = protocol.place_text(current.layout.book.place_at(current.position))
-  "AT {current.id} {current.stock.reading} {column} {place} {safety.name}\n"
+  place = current.layout.book.place_at(current.position)
+  protocol.at_text(current.id, current.stock.reading, column, place, safety)
 }

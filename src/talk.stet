@@ -52,7 +52,7 @@ pub fn handle_connection(
   claim before places.is_latest(turn) { places.sign_in returned turn }
 
   turn = sign_in(edit connection, readers) catch Goodbye(reason) {
-    return connection.send(goodbye_line(reason))
+    return connection.send(protocol.goodbye_text(reason))
   }
 
   // A display that reads nothing can hold up any write, so each happens inside this, or
@@ -83,7 +83,7 @@ fn converse(edit connection: listener.Connection, turn: Turn, books: Library) ->
 fn answer_requests(edit connection: listener.Connection, turn: Turn, books: Library) -> never {
   claim before places.save(by, _, _) { by == turn }
 
-  connection.send("WELCOME {turn.reader}\n")
+  connection.send(protocol.welcome_text(turn.reader))
   var answering = Session(turn, books)
   loop {
     request = next_request(edit connection, turn)
@@ -112,7 +112,7 @@ fn next_request(edit connection: listener.Connection, turn: Turn) -> Request {
 fn sign_in(edit connection: listener.Connection, readers: config.Tokens) -> Turn {
   connection.mark_idle()
   line = connection.read_line(max_line_size).into_text() else fail Goodbye.bad
-  token = line.strip_prefix("HELLO ") else fail Goodbye.bad
+  token = protocol.token_in(line) else fail Goodbye.bad
   reader = match auth_throttle.verify_token_text(connection.socket, token, readers) {
     :valid(name) => name
     :invalid => fail Goodbye.denied
@@ -126,7 +126,7 @@ fn sign_in(edit connection: listener.Connection, readers: config.Tokens) -> Turn
 // that, since if it just returned, the listener would keep the connection for as long as eight
 // seconds while the display was still sending.
 fn hang_up(edit connection: listener.Connection, reason: Goodbye) -> EndReason {
-  connection.send(goodbye_line(reason)) catch ending { return ending }
+  connection.send(protocol.goodbye_text(reason)) catch ending { return ending }
   connection.flush() catch ending { return ending }
   connection.mark_idle()
   :closed
@@ -139,12 +139,10 @@ fn hang_up_late(edit connection: listener.Connection) -> EndReason {
   if ending is :closed { :closed } else { :aborted }
 }
 
-fn goodbye_line(reason: Goodbye) -> Text { "BYE {reason.name}\n" }
-
 // The listener calls this whenever a connection ends, unless handle_connection returned normally.
 pub fn send_goodbye(socket: net.Conn, reason: EndReason) {
   // A display takes `stopping` as leave to reconnect, so only a server that's stopping says it.
-  claim before goodbye_line(said) {
+  claim before protocol.goodbye_text(said) {
     said is not :stopping or listener.is_stopping() returned true
   }
 
@@ -157,5 +155,5 @@ pub fn send_goodbye(socket: net.Conn, reason: EndReason) {
     :draining | :stopped(_) | :closed | :aborted => return
   }
 
-  _ = Net.write(socket, goodbye_line(goodbye))
+  _ = Net.write(socket, protocol.goodbye_text(goodbye))
 }
