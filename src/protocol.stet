@@ -114,13 +114,15 @@ pub table Gap | dots: u8 {
   waiting     | 0b111111
   start       | 0b001001
   end         | 0b100100
-  nowhere     | 0b010010  // A jump has nowhere to go. It has no line number, so it's sent as NONE.
 }
 
-// A book can have any run of signs, so it's the blanks that set a gap apart, as in _⠿⠿__⠿⠿_. No
+// NONE has a row like a gap's, made with these dots.
+const not_found_dots: u8 = 0b010010
+
+// A book can have any run of signs, so it's the blanks that set a signal apart, as in _⠿⠿__⠿⠿_. No
 // line begins with just one, or has two between its words.
-fn Gap.row(self, width: Width) -> List<u8> {
-  List.filled_by(width, column => if column % 4 is 1 | 2 { @dots } else { 0 })
+fn signal_row(dots: u8, width: Width) -> List<u8> {
+  List.filled_by(width, column => if column % 4 is 1 | 2 { dots } else { 0 })
 }
 
 // A display fills out a short line with blanks.
@@ -128,16 +130,31 @@ pub proof fn no_line_feels_like_a_gap(layout: Layout, number: Size, gap: Gap) {
   require number < layout.line_count()
 
   spec line = layout.line(number).dots
-  spec row = gap.row(layout.width)
+  spec row = signal_row(gap.dots, layout.width)
   claim any column in 0..layout.width { row[column] != (line.get(column) else 0) }
 
   // Nor does a gap feel like blank space, or like another kind of gap.
   claim any dots in row { dots != 0 }
-  claim every other: Gap { other == gap or other.row(layout.width) != row }
+  claim every other: Gap { other == gap or signal_row(other.dots, layout.width) != row }
 
   // The first line has an indent, so there's room for a row's first sign.
   prove layout.line(0).dots.size >= 3
   prove row[1] == gap.dots
+}
+
+pub proof fn no_line_feels_like_not_found(layout: Layout, number: Size) {
+  require number < layout.line_count()
+
+  spec line = layout.line(number).dots
+  spec row = signal_row(not_found_dots, layout.width)
+  claim any column in 0..layout.width { row[column] != (line.get(column) else 0) }
+
+  // Nor does NONE feel like blank space, or like any gap.
+  claim any dots in row { dots != 0 }
+  claim every gap: Gap { signal_row(gap.dots, layout.width) != row }
+
+  prove layout.line(0).dots.size >= 3
+  prove row[1] == not_found_dots
 }
 
 // What the server says about the lines of a view.
@@ -153,9 +170,10 @@ pub fn notice_text(view: Int, width: Width, notice: Notice) -> Text {
     :line(number, line) =>
       "{checked_text(view, number, line)} {check_of(view, number, line).hex(8)}\n"
     :drop(number) => "DROP {view} {number}\n"
-    :gap(number, gap) => "GAP {view} {number} {gap.name} {braille_text(gap.row(width))}\n"
+    :gap(number, gap) =>
+      "GAP {view} {number} {gap.name} {braille_text(signal_row(gap.dots, width))}\n"
     :found(number, column) => "FOUND {view} {number} {column}\n"
-    :not_found => "NONE {view} {braille_text(Gap.nowhere.row(width))}\n"
+    :not_found => "NONE {view} {braille_text(signal_row(not_found_dots, width))}\n"
   }
 }
 

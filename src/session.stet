@@ -246,7 +246,7 @@ fn follow_jump(edit current: View, jump: Jump, destination: Size?) -> (Outcome, 
 
   position = destination else {
     current.stop_waiting()
-    return (:gap(:nowhere), [:not_found])
+    return (:noted, [:not_found])
   }
 
   number = current.layout.line_at(position)
