@@ -14,22 +14,20 @@ import ./state { Turn }
 import ./stock { Capacity }
 import ./view { Outcome, View }
 
-pub type Session {
-  turn: Turn,
-  books: read Library,
-  view: View? = none,
-  book_name: Text = "",  // the book that the view shows
+data OpenBook {
+  name: Text,
+  view: View,
 
-  // The reader's bookmark in that book. It can't be worked out from the view, since it may be for
-  // another edition.
-  bookmark: Bookmark? = none,
+  // The reader's bookmark can't be worked out from the view, since it may be for another edition.
+  bookmark: Bookmark,
 }
-  claim if @view is some(current) {
-    @books.get(@book_name) is some(book)
-      and identical(current.layout.book, book)
-      and @bookmark is not none
-      and bookmark.position_in(book, @bookmark) == current.position
-      and bookmark.trail_in(book, @bookmark) == current.trail
+
+pub type Session { turn: Turn, books: read Library, open_book: OpenBook? = none }
+  claim if @open_book is some(current) {
+    @books.get(current.name) is some(book)
+      and identical(current.view.layout.book, book)
+      and bookmark.position_in(book, current.bookmark) == current.view.position
+      and bookmark.trail_in(book, current.bookmark) == current.view.trail
   }
 
 pub fn Session.new(turn: Turn, books: Library) -> Session { Session { turn, books } }
@@ -57,26 +55,23 @@ fn Session.open(edit self, edit connection: listener.Connection, open: Open) {
 
   // The display gets the book and the size that it asked for, or else keeps the view that it had.
   claim if succeeds {
-    @view is some(opened)
-      and @book_name == open.book
+    @open_book is some(OpenBook { name, view: opened, .. })
+      and name == open.book
       and opened.layout.width == open.width
       and opened.stock.capacity == open.capacity
-      and opened.id > ((old @view)?.id else 0)
+      and opened.id > ((old @open_book)?.view.id else 0)
   }
 
-  claim if fails {
-    identical(@view, old @view) and @book_name == old @book_name and @bookmark == old @bookmark
-  }
-
+  claim if fails { identical(@open_book, old @open_book) }
   claim if fails Refusal(_) { places.save never called }
 
   // It opens at the place that the display named, or else at the very cell that it was showing, or
   // else at this reader's bookmark for this book.
-  claim if succeeds and @view is some(opened) {
+  claim if succeeds and @open_book?.view is some(opened) {
     if open.place is some(place) {
       opened.layout.book.position_of(place) == opened.position
-    } else if old @view is some(shown) and old @book_name == open.book {
-      opened.position == shown.position
+    } else if old @open_book is some(shown) and shown.name == open.book {
+      opened.position == shown.view.position
     } else {
       any places.find(turn, name) returned saved {
         turn == @turn
@@ -87,9 +82,9 @@ fn Session.open(edit self, edit connection: listener.Connection, open: Open) {
   }
 
   // The trail is the one that the reader had in this book, even if the display names a place.
-  claim if succeeds and @view is some(opened) {
-    if old @view is some(shown) and old @book_name == open.book {
-      opened.trail == shown.trail
+  claim if succeeds and @open_book?.view is some(opened) {
+    if old @open_book is some(shown) and shown.name == open.book {
+      opened.trail == shown.view.trail
     } else {
       any places.find(turn, name) returned saved {
         turn == @turn
@@ -102,8 +97,8 @@ fn Session.open(edit self, edit connection: listener.Connection, open: Open) {
   // Unless the display names a place, a bookmark that the reader already has is left as it is.
   claim before save(_, _, _, kept) {
     if open.place is none {
-      if old @view is not none and old @book_name == open.book {
-        old @bookmark == kept
+      if old @open_book is some(shown) and shown.name == open.book {
+        shown.bookmark == kept
       } else {
         any places.find(_, _) returned saved { saved is none or saved == kept }
       }
@@ -112,7 +107,7 @@ fn Session.open(edit self, edit connection: listener.Connection, open: Open) {
 
   // What's saved is the place that's shown, and it's saved before the display is told so.
   claim before at_text(shown, safety) { is_stored(old @turn, open.book, shown, safety) }
-  claim if succeeds and @view is some(opened) {
+  claim if succeeds and @open_book?.view is some(opened) {
     any at_text(shown, _) returned _ { shown.position == opened.position }
   }
 
@@ -120,8 +115,8 @@ fn Session.open(edit self, edit connection: listener.Connection, open: Open) {
   width = Width.of(open.width) else fail Refusal.width
   capacity = Capacity.of(open.capacity) else fail Refusal.slots
 
-  latest = if @view is not none and @book_name == open.book {
-    copy @bookmark
+  latest: Bookmark? = if @open_book is some(shown) and shown.name == open.book {
+    copy shown.bookmark
   } else {
     places.find(@turn, open.book)
   }
@@ -132,7 +127,7 @@ fn Session.open(edit self, edit connection: listener.Connection, open: Open) {
     bookmark.position_in(book, latest)
   }
 
-  id = (@view?.id else 0) + 1
+  id = (@open_book?.view.id else 0) + 1
   habit = latest?.habit else Habit {}
   trail = bookmark.trail_in(book, latest)
   var opened = View(id, wrap(book, width), capacity, position, habit, trail)
@@ -145,9 +140,7 @@ fn Session.open(edit self, edit connection: listener.Connection, open: Open) {
   safety = save(edit connection, @turn, open.book, kept)
   connection.send(at_text(opened, safety))
   connection.send(restock_text(edit opened))
-  @view = opened
-  @book_name = open.book
-  @bookmark = kept
+  @open_book = OpenBook { name: open.book, view: opened, bookmark: kept }
 }
 
 // A long book takes a while, so this leaves the core free for other readers. It's isolated so that
@@ -167,52 +160,63 @@ fn wrap(book: Frozen<Book>, width: Width) -> Layout fails Refusal {
 }
 
 fn Session.act(edit self, edit connection: listener.Connection, view_id: Int, action: Action) {
-  claim @turn == old @turn and @book_name == old @book_name
+  claim @turn == old @turn and @open_book?.name == (old @open_book)?.name
   claim places.save.calls.size <= 1
 
   // A request about another view changes nothing.
-  claim if (old @view)?.id != view_id { identical(@view, old @view) and places.save never called }
+  claim if (old @open_book)?.view.id != view_id {
+    identical(@open_book, old @open_book) and places.save never called
+  }
 
   // The bookmark is replaced only by a move, or by a BACK to where the reader already was.
-  claim if is_unmoved(old @view, @view) {
-    @bookmark == old @bookmark and every save(_, _, _, kept) returned _ { old @bookmark == kept }
+  claim if is_unmoved((old @open_book)?.view, @open_book?.view) {
+    @open_book?.bookmark == (old @open_book)?.bookmark
+      and every save(_, _, _, kept) returned _ { (old @open_book)?.bookmark == kept }
   }
 
   // Whenever the place or the trail changes, it's saved, and then the display is told.
-  claim before at_text(shown, safety) { is_stored(old @turn, old @book_name, shown, safety) }
-  claim if succeeds and not is_unmoved(old @view, @view) {
+  claim before at_text(shown, safety) {
+    (old @open_book)?.name is some(name) and is_stored(old @turn, name, shown, safety)
+  }
+
+  claim if succeeds and not is_unmoved((old @open_book)?.view, @open_book?.view) {
     any at_text(shown, _) returned _ {
-      shown.position == @view?.position and shown.trail == @view?.trail
+      shown.position == @open_book?.view.position and shown.trail == @open_book?.view.trail
     }
   }
 
   // Each jump in the open view is followed.
-  claim if succeeds and (old @view)?.id == view_id and action is :jump(jump) {
+  claim if succeeds and (old @open_book)?.view.id == view_id and action is :jump(jump) {
     follow_jump(_, jump, _) returned _
   }
 
-  if @view?.id != view_id { return connection.send(protocol.stale_text(view_id)) }
-  edit current = @view else panic("it has an id")
-  position_before = current.position
-  trail_before = current.trail
+  if edit @open_book is some(open_book) and open_book.view.id == view_id {
+    open_book.act(edit connection, @turn, action)
+  } else {
+    connection.send(protocol.stale_text(view_id))
+  }
+}
+
+fn OpenBook.act(edit self, edit connection: listener.Connection, turn: Turn, action: Action) {
+  position_before = @view.position
+  trail_before = @view.trail
   (outcome, notices) = match action {
-    :report(number, report) => follow_report(edit current, number, report)
+    :report(number, report) => follow_report(edit @view, number, report)
     :jump(jump) => {
       connection.flush()  // Earlier replies don't wait for a search.
-      follow_jump(edit current, jump, search(@turn, current, jump))
+      follow_jump(edit @view, jump, search(turn, @view, jump))
     }
   }
 
-  if current.position != position_before or current.trail != trail_before {
-    @bookmark = Bookmark.of(current)
+  if @view.position != position_before or @view.trail != trail_before {
+    @bookmark = Bookmark.of(@view)
   }
 
-  connection.send(notices_text(current, notices))
-  connection.send(restock_text(edit current))
+  connection.send(notices_text(@view, notices))
+  connection.send(restock_text(edit @view))
   if outcome is :arrived {
-    kept = @bookmark else panic("an open book has one")
-    safety = save(edit connection, @turn, @book_name, kept)
-    connection.send(at_text(current, safety))
+    safety = save(edit connection, turn, @name, @bookmark)
+    connection.send(at_text(@view, safety))
   }
 }
 
