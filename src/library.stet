@@ -42,6 +42,11 @@ pub fn load(table_file: Path, folder: Path) -> Library {
 // about three quarters is kept for good.
 fn is_memory_over_half_full() -> Bool {
   limit = runtime.read(:memory_limit) else return false
+
+  // A metric is missing only if the runtime can't measure it. That's no reason to refuse books that
+  // may well fit, so it counts as 0, and the check goes by what is known. Stet may remove
+  // `:code_memory`, which is meant for its own libraries. Without it, a limit as small as those in
+  // test/memory.stet lets in books that leave a reader no room, so it would need a replacement.
   used = (runtime.read(:memory_long_lived) else 0) + (runtime.read(:code_memory) else 0)
   used > limit / 2
 }

@@ -7,6 +7,7 @@ import ./layout { Layout, Line, Width }
 // ## From the display
 
 // The numbers are checked when the book is opened, so that the display can be told what's wrong.
+// `capacity` is the field that README.md calls slots.
 pub data Open { book: Text, width: Int, capacity: Int, place: Place? }
 
 // What a display says about one line.

@@ -52,10 +52,10 @@ test "a line ends with the CRC-32 of all that comes before it" {
     from: Place { word: 30, cell: 0 },
     to: Place { word: 31, cell: 2 },
     ending: :split,
-    dots: [1, 0, 3, 255, 36],
+    dots: [1, 0, 3, 255, 16],
   }
 
-  expect notice_text(2, 5, :line(7, line)) == "LINE 2 7 30.0 31.2 split ⠁\u{2800}⠃⣿⠤ fcb302f0\n"
+  expect notice_text(2, 5, :line(7, line)) == "LINE 2 7 30.0 31.2 split ⠁\u{2800}⠃⣿⠐ dd07f645\n"
 }
 
 expect notice_text(2, 4, :drop(7)) == "DROP 2 7\n"

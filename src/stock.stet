@@ -1,11 +1,13 @@
 // The server's record of the lines that a display holds, or will hold once they arrive.
 //
 // The reader moves among those lines without waiting for the server, so they may reach a line just
-// as the server decides to discard it. So the server only *recalls* a line. The display answers
-// whether it dropped the line, and the slot stays taken until then.
+// as the server decides to discard it. So the server only *recalls* a line, which is the protocol's
+// DROP. The display answers whether it dropped the line, and the slot stays taken until then.
 must only panic explicitly
 
-// One slot is for the line being read, and it takes another to fetch the next.
+// How many lines a display has room for. The protocol calls this number its slots, while here a
+// Slot is the room that one line has taken. One is for the line being read, and it takes another to
+// fetch the next.
 pub type Capacity = Int where 2 <= it <= 1_000
 
 pub type Delivery = due | sent | confirmed

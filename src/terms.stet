@@ -1,8 +1,7 @@
 // The print of a book as a search sees it. A *term* is a run of letters and digits, without its
 // case or its soft hyphens, and with its accents in one encoding.
 import unicode
-
-const soft_hyphen = "\u{ad}"
+import ./translate { soft_hyphen }
 
 // Returns the text's terms, with a space after each, as in "ann s cat ".
 pub fn terms_of(text: Str) -> Text {

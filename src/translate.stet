@@ -3,7 +3,7 @@
 import unicode
 import ./table { allows, Dots, Indicators, Row, Sign, Table }
 
-const soft_hyphen = "\u{ad}"
+pub const soft_hyphen = "\u{ad}"
 
 // Cells that a line mustn't end inside, and the print that they stand for, in lower case.
 pub data Piece { cells: Sign, print: ProofOnly<List<Char>> }
