@@ -5,9 +5,8 @@
 // DROP. The display answers whether it dropped the line, and the slot stays taken until then.
 must only panic explicitly
 
-// How many lines a display has room for. The protocol calls this number its slots, while here a
-// Slot is the room that one line has taken. One is for the line being read, and it takes another to
-// fetch the next.
+// How many lines a display has room for, which the protocol calls its slots. It needs one for the
+// line being read, and another to fetch the next.
 pub type Capacity = Int where 2 <= it <= 1_000
 
 pub type Delivery = due | sent | confirmed

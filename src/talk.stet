@@ -72,6 +72,8 @@ fn wait_until_overdue(turn: Turn) {
 
 // Returns how the conversation ended, which is `:closed` if the display was given its goodbye.
 fn converse(edit connection: listener.Connection, turn: Turn, books: Library) -> EndReason {
+  claim before places.save(by, _, _) { by == turn }
+
   answer_requests(edit connection, turn, books) catch e {
     match e {
       Goodbye(reason) => hang_up(edit connection, reason)
@@ -81,8 +83,6 @@ fn converse(edit connection: listener.Connection, turn: Turn, books: Library) ->
 }
 
 fn answer_requests(edit connection: listener.Connection, turn: Turn, books: Library) -> never {
-  claim before places.save(by, _, _) { by == turn }
-
   connection.send(protocol.welcome_text(turn.reader))
   var answering = Session(turn, books)
   loop {
