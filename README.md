@@ -1,22 +1,26 @@
 # A Book Under the Fingers
 
-A TCP server that keeps a small braille display stocked with checked lines around the reader's place. It translates books with a table of contractions that you supply, and wraps them to each display's width. A reader who often goes back gets more lines behind them. When they reconnect, on any display, they're at the same word. They can find a passage, skip to a paragraph or a chapter, and come back to a line that the display has kept, if it has four slots or more.
+This is a TCP server for people who read long books on a small braille display. Such a display holds only a few lines, and to a deafblind reader a line that hasn't arrived could pass for the end of a paragraph. So the server keeps the display stocked with checked lines around the reader's place, and signals any line that isn't there.
+
+It translates books with a table of contractions that you supply, and wraps them to each display's width. A reader who often goes back gets more lines behind them. When they reconnect, on any display, they're at the same word. They can also find a passage, skip to a paragraph or a chapter, and come back.
 
 ## Running it
+From the top of the project, build the server and start it with the sample table and book:
+
     stet build
     READERS=ann:a-long-secret-for-ann tmp/main --listen 127.0.0.1:9000 \
       --table sample/english.table --books sample/books
 
-READERS lists `name:token` pairs, with commas between them. Places are saved in the folder `data`, or the one that `--data` names. The connection isn't encrypted, so use a tunnel on a network that you don't trust.
+It prints `listening on 127.0.0.1:9000` when it's ready, and runs until you stop it. READERS lists who may read, as `name:token` pairs with commas between them. Places are saved in the folder `data`, or the one that `--data` names.
 
-To play the display, in another bash:
+Then play the part of a display, in another bash:
 
     exec 3<> /dev/tcp/127.0.0.1/9000
     printf '%s\n' 'HELLO a-long-secret-for-ann' 'OPEN alice 20 2' 'GOT 1 1 8c9c57f2' \
       'READ 1 1 3' 'OPEN alice 40 2' >&3
     timeout 1 cat <&3
 
-That confirms line 1, marks the word "get" on it, and changes to 40 cells, where the place is still word 4:
+That signs Ann in, and opens the book "alice" on a display of 20 cells that has room for two lines. It confirms line 1, marks the word "get" on it, and changes to 40 cells, where her place is still word 4. The first time, it prints this:
 
     WELCOME ann
     OPENED 1 27 new
@@ -27,7 +31,18 @@ That confirms line 1, marks the word "get" on it, and changes to 40 cells, where
     AT 1 1 3 4.0 saved
     OPENED 2 13 resumed
     AT 2 0 23 4.0 saved
-    …
+    LINE 2 0 0.0 8.0 word ⠀⠀⠠⠁⠇⠊⠉⠑⠀⠺⠁⠎⠀⠃⠑⠛⠔⠝⠬⠀⠞⠕⠀⠛⠑⠞⠀⠧⠀⠞⠊⠗⠫⠀⠷ 4ed37b8d
+    LINE 2 1 8.0 18.0 word ⠎⠊⠞⠞⠬⠀⠃⠽⠀⠓⠻⠀⠎⠊⠌⠻⠀⠕⠝⠀⠮⠀⠃⠁⠝⠅⠂⠀⠯⠀⠷⠀⠓⠁⠧⠬ 6cdf5273
+
+If you run it again, the book opens where Ann left it.
+
+| The exit code | Means that |
+|-|-|
+| 0 | The server was stopped with SIGTERM, and shut down in order. |
+| 2 | A setting is bad. It may be a flag, READERS, the table or the folder of books, or the books may need more memory. |
+| 3 | Another server is using the data. |
+| 4 | The data is damaged. |
+| 1 | Something else failed. For example, the port is in use, or the disk can't be written at startup. |
 
 ## Books and the table
 Each NAME.txt in the folder is a book, in UTF-8, with a blank line or U+2029 between paragraphs. A line ends with LF, CR LF or a lone CR. A book that's empty, isn't UTF-8 or has a space in its name is logged and left out. The books are read at startup, which takes about a second for each 10 MB, and about seven times their size in memory, of which nearly half is for searches. That's for English prose, and a book of one-letter words takes up to twice as much.
@@ -39,12 +54,12 @@ A row of the table is a usage, some lower-case print and its dots, as in `later 
 A character that the table lacks is shown as the `unknown` sign. A word is translated as if its soft hyphens (U+00AD) weren't there, unless it has nothing else. Each paragraph is indented by two cells.
 
 ## The protocol
-Each message is a line of UTF-8, with spaces between its fields, and a display's has at most 512 bytes. Lines, columns, words and cells are counted from 0. A *place* is a word of the book and a cell of that word, as in `4.0`. A *view* is one opening of a book, and its line numbers mean nothing in another.
+Each message is a line of UTF-8, with spaces between its fields, and a display's has at most 512 bytes before its LF or CR LF. Lines, columns, words and cells are counted from 0. A *place* is a word of the book and a cell of that word, as in `4.0`. A *view* is one opening of a book, and its line numbers mean nothing in another.
 
 | The display sends | To |
 |-|-|
 | `HELLO token` | Sign in, first of all. The answer is `WELCOME name`. |
-| `OPEN book width slots [place]` | Open a book, or change width. It has 1 to 255 cells, and room for 2 to 1,000 lines. With no place, the book opens where the reader was. The answer is `OPENED` or `REFUSED`. |
+| `OPEN book width slots [place]` | Open a book, or change width. It has 1 to 255 cells, and room for 2 to 1,000 lines. With no place, the book opens where the reader was. A cell that the word lacks stands for its first. The answer is `OPENED` or `REFUSED`. |
 | `READ view line [column]` | Say that the reader has moved to a line, or wants to. The column marks the cell under their finger. The answer is `AT` or `GAP`. |
 | `FIND view next\|previous text` | Jump to a passage. The answer to any jump is `FOUND` or `NONE`. |
 | `SKIP view next\|previous paragraph\|chapter` | Jump to the start of a paragraph or a chapter. |
@@ -57,7 +72,7 @@ Each message is a line of UTF-8, with spaces between its fields, and a display's
 | The server sends | Which means |
 |-|-|
 | `OPENED view lines status` | Discard the old view. The status is `new`, `resumed` or `changed`, which warns that the book's text isn't what it was, so the place may be another word. |
-| `REFUSED reason` | Keep the old view. The reason is `book`, `width`, `slots`, `place`, `busy`, when there's no memory for the view just now, or `narrow`, when a sign wouldn't fit in a line. |
+| `REFUSED reason` | Keep the old view. The reason is `book`, `width`, `slots`, `place`, `busy`, when there's no memory for the view just now, or `narrow`, when a sign wouldn't fit in a line. If several things are wrong, it's the first in that order. |
 | `AT view line column place safety` | This is the reader's place. It's `saved`, together with their trail, or `unsaved` if the disk is full or has failed. The server then keeps it in memory until it can be saved, so only a restart can lose it. |
 | `LINE view line from to ending cells check` | Store this line. Its `to` is the next line's `from`. It ends a `word`, a `paragraph` or the `book`, or is a `split` word, and then its last cell is dot 5 (⠐), braille's sign that a line continues. The cells are Unicode braille. The check is the CRC-32, in hex, of all that comes before the last space. |
 | `DROP view line` | Discard this line, unless it's the one being read. Its slot isn't used again until the display answers. |
