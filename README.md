@@ -100,27 +100,44 @@ A display has these duties of its own:
 **Catching up.** The reader may have made moves that no `AT` has called `saved`, while they were disconnected, as the connection dropped or while the disk was failing. So the display remembers the last word that was called `saved`, or else the one where the book opened, and each that they've moved to since. If the book opens at one of those, it sends `OPEN` again with their place. That's their line's `from`, or the cell under their finger, which it finds by counting on from there. If the book opens at any other word, they've read on with another display, and it leaves them there.
 
 ## Limits
-- **The protocol and the table's format are this program's own,** so a real display needs a small driver. A line is *checked* in that it carries a checksum, and counts as held only once the display has confirmed it. Each reader needs a token, and anyone who has it can read as them.
-- **An edited book may not have the same word.** The reader is warned with `changed`, and the server doesn't search for it.
-- **`OPEN` carries no ticket,** so the server believes any place that a display names, and catching up is the display's duty. If the reader has moved on two displays, the one that reached the server wins, unless it stopped at a word that the other has passed through.
+
+### For a reader
+- **An edited book may not have the same word.** The reader is warned with `changed`, and the server doesn't search for it. Any edit counts, even of line endings alone, and hides the trail. If they then move, the old place and trail are gone, even if the old text is put back.
+- **Moves can be lost behind a slow save.** If the reader signs in on another display meanwhile, the moves that were still waiting are dropped, and the book opens at the one that was being saved.
 - **A jump can be cut off by a lost connection.** If it arrived but its `AT` was lost, the display can't tell that from reading on another, so the reader is left where it went, even if they had read on. `BACK` undoes a `FIND` or a chapter `SKIP`. If its line's `GOT` was lost, catching up restores the place, but the jump leaves the trail as it was.
+- **A `BACK` that the reader never felt still uses up its step,** if it arrived just as the connection was lost. Taking a `BACK` back with a `READ` doesn't restore the step either.
 - **Two or three slots keep no return line,** since it would cost the reader their line ahead or behind. They hold just what they would with an empty trail, so `BACK` gets the `waiting` gap unless its line is near.
-- **The server never takes a jump back.** If a display skips its `READ` for the cell that the reader was on, and their move ended in a gap, the place stays the jump's, and the server keeps asking to drop the line that the display is on.
 - **A chapter is any paragraph whose first term is "chapter".** So headings such as "IV", "Part One" or "Chapitre 2" are missed, and so is one with no blank line before it. A line of the contents, or a paragraph that begins "Chapter and verse", counts as one.
-- **A term is never divided,** so in a script that has no spaces, `FIND` matches only from the start of a run of letters.
+- **A term is never divided,** so in a script that has no spaces, `FIND` matches only from the start of a run of letters. It also goes to the start of the word, which there may be a whole paragraph.
+- **A search doesn't know Turkish case, and counts Arabic's vowel signs as accents.** So "istanbul" doesn't find "İstanbul", and a search with `*` misses an Arabic word if it leaves out the sign on its last letter.
 - **Searches share the spare cores with openings.** If dozens of readers search at once, another's `OPEN`, `FIND` or chapter `SKIP` waits its turn. Moves, `BACK` and paragraph `SKIP`s don't.
-- **A release from before jumps can't open the data** once this one has used it. Its own bookmarks open here, with an empty trail.
-- **A failed sync** leaves each new place `unsaved` until the disk works again. While a save is slow, that display gets no more lines.
 - **A width that's too narrow for a sign is refused.** The indent takes two cells, so one or two are always refused, and ordinary text needs five or more with the sample table.
 - **The rest of a split word can mislead if its line is felt alone.** No indicator is repeated, so the last digits of a number feel like letters, and the y of "responsibility" like "you". Only the dot 5 on the line before tells otherwise.
-- **A table whose own sign ends with dot 5 alone can mislead too,** since a line that ends with that sign feels like a split one. The sample has no such sign.
-- **Each view takes 8 bytes for each line of its book.** That's 6 MB for a 10 MB book at 12 cells, so 256 MB has room for 17 of those, and later ones get `REFUSED busy`. While memory is that short, any request of a display with a large view may get `BYE busy`, even if that display has just been replaced. The reader's saved place is kept.
-- **The books are measured after each one is loaded.** So a single book that's larger than the container's or the machine's memory can get the server killed before it can refuse to start.
+- **The indicators are simpler than Unified English Braille's, so some print feels like other print.** The comma of "hello,world" feels like the sign for "ea", "İ" feels like "I", and "p's" has no letter indicator. "1.AB" is written like "1AB", with a capital indicator before each letter.
+- **A zero-width character in a word is felt as the unknown sign.** It also divides the word for a search, so "wonder" isn't found if it has U+200B after "won".
 - **A no-break space ends a word,** as any white space does.
-- **The indicators are simpler than Unified English Braille's,** and a table can't change their rules. So the comma of "hello,world" feels like the sign for "ea".
+
+### For an operator
+- **The connection isn't encrypted, and anyone who has a reader's token can read as them.** Use a tunnel on a network that you don't trust.
+- **A table can't express everything,** and a row that's never used gets no warning.
+  - It can't change the rules for indicators, and only 0 to 9 count as digits. So "١٢" and "½" get no number indicator, and a letter after them gets no letter indicator.
+  - It can't tell an opening quotation mark from a closing one with `start` and `end`.
+  - A row that has both letters and punctuation, such as `word to-day` or `word 'tis`, is never used. An apostrophe between two letters is allowed, but a row for "can't" doesn't cover "can’t".
+- **A table whose own sign ends with dot 5 alone can mislead too,** since a line that ends with that sign feels like a split one. The sample has no such sign.
+- **A book whose file name isn't UTF-8 is left out,** with nothing in the log.
+- **The books are measured after each one is loaded.** So a single book that's larger than the container's or the machine's memory can get the server killed before it can refuse to start.
+- **Each view takes 8 bytes for each line of its book.** That's 6 MB for a 10 MB book at 12 cells, so 256 MB has room for 17 of those, and later ones get `REFUSED busy`. While memory is that short, any request of a display with a large view may get `BYE busy`, even if that display has just been replaced. The reader's saved place is kept.
 - **A connection that's been replaced can keep its room for up to two seconds, or seven if it's waiting for a slow save.** With 256 MB there's room for about 30, so that many stuck displays in one burst get others `BYE busy` for that long.
+- **A failed sync** leaves each new place `unsaved` until the disk works again. While a save is slow, that display gets no more lines.
+- **The server can't start while the disk's writes or syncs fail,** or for the first time on a full disk. It exits with code 1.
 - **A server that was started on a full disk can take 35 seconds to store an `unsaved` place** once there's room. Stet's store then waits up to about 32 seconds between its own tries, and can't be hurried. Otherwise it takes about one.
-- **"1.AB" is written like "1AB",** with a capital indicator before each letter, and not two at the start as "AB" has.
+- **A store that's been cut short or overwritten loses places.** If its file is cut short, a book may open at an older place, as `resumed` and `saved`, or the server exits with code 4. If a backup is copied over a running server's files, later moves may be called `saved` and the next start exit with code 4. If its folder is removed, later moves are `unsaved`, and the next start has no places.
+- **A release from before jumps can't open the data** once this one has used it. Its own bookmarks open here, with an empty trail.
+
+### For the author of a display's driver
+- **The protocol and the table's format are this program's own,** so a real display needs a small driver. A line is *checked* in that it carries a checksum, and counts as held only once the display has confirmed it.
+- **`OPEN` carries no ticket,** so the server believes any place that a display names, and catching up is the display's duty. If the reader has moved on two displays, the one that reached the server wins, unless it stopped at a word that the other has passed through. A stale place is saved like any other, and `BACK` doesn't undo it.
+- **The server never takes a jump back.** If a display skips its `READ` for the cell that the reader was on, and their move ended in a gap, the place stays the jump's, and the server keeps asking to drop the line that the display is on.
 - **A display that's disconnected with no `BYE` can't tell that it was replaced.** If it reconnects by itself, it displaces the reader's newer display once.
 
 ## What's proved
