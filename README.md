@@ -143,56 +143,79 @@ A display has these duties of its own:
 ## What's proved
 These hold for every text, table, width and order of messages, unless the work is cut short, as when memory runs out. The proofs trust Stet's libraries, above all on where words end, on Unicode's accents and lower case, on who owns a token, and on what the store has saved.
 
-Two things that many of these rules depend on are only tested:
-- **The messages themselves.** The proofs cover what the server decides. They don't cover reading a request, handing it to the proved code, or writing and sending the replies, with their cells and checks.
-- **The server's record of what a display holds.** Below, "confirmed", "has a slot" and "unanswered `DROP`" mean what that record says. It isn't proved that the record is right, or that a display never overflows.
+They're about what the server decides, and "confirmed", "has a slot" and "unanswered `DROP`" mean what its own record of the display says. Each job that they leave out is under "What's only tested".
 
 **The book**
-- **No print is left out or repeated.** A word's signs stand for all of its characters, once each and in order. Soft hyphens are left out, unless the word has nothing else. Each sign is the table's for that print. The unknown sign stands for one character, and never for one that has an `anywhere` row. Reading the table's file, choosing among the rows that match, and marking capitals, numbers and letters are only tested.
-- **The book has the text's words,** and a place's word number counts them, whatever the table. Its paragraphs end just at the text's blank lines, and at its end. Dividing the text into lines is only tested. That no word translates to nothing is checked for each word as the book is loaded.
+- **No print is left out or repeated.** A word's signs stand for all of its characters, once each and in order. Soft hyphens are left out, unless the word has nothing else. Each sign is the table's for that print. The unknown sign stands for one character, and never for one that has an `anywhere` row.
+- **The book has the text's words,** and a place's word number counts them, whatever the table. Its paragraphs end just at the text's blank lines, and at its end.
 - **A contraction is never split.** Each sign is marked in the book as one, together with its indicators, and no line ends inside one. A width is refused as narrow only if some sign is longer than the width less three.
 
 **The lines**
 - **Lines join up.** Each cell of the book is in exactly one line, in order, with one blank between words. A line fits the display, and says that a paragraph or the book has ended exactly when it has.
-- **A line takes as many words as fit.** A word is split only if it's too long for a line of its own, counting the indent if it begins a paragraph. How much of a split word goes on each line is only tested.
-- **A line that ends inside a word ends with dot 5,** and any other with its last word's own last cell. That no word ends with dot 5 in the sample table is only tested.
+- **A line takes as many words as fit.** A word is split only if it's too long for a line of its own, counting the indent if it begins a paragraph.
+- **A line that ends inside a word ends with dot 5,** and any other with its last word's own last cell.
 - **A column marks the cell under the finger,** even if the line had to be waited for. On a blank or a split line's dot 5 it marks the cell before, and on an indent the cell after.
 - **A gap is signaled.** Asking for a line gives that line if it's confirmed, and otherwise the right kind of gap. Only the right check confirms a line, and within a view the place moves only to a confirmed line that the reader last asked for.
 - **A gap can't be taken for text.** Its row differs from every line of every book, from a blank row and from the other gaps' rows. So does the row of `NONE`.
-- **A reader who rereads is allowed more lines behind.** The number of slots allowed for them follows the rule in NOTES.md. Only that number is proved. Counting the moves back, and stocking the display by that number, are only tested.
+- **A reader who rereads is allowed more lines behind.** The number of slots allowed for them follows the rule in NOTES.md.
 - **The line being read keeps its slot,** and the server never asks to drop it. The server goes by the last move that it heard of, so if a `DROP` crosses a newer move, the display has to answer `KEPT`. No more slots are taken than the display has, and each line that's sent has one.
 
 **Jumps**
-- **A search passes over no match.** `FIND` and `SKIP` go to the first cell of the nearest word that fits in that direction, and find nothing only if there's none. The terms that are searched are those of the text's words, whatever the table or the display. Dividing text into terms, and the rules for case, accents and `*`, are only tested.
+- **A search passes over no match.** `FIND` and `SKIP` go to the first cell of the nearest word that fits in that direction, and find nothing only if there's none. The terms that are searched are those of the text's words, whatever the table or the display.
 - **A jump is answered.** `NONE` leaves the place and the trail alone. `FOUND` comes with either an arrival at that very cell or the `waiting` gap. The jump arrives as soon as its line is confirmed, and no sooner. Unless the reader is already on that line, it also waits for any unanswered `DROP` of it.
-- **`BACK` leads to the very cell that was left,** on any display, if the book and the table are the same. Within a view, the trail changes only when a `FIND`, a chapter `SKIP` or a `BACK` arrives, and then as "The trail" says. Those three never count as rereading. Counting a paragraph `SKIP` as a move is only tested.
-- **The return line is kept, on four slots or more.** The server never asks to drop the line that one step `BACK` would go to. Once each `DROP` is answered, that line has a slot. Which line gives up its slot, and the order of sending, are only tested.
+- **`BACK` leads to the very cell that was left,** on any display, if the book and the table are the same. Within a view, the trail changes only when a `FIND`, a chapter `SKIP` or a `BACK` arrives, and then as "The trail" says. Those three never count as rereading.
+- **The return line is kept, on four slots or more.** The server never asks to drop the line that one step `BACK` would go to. Once each `DROP` is answered, that line has a slot.
 - **A line that's waited for is kept in the same way,** on any display. Stocking the display never changes the reader's place, their trail or their record of rereading.
-- **So is the next line, whatever the trail,** and on three slots or more the one before, while the reader isn't waiting for another. That two or three slots hold just what they would with an empty trail is only tested.
-- **The trail goes with the place.** Opening a book keeps it, or gives an empty one if the book opens as `changed`. It's part of the bookmark, so what's proved below about saving and privacy covers it. Noticing that a book has changed is only tested.
+- **The next line is kept too, whatever the trail,** and on three slots or more the one before, while the reader isn't waiting for another.
+- **The trail goes with the place.** Opening a book keeps it, or gives an empty one if the book opens as `changed`. It's part of the bookmark, so what's proved below about saving and privacy covers it.
 
 **The place**
-- **A book opens where it should.** That's the place that the display names, if it names one. Otherwise a book that's already open stays at the very same cell, and any other opens at the bookmark that's found for it. Finding a bookmark in the store is only tested. A refusal, or a message about another view, saves nothing and keeps the old view.
+- **A book opens where it should.** That's the place that the display names, if it names one. Otherwise a book that's already open stays at the very same cell, and any other opens at the bookmark that's found for it. A refusal, or a message about another view, saves nothing and keeps the old view.
 - **A bookmark opens at the same cell** at any width, if the book and the table are the same. Otherwise it opens at the same word number, or at the last word if there's no such word.
 - **Only the reader replaces a bookmark,** by moving to another cell, going `BACK` or naming a place. Reconnecting or changing width leaves it as it is, even if the book has changed.
-- **`saved` means that the store has the place.** An `AT` says so only once the store has accepted this reader's bookmark for that very cell, or a later one from their next display. That the store keeps it through crashes and power failures is only tested.
-- **An older place never replaces a newer one,** even if two saves overlap. A place that can't be saved is kept in memory until it has been, and the book opens there meanwhile. That saving it is tried again is only tested.
-- **No other reader can move it.** A connection reads and saves only the places of the reader whose token it gave, and a save changes no other reader's or book's place. That a display can't move it once it has been replaced is only tested.
-- **It's private.** What the server remembers for one reader never depends on another reader's places or sign-ins (src/privacy.stet). That whole replies don't is only tested, by comparing one reader's with and without another reader. Neither covers how long a reply takes, or a disk or memory that's full or failing, which all readers share.
+- **`saved` means that the store has the place.** An `AT` says so only once the store has accepted this reader's bookmark for that very cell, or a later one from their next display.
+- **An older place never replaces a newer one,** even if two saves overlap. A place that can't be saved is kept in memory until it has been, and the book opens there meanwhile.
+- **No other reader can move the place.** A connection reads and saves only the places of the reader whose token it gave, and a save changes no other reader's or book's place.
+- **The place is private.** What the server remembers for one reader never depends on another reader's places or sign-ins (src/privacy.stet).
 
 **Goodbyes**
-- **When the listener ends a connection, it says `stopping` only if the server has been told to stop.** The other reasons are only tested.
+- **When the listener ends a connection, it says `stopping` only if the server has been told to stop.**
 
 ## What's only tested
-- Translation is compared with a plain version, on generated tables and words. With the sample table, the digits that a reader feels are just those in print, if they read on through a dot 5 into the next line.
-- A display that follows the protocol ends up full, never overflows and agrees with the server about the place, however messages cross each other, a jump, a change of width, a reconnection or a crash, apart from a jump that's cut off. Going back to an earlier display doesn't undo what was read on another.
-- Jumps are compared with a plain version, on generated books and tables. Through changes of display, full disks and crashes, `BACK` retraces each of them. The built server searches 10 MB in under a second, and answers another reader meanwhile.
-- After generated moves and jumps, a settled display holds just the lines that "The return line" says. On four slots or more, `BACK` by one step then has no gap, even after a change of display, a full disk or a crash.
-- Through generated edits of a book, it opens at the word that the reader last chose, and says `changed` just if they chose it in another text.
-- However the disk fills and empties, each opening is at the reader's last move. A crash takes them back no further than the last place that was called `saved`, and not at all once there's been room for 30 seconds, or 35 if the server was started on a full disk.
-- A connection that's been replaced is gone within two seconds, even if it reads nothing or keeps sending. So displays that keep reconnecting or get stuck don't shut other readers out. Behind a slow save it's gone within seven. Behind that or a search, any goodbye that it gets is `replaced`.
-- As a library of any of three kinds grows, the built server either answers a reader and saves their place, or refuses to start and says why.
-- When its memory runs out, the built server answers each `OPEN` or says `BYE busy`, and a reader who's refused reads on in their old view.
-- Examples cover the choice of lines ahead and behind, loading the books, the protocol's text, and that a valid request isn't refused.
+Nothing in this section is proved. Many of the proved rules depend on the first two points.
 
-No real display has been tried.
+- **The messages themselves.** Examples cover reading a request, handing it to the proved code, and writing and sending the replies, with their cells and checks. They also show that a valid request isn't refused.
+- **The server's record of what a display holds.** A display that follows the protocol ends up full, never overflows and agrees with the server about the place. That's tried as messages cross each other, a jump, a change of width, a reconnection or a crash, apart from a jump that's cut off.
+
+**The book**
+- Translation is compared with a plain version, on generated tables and words. That covers choosing among the rows that match, and marking capitals, numbers and letters.
+- With the sample table, the digits that a reader feels are just those in print, if they read on through a dot 5 into the next line.
+- Examples cover reading the table's file, loading the books, and dividing a text into its lines.
+- Every word gets at least one sign. The server also checks that for each word as it loads a book.
+
+**The lines**
+- Examples cover how much of a split word goes on each line, counting a reader's moves back, and choosing the lines ahead and behind from that count.
+- With the sample table, no word ends with dot 5.
+
+**Jumps**
+- Jumps are compared with a plain version, on generated books and tables. Examples cover dividing text into terms, the rules for case, accents and `*`, and counting a paragraph `SKIP` as a move.
+- Through changes of display, full disks and crashes, `BACK` retraces each jump.
+- After generated moves and jumps, a settled display holds just the lines that "The return line" says, and two or three slots hold just what they would with an empty trail. Examples cover the order in which those lines are sent.
+- On four slots or more, `BACK` by one step has no gap once the display has settled, even after a change of display, a full disk or a crash.
+- The built server searches 10 MB in under a second, and answers another reader meanwhile.
+
+**The place**
+- The store finds a reader's bookmark, and keeps it through crashes and power failures.
+- Through generated edits of a book, the server notices each change. The book opens at the word that the reader last chose, and says `changed` just if they chose it in another text.
+- However the disk fills and empties, each opening is at the reader's last move, and saving it is tried again. A crash takes them back no further than the last place that was called `saved`, and not at all once there's been room for 30 seconds, or 35 if the server was started on a full disk.
+- A display can't move the place once it has been replaced, and going back to an earlier display doesn't undo what was read on another.
+- One reader's whole replies are the same with and without another reader. Neither this nor the proof of privacy covers how long a reply takes, or a disk or memory that's full or failing, which all readers share.
+
+**Goodbyes and starting up**
+- Examples cover when a display gets each goodbye. A replaced display that's behind a slow save or a search gets no goodbye but `replaced`.
+- A connection that's been replaced is gone within two seconds, even if it reads nothing or keeps sending. So displays that keep reconnecting or get stuck don't shut other readers out. Behind a slow save it's gone within seven.
+- When its memory runs out, the built server answers each `OPEN` or says `BYE busy`, and a reader who's refused reads on in their old view.
+- As a library of any of three kinds grows, the built server either answers a reader and saves their place, or refuses to start and says why.
+- A bad setting gives exit code 2, and data that's in use gives 3.
+
+The tests' full disks and power failures are simulated, and no real display has been tried.
