@@ -11,7 +11,7 @@ From the top of the project, build the server and start it with the sample table
     READERS=ann:a-long-secret-for-ann tmp/main --listen 127.0.0.1:9000 \
       --table sample/english.table --books sample/books
 
-It prints `listening on 127.0.0.1:9000` when it's ready, and runs until you stop it. READERS lists who may read, as `name:token` pairs with commas between them. Places are saved in the folder `data`, or the one that `--data` names.
+It prints `listening on 127.0.0.1:9000` when it's ready, and runs until you stop it. READERS lists who may read, as `name:token` pairs with commas between them. Make each real token from at least 16 random bytes. Places are saved in the folder `data`, or the one that `--data` names.
 
 Then play the part of a display, in another bash:
 
@@ -114,7 +114,7 @@ A display has these duties of its own:
 - **A width that's too narrow for a sign is refused.** The indent takes two cells, so one or two are always refused, and ordinary text needs five or more with the sample table.
 - **The rest of a split word can mislead if its line is felt alone.** No indicator is repeated, so the last digits of a number feel like letters, and the y of "responsibility" like "you". Only the dot 5 on the line before tells otherwise.
 - **The indicators are simpler than Unified English Braille's, so some print feels like other print.** The comma of "hello,world" feels like the sign for "ea", "İ" feels like "I", and "p's" has no letter indicator. "1.AB" is written like "1AB", with a capital indicator before each letter.
-- **A zero-width character in a word is felt as the unknown sign.** It also divides the word for a search, so "wonder" isn't found if it has U+200B after "won".
+- **A zero-width character in a word is felt as the unknown sign,** unless it's a soft hyphen or the table has a row for it. U+200B also divides the word for a search, so "wonder" isn't found if it has one after "won".
 - **A no-break space ends a word,** as any white space does.
 
 ### For an operator
@@ -123,12 +123,12 @@ A display has these duties of its own:
   - It can't change the rules for indicators, and only 0 to 9 count as digits. So "١٢" and "½" get no number indicator, and a letter after them gets no letter indicator.
   - It can't tell an opening quotation mark from a closing one with `start` and `end`.
   - A row that has both letters and punctuation, such as `word to-day` or `word 'tis`, is never used. An apostrophe between two letters is allowed, but a row for "can't" doesn't cover "can’t".
-- **A table whose own sign ends with dot 5 alone can mislead too,** since a line that ends with that sign feels like a split one. The sample has no such sign.
+- **A table whose own sign ends with dot 5 alone can mislead a reader,** since a line that ends with that sign feels like a split one. The sample has no such sign.
 - **A book whose file name isn't UTF-8 is left out,** with nothing in the log.
 - **The books are measured after each one is loaded.** So a single book that's larger than the container's or the machine's memory can get the server killed before it can refuse to start.
 - **Each view takes 8 bytes for each line of its book.** That's 6 MB for a 10 MB book at 12 cells, so 256 MB has room for 17 of those, and later ones get `REFUSED busy`. While memory is that short, any request of a display with a large view may get `BYE busy`, even if that display has just been replaced. The reader's saved place is kept.
 - **A connection that's been replaced can keep its room for up to two seconds, or seven if it's waiting for a slow save.** With 256 MB there's room for about 30, so that many stuck displays in one burst get others `BYE busy` for that long.
-- **A failed sync** leaves each new place `unsaved` until the disk works again. While a save is slow, that display gets no more lines.
+- **A failed sync leaves each new place `unsaved`** until the disk works again. While a save is slow, that display gets no more lines.
 - **The server can't start while the disk's writes or syncs fail,** or for the first time on a full disk. It exits with code 1.
 - **A server that was started on a full disk can take 35 seconds to store an `unsaved` place** once there's room. Stet's store then waits up to about 32 seconds between its own tries, and can't be hurried. Otherwise it takes about one.
 - **A store that's been cut short or overwritten loses places.** If its file is cut short, a book may open at an older place, as `resumed` and `saved`, or the server exits with code 4. If a backup is copied over a running server's files, later moves may be called `saved` and the next start exit with code 4. If its folder is removed, later moves are `unsaved`, and the next start has no places.
@@ -143,7 +143,7 @@ A display has these duties of its own:
 ## What's proved
 These hold for every text, table, width and order of messages, unless the work is cut short, as when memory runs out. The proofs trust Stet's libraries, above all on where words end, on Unicode's accents and lower case, on who owns a token, and on what the store has saved.
 
-They're about what the server decides, and "confirmed", "has a slot" and "unanswered `DROP`" mean what its own record of the display says. Each job that they leave out is under "What's only tested".
+They're about what the server decides, and "confirmed", "has a slot" and "unanswered `DROP`" mean what its own record of the display says. The jobs around them are under "What's only tested".
 
 **The book**
 - **No print is left out or repeated.** A word's signs stand for all of its characters, once each and in order. Soft hyphens are left out, unless the word has nothing else. Each sign is the table's for that print. The unknown sign stands for one character, and never for one that has an `anywhere` row.
@@ -176,7 +176,7 @@ They're about what the server decides, and "confirmed", "has a slot" and "unansw
 - **`saved` means that the store has the place.** An `AT` says so only once the store has accepted this reader's bookmark for that very cell, or a later one from their next display.
 - **An older place never replaces a newer one,** even if two saves overlap. A place that can't be saved is kept in memory until it has been, and the book opens there meanwhile.
 - **No other reader can move the place.** A connection reads and saves only the places of the reader whose token it gave, and a save changes no other reader's or book's place.
-- **The place is private.** What the server remembers for one reader never depends on another reader's places or sign-ins (src/privacy.stet).
+- **The place is private.** What the server remembers for one reader never depends on another reader's places or sign-ins (src/privacy.stet). That doesn't cover how long a reply takes, or a disk or memory that's full or failing, which all readers share.
 
 **Goodbyes**
 - **When the listener ends a connection, it says `stopping` only if the server has been told to stop.**
@@ -209,7 +209,7 @@ Nothing in this section is proved. Many of the proved rules depend on the first 
 - Through generated edits of a book, the server notices each change. The book opens at the word that the reader last chose, and says `changed` just if they chose it in another text.
 - However the disk fills and empties, each opening is at the reader's last move, and saving it is tried again. A crash takes them back no further than the last place that was called `saved`, and not at all once there's been room for 30 seconds, or 35 if the server was started on a full disk.
 - A display can't move the place once it has been replaced, and going back to an earlier display doesn't undo what was read on another.
-- One reader's whole replies are the same with and without another reader. Neither this nor the proof of privacy covers how long a reply takes, or a disk or memory that's full or failing, which all readers share.
+- One reader's whole replies are the same with and without another reader. Like the proof of privacy, that leaves out timing, and a disk or memory that's full or failing.
 
 **Goodbyes and starting up**
 - Examples cover when a display gets each goodbye. A replaced display that's behind a slow save or a search gets no goodbye but `replaced`.
