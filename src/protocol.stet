@@ -154,7 +154,6 @@ pub proof fn no_line_feels_like_not_found(layout: Layout, number: Size) {
   claim any dots in row { dots != 0 }
   claim every gap: Gap { signal_row(gap.dots, layout.width) != row }
 
-  prove layout.line(0).dots.size >= 3
   prove row[1] == not_found_dots
 }
 
